@@ -1,0 +1,40 @@
+# Notes
+
+## Open questions
+- **What should raising the changing time do to days that are already claimed?** They keep the time that they were claimed with, so that nobody's day breaks. Any change that's now too short is flagged to the surveyor and the planner.
+- **Should a longer day beat an earlier start?** The brief says to take the earliest trip, so the app does, even if that leads to a dead end. It shows what each other starting terminal would give.
+- **Who may become a surveyor?** Only someone whom a planner invites, since a stranger could claim every trip or make up counts.
+
+## Rules that always hold
+Who may see and do what:
+- A visitor sees only the sign-in page.
+- A surveyor sees unclaimed trips, and their own days and reports. They never see who holds another trip, or what anyone else reported.
+- A planner sees every trip, day and report, and may ride too. Only a planner lists trips, names terminals or sets the changing time.
+- An admin is a planner who also gives out roles.
+
+Days:
+- Each ride leaves from the terminal where the one before it ends, at least the planner's changing time later.
+- A day starts where the surveyor said, no earlier than they said, and ends by the time that they must finish.
+- Each ride that's offered is the earliest unclaimed trip that they can catch, and the day goes on until there's none.
+- A day is claimed whole and just as it was shown, or not at all.
+- Two surveyors never hold the same trip.
+- Nobody is due on two buses at once.
+- Nobody claims a day for someone else, or claims a trip that has left.
+- A claimed trip can't be changed or removed.
+- A claimed day only changes by losing rides from its end, before they leave. Only its surveyor or a planner can do that.
+
+Reports:
+- Only the surveyor who holds a ride reports on it, and only once it has left.
+- A report can be corrected, but never removed.
+
+## Other rules
+- Every time is Delhi's, whatever the device's zone. A trip belongs to the date on which it leaves, and has left from its departure minute on.
+- An arrival or a finish that's earlier on the clock than its start is after midnight. A trip takes at most 6 hours and a day at most 18, which catches swapped times.
+- The first ride needs no changing time. Of trips that leave together, the one that arrives first is taken.
+- The changing time is 0 to 180 minutes, and starts at 10.
+- A surveyor may hold several days on one date, if the changing time separates them. Missed rides at either end of a day don't count, so a stranded surveyor can give back the rest and plan again.
+- A planner who takes rides back has to say why. The surveyor sees that under My rides, and gets no mail.
+- Disabling a surveyor doesn't free their rides. The planner takes those back on the Roster.
+- A gap is a trip that's unclaimed, that left with no surveyor, or that was missed.
+- A route leaves a terminal only once in any minute, and a trip that has left can't be listed. An import or a copy skips such trips, and says how many. One bad line stops a whole import.
+- Routes are written in capitals. Terminals whose names differ only in case or spacing are the same, and one is added when a trip first names it.
