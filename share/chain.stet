@@ -1,0 +1,109 @@
+// How trips are chained into a day's work.
+
+// `origin` and `destination` are terminals' ids.
+pub data Trip {
+  key id: Text,
+  route: Text,
+  origin: Text,
+  departs: Moment,
+  destination: Text,
+  arrives: Moment,
+} where departs < arrives
+
+// Where and when a surveyor can begin, and when they must finish.
+pub data Availability { terminal: Text, ready: Moment, finish_by: Moment }
+
+pub fn Availability.can_catch(self, trip: Trip) -> Bool {
+  trip.origin == @terminal and @ready <= trip.departs and trip.arrives <= @finish_by
+}
+
+// Where and when the surveyor can begin again, once they've ridden `trip` and changed.
+pub fn Availability.after(self, trip: Trip, changing: Duration) -> Availability {
+  Availability { terminal: trip.destination, ready: trip.arrives + changing, finish_by: @finish_by }
+}
+
+// Whether the rides make an unbroken day. This is the rule that `build` is proved against, so the
+// two share no code.
+pub fn connects(rides: [Trip], start: Availability, changing: Duration) -> Bool {
+  claim result == (every i in 0..rides.size { fits(rides, i, rides[i], start, changing) })
+
+  for i, ride in rides {
+    if not fits(rides, i, ride, start, changing) { return false }
+  }
+
+  true
+}
+
+// Whether `trip` could follow the first `done` rides.
+fn fits(rides: [Trip], done: Int, trip: Trip, start: Availability, changing: Duration) -> Bool {
+  require 0 <= done <= rides.size
+
+  if trip.arrives > start.finish_by { return false }
+  if done == 0 {
+    return trip.origin == start.terminal and trip.departs >= start.ready
+  }
+
+  previous = rides[done - 1]
+  trip.origin == previous.destination and trip.departs >= previous.arrives + changing
+}
+
+// The first trip to leave that can be caught. If two leave together, it's the first to arrive.
+pub fn earliest(open: [Trip], free: Availability) -> Trip? {
+  claim (result is none) == (every trip in open { not free.can_catch(trip) })
+  claim if result is some(best) {
+    open.has(best) and free.can_catch(best) and every trip in open {
+      if free.can_catch(trip) { best.departs <= trip.departs }
+    }
+  }
+
+  var best: Trip? = none
+  for trip in open {
+    if not free.can_catch(trip) { continue }
+    if best is some(rival) and (rival.departs, rival.arrives) <= (trip.departs, trip.arrives) {
+      continue
+    }
+
+    best = trip
+  }
+
+  best
+}
+
+// Builds a day by repeatedly taking the earliest of the open trips that the surveyor can catch.
+pub fn build(open: [Trip], start: Availability, changing: Duration) -> List<Trip> {
+  require changing >= 0s
+
+  claim connects(result, start, changing)
+  claim every ride in result { open.has(ride) }
+
+  // No trip that they could have caught leaves before the one that they're given.
+  claim every i in 0..result.size {
+    every trip in open {
+      if fits(result, i, trip, start, changing) { result[i].departs <= trip.departs }
+    }
+  }
+
+  // The day only ends when there's nothing left to catch.
+  claim every trip in open { not fits(result, result.size, trip, start, changing) }
+
+  var rides = List<Trip>(), free = copy start
+  while earliest(open, free) is some(trip) {
+    invariant every i in 0..rides.size { fits(rides, i, rides[i], start, changing) }
+    invariant free == if rides.last() is some(last) { start.after(last, changing) } else { start }
+
+    free = free.after(trip, changing)
+    rides.push(trip)
+  }
+
+  rides
+}
+
+// The harm that `connects` is there to prevent: nobody is due on a bus before they've got off an
+// earlier one, or outside their hours.
+pub proof fn can_be_ridden(rides: [Trip], start: Availability, changing: Duration, later: Int) {
+  require connects(rides, start, changing) and changing >= 0s and 0 <= later < rides.size
+  claim every earlier in 0..later { rides[earlier].arrives <= rides[later].departs }
+  claim start.ready <= rides[later].departs and rides[later].arrives <= start.finish_by
+
+  if later > 0 { can_be_ridden(rides, start, changing, later - 1) }
+}
