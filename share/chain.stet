@@ -10,6 +10,8 @@ pub data Trip {
   arrives: Moment,
 } where departs < arrives
 
+pub fn Trip.has_left(self, now: Moment) -> Bool { @departs <= now }
+
 // Where and when a surveyor can begin, and when they must finish.
 pub data Availability { terminal: Text, ready: Moment, finish_by: Moment }
 

@@ -4,14 +4,15 @@ import unicode
 import server/members
 import server/saved_state
 import server/store
+import ../share/chain { Trip }
+import ../share/listing { TerminalName }
 import ./roles { Role }
 
 // A form shows the message that follows each `where`.
 pub type UserName = Text
   where not it.is_blank() and it.char_count() <= 100, "Enter a name of up to 100 characters."
 
-pub type TerminalName = Text
-  where not it.is_blank() and it.char_count() <= 60, "Name a terminal, in up to 60 characters."
+pub type ChangingMinutes = Int where 0 <= it <= 180, "Enter 0 to 180 minutes."
 
 pub data TerminalIndexes { name: store.Index<Text> }
 
@@ -19,10 +20,27 @@ pub TerminalIndexes is store.Indexes<Text, TerminalName> {
   fn add_keys(edit self, _id: Text, name: TerminalName) { @name.add_unique(unicode.name_key(name)) }
 }
 
+pub data TripIndexes {
+  departs: store.Index<Moment>,
+  terminal: store.Index<Text>,
+  slot: store.Index<(Text, Text, Moment)>,
+}
+
+pub TripIndexes is store.Indexes<Text, Trip> {
+  fn add_keys(edit self, _id: Text, trip: Trip) {
+    @departs.add(trip.departs)
+    @terminal.add(trip.origin)
+    if trip.destination != trip.origin { @terminal.add(trip.destination) }
+    @slot.add_unique((trip.route, trip.origin, trip.departs))
+  }
+}
+
 pub type State {
   // By user id. Show these to others, and not email addresses.
   pub names: store.Table<Text, UserName> = store.Table(),
   pub terminals: store.Table<Text, TerminalName, store.InMemory, TerminalIndexes> = store.Table(),
+  pub trips: store.Table<Text, Trip, store.InMemory, TripIndexes> = store.Table(),
+  pub changing_minutes: ChangingMinutes = 10,
 }
 
 pub State is store.Tables
@@ -49,13 +67,15 @@ pub State is saved_state.Stored {
   // nothing is saved. state.tests breaks each one on purpose.
   fn rules(before: State, after: State, edit tx: saved_state.Tx) {
     // A new table won't compile until it's listed here. Give it a rule, or write `name: _`.
-    State { names, terminals } = after
+    State { names, terminals, trips, changing_minutes } = after
     is_planner = tx.role >= Role.planner.rank()
 
     only_own_name = names.all_changes(before.names, (member_id, _, _) => member_id == tx.user_id)
     tx.guard_rule("only a planner can set someone else's name", only_own_name or is_planner)
 
     same_timetable = terminals.all_changes(before.terminals, (_, _, _) => false)
+      and trips.all_changes(before.trips, (_, _, _) => false)
+      and changing_minutes == before.changing_minutes
     tx.guard_rule("only a planner can change the timetable", same_timetable or is_planner)
   }
 }

@@ -1,5 +1,6 @@
 // These tests break each rule in `State.rules` on purpose. The mutations never do, so nothing else
-// would notice if a rule were weakened or removed. The same works for a rule that you add.
+// would notice if a rule were weakened or removed.
+import ../share/chain { trip }
 
 // Returns whether the rules let `user_id` make this edit.
 fn is_allowed(user_id: Str, role: Int = 0, make_edit: fn(edit State)) -> Bool {
@@ -17,6 +18,9 @@ test "only a planner can set someone else's name" {
 }
 
 test "only a planner can change the timetable" {
-  expect is_allowed("pia", Role.planner.rank(), current => current.terminals.put("n", "Narela"))
-  expect not is_allowed("ann", current => current.terminals.put("n", "Narela"))
+  rank = each(Role.surveyor, Role.planner).rank()
+  extra = trip("9", "A", "18:00", "B", "19:00")
+  expect is_allowed("pia", rank, current => current.terminals.put("N", "Narela")) == (rank > 0)
+  expect is_allowed("pia", rank, current => current.trips.put("9", extra)) == (rank > 0)
+  expect is_allowed("pia", rank, current => { current.changing_minutes = 5 }) == (rank > 0)
 }

@@ -1,10 +1,69 @@
-// The places where trips begin and end.
-import server/backend { User }
-import ./state { State, TerminalName }
+// The places where trips begin and end, and how long a surveyor needs to change buses there.
+import calls { Edit, Seen }
+import unicode
+import server/backend { Staff, Tx, User }
+import ../share/listing { TerminalName }
+import ./state { ChangingMinutes, State }
 
-pub data Terminal { key id: Text, name: TerminalName }
+pub data Terminal { key id: Text, name: TerminalName, trip_count: Int }
 
 // In the order of their names.
 export query list(_: User, db: State) -> List<Terminal> {
-  db.terminals.all_by(it => it.name).map(row => Terminal { id: row.key(), name: row.value() })
+  db.terminals.all_by(it => it.name).keys().map(id => shown(db, id))
+}
+
+export mutation rename(
+  _: Staff,
+  edit db: State,
+  id: Text,
+  change: Edit<TerminalName>,
+) -> TerminalName {
+  saved = db.terminals.get(id) else fail calls.not_found("That terminal has been removed.")
+  name = tidy(change.over(saved))
+  if db.terminals.has_conflict(id, name) { fail calls.invalid("Another terminal has that name.") }
+  db.terminals.put(id, name)
+  name
+}
+
+export mutation remove(_: Staff, edit db: State, seen: Seen<Terminal>) {
+  id = seen.value.id
+  if not db.terminals.has(id) { return }
+  if db.trips.count_by(it => it.terminal, id) > 0 {
+    fail calls.invalid("Some trips use this terminal, so it can't be removed.")
+  }
+
+  seen.check_unchanged(shown(db, id))
+  db.terminals.remove(id)
+}
+
+export query changing_minutes(_: User, db: State) -> ChangingMinutes { db.changing_minutes }
+
+export mutation set_changing_minutes(
+  _: Staff,
+  edit db: State,
+  change: Edit<ChangingMinutes>,
+) -> ChangingMinutes {
+  db.changing_minutes = change.over(db.changing_minutes)
+  db.changing_minutes
+}
+
+pub fn name_of(db: State, id: Str) -> TerminalName {
+  db.terminals.get(id) else panic("a terminal that's in use is never removed")
+}
+
+// Returns the id of the terminal with this name, and adds one if there's none.
+pub fn find_or_add(edit db: State, edit tx: Tx, typed: TerminalName) -> Text {
+  name = tidy(typed)
+  if db.terminals.find(it => it.name, unicode.name_key(name)) is some((id, _)) { return id }
+  id = tx.new_id()
+  db.terminals.insert(id, name)
+  id
+}
+
+fn tidy(name: TerminalName) -> TerminalName {
+  TerminalName.of(listing.tidy(name)) else panic("tidying only removes spaces")
+}
+
+fn shown(db: State, id: Str) -> Terminal {
+  Terminal { id, name: name_of(db, id), trip_count: db.trips.count_by(it => it.terminal, id) }
 }

@@ -1,0 +1,94 @@
+// How a planner lists the trips that need counts.
+import calls { Edit, Seen }
+import unicode
+import server/backend { Staff, Tx }
+import ../share/chain { Trip }
+import ../share/delhi
+import ../share/listing { Listing, RouteName }
+import ./state { State }
+import ./terminals
+import ./timetable { ShownTrip }
+
+pub data Added { new: Int = 0, already_listed: Int = 0, already_left: Int = 0 }
+
+export mutation add(_: Staff, edit db: State, edit tx: Tx, listed: Listing) {
+  id = tx.new_id()
+  _ = save(edit db, edit tx, id, listed)
+}
+
+// For an import or a copy, either of which may repeat trips that are listed already.
+export mutation add_all(_: Staff, edit db: State, edit tx: Tx, listings: List<Listing>) -> Added {
+  var added = Added {}
+  for listed in listings {
+    id = tx.new_id()
+    trip = resolve(edit db, edit tx, id, listed)
+    if db.trips.has_conflict(id, trip) {
+      added.already_listed += 1
+    } else if trip.has_left(tx.now) {
+      added.already_left += 1
+    } else {
+      db.trips.insert(id, trip)
+      added.new += 1
+    }
+  }
+
+  added
+}
+
+export mutation update(
+  _: Staff,
+  edit db: State,
+  edit tx: Tx,
+  id: Text,
+  change: Edit<Listing>,
+) -> Listing {
+  saved = db.trips.get(id) else fail calls.not_found("That trip has been removed.")
+  listed = change.over(as_listed(db, saved))
+  trip = save(edit db, edit tx, id, listed)
+  as_listed(db, trip)
+}
+
+export mutation remove(_: Staff, edit db: State, seen: Seen<List<ShownTrip>>) {
+  for chosen in seen.value {
+    saved = db.trips.get(chosen.id) else continue
+    Seen.of(chosen).check_unchanged(timetable.shown(db, saved))
+    db.trips.remove(chosen.id)
+  }
+}
+
+pub fn as_listed(db: State, trip: Trip) -> Listing {
+  Listing {
+    route: RouteName.of(trip.route) else panic("`resolve` has checked the route"),
+    date: delhi.date(trip.departs),
+    origin: terminals.name_of(db, trip.origin),
+    departs: delhi.time_of_day(trip.departs),
+    destination: terminals.name_of(db, trip.destination),
+    arrives: delhi.time_of_day(trip.arrives),
+  }
+}
+
+fn save(edit db: State, edit tx: Tx, id: Str, listed: Listing) -> Trip {
+  trip = resolve(edit db, edit tx, id, listed)
+  if trip.has_left(tx.now) {
+    fail calls.invalid("That time has already passed in Delhi.", field: "departs")
+  }
+
+  if db.trips.has_conflict(id, trip) {
+    fail calls.invalid("Route {trip.route} already has a trip from there at that time.")
+  }
+
+  db.trips.put(id, trip)
+  trip
+}
+
+// Turns what the planner wrote into a trip, and adds any terminal that's new.
+fn resolve(edit db: State, edit tx: Tx, id: Str, listed: Listing) -> Trip {
+  (departs, arrives) = listed.times() else fail calls.invalid(listing.bad_times, field: "arrives")
+
+  // A few letters are longer as capitals.
+  route = RouteName.of(unicode.upper(listing.tidy(listed.route)))
+    else fail calls.invalid("That route number is too long.", field: "route")
+  origin = terminals.find_or_add(edit db, edit tx, listed.origin)
+  destination = terminals.find_or_add(edit db, edit tx, listed.destination)
+  Trip { id, route, origin, departs, destination, arrives }
+}

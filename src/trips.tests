@@ -1,0 +1,116 @@
+// A scene starts on Monday 1 March 2027, just after 14:30 in Delhi.
+import server/scenarios { TestClient }
+import ../share/delhi { monday, oclock, tuesday, tuesday_at, wednesday }
+import ./account { signed_in }
+import ./board { Entry }
+import ./main { play }
+
+pub fn tuesdays(route: Str, origin: Str, departs: Str, destination: Str, arrives: Str) -> Listing {
+  Listing {
+    route,
+    date: tuesday,
+    origin,
+    departs: oclock(departs),
+    destination,
+    arrives: oclock(arrives),
+  }
+}
+
+// From Anand Vihar at 07:00, the day is the 07:00, the 08:40 and the 10:30. The 08:35 leaves too
+// soon after the first ride.
+pub fn planner_with_trips() -> TestClient {
+  planner = signed_in("admin")
+  _ = planner.send(Server.trips.add_all([
+    tuesdays("729", "Mori Gate", "10:30", "Kapashera", "12:00"),
+    tuesdays("534", "Anand Vihar", "07:00", "Mehrauli", "08:30"),
+    tuesdays("534", "Anand Vihar", "07:30", "Mehrauli", "09:00"),
+    tuesdays("534", "Mehrauli", "08:35", "Anand Vihar", "10:05"),
+    tuesdays("502", "Mehrauli", "08:40", "Mori Gate", "10:00"),
+    tuesdays("34", "Noida", "07:10", "Mehrauli", "08:28"),
+  ]))
+
+  planner
+}
+
+pub fn entries(planner: TestClient) -> List<Entry> {
+  planner.send(Server.board.trips_on(tuesday)).entries
+}
+
+pub fn entry_at(planner: TestClient, departs: Str) -> Entry {
+  found = entries(planner).filter(entry => entry.trip.departs == tuesday_at(departs))
+  copy found[0]
+}
+
+test "a terminal or a route is the same however it's typed" with scenarios {
+  play(() => {
+    planner = planner_with_trips()
+    planner.send(
+      Server.trips.add(tuesdays(" 534a ", "anand  VIHAR ", "06:00", "mehrauli", "07:00"))
+    )
+    expect entries(planner)[0].listed
+      == tuesdays("534A", "Anand Vihar", "06:00", "Mehrauli", "07:00")
+    expect planner.send(Server.terminals.list()).size == 5
+  })
+}
+
+test "a trip is refused if it's a repeat, has left, or has its times swapped" with scenarios {
+  play(() => {
+    planner = planner_with_trips()
+    left = Listing { ..tuesdays("1", "Narela", "14:30", "Noida", "15:30"), date: monday }
+    for (listed, reason) in [
+      (tuesdays("34", "Noida", "07:10", "Narela", "08:00"), "already has a trip"),
+      (tuesdays("1", "Narela", "09:00", "Noida", "08:00"), "arrive after it leaves"),
+      (tuesdays("1", "Narela", "09:00", "Noida", "09:00"), "arrive after it leaves"),
+      (left, "already passed"),
+    ] {
+      expect planner.send(Server.trips.add(listed)) fails e and e.message.contains(reason)
+    }
+
+    expect entries(planner).size == 6 and planner.send(Server.terminals.list()).size == 5
+  })
+}
+
+test "a batch skips repeats and trips that have left" with scenarios {
+  play(() => {
+    planner = signed_in("admin")
+    trip = tuesdays("1", "Narela", "09:00", "Noida", "10:00")
+    added = planner.send(Server.trips.add_all([trip, trip, trip, Listing { ..trip, date: monday }]))
+    expect added == Added { new: 1, already_listed: 2, already_left: 1 }
+  })
+}
+
+test "a night trip belongs to the date on which it leaves" with scenarios {
+  play(() => {
+    planner = signed_in("admin")
+    planner.send(Server.trips.add(tuesdays("0543", "Narela", "23:59", "Noida", "01:00")))
+    planner.send(Server.trips.add(tuesdays("0543", "Narela", "00:00", "Noida", "01:00")))
+    expect entries(planner).map(entry => delhi.date(entry.trip.arrives)) == [tuesday, wednesday]
+  })
+}
+
+test "a trip that someone has edited isn't changed from a screen that's behind" with scenarios {
+  play(() => {
+    planner = planner_with_trips()
+    seen = entry_at(planner, "07:00")
+    (as_535, as_536) =
+      (Listing { ..seen.listed, route: "535" }, Listing { ..seen.listed, route: "536" })
+    _ = planner.send(Server.trips.update(seen.trip.id, Edit.of(seen.listed, as_535)))
+    expect planner.send(Server.trips.update(seen.trip.id, Edit.of(seen.listed, as_536))) fails e
+      and e.code == "changed_elsewhere"
+    expect planner.send(Server.trips.remove(Seen.of([seen.trip]))) fails e
+      and e.code == "changed_elsewhere"
+    planner.send(Server.trips.remove(Seen.of([entry_at(planner, "07:00").trip])))
+    expect entries(planner).size == 5
+  })
+}
+
+test "a terminal can't take another's name, or be removed while it's in use" with scenarios {
+  play(() => {
+    planner = planner_with_trips()
+    first = copy planner.send(Server.terminals.list())[0]
+    expect planner.send(Server.terminals.rename(first.id, Edit.of(first.name, "noida"))) fails e
+      and e.message == "Another terminal has that name."
+    expect planner.send(Server.terminals.remove(Seen.of(first))) fails e
+      and e.message.contains("Some trips use this terminal")
+  })
+}
