@@ -1,6 +1,7 @@
 // The server's routes.
 import server/backend
 import server/http
+import ./planning
 import ./board
 import ./trips
 import ./account
@@ -23,6 +24,7 @@ pub fn add(edit router: backend.Router) {
   terminals.add_routes(edit router)
   trips.add_routes(edit router)
   board.add_routes(edit router)
+  planning.add_routes(edit router)
   people.add_routes(edit router)
   reset.add_routes(edit router)
   backend.add_sign_out(edit router, database)

@@ -2,8 +2,11 @@
 // synced to a log on disk before the reply is sent.
 import unicode
 import server/members
+import server/private_rows { Private, Reader }
 import server/saved_state
 import server/store
+import ./day { Busy, Day, DayIndexes }
+import ./day_rules
 import ../share/chain { Trip }
 import ../share/listing { TerminalName }
 import ./roles { Role }
@@ -40,10 +43,30 @@ pub type State {
   pub names: store.Table<Text, UserName> = store.Table(),
   pub terminals: store.Table<Text, TerminalName, store.InMemory, TerminalIndexes> = store.Table(),
   pub trips: store.Table<Text, Trip, store.InMemory, TripIndexes> = store.Table(),
+  pub days: store.Table<Text, Private<Day>, store.InMemory, DayIndexes> = store.Table(),
   pub changing_minutes: ChangingMinutes = 10,
 }
 
 pub State is store.Tables
+
+pub fn State.changing(self) -> Duration { 1m * @changing_minutes }
+
+pub fn State.is_claimed(self, trip_id: Str) -> Bool { @days.count_by(it => it.trip, trip_id) > 0 }
+
+pub fn State.is_open(self, trip: Trip, now: Moment) -> Bool {
+  not trip.has_left(now) and not @is_claimed(trip.id)
+}
+
+// The time that each of a surveyor's days takes up, earliest first.
+pub fn State.busy_times(self, surveyor: Reader) -> List<Busy> {
+  own = @days.all_with_key(it => it.surveyor, surveyor.owner).values()
+  times = own.filter_map(stored => {
+    held = try stored.read(surveyor)
+    Busy.riding(held.rides, held.changing)
+  })
+
+  times.sorted_by(busy => busy.starts)
+}
 
 pub const database = saved_state.Database<State>.new()
 
@@ -67,7 +90,7 @@ pub State is saved_state.Stored {
   // nothing is saved. state.tests breaks each one on purpose.
   fn rules(before: State, after: State, edit tx: saved_state.Tx) {
     // A new table won't compile until it's listed here. Give it a rule, or write `name: _`.
-    State { names, terminals, trips, changing_minutes } = after
+    State { names, terminals, trips, days, changing_minutes } = after
     is_planner = tx.role >= Role.planner.rank()
 
     only_own_name = names.all_changes(before.names, (member_id, _, _) => member_id == tx.user_id)
@@ -77,5 +100,35 @@ pub State is saved_state.Stored {
       and trips.all_changes(before.trips, (_, _, _) => false)
       and changing_minutes == before.changing_minutes
     tx.guard_rule("only a planner can change the timetable", same_timetable or is_planner)
+
+    only_unclaimed = trips.all_changes(before.trips, (id, old_trip, _) => {
+      old_trip is none or not after.is_claimed(id)
+    })
+
+    tx.guard_rule("a claimed trip isn't changed or removed", only_unclaimed)
+
+    only_own_days = days.all_new_values(before.days, row => row.owner, id => id == tx.user_id)
+      and days.all_old_rows(before.days, row => row.owner == tx.user_id or is_planner)
+    tx.guard_rule(
+      "only its surveyor claims a day, and only they or a planner change it",
+      only_own_days,
+    )
+
+    days_are_sound = days.all_changes(before.days, (_, old_row, new_row) => {
+      was = old_row.map(row => copy (row.read(private_rows.read_as(row.owner)) else never))
+      now = new_row.map(row => copy (row.read(private_rows.read_as(row.owner)) else never))
+      day_rules.may_become(after, was, now, tx.now)
+    })
+
+    tx.guard_rule("a day is claimed from the timetable, and then only cut short", days_are_sound)
+
+    one_bus_at_a_time = days.all_new_values(
+      before.days,
+      row => row.owner,
+      id => {
+        day_rules.are_apart(after.busy_times(private_rows.read_as(id)))
+      },
+    )
+    tx.guard_rule("nobody is due on two buses at once", one_bus_at_a_time)
   }
 }

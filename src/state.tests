@@ -1,11 +1,32 @@
 // These tests break each rule in `State.rules` on purpose. The mutations never do, so nothing else
 // would notice if a rule were weakened or removed.
-import ../share/chain { trip }
+import ../share/chain { free_at, trip }
+import ../share/delhi { tuesday_at }
 
-// Returns whether the rules let `user_id` make this edit.
+const outward = trip("1", "A", "07:00", "B", "08:00")
+const back = trip("2", "B", "08:10", "A", "09:00")
+const overlapping = trip("3", "A", "09:05", "B", "10:00")
+const evening = trip("4", "A", "17:00", "B", "18:00")
+const dawn = trip("5", "A", "05:00", "B", "06:00")
+
+fn day_of(owner: Str, rides: List<Trip>, changing: Duration = 10m) -> Private<Day> {
+  Private(owner, Day { start: free_at("A", "05:00", "20:00"), changing, rides })
+}
+
+// Returns whether the rules let `user_id` make this edit. It's 07:30, and Ann is on the first of
+// her two rides.
 fn is_allowed(user_id: Str, role: Int = 0, make_edit: fn(edit State)) -> Bool {
-  before = State {}
-  var after = copy before, tx = saved_state.fake_tx(user_id, Moment.epoch(), role)
+  var before = State {}
+  for id in ["A", "B"] {
+    before.terminals.insert(id, TerminalName.of(id) else panic("it's valid"))
+  }
+
+  for listed in [outward, back, overlapping, evening, dawn] {
+    before.trips.insert(listed.id, listed)
+  }
+
+  before.days.insert("anns", day_of("ann", [outward, back]))
+  var after = copy before, tx = saved_state.fake_tx(user_id, tuesday_at("07:30"), role)
   make_edit(edit after)
   saved_state.run_rules(before, after, edit tx)
   tx.broken_rule is none  // It's an Error, whose text() is the rule's message, or else its name.
@@ -23,4 +44,47 @@ test "only a planner can change the timetable" {
   expect is_allowed("pia", rank, current => current.terminals.put("N", "Narela")) == (rank > 0)
   expect is_allowed("pia", rank, current => current.trips.put("9", extra)) == (rank > 0)
   expect is_allowed("pia", rank, current => { current.changing_minutes = 5 }) == (rank > 0)
+}
+
+test "a claimed trip isn't changed or removed" {
+  rank = Role.planner.rank()
+  expect is_allowed("pia", rank, current => current.trips.remove(evening.id))
+  expect not is_allowed("pia", rank, current => current.trips.remove(back.id))
+  expect not is_allowed("pia", rank, current => current.trips.put("2", Trip { ..back, route: "X" }))
+}
+
+test "a day is claimed for oneself, from listed trips that haven't left" {
+  expect is_allowed("bo", current => current.days.put("new", day_of("bo", [evening])))
+  for bad in [
+    day_of("ann", [evening]),
+    day_of("bo", []),
+    day_of("bo", [dawn]),
+    day_of("bo", [Trip { ..evening, destination: "C" }]),
+    day_of("bo", [evening], changing: 9m),
+  ] {
+    expect not is_allowed("bo", Role.planner.rank(), current => current.days.put("new", bad))
+  }
+}
+
+test "only its surveyor or a planner cuts a day short, and only of rides that haven't left" {
+  shorter = day_of("ann", [outward])
+  expect is_allowed("ann", current => current.days.put("anns", shorter))
+  expect is_allowed("pia", Role.planner.rank(), current => current.days.put("anns", shorter))
+  expect not is_allowed("bo", current => current.days.put("anns", shorter))
+  expect not is_allowed("ann", current => current.days.remove("anns"))
+  for bad in [day_of("ann", []), day_of("ann", [dawn]), day_of("ann", [outward, back, evening])] {
+    expect not is_allowed("ann", current => current.days.put("anns", bad))
+  }
+}
+
+test "nobody is due on two buses at once" {
+  expect is_allowed("ann", current => current.days.put("new", day_of("ann", [evening])))
+  expect not is_allowed("ann", current => current.days.put("new", day_of("ann", [overlapping])))
+}
+
+test "the store itself won't have a trip in two days" {
+  var current = State {}
+  current.days.insert("anns", day_of("ann", [outward, back, evening]))
+  expect current.days.has_conflict("bos", day_of("bo", [dawn, back]))
+  expect not current.days.has_conflict("bos", day_of("bo", [dawn]))
 }

@@ -2,12 +2,13 @@
 import calls { Edit, Seen }
 import unicode
 import server/backend { Staff, Tx }
+import ../share/shown_trip { ShownTrip }
 import ../share/chain { Trip }
 import ../share/delhi
 import ../share/listing { Listing, RouteName }
 import ./state { State }
 import ./terminals
-import ./timetable { ShownTrip }
+import ./timetable
 
 pub data Added { new: Int = 0, already_listed: Int = 0, already_left: Int = 0 }
 
@@ -43,6 +44,7 @@ export mutation update(
   change: Edit<Listing>,
 ) -> Listing {
   saved = db.trips.get(id) else fail calls.not_found("That trip has been removed.")
+  check_unclaimed(db, id, saved)
   listed = change.over(as_listed(db, saved))
   trip = save(edit db, edit tx, id, listed)
   as_listed(db, trip)
@@ -51,6 +53,7 @@ export mutation update(
 export mutation remove(_: Staff, edit db: State, seen: Seen<List<ShownTrip>>) {
   for chosen in seen.value {
     saved = db.trips.get(chosen.id) else continue
+    check_unclaimed(db, chosen.id, saved)
     Seen.of(chosen).check_unchanged(timetable.shown(db, saved))
     db.trips.remove(chosen.id)
   }
@@ -65,6 +68,12 @@ pub fn as_listed(db: State, trip: Trip) -> Listing {
     destination: terminals.name_of(db, trip.destination),
     arrives: delhi.time_of_day(trip.arrives),
   }
+}
+
+fn check_unclaimed(db: State, id: Str, trip: Trip) {
+  if not db.is_claimed(id) { return }
+  label = timetable.shown(db, trip).label()
+  fail calls.invalid("A surveyor holds {label}, so nothing was changed. See the Roster.")
 }
 
 fn save(edit db: State, edit tx: Tx, id: Str, listed: Listing) -> Trip {

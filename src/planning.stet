@@ -1,0 +1,125 @@
+// Offering a surveyor a day, and claiming it.
+import calls { Seen }
+import time { Date, TimeOfDay }
+import server/backend { Now, Tx, User }
+import server/private_rows { Private }
+import ../share/shown_trip { ShownTrip }
+import ../share/chain { Availability, Trip }
+import ../share/delhi
+import ./access { Viewer }
+import ./day { Busy, Day }
+import ./state { State }
+import ./terminals
+import ./timetable
+
+const longest_shift = 18h
+const bad_hours = "Choose a finish that's after your start, and within 18 hours of it."
+
+// How much later than their finish a trip may end, and still be worth mentioning.
+const overtime = 2h
+
+// What a surveyor enters. `terminal` is an id.
+pub data Shift { terminal: Text, date: Date, begin: TimeOfDay, finish: TimeOfDay }
+
+// The day that the same hours would give from one terminal.
+pub data Start { key id: Text, name: Text, rides: List<ShownTrip> }
+
+pub data Offer {
+  shift: Shift,
+  rides: List<ShownTrip> = [],
+  too_late: ShownTrip? = none,  // The trip that would come next, if they could finish later.
+  refusal: Text? = none,        // Why they can't claim a day in these hours.
+  starts: List<Start> = [],     // The one with the most rides is first.
+}
+
+// With no date, it's for the next date that has an unclaimed trip.
+export query offer(
+  user: User,
+  db: State,
+  now: Now,
+  terminal: Text,
+  date: Date?,
+  begin: TimeOfDay,
+  finish: TimeOfDay,
+) -> Offer {
+  shift = Shift { terminal, date: date else timetable.next_open_date(db, now), begin, finish }
+  start = availability(shift) else return Offer { shift, refusal: bad_hours }
+  open = open_trips(db, start, now)
+  rides = chain.build(open, start, db.changing())
+  Offer {
+    shift,
+    rides: timetable.all_shown(db, rides),
+    too_late: too_late(open, rides, start, db.changing()).map(trip => timetable.shown(db, trip)),
+    refusal: clash(db, access.viewer(user), rides),
+    starts: starts(db, open, start),
+  }
+}
+
+// The server builds the day again, and only compares it with the one that was shown. The day is a
+// single row, so there's no way to save part of it.
+export mutation claim_day(
+  user: User,
+  edit db: State,
+  edit tx: Tx,
+  shift: Shift,
+  seen: Seen<List<ShownTrip>>,
+) {
+  start = availability(shift) else fail calls.invalid(bad_hours)
+  rides = seen.value.map(ride => still_open(db, ride, tx.now))
+  changed = "The timetable has changed, so nothing was claimed. Check the day that's offered now."
+  seen.check_unchanged(timetable.all_shown(db, rides), message: changed)
+  if rides != chain.build(open_trips(db, start, tx.now), start, db.changing()) {
+    fail calls.invalid(changed)
+  }
+
+  if rides.is_empty() {
+    fail calls.invalid("There are no rides to claim in those hours.")
+  }
+
+  if clash(db, access.viewer(user), rides) is some(reason) { fail calls.invalid(reason) }
+  claimed = Day { start, changing: db.changing(), rides }
+  db.days.insert(tx.new_id(), Private(tx.user_id, claimed))
+}
+
+fn availability(shift: Shift) -> Availability? {
+  (ready, finish_by) = delhi.span(shift.date, shift.begin, shift.finish)
+  if finish_by == ready or finish_by > ready + longest_shift { return none }
+  Availability { terminal: shift.terminal, ready, finish_by }
+}
+
+fn open_trips(db: State, start: Availability, now: Moment) -> List<Trip> {
+  timetable.leaving_between(db, start.ready, start.finish_by + overtime)
+    .filter(trip => db.is_open(trip, now))
+}
+
+fn still_open(db: State, ride: ShownTrip, now: Moment) -> Trip {
+  refused = "Nothing was claimed, because {ride.label()}"
+  trip = db.trips.get(ride.id) else fail calls.invalid("{refused} is no longer listed.")
+  if db.is_claimed(trip.id) { fail calls.invalid("{refused} has just been taken.") }
+  if trip.has_left(now) { fail calls.invalid("{refused} has already left.") }
+  trip
+}
+
+fn clash(db: State, viewer: Viewer, rides: [Trip]) -> Text? {
+  wanted = try Busy.riding(rides, db.changing())
+  held = try access.busy_times(db, viewer).first_where(busy => busy.overlaps(wanted))
+  hours = "{delhi.clock(held.starts)} until {delhi.clock(held.ends)}"
+  "You're already riding from {hours}, with time to change. Choose hours outside those."
+}
+
+fn too_late(open: [Trip], rides: [Trip], start: Availability, changing: Duration) -> Trip? {
+  free = if rides.last() is some(last) { start.after(last, changing) } else { start }
+  finish_by = min(start.finish_by + overtime, start.ready + longest_shift)
+  chain.earliest(open, Availability { ..free, finish_by })
+}
+
+fn starts(db: State, open: [Trip], hours: Availability) -> List<Start> {
+  var found = List<Start>()
+  for id in Set.of(open.map(trip => trip.origin)) {
+    rides = chain.build(open, Availability { ..hours, terminal: id }, db.changing())
+    if rides.is_empty() { continue }
+    found.push(Start { id, name: terminals.name_of(db, id), rides: timetable.all_shown(db, rides) })
+  }
+
+  found.sorted_by(start => (-start.rides.size, start.name[..]))
+}

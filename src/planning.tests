@@ -1,0 +1,170 @@
+import calls { Edit, ExportCall }
+import tasks
+import server/scenarios { TestClient, kill, start, wait }
+import ../share/delhi { oclock, tuesday, tuesday_at, wednesday }
+import ../share/listing { Listing }
+import ./account { joined }
+import ./main { play }
+import ./trips { entries, entry_at, planner_with_trips, tuesdays }
+
+pub fn offer_from(
+  surveyor: TestClient,
+  name: Str,
+  begin: Str = "07:00",
+  finish: Str = "15:00",
+) -> Offer {
+  id = surveyor.send(Server.terminals.list()).filter(it => it.name == name)[0].id
+  surveyor.send(Server.planning.offer(id, tuesday, oclock(begin), oclock(finish)))
+}
+
+pub fn claiming(offered: Offer) -> ExportCall<()> {
+  Server.planning.claim_day(offered.shift, Seen.of(offered.rides))
+}
+
+// Returns a new surveyor, who has claimed Tuesday's day from that terminal.
+pub fn riding_from(name: Str, terminal: Str) -> TestClient {
+  surveyor = joined(name)
+  surveyor.send(claiming(offer_from(surveyor, terminal)))
+  surveyor
+}
+
+pub fn departures(rides: [ShownTrip]) -> Text { rides.map(it => delhi.clock(it.departs)).join(" ") }
+
+pub fn wait_until(clock: Str) { wait(tuesday_at(clock) - Clock.now()) }
+
+// Who holds each of Tuesday's trips, in the order 07:00, 07:10, 07:30, 08:35, 08:40 and 10:30.
+pub fn holders(planner: TestClient) -> Text {
+  entries(planner).map(entry => entry.surveyor else "-").join(" ")
+}
+
+test "a claimed day lasts through a restart, and isn't offered again" with scenarios {
+  play(() => {
+    (planner, _) = (planner_with_trips(), riding_from("ann", "Anand Vihar"))
+    kill()
+    start([])
+    expect holders(planner) == "ann - - - ann ann"
+    expect departures(offer_from(joined("bo"), "Anand Vihar").rides) == "07:30"
+  })
+}
+
+test "a day is refused whole if someone has taken a later ride in it" with scenarios {
+  play(() => {
+    (planner, bo) = (planner_with_trips(), joined("bo"))
+    stale = offer_from(bo, "Noida")
+    expect departures(stale.rides) == "07:10 08:40 10:30"
+    _ = riding_from("ann", "Anand Vihar")
+    expect bo.send(claiming(stale)) fails e
+      and e.message == "Nothing was claimed, because the 08:40 on route 502 has just been taken."
+    expect holders(planner) == "ann - - - ann ann"
+  })
+}
+
+test "of four surveyors who claim the same rides at once, just one gets a day" with scenarios {
+  play(() => {
+    planner = planner_with_trips()
+    crew = ["ann", "bo", "cy", "di"].map(name => joined(name))
+    offers = List.filled_by(4, i => offer_from(crew[i], ["Noida", "Anand Vihar"][i % 2]))
+    replies = tasks.map_index(4, i => crew[i].post_call(claiming(offers[i])))
+    expect replies.count(reply => reply.status() == 200) == 1
+    held = entries(planner).filter_map(entry => entry.surveyor)
+    expect held.size == 3 and Set.of(held).size == 1
+  })
+}
+
+test "a crash or a failing disk leaves a whole day or none, and a retry saves one" with scenarios {
+  set_time_limit(3m)
+  play(() => {
+    (planner, ann) = (planner_with_trips(), joined("ann"))
+    (call, same_call) =
+      (claiming(offer_from(ann, "Noida")), ann.with_header("idempotency-key", "1"))
+    _ = simulate(() => same_call.post_call(call))
+    expect holders(planner) is "- - - - - -" | "- ann - - ann ann"
+    same_call.send(call)
+    expect holders(planner) == "- ann - - ann ann"
+  })
+}
+
+test "a caller can't claim a broken, partial or empty chain of their own making" with scenarios {
+  play(() => {
+    (planner, ann) = (planner_with_trips(), joined("ann"))
+    offered = offer_from(ann, "Anand Vihar")
+    for forged in ["07:00 08:35", "07:00 10:30", "07:00 08:40", "07:00 07:00", "07:30", ""] {
+      rides = forged.words().list().map(clock => entry_at(planner, clock).trip)
+      expect ann.send(claiming(Offer { ..offered, rides })) fails e
+        and e.message.contains("nothing was claimed")
+    }
+
+    expect ann.send(claiming(offer_from(ann, "Kapashera"))) fails e
+      and e.message == "There are no rides to claim in those hours."
+    expect ann.send(claiming(offer_from(ann, "Noida", finish: "06:00"))) fails e
+      and e.message == bad_hours
+    expect holders(planner) == "- - - - - -"
+  })
+}
+
+test "a day is refused once its first bus has left" with scenarios {
+  play(() => {
+    (_, ann) = (planner_with_trips(), joined("ann"))
+    stale = offer_from(ann, "Anand Vihar")
+    wait_until("07:00")
+    expect ann.send(claiming(stale)) fails e and e.message.contains("has already left")
+    expect departures(offer_from(ann, "Anand Vihar").rides) == "07:30"
+  })
+}
+
+test "a day is refused if the planner has changed a ride or the changing time" with scenarios {
+  play(() => {
+    (planner, ann) = (planner_with_trips(), joined("ann"))
+    (before_edit, last) = (offer_from(ann, "Anand Vihar"), entry_at(planner, "10:30"))
+    diverted = Listing { ..last.listed, destination: "Narela" }
+    _ = planner.send(Server.trips.update(last.trip.id, Edit.of(last.listed, diverted)))
+    expect ann.send(claiming(before_edit)) fails e and e.message.contains("timetable has changed")
+
+    before_raise = offer_from(ann, "Anand Vihar")
+    _ = planner.send(Server.terminals.set_changing_minutes(Edit.of(10, 11)))
+    expect ann.send(claiming(before_raise)) fails e and e.message.contains("timetable has changed")
+    expect departures(offer_from(ann, "Anand Vihar").rides) == "07:00"
+  })
+}
+
+test "a second day has to leave time to change after the first" with scenarios {
+  play(() => {
+    (planner, ann) = (planner_with_trips(), riding_from("ann", "Anand Vihar"))
+    planner.send(Server.trips.add(tuesdays("729", "Kapashera", "12:09", "Mori Gate", "13:30")))
+    planner.send(Server.trips.add(tuesdays("729", "Kapashera", "12:10", "Mori Gate", "13:30")))
+    for terminal in ["Noida", "Kapashera"] {
+      expect ann.send(claiming(offer_from(ann, terminal))) fails e
+        and e.message.contains("already riding from 07:00 until 12:10")
+    }
+
+    ann.send(claiming(offer_from(ann, "Kapashera", begin: "12:10")))
+  })
+}
+
+test "a night shift goes on into the next date" with scenarios {
+  play(() => {
+    (planner, ann) = (planner_with_trips(), joined("ann"))
+    back = Listing { ..tuesdays("034", "Mehrauli", "00:45", "Noida", "01:45"), date: wednesday }
+    _ = planner.send(Server.trips.add_all([
+      tuesdays("034", "Noida", "23:30", "Mehrauli", "00:30"),
+      back,
+    ]))
+    expect departures(offer_from(ann, "Noida", begin: "22:00", finish: "02:00").rides)
+      == "23:30 00:45"
+  })
+}
+
+test "a claimed trip can't be edited or removed" with scenarios {
+  play(() => {
+    (planner, _) = (planner_with_trips(), riding_from("ann", "Anand Vihar"))
+    held = entry_at(planner, "08:40")
+    change = Edit.of(held.listed, Listing { ..held.listed, origin: "Noida" })
+    expect planner.send(Server.trips.update(held.trip.id, change)) fails e
+      and e.message.contains("A surveyor holds the 08:40")
+    expect planner.send(Server.trips.remove(Seen.of([
+      entry_at(planner, "07:30").trip,
+      held.trip,
+    ]))) fails e and e.message.contains("A surveyor holds the 08:40")
+    expect entries(planner).size == 6
+  })
+}
