@@ -1,8 +1,10 @@
-// Who may see and do what. An export that takes `Staff` is only for planners. Days say where a
-// person will be and when, so they're private, and an export can only read one through this file.
+// Who may see and do what. An export that takes `Staff` is only for planners. Days and reports say
+// where a person is and when, so they're private, and can only be read through this file.
 import calls
 import server/backend { Staff, User }
 import server/private_rows { Private }
+import ../share/chain { Trip }
+import ../share/report { Report }
 import ./day { Busy, Day }
 import ./roles { Role }
 import ./state { State }
@@ -28,12 +30,30 @@ pub fn open<T>(asking: Viewer, stored: Private<T>) -> read T? {
 pub data HeldDay { id: Text, surveyor_id: Text, day: Day }
 
 // Someone else's day gets the same answer as one that doesn't exist.
+const no_such_day = "That day has been given back, or isn't one of yours."
+
 pub fn held_day(db: State, asking: Viewer, id: Str) -> HeldDay {
   if db.days.get(id) is some(stored) and open(asking, stored) is some(found) {
     return HeldDay { id, surveyor_id: stored.owner, day: found }
   }
 
-  fail calls.not_found("That day isn't one of yours, or has been given back.")
+  fail calls.not_found(no_such_day)
+}
+
+pub fn own_day(db: State, asking: Viewer, id: Str) -> HeldDay {
+  held = held_day(db, asking, id)
+  if held.surveyor_id != asking.id { fail calls.not_found(no_such_day) }
+  held
+}
+
+pub fn own_ride(db: State, asking: Viewer, trip_id: Str) -> Trip {
+  if db.holder_of(trip_id) == asking.id and db.trips.get(trip_id) is some(trip) { return trip }
+  fail calls.not_found("That ride isn't one of yours.")
+}
+
+pub fn report_on(db: State, asking: Viewer, trip_id: Str) -> Report? {
+  stored = try db.reports.get(trip_id)
+  open(asking, stored)
 }
 
 pub fn own_days(db: State, asking: Viewer) -> List<HeldDay> {

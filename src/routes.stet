@@ -1,6 +1,7 @@
 // The server's routes.
 import server/backend
 import server/http
+import ./rides
 import ./planning
 import ./board
 import ./trips
@@ -25,6 +26,7 @@ pub fn add(edit router: backend.Router) {
   trips.add_routes(edit router)
   board.add_routes(edit router)
   planning.add_routes(edit router)
+  rides.add_routes(edit router)
   people.add_routes(edit router)
   reset.add_routes(edit router)
   backend.add_sign_out(edit router, database)

@@ -5,6 +5,7 @@ import server/members
 import server/private_rows { Private, Reader }
 import server/saved_state
 import server/store
+import ../share/report { Report }
 import ./day { Busy, Day, DayIndexes }
 import ./day_rules
 import ../share/chain { Trip }
@@ -44,6 +45,7 @@ pub type State {
   pub terminals: store.Table<Text, TerminalName, store.InMemory, TerminalIndexes> = store.Table(),
   pub trips: store.Table<Text, Trip, store.InMemory, TripIndexes> = store.Table(),
   pub days: store.Table<Text, Private<Day>, store.InMemory, DayIndexes> = store.Table(),
+  pub reports: store.Table<Text, Private<Report>> = store.Table(),  // by trip id
   pub changing_minutes: ChangingMinutes = 10,
 }
 
@@ -53,19 +55,30 @@ pub fn State.changing(self) -> Duration { 1m * @changing_minutes }
 
 pub fn State.is_claimed(self, trip_id: Str) -> Bool { @days.count_by(it => it.trip, trip_id) > 0 }
 
+pub fn State.holder_of(self, trip_id: Str) -> Text? {
+  (_, stored) = try @days.find(it => it.trip, trip_id)
+  stored.owner
+}
+
 pub fn State.is_open(self, trip: Trip, now: Moment) -> Bool {
   not trip.has_left(now) and not @is_claimed(trip.id)
 }
 
-// The time that each of a surveyor's days takes up, earliest first.
+// The time that each of a surveyor's days takes up, earliest first. Missed rides are left
+// out, so that someone who is stranded can plan again.
 pub fn State.busy_times(self, surveyor: Reader) -> List<Busy> {
   own = @days.all_with_key(it => it.surveyor, surveyor.owner).values()
   times = own.filter_map(stored => {
     held = try stored.read(surveyor)
-    Busy.riding(held.rides, held.changing)
+    Busy.riding(held.rides.filter(ride => not @was_missed(surveyor, ride.id)), held.changing)
   })
 
   times.sorted_by(busy => busy.starts)
+}
+
+fn State.was_missed(self, surveyor: Reader, trip_id: Str) -> Bool {
+  stored = @reports.get(trip_id) else return false
+  stored.read(surveyor)?.outcome is some(:missed(_))
 }
 
 pub const database = saved_state.Database<State>.new()
@@ -90,7 +103,7 @@ pub State is saved_state.Stored {
   // nothing is saved. state.tests breaks each one on purpose.
   fn rules(before: State, after: State, edit tx: saved_state.Tx) {
     // A new table won't compile until it's listed here. Give it a rule, or write `name: _`.
-    State { names, terminals, trips, days, changing_minutes } = after
+    State { names, terminals, trips, days, reports, changing_minutes } = after
     is_planner = tx.role >= Role.planner.rank()
 
     only_own_name = names.all_changes(before.names, (member_id, _, _) => member_id == tx.user_id)
@@ -129,6 +142,19 @@ pub State is saved_state.Stored {
         day_rules.are_apart(after.busy_times(private_rows.read_as(id)))
       },
     )
+      and reports.all_old_rows(before.reports, row => {
+        day_rules.are_apart(after.busy_times(private_rows.read_as(row.owner)))
+      })
+
     tx.guard_rule("nobody is due on two buses at once", one_bus_at_a_time)
+
+    only_own_reports = reports.all_changes(before.reports, (trip_id, _, new_row) => {
+      new_row?.owner == tx.user_id
+        and after.holder_of(trip_id) == tx.user_id
+        and trips.get(trip_id) is some(trip)
+        and trip.departs <= tx.now
+    })
+
+    tx.guard_rule("only its surveyor reports on a ride, once it has left", only_own_reports)
   }
 }

@@ -1,5 +1,6 @@
 // These tests break each rule in `State.rules` on purpose. The mutations never do, so nothing else
 // would notice if a rule were weakened or removed.
+import ./rides { counted, missed }
 import ../share/chain { free_at, trip }
 import ../share/delhi { tuesday_at }
 
@@ -26,6 +27,7 @@ fn is_allowed(user_id: Str, role: Int = 0, make_edit: fn(edit State)) -> Bool {
   }
 
   before.days.insert("anns", day_of("ann", [outward, back]))
+  before.reports.insert(outward.id, Private("ann", counted(5)))
   var after = copy before, tx = saved_state.fake_tx(user_id, tuesday_at("07:30"), role)
   make_edit(edit after)
   saved_state.run_rules(before, after, edit tx)
@@ -87,4 +89,16 @@ test "the store itself won't have a trip in two days" {
   current.days.insert("anns", day_of("ann", [outward, back, evening]))
   expect current.days.has_conflict("bos", day_of("bo", [dawn, back]))
   expect not current.days.has_conflict("bos", day_of("bo", [dawn]))
+}
+
+test "only its surveyor reports on a ride, once it has left" {
+  expect is_allowed("ann", current => current.reports.put(outward.id, Private("ann", counted(9))))
+  expect not is_allowed("ann", current => current.reports.put(back.id, Private("ann", missed)))
+  expect not is_allowed("ann", current => current.reports.remove(outward.id))
+  forged = Private(each("ann", "bo"), missed)
+  expect not is_allowed(
+    "bo",
+    Role.planner.rank(),
+    current => current.reports.put(outward.id, forged),
+  )
 }

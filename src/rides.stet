@@ -1,0 +1,136 @@
+// Days that have been claimed: reading them, reporting on their rides and giving rides back.
+import calls { Edit, Seen }
+import time { Date }
+import server/backend { Now, Staff, Tx, User }
+import server/private_rows { Private }
+import ../share/delhi
+import ../share/report { Report, Status }
+import ../share/shown_trip { ShownTrip }
+import ./access { HeldDay, Viewer }
+import ./account
+import ./day { Day }
+import ./state { State }
+import ./timetable
+
+pub type Explanation = Text
+  where not it.is_blank() and it.char_count() <= 300, "Say why, in up to 300 characters."
+
+// `is_tight` says that the change before it is shorter than the planner now asks for.
+pub data Ride { trip: ShownTrip, status: Status, report: Report?, is_tight: Bool }
+
+pub data ShownDay {
+  key id: Text,
+  surveyor: Text,
+  date: Date,
+  rides: List<Ride>,
+  planner_note: Text?,
+}
+
+// `current` has the days from today on, and any with a report still due, earliest first. `past` has
+// the rest, newest first.
+pub data OwnDays { current: List<ShownDay> = [], past: List<ShownDay> = [] }
+
+export query mine(user: User, db: State, now: Now) -> OwnDays {
+  viewer = access.viewer(user)
+  var own = OwnDays {}
+  for held in access.own_days(db, viewer).sorted_by(it => it.day.begins()) {
+    described = describe(db, viewer, held, now)
+    is_unfinished = described.rides.any(ride => ride.report is none)
+    is_current = is_unfinished or described.date >= delhi.date(now)
+    if is_current { own.current.push(described) } else { own.past.push(described) }
+  }
+
+  own.past.reverse()
+  own
+}
+
+// allow(mass-assignment): every field of a report is the surveyor's to set.
+export mutation save_report(
+  user: User,
+  edit db: State,
+  edit tx: Tx,
+  trip_id: Text,
+  change: Edit<Report?>,
+) -> Report? {
+  viewer = access.viewer(user)
+  if not access.own_ride(db, viewer, trip_id).has_left(tx.now) {
+    fail calls.invalid("That bus hasn't left yet. If you can't make it, give the ride back.")
+  }
+
+  written = change.over(access.report_on(db, viewer, trip_id))
+    else fail calls.invalid("Enter a count, or mark the ride missed.")
+  db.reports.put(trip_id, Private(tx.user_id, written))
+
+  // A missed ride frees its time, which another day may have taken since.
+  times = access.busy_times(db, viewer)
+  if times.any(busy => times.count(other => other.overlaps(busy)) > 1) {
+    fail calls.invalid("You've claimed another ride at that time, so this one has to stay missed.")
+  }
+
+  written
+}
+
+// `seen` is the rides to give back, which have to be the last ones of the day.
+export mutation give_back(
+  user: User,
+  edit db: State,
+  edit tx: Tx,
+  day_id: Text,
+  seen: Seen<List<ShownTrip>>,
+) {
+  held = access.own_day(db, access.viewer(user), day_id)
+  shorter = without(db, held.day, seen, tx.now)
+  if shorter.rides.is_empty() {
+    db.days.remove(day_id)
+  } else {
+    db.days.put(day_id, Private(held.surveyor_id, shorter))
+  }
+}
+
+// The day stays even if it has no rides left, so that its surveyor can read why.
+export mutation take_back(
+  staff: Staff,
+  edit db: State,
+  edit tx: Tx,
+  day_id: Text,
+  seen: Seen<List<ShownTrip>>,
+  why: Explanation,
+) {
+  held = access.held_day(db, access.planner(staff), day_id)
+  shorter = without(db, held.day, seen, tx.now)
+  db.days.put(day_id, Private(held.surveyor_id, Day { ..shorter, planner_note: why }))
+}
+
+fn without(db: State, whole: Day, seen: Seen<List<ShownTrip>>, now: Moment) -> Day {
+  if seen.value.is_empty() { fail calls.invalid("Choose a ride to give back.") }
+  kept = max(0, whole.rides.size - seen.value.size)
+  seen.check_unchanged(timetable.all_shown(db, whole.rides[kept..]))
+  if whole.rides[kept..].any(ride => ride.has_left(now)) {
+    fail calls.invalid(
+      "That bus has already left, so its ride needs a count or to be marked missed."
+    )
+  }
+
+  Day { ..whole, rides: whole.rides[..kept] }
+}
+
+pub fn describe(db: State, viewer: Viewer, held: HeldDay, now: Moment) -> ShownDay {
+  var rides = List<Ride>()
+  for i, trip in held.day.rides {
+    written = access.report_on(db, viewer, trip.id)
+    rides.push(Ride {
+      trip: timetable.shown(db, trip),
+      status: report.status(written?.outcome, is_claimed: true, has_left: trip.has_left(now)),
+      report: written,
+      is_tight: i > 0 and trip.departs < held.day.rides[i - 1].arrives + db.changing(),
+    })
+  }
+
+  ShownDay {
+    id: held.id,
+    surveyor: account.name_of(db, held.surveyor_id),
+    date: delhi.date(held.day.begins()),
+    rides,
+    planner_note: held.day.planner_note,
+  }
+}

@@ -1,0 +1,106 @@
+import calls { ExportCall }
+import server/scenarios { TestClient, wait }
+import ../share/report { Count, Passengers }
+import ./account { joined }
+import ./main { play }
+import ./planning { claiming, departures, holders, offer_from, riding_from, wait_until }
+import ./trips { planner_with_trips }
+import ./terminals
+
+pub const missed = Report { outcome: :missed(:could_not_board) }
+
+pub fn counted(boarded: Passengers) -> Report { Report { outcome: :counted(Count { boarded }) } }
+
+pub fn first_day(surveyor: TestClient) -> ShownDay {
+  copy surveyor.send(Server.rides.mine()).current[0]
+}
+
+pub fn reporting(ride: Ride, written: Report?) -> ExportCall<Report?> {
+  Server.rides.save_report(ride.trip.id, Edit.of(ride.report, written))
+}
+
+pub fn send_report(surveyor: TestClient, position: Int, written: Report) {
+  _ = surveyor.send(reporting(first_day(surveyor).rides[position], written))
+}
+
+pub fn onward(held: ShownDay, position: Int) -> Seen<List<ShownTrip>> {
+  Seen.of(held.rides[position..].map(ride => ride.trip))
+}
+
+test "a ride is reported once it has left, and can be corrected but not cleared" with scenarios {
+  play(() => {
+    (_, ann) = (planner_with_trips(), riding_from("ann", "Anand Vihar"))
+    stale = copy first_day(ann).rides[0]
+    expect ann.send(reporting(stale, missed)) fails e and e.message.contains("hasn't left yet")
+    wait_until("07:00")
+    send_report(ann, 0, counted(80))
+    expect ann.send(reporting(stale, missed)) fails e and e.code == "changed_elsewhere"
+    expect ann.send(reporting(first_day(ann).rides[0], none)) fails e and e.kind is :invalid
+    send_report(ann, 0, counted(88))
+    expect first_day(ann).rides.map(ride => ride.report) == [some(counted(88)), none, none]
+  })
+}
+
+test "nobody else reports on a ride or gives it back, not even a planner" with scenarios {
+  play(() => {
+    (planner, ann, bo) = (planner_with_trips(), riding_from("ann", "Anand Vihar"), joined("bo"))
+    wait_until("08:00")
+    held = first_day(ann)
+    expect bo.send(Server.rides.take_back(held.id, onward(held, 1), "Mine")) fails e
+      and e.kind is :forbidden
+    for other in [planner, bo] {
+      expect other.send(reporting(held.rides[0], missed)) fails e and e.kind is :not_found
+      expect other.send(Server.rides.give_back(held.id, onward(held, 1))) fails e
+        and e.kind is :not_found
+      expect other.send(Server.rides.mine()) == OwnDays {}
+    }
+  })
+}
+
+test "only the end of a day can be given back, and only before it leaves" with scenarios {
+  play(() => {
+    (planner, ann) = (planner_with_trips(), riding_from("ann", "Anand Vihar"))
+    held = first_day(ann)
+    expect ann.send(Server.rides.give_back(held.id, Seen.of([held.rides[1].trip]))) fails e
+      and e.code == "changed_elsewhere"
+    wait_until("07:00")
+    expect ann.send(Server.rides.give_back(held.id, onward(held, 0))) fails e
+      and e.message.contains("already left")
+    ann.send(Server.rides.give_back(held.id, onward(held, 1)))
+    _ = riding_from("bo", "Noida")
+    expect planner.send(Server.rides.take_back(held.id, onward(held, 2), "Late")) fails e
+      and e.code == "changed_elsewhere"
+    expect holders(planner) == "ann bo - - bo bo"
+  })
+}
+
+test "a stranded surveyor plans again, and can't then count the bus they missed" with scenarios {
+  play(() => {
+    (_, ann) = (planner_with_trips(), riding_from("ann", "Anand Vihar"))
+    wait_until("07:05")
+    send_report(ann, 0, missed)
+    ann.send(Server.rides.give_back(first_day(ann).id, onward(first_day(ann), 1)))
+    again = offer_from(ann, "Anand Vihar")
+    expect departures(again.rides) == "07:30"
+    ann.send(claiming(again))
+    expect send_report(ann, 0, counted(5)) fails e and e.message.contains("has to stay missed")
+  })
+}
+
+test "a longer changing time flags a claimed day's short changes, and keeps it" with scenarios {
+  play(() => {
+    (planner, ann) = (planner_with_trips(), riding_from("ann", "Anand Vihar"))
+    _ = planner.send(Server.terminals.set_changing_minutes(Edit.of(10, 30)))
+    expect first_day(ann).rides.map(ride => ride.is_tight) == [false, true, false]
+  })
+}
+
+test "yesterday's rides stay in view until each has a report" with scenarios {
+  play(() => {
+    (_, ann) = (planner_with_trips(), riding_from("ann", "Mori Gate"))
+    wait(34h)
+    send_report(ann, 0, counted(0))
+    own = ann.send(Server.rides.mine())
+    expect (own.current.size, own.past.size) == (0, 1)
+  })
+}
