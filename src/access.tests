@@ -1,9 +1,16 @@
+import calls { Edit, Seen }
 import server/access_test { Customer }
-import server/scenarios { anonymous }
+import server/scenarios { TestClient, anonymous, wait }
 import server/two_worlds
+import ../share/delhi { monday, oclock }
+import ../share/listing { Listing, TerminalName }
+import ./planning { claiming, offer_from, riding_from, wait_until }
+import ./rides { counted, first_day, missed, onward, reporting }
+import ./trips { entries, planner_with_trips, tuesdays }
 import ./account { joined, signed_in }
 import ./main { play }
 import ./people { invited }
+import ./terminals
 
 // This fails if a user can see or change what's another's, or use what's only for staff. It finds
 // each export by itself. If the app is meant to share
@@ -14,26 +21,75 @@ test "each route keeps users apart" with scenarios {
     :shared("/_calls/account/join"),
     :shared("/_calls/reset/*"),
     :shared("/_calls/terminals/list"),
+    :shared("/_calls/timetable/week"),
+    :shared("/_calls/planning/*"),  // Every surveyor chooses from the same unclaimed trips.
   ])
 }
 
-// The test above lets a `:shared` route send anything. This one plays a scene twice, changing only
-// a secret, and fails if any route then sends an outsider something different. Copy it for each
-// thing that your app hides, such as a private title or a bid.
+// The test above lets a `:shared` route send anything. Each of these plays a scene twice, changing
+// only a secret, and fails if any route then sends an outsider something different.
 test "only planners can tell what a surveyor's email address is" with scenarios {
   set_time_limit(5m)
   two_worlds.run(play, worlds => {
-    (admin, (bo, _)) = (signed_in("admin"), invited("bo"))
+    (admin, (bo, _)) = (planner_with_trips(), invited("bo"))
     _ = worlds.secretly_either(
       owner: admin,
       outsiders: [bo, anonymous()],
       () => admin.post_call(Server.people.invite("Ann", "ann@example.com", :surveyor)),
       () => admin.post_call(Server.people.invite("Ann", "amy@example.com", :surveyor)),
     )
+    pry(bo, admin)
   })
 }
 
+test "a surveyor can't tell who holds a trip" with scenarios {
+  set_time_limit(5m)
+  two_worlds.run(play, worlds => {
+    (planner, ann, bo, cy) = (planner_with_trips(), joined("ann"), joined("bo"), joined("cy"))
+    call = claiming(offer_from(ann, "Noida"))
+    _ = worlds.secretly_either(
+      owner: planner,
+      outsiders: [cy],
+      () => ann.post_call(call),
+      () => bo.post_call(call),
+    )
+    _ = cy.post_call(call)
+    pry(cy, planner)
+  })
+}
+
+test "a surveyor can't tell what another has reported" with scenarios {
+  set_time_limit(5m)
+  two_worlds.run(play, worlds => {
+    (planner, ann, bo) = (planner_with_trips(), riding_from("ann", "Anand Vihar"), joined("bo"))
+    wait_until("07:05")
+    ride = copy first_day(ann).rides[0]
+    _ = worlds.secretly_either(
+      owner: ann,
+      outsiders: [bo],
+      () => ann.post_call(reporting(ride, counted(70))),
+      () => ann.post_call(reporting(ride, missed)),
+    )
+    _ = bo.post_call(reporting(ride, missed))
+    pry(bo, planner)
+  })
+}
+
+// Sends the calls for which two_worlds can't make up arguments.
+fn pry(outsider: TestClient, planner: TestClient) {
+  first = copy entries(planner)[0]
+  _ = outsider.post_call(claiming(offer_from(outsider, "Anand Vihar")))
+  _ = outsider.post_call(Server.trips.add(first.listed))
+  _ = outsider.post_call(Server.trips.add_all([first.listed]))
+  _ = outsider.post_call(Server.trips.update(first.trip.id, Edit.of(first.listed, first.listed)))
+}
+
 // List what a lower role may use after `except`, so that a route that's added later is refused too.
+const only_for_planners = """
+  /_calls/people/* /_calls/trips/* /_calls/board/* /_calls/terminals/* /_calls/rides/take_back
+  except /_calls/terminals/list /_calls/terminals/changing_minutes
+  """
+
 const only_for_admins = """
   /_calls/people/* except /_calls/people/list /_calls/people/invite /_calls/people/withdraw
   /_calls/people/set_disabled
@@ -46,16 +102,42 @@ fn set_up_users(name: Str) -> Customer {
   expect signed_out.post("/_calls/sign_out", "").status() == 204
   ((clerk, _), (leaver, leaver_id)) =
     (invited("clerk-{name}", :planner), invited("left-{name}", :planner))
+  set_up_work(admin, user)
+  set_up_work(admin, leaver)
   Customer {
     people: [user],
     staff: [copy admin, copy clerk],  // They may see every user's data.
-    staff_only: [
-      "/_calls/people/*",
-      "/_calls/trips/*",
-      "/_calls/board/*",
-      "/_calls/terminals/* except /_calls/terminals/list /_calls/terminals/changing_minutes",
-    ],
+    staff_only: [only_for_planners],
     refused: [(signed_out, "/_calls/account/me"), (clerk, only_for_admins)],
     leavers: [(leaver, admin.new_call(Server.people.set_disabled(leaver_id, true)))],
   }
+}
+
+// Leaves a surveyor with one ride reported and two to come, out of the five that they claimed.
+fn set_up_work(planner: TestClient, surveyor: TestClient) {
+  soon = Clock.now() + 2m
+  depot = TerminalName.of("Depot {delhi.clock(soon)}") else panic("that's short enough")
+  laps = List.filled_by(5, lap => Listing {
+    route: "RING",
+    date: monday,
+    origin: depot,
+    departs: delhi.time_of_day(soon + 1h * lap),
+    destination: depot,
+    arrives: delhi.time_of_day(soon + 1h * lap + 30m),
+  })
+
+  planner.send(Server.trips.add(laps[0]))
+  _ = planner.send(Server.trips.add_all(laps + [tuesdays("1", depot, "09:00", depot, "10:00")]))
+  spare = copy entries(planner)[0]
+  _ = planner.send(Server.trips.update(spare.trip.id, Edit.of(spare.listed, spare.listed)))
+
+  id = planner.send(Server.terminals.list()).filter(it => it.name == depot)[0].id
+  surveyor.send(
+    claiming(surveyor.send(Server.planning.offer(id, monday, oclock("14:00"), oclock("23:00"))))
+  )
+  held = first_day(surveyor)
+  surveyor.send(Server.rides.give_back(held.id, onward(held, 4)))
+  planner.send(Server.rides.take_back(held.id, onward(first_day(surveyor), 3), "Sorry"))
+  wait(2m)
+  _ = surveyor.send(reporting(held.rides[0], counted(40)))
 }

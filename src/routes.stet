@@ -1,6 +1,7 @@
 // The server's routes.
 import server/backend
 import server/http
+import ./timetable
 import ./rides
 import ./planning
 import ./board
@@ -27,6 +28,7 @@ pub fn add(edit router: backend.Router) {
   board.add_routes(edit router)
   planning.add_routes(edit router)
   rides.add_routes(edit router)
+  timetable.add_routes(edit router)
   people.add_routes(edit router)
   reset.add_routes(edit router)
   backend.add_sign_out(edit router, database)

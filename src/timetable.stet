@@ -1,10 +1,29 @@
 // Reading the timetable, which every member may do.
 import time { Date }
+import server/backend { Now, User }
 import ../share/shown_trip { ShownTrip }
 import ../share/chain { Trip }
 import ../share/delhi
 import ./state { State }
 import ./terminals
+
+pub data CalendarDay { key date: Date, is_today: Bool, trip_count: Int, open_count: Int }
+
+// Seven dates that include `date`. Weeks are counted from yesterday, so that choosing another of
+// the seven doesn't move them.
+export query week(_: User, db: State, now: Now, date: Date) -> List<CalendarDay> {
+  today = delhi.date(now)
+  position = (time.days_between(today, date) + 1).floor_mod(7)
+  var days = List<CalendarDay>()
+  for i in 0..7 {
+    day = date.plus_days(i - position) else continue
+    trips = leaving_on(db, day)
+    open_count = trips.count(trip => db.is_open(trip, now))
+    days.push(CalendarDay { date: day, is_today: day == today, trip_count: trips.size, open_count })
+  }
+
+  days
+}
 
 pub fn shown(db: State, trip: Trip) -> ShownTrip {
   ShownTrip {

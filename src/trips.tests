@@ -2,7 +2,8 @@
 import server/scenarios { TestClient }
 import ../share/delhi { monday, oclock, tuesday, tuesday_at, wednesday }
 import ./account { signed_in }
-import ./board { Entry }
+import ../share/entry { Entry }
+import ./board
 import ./main { play }
 
 pub fn tuesdays(route: Str, origin: Str, departs: Str, destination: Str, arrives: Str) -> Listing {
