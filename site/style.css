@@ -5,6 +5,27 @@
 
 :root { --board: #14202e; --board-light: #ffc53d }
 
+.is-counted { --ink: var(--success); --soft: var(--success-soft); --mark: var(--success-mark) }
+.is-claimed, .is-awaited { --ink: var(--primary-text); --soft: var(--selected); --mark: var(--ring) }
+.is-unclaimed { --ink: var(--warning); --soft: var(--warning-soft); --mark: var(--warning-mark) }
+.is-missed, .is-unridden { --ink: var(--destructive); --soft: var(--destructive-soft); --mark: var(--destructive) }
+.toned { color: var(--ink); background: var(--soft) }
+
+.route-sign {
+  display: inline-block;
+  min-width: 3.2em;
+  padding: 0.1em 0.5em;
+  border-radius: 0.3em;
+  background: var(--board);
+  color: var(--board-light);
+  font-weight: 700;
+  letter-spacing: 0.04em;
+  text-align: center;
+  white-space: nowrap;
+  print-color-adjust: exact;
+}
+
+.trip-fields { display: grid; grid-template-columns: minmax(0, 1fr) 9.5rem; gap: 1rem }
 .short-form { max-width: 32rem }
 
 .porch { display: grid; grid-template-columns: 1fr 1fr; min-height: 100dvh }
