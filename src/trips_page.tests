@@ -64,3 +64,20 @@ test "the table and its spreadsheet have each trip's surveyor and count" with sc
     expect sheet.contains("2027-03-02,534,Anand Vihar,07:00,Mehrauli,08:30,Counted,ann,84,,,")
   })
 }
+
+test "an import names new terminals, and waits for a bad line to be mended"
+    with scenarios, test_tabs {
+  play(() => {
+    tab = planner_with_trips().open_tab("/trips?date=2027-03-02")
+    tab.click("Import")
+    good = "34, noida, 7:10, Mehrauli, 8:28\n120, Mori Gate, 13:00, Narela, 14:30"
+    tab.type("Timetable", "{good}\n120, Narela, soon, Mori Gate, 16:00")
+    tab.click("Import trips")
+    expect tab.is_visible("Line 3: “soon” isn't a time such as 17:05.")
+    tab.type("Timetable", good)
+    expect tab.is_visible("2 trips to import. New terminals: Narela.")
+    tab.click("Import trips")
+    expect tab.is_visible("Added 1 trip. Skipped 1 already listed.")
+    expect tab.count(css("tbody tr")) == 7
+  })
+}

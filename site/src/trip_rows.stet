@@ -50,7 +50,8 @@ pub fn Row.of(entry: Entry) -> Row {
 
 pub fn download(date: Date, rows: [Row]) {
   // A spreadsheet should read the times as times, and leave a route such as 0543 alone.
-  var sheet = csv.Writer.for_people(',', [:words, :general, :codes, :words, :general, :words, :general])
+  var sheet =
+    csv.Writer.for_people(',', [:words, :general, :codes, :words, :general, :words, :general])
   sheet.write_header<Row>()
   for row in rows { sheet.write_record(row) }
 

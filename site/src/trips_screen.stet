@@ -4,6 +4,7 @@ import icons { Icon }
 import time { Date }
 import extra/data_table { DataTable }
 import widgets/dialog
+import ./import_dialog { ImportDialog }
 import ../../share/delhi
 import ../../share/entry { Entry }
 import ../../src/board
@@ -17,6 +18,7 @@ import ./week_strip { WeekStrip }
 view TripsScreen(edit date: Date? = none) at "/trips" in Shell {
   live shown = await Server.board.trips_on(@date)
   var is_adding = false
+  var is_importing = false
 
   <title>"Trips"</title>
   <header>
@@ -24,12 +26,16 @@ view TripsScreen(edit date: Date? = none) at "/trips" in Shell {
       <h1>"Trips"</h1>
       <p>"The trips that need a passenger count on {delhi.date_label(@shown.date)}."</p>
     </hgroup>
+    <button on.click={@is_importing = true}><Icon name={icons.clipboard_paste}/>"Import"</button>
     <button class="primary" on.click={@is_adding = true}>
       <Icon name={icons.plus}/>"Add a trip"
     </button>
   </header>
   <WeekStrip date={@shown.date} on.choose={@date = value}/>
   <TripTable key={@shown.date} date={@shown.date} entries={@shown.entries}/>
+  if @is_importing {
+    <ImportDialog date={@shown.date} on.close={@is_importing = false}/>
+  }
   if @is_adding {
     <NewTrip
       date={@shown.date}
