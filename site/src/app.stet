@@ -2,6 +2,7 @@
 // import that file here.
 import calls { CallError }
 import site
+import ./plan_screen
 import ./trips_screen
 import ./layout { Porch }
 import ./account_screen

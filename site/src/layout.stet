@@ -53,6 +53,8 @@ pub view Shell(children: view()) in Layout {
       <nav>
         if @me.is_planner {
           <NavLink to="/trips"><Icon name={icons.list}/>"Trips"</NavLink>
+        } else {
+          <NavLink to="/plan"><Icon name={icons.route}/>"Plan a day"</NavLink>
         }
       </nav>
       <AccountMenu me={@me}/>
@@ -81,6 +83,7 @@ view AccountMenu(me: Me) {
       }
       if me.is_planner {
         <menus.MenuLink href="/people">"People"</menus.MenuLink>
+        <menus.MenuLink href="/plan">"Plan a day"</menus.MenuLink>
       }
       <menus.MenuLink href="/account">"Your account"</menus.MenuLink>
       <menus.MenuItem on.click={Server.sign_out("/")}>"Sign out"</menus.MenuItem>

@@ -1,0 +1,118 @@
+// Where a surveyor says where and when they can work, and claims the day that's built for them.
+import calls
+import router
+import time { Date, TimeOfDay }
+import widgets/toasts
+import ../../share/delhi
+import ../../src/planning { Offer, Start }
+import ../../src/terminals
+import ./itinerary { Itinerary, day_summary }
+import ./layout { Field, Shell }
+import ./week_strip { WeekStrip }
+
+const usual_begin = TimeOfDay { hour: 7, minute: 0, second: 0, ms: 0 }
+const usual_finish = TimeOfDay { hour: 16, minute: 0, second: 0, ms: 0 }
+
+view PlanScreen(
+  edit terminal: Text = "",
+  edit date: Date? = none,
+  edit begin: TimeOfDay = usual_begin,
+  edit finish: TimeOfDay = usual_finish,
+) at "/plan" in Shell {
+  live known = await Server.terminals.list()
+  live minutes = await Server.terminals.changing_minutes()
+  live offer = await Server.planning.offer(@terminal, @date, @begin, @finish)
+
+  <title>"Plan a day"</title>
+  <hgroup>
+    <h1>"Plan a day"</h1>
+    <p>"Each ride leaves from where the last one ends, with at least {@minutes} min to change."</p>
+  </hgroup>
+  <WeekStrip date={@offer.shift.date} on.choose={@date = value}/>
+  <div class="shift">
+    <label>
+      "I can start at"
+      <select value={edit @terminal}>
+        <option value="">"Choose a terminal"</option>
+        for choice in @known { <option value={choice.id}>{choice.name}</option> }
+      </select>
+    </label>
+    <Field label="Ready from" type="time" value={edit @begin}/>
+    <Field label="Must finish by" type="time" value={edit @finish}/>
+  </div>
+  <div class="plan">
+    <article class="card stack" aria-label="Your day">
+      if @offer.rides.is_empty() {
+        <p class="empty">{why_no_rides(@offer)}</p>
+      } else {
+        shift = @offer.shift
+        <OfferedDay
+          key="{shift.terminal} {shift.date} {shift.begin} {shift.finish}"
+          offer={@offer}
+        />
+      }
+      if @offer.too_late is some(trip) {
+        <div class="overtime">
+          <p>"If you can stay until {delhi.clock(trip.arrives)}, there's {trip.label()}."</p>
+          <button class="small" on.click={@finish = delhi.time_of_day(trip.arrives)}>
+            "Finish later"
+          </button>
+        </div>
+      }
+    </article>
+    if not @offer.starts.is_empty() { <Starts offer={@offer} on.choose={@terminal = value}/> }
+  </div>
+}
+
+view OfferedDay(offer: Offer) {
+  live decision = calls.deciding_on(offer.rides)
+
+  <hgroup>
+    <h2>{day_summary(offer.shift.date, offer.rides)}</h2>
+    <p>"{delhi.date_label(offer.shift.date)}. These are open to everyone until you claim them."</p>
+  </hgroup>
+  <Itinerary trips={offer.rides}/>
+  if offer.refusal is some(reason) {
+    <p class="alert warning">{reason}</p>
+  } else {
+    <button
+      class="primary claim"
+      on.click={
+        await Server.planning.claim_day(offer.shift, @decision.seen)
+        toasts.show("The day is yours.", kind: :success)
+        router.push("/rides")
+      }
+    >
+      "Claim this day"
+    </button>
+  }
+}
+
+view Starts(offer: Offer, on.choose: Text) {
+  <aside class="starts">
+    <h2>"Where you could start"</h2>
+    for start in offer.starts {
+      <button
+        class="plain"
+        aria-pressed={start.id == offer.shift.terminal}
+        on.click={on.choose(start.id)}
+      >
+        <strong>{start.name}</strong>
+        <small>{day_summary(offer.shift.date, start.rides)}</small>
+      </button>
+    }
+  </aside>
+}
+
+fn why_no_rides(offer: Offer) -> Text {
+  if offer.refusal is some(reason) { return reason }
+  if offer.starts.is_empty() {
+    return "No unclaimed trip fits those hours. Try other hours, or another date."
+  }
+
+  if offer.shift.terminal == "" {
+    return "Choose where you can start, and your day will appear here."
+  }
+
+  "No unclaimed trip from there fits those hours, but some from other terminals do."
+}
