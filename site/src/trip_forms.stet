@@ -91,6 +91,7 @@ pub view CopyDialog(date: Date, listings: List<Listing>, on.close) {
 
   <dialog.Dialog aria-label="Copy to another date" on.close={on.close()}>
     <h2>"List {listings.size.with_noun("trip", "trips")} on another date"</h2>
+    // allow(unchecked-edit): the date is only a suggestion, and copying replaces nothing.
     <form
       on.submit={
         await copy_trips(form)

@@ -1,5 +1,5 @@
 // The planner's table of one date's trips.
-import calls { Seen }
+import calls
 import icons { Icon }
 import time { Date }
 import extra/data_table { DataTable }
@@ -69,22 +69,15 @@ view TripTable(date: Date, entries: List<Entry>) {
   var editing_id = ""
   var is_copying = false
 
-  action remove_selected() {
-    skip if running
-
-    seen = @selected.map(entry => entry.trip)
-    question = "Remove {seen.size.with_noun("trip", "trips")}?"
-    if await dialog.confirm(question, accept: "Remove", is_destructive: true) {
-      await Server.trips.remove(Seen.of(seen))
-      @table.clear_selection()
-    }
-  }
-
   <DataTable table={@table} label="Trips" empty="No trips are listed for this date yet.">
     view buttons() {
       if not @selected.is_empty() {
         <button on.click={@is_copying = true}>"Copy selected"</button>
-        <button class="danger" on.click={remove_selected()}>"Remove selected"</button>
+        <RemoveButton
+          key={@selected.map(entry => entry.trip.id).join(" ")}
+          chosen={@selected}
+          on.removed={@table.clear_selection()}
+        />
       }
       <button class="ghost" on.click={trip_rows.download(date, @table.matching_rows())}>
         <Icon name={icons.download}/>
@@ -119,4 +112,21 @@ view EditButton(entry: Entry, on.click) {
       <Icon name={icons.pencil}/>
     </button>
   }
+}
+
+view RemoveButton(chosen: List<Entry>, on.removed) {
+  live decision = calls.deciding_on(chosen.map(entry => entry.trip))
+  live question = "Remove {chosen.size.with_noun("trip", "trips")}?"
+
+  <button
+    class="danger"
+    on.click={
+      if await dialog.confirm(@question, accept: "Remove", is_destructive: true) {
+        await Server.trips.remove(@decision.seen)
+        await on.removed()
+      }
+    }
+  >
+    "Remove selected"
+  </button>
 }
