@@ -2,6 +2,7 @@
 // import that file here.
 import calls { CallError }
 import site
+import ./gaps_screen
 import ./plan_screen
 import ./trips_screen
 import ./layout { Porch }

@@ -52,6 +52,7 @@ pub view Shell(children: view()) in Layout {
       <a class="brand" href="/"><Icon name={icons.bus_front}/>"Survey Rides"</a>
       <nav>
         if @me.is_planner {
+          <NavLink to="/gaps"><Icon name={icons.chart_gantt}/>"Gaps"</NavLink>
           <NavLink to="/trips"><Icon name={icons.list}/>"Trips"</NavLink>
         } else {
           <NavLink to="/plan"><Icon name={icons.route}/>"Plan a day"</NavLink>

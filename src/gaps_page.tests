@@ -1,0 +1,59 @@
+import test_tabs { css, wait }
+import server/scenarios
+import ./main { play }
+import ./planning { riding_from, wait_until }
+import ./rides { counted, missed, send_report }
+import ./trips { planner_with_trips, tuesdays }
+import ./trips_page { lines }
+
+test "the planner sees each route's gaps, and lists the lost trips again"
+    with scenarios, test_tabs {
+  play(() => {
+    planner = planner_with_trips()
+    (ann, bo) = (riding_from("ann", "Anand Vihar"), riding_from("bo", "Noida"))
+    planner.send(Server.trips.add(tuesdays("534", "Anand Vihar", "15:30", "Mehrauli", "16:50")))
+    wait_until("11:00")
+    send_report(ann, 0, counted(984))
+    send_report(ann, 1, missed)
+    send_report(bo, 0, counted(40))
+
+    tab = planner.open_tab("/gaps")
+    expect lines(tab, ".stats dd") == [
+      "1",
+      "of 7 trips",
+      "3",
+      "missed, or left unclaimed",
+      "1",
+      "1 count due",
+      "2",
+      "1,024 boarded",
+    ]
+    expect lines(tab, ".route-sign") == ["534", "502", "34", "729"]
+    expect lines(tab, ".gap-count") == ["3 gaps in 4", "1 gap in 1", "No gaps", "No gaps"]
+    tab.click(css(".route-sign", text: "502"))
+    expect tab.is_visible("ann: Couldn't get on")
+
+    // The timeline covers ten hours, and the 07:30 needs a lane of its own.
+    expect lines(tab, ".axis span").join(" ") == "07 08 09 10 11 12 13 14 15 16"
+    expect lines(tab, ".bar") == ["984", "08:35", "15:30", "07:30", "ann", "40", "ann"]
+    position = tab.attribute(css(".bar.is-awaited"), "style") else ""
+    expect position.contains("left: 35%") and position.contains("width: 15%")
+
+    tab.click("List 3 lost trips again")
+    tab.click("Copy trips")
+    expect lines(tab, ".dates small")[1..3] == ["1 of 7 open", "3 of 3 open"]
+  })
+}
+
+test "a screen that's left open sees a bus leave" with scenarios, test_tabs {
+  play(() => {
+    planner = planner_with_trips()
+    wait_until("06:59")
+    tab = planner.open_tab("/gaps")
+    expect tab.count(css(".bar.is-unridden")) == 0
+    wait(2m)
+    expect lines(tab, ".bar.is-unridden") == ["07:00"]
+    tab.click("A week later")
+    expect tab.is_visible("No trips are listed for this date yet.")
+  })
+}
