@@ -2,6 +2,7 @@
 // import that file here.
 import calls { CallError }
 import site
+import ./rides_screen
 import ./gaps_screen
 import ./plan_screen
 import ./trips_screen

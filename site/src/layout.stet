@@ -1,5 +1,6 @@
 // What the screens share.
 import avatar { Avatar }
+import drafts
 import icons { Icon }
 import router
 import widgets/dialog
@@ -56,11 +57,12 @@ pub view Shell(children: view()) in Layout {
           <NavLink to="/trips"><Icon name={icons.list}/>"Trips"</NavLink>
         } else {
           <NavLink to="/plan"><Icon name={icons.route}/>"Plan a day"</NavLink>
+          <NavLink to="/rides"><Icon name={icons.clipboard_list}/>"My rides"</NavLink>
         }
       </nav>
       <AccountMenu me={@me}/>
     </header>
-    <main class="flow">children()</main>
+    <main class="flow">children()<drafts.UnsavedDrafts/></main>
   </div>
   <dialog.ConfirmDialog/>
   <toasts.ToastList/>
@@ -85,6 +87,7 @@ view AccountMenu(me: Me) {
       if me.is_planner {
         <menus.MenuLink href="/people">"People"</menus.MenuLink>
         <menus.MenuLink href="/plan">"Plan a day"</menus.MenuLink>
+        <menus.MenuLink href="/rides">"My rides"</menus.MenuLink>
       }
       <menus.MenuLink href="/account">"Your account"</menus.MenuLink>
       <menus.MenuItem on.click={Server.sign_out("/")}>"Sign out"</menus.MenuItem>

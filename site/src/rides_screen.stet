@@ -1,0 +1,98 @@
+// A surveyor's own days, where they report on rides and give them back.
+import calls
+import widgets/dialog
+import ../../share/delhi
+import ../../share/shown_trip { ShownTrip }
+import ../../src/rides { Ride, ShownDay }
+import ./day_parts { RideNotes, onward_label, trips_of }
+import ./itinerary { Itinerary, day_summary }
+import ./layout { Shell }
+import ./report_dialog { ReportDialog }
+import ./trip_parts { StatusBadge }
+
+view RidesScreen() at "/rides" in Shell {
+  live own = await Server.rides.mine()
+  var past_shown = 0
+
+  <title>"My rides"</title>
+  <div class="stack reading-width">
+    <h1>"My rides"</h1>
+    if @own.current.is_empty() {
+      <div class="empty">
+        <p>"You have no rides coming up."</p>
+        <a class="button primary" href="/plan">"Find a day's work"</a>
+      </div>
+    }
+    for day in @own.current { <OwnDay day={day}/> }
+    for day in @own.past[..min(@past_shown, @own.past.size)] { <OwnDay day={day}/> }
+    if @past_shown < @own.past.size {
+      <button on.click={@past_shown += 5}>"Show earlier days"</button>
+    }
+  </div>
+}
+
+view OwnDay(day: ShownDay) {
+  live trips = trips_of(day.rides)
+
+  <article class="card stack">
+    <hgroup><h2>{delhi.date_label(day.date)}</h2><p>{day_summary(day.date, @trips)}</p></hgroup>
+    if day.planner_note is some(note) {
+      <p class="alert warning">"A planner took rides back from this day: “{note}”"</p>
+    }
+    <Itinerary trips={@trips}>
+      view details(i) {
+        ride = day.rides.get(i) else return
+        if ride.status is :claimed {
+          <GiveBackButton day_id={day.id} trips={trips_of(day.rides[i..])}/>
+        } else {
+          <StatusBadge status={ride.status}/>
+          <ReportButton ride={ride}/>
+        }
+        <RideNotes ride={ride}/>
+        if ride.status is :claimed and day.rides.get(i - 1)?.status == :missed {
+          <p class="ride-note warning">
+            "If you can't reach {ride.trip.origin} in time, give this back and plan again from where you are."
+          </p>
+        }
+      }
+    </Itinerary>
+  </article>
+}
+
+view ReportButton(ride: Ride) {
+  var is_open = false
+  live verb = if ride.report is none { "Report" } else { "Correct" }
+
+  <button
+    class="small"
+    class.primary={ride.report is none}
+    aria-label="{@verb} {ride.trip.label()}"
+    on.click={@is_open = true}
+  >
+    {@verb}
+  </button>
+  if @is_open { <ReportDialog ride={ride} on.close={@is_open = false}/> }
+}
+
+view GiveBackButton(day_id: Text, trips: List<ShownTrip>) {
+  live decision = calls.deciding_on(trips)
+  live label = "Give back {onward_label(trips)}"
+
+  <button
+    class="small ghost"
+    aria-label={@label}
+    on.click={
+      detail = "Any surveyor can claim what you give back."
+      if await dialog.confirm(
+        "{@label}?",
+        detail: detail,
+        accept: "Give back",
+        is_destructive: true,
+      ) {
+        await Server.rides.give_back(day_id, @decision.seen)
+      }
+    }
+  >
+    "Give back"
+  </button>
+}

@@ -1,0 +1,67 @@
+import test_tabs { css, wait }
+import server/scenarios
+import ./main { play }
+import ./planning { holders, riding_from, wait_until }
+import ./rides { counted, send_report }
+import ./trips { planner_with_trips }
+import ./trips_page { lines }
+
+test "a surveyor tallies a ride through a reload, and corrects the count"
+    with scenarios, test_tabs {
+  play(() => {
+    (_, ann) = (planner_with_trips(), riding_from("ann", "Anand Vihar"))
+    wait_until("07:05")
+    tab = ann.open_tab("/")
+    expect not tab.is_visible("Report the 08:40 on route 502")
+    tab.click("Report the 07:00 on route 534")
+    tab.click("I rode it")
+    for step in ["−1", "+5", "+5", "−1"] { tab.click(step) }
+    tab.double_click("+1")
+    wait(2s)
+    tab.reload()
+    tab.click("Report the 07:00 on route 534")
+    expect tab.value("Passengers who boarded") == "11"
+
+    tab.type("Most on board at once (optional)", "12")
+    tab.click("Send report")
+    expect tab.has_text(css("dialog"), "can't be more than the number who boarded")
+    tab.type("Most on board at once (optional)", "9")
+    tab.click("Send report")
+    tab.click("Correct the 07:00 on route 534")
+    tab.click("+5")
+    tab.click("Send report")
+    expect lines(tab, ".ride-note") == ["16 boarded, at most 9 on board"]
+  })
+}
+
+test "a surveyor marks a ride missed, and gives back the rest of the day"
+    with scenarios, test_tabs {
+  play(() => {
+    (planner, ann) = (planner_with_trips(), riding_from("ann", "Anand Vihar"))
+    wait_until("07:05")
+    tab = ann.open_tab("/rides")
+    tab.click("Report the 07:00 on route 534")
+    tab.click("I missed it")
+    tab.type("Why", "The bus didn't run")
+    tab.type("Note for the planner (optional)", "Flat tyre")
+    tab.click("Send report")
+    expect lines(tab, ".ride-note")[0] == "The bus didn't run · “Flat tyre”"
+    expect tab.has_text(css("article"), "If you can't reach Mehrauli in time")
+    tab.click("Give back the 08:40 on route 502 and the ride after it")
+    tab.click(css("dialog .danger"))
+    expect tab.is_visible("1 ride, ending at Mehrauli at 08:30")
+    expect holders(planner) == "ann - - - - -"
+  })
+}
+
+test "a finished day is kept among the earlier ones" with scenarios, test_tabs {
+  play(() => {
+    (_, ann) = (planner_with_trips(), riding_from("ann", "Mori Gate"))
+    wait(48h)
+    send_report(ann, 0, counted(31))
+    tab = ann.open_tab("/rides")
+    expect tab.is_visible("You have no rides coming up.")
+    tab.click("Show earlier days")
+    expect tab.is_visible("Tue 2 Mar") and tab.is_visible("31 boarded")
+  })
+}
