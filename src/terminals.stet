@@ -3,7 +3,9 @@ import calls { Edit, Seen }
 import unicode
 import server/backend { Staff, Tx, User }
 import ../share/listing { TerminalName }
-import ./state { ChangingMinutes, State }
+import ./state { State }
+
+pub type ChangingMinutes = state.ChangingMinutes
 
 pub data Terminal { key id: Text, name: TerminalName, trip_count: Int }
 

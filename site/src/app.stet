@@ -2,6 +2,8 @@
 // import that file here.
 import calls { CallError }
 import site
+import ./roster_screen
+import ./terminals_screen
 import ./rides_screen
 import ./gaps_screen
 import ./plan_screen

@@ -55,6 +55,8 @@ pub view Shell(children: view()) in Layout {
         if @me.is_planner {
           <NavLink to="/gaps"><Icon name={icons.chart_gantt}/>"Gaps"</NavLink>
           <NavLink to="/trips"><Icon name={icons.list}/>"Trips"</NavLink>
+          <NavLink to="/roster"><Icon name={icons.users}/>"Roster"</NavLink>
+          <NavLink to="/terminals"><Icon name={icons.map_pin}/>"Terminals"</NavLink>
         } else {
           <NavLink to="/plan"><Icon name={icons.route}/>"Plan a day"</NavLink>
           <NavLink to="/rides"><Icon name={icons.clipboard_list}/>"My rides"</NavLink>

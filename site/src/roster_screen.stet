@@ -1,0 +1,72 @@
+// Who is riding what on a date. The planner can take rides back here.
+import avatar { Avatar }
+import calls
+import time { Date }
+import widgets/dialog
+import ../../share/delhi
+import ../../share/shown_trip { ShownTrip }
+import ../../src/board
+import ../../src/rides { ShownDay }
+import ./day_parts { RideNotes, onward_label, trips_of }
+import ./itinerary { Itinerary, day_summary }
+import ./layout { Field, FormButtons, Shell }
+import ./trip_parts { StatusBadge }
+import ./week_strip { WeekStrip }
+
+view RosterScreen(edit date: Date? = none) at "/roster" in Shell {
+  live roster = await Server.board.roster(@date)
+  live working = @roster.days.filter(day => not day.rides.is_empty())
+
+  <title>"Roster"</title>
+  <header>
+    <hgroup><h1>"Roster"</h1><p>"Who is riding on {delhi.date_label(@roster.date)}."</p></hgroup>
+    <a class="button" href="/people">"Invite surveyors"</a>
+  </header>
+  <WeekStrip date={@roster.date} on.choose={@date = value}/>
+  if @working.is_empty() { <p class="empty">"Nobody holds a day on this date."</p> }
+  <div class="roster">
+    for day in @working { <RosterDay day={day}/> }
+  </div>
+}
+
+view RosterDay(day: ShownDay) {
+  live trips = trips_of(day.rides)
+
+  <article class="card stack">
+    <div class="who">
+      <Avatar name={day.surveyor}/>
+      <hgroup><h2>{day.surveyor}</h2><p>{day_summary(day.date, @trips)}</p></hgroup>
+    </div>
+    <Itinerary trips={@trips}>
+      view details(i) {
+        ride = day.rides.get(i) else return
+        if ride.status is :claimed {
+          <TakeBackButton day={day} trips={trips_of(day.rides[i..])}/>
+        } else {
+          <StatusBadge status={ride.status}/>
+        }
+        <RideNotes ride={ride}/>
+      }
+    </Itinerary>
+  </article>
+}
+
+view TakeBackButton(day: ShownDay, trips: List<ShownTrip>) {
+  live decision = calls.deciding_on(trips)
+  live label = "Take back {onward_label(trips)}"
+  var is_asking = false
+
+  <button class="small ghost" aria-label={@label} on.click={@is_asking = true}>"Take back"</button>
+  if @is_asking {
+    <dialog.Dialog aria-label="Say why" on.close={@is_asking = false}>
+      <h2>"{@label}?"</h2>
+      <form on.submit={await Server.rides.take_back(day.id, @decision.seen, form)}>
+        <p class="muted">
+          "{day.surveyor} will see your reason under My rides, but gets no mail. Call them if it's soon."
+        </p>
+        <Field label="Reason" name="why" required autofocus/>
+        <FormButtons label="Take rides back" on.cancel={@is_asking = false}/>
+      </form>
+    </dialog.Dialog>
+  }
+}
