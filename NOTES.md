@@ -19,6 +19,7 @@ Days:
 - A day is claimed whole and just as it was shown, or not at all.
 - Two surveyors never hold the same trip.
 - Nobody is due on two buses at once.
+- A second chain on one date starts where the first ends, and can only be claimed once the first one's last bus has left.
 - Nobody claims a day for someone else, or claims a trip that has left.
 - A claimed trip can't be changed or removed.
 - A claimed day only changes by losing rides from its end, before they leave. Only its surveyor or a planner can do that.
@@ -32,7 +33,7 @@ Reports:
 - An arrival or a finish that's earlier on the clock than its start is after midnight. A trip takes at most 6 hours and a day at most 18, which catches swapped times.
 - The first ride needs no changing time. Of trips that leave together, the one that arrives first is taken.
 - The changing time is 0 to 180 minutes, and starts at 10.
-- A surveyor may hold several days on one date, if the changing time separates them. Missed rides at either end of a day don't count, so a stranded surveyor can give back the rest and plan again.
+- A missed ride doesn't count toward where a surveyor is or when they're busy, so one who is stranded can give back the rest and plan again.
 - A planner who takes rides back has to say why. The surveyor sees that under My rides, and gets no mail.
 - Disabling a surveyor doesn't free their rides. The planner takes those back on the Roster.
 - A gap is a trip that's unclaimed, that left with no surveyor, or that was missed.

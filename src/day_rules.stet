@@ -1,4 +1,5 @@
 // What `State.rules` asks of days. The mutations don't use these, so each checks the other.
+import ../share/delhi
 import ./day { Busy, Day }
 import ./state { State }
 
@@ -33,4 +34,11 @@ pub fn are_apart(times: [Busy]) -> Bool {
   }
 
   true
+}
+
+// Whether a new day goes on from the surveyor's latest one on that date, if they have one.
+pub fn follows_on(times: [Busy], claimed: Day, now: Moment) -> Bool {
+  same_date = times.filter(busy => delhi.date(busy.starts) == delhi.date(claimed.begins()))
+  latest = same_date.last() else return true
+  latest.last.departs <= now and latest.last.destination == claimed.start.terminal
 }

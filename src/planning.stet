@@ -50,7 +50,7 @@ export query offer(
     shift,
     rides: timetable.all_shown(db, rides),
     too_late: too_late(open, rides, start, db.changing()).map(trip => timetable.shown(db, trip)),
-    refusal: clash(db, access.viewer(user), rides),
+    refusal: clash(db, access.viewer(user), rides, now),
     starts: starts(db, open, start),
   }
 }
@@ -76,7 +76,7 @@ export mutation claim_day(
     fail calls.invalid("There are no rides to claim in those hours.")
   }
 
-  if clash(db, access.viewer(user), rides) is some(reason) { fail calls.invalid(reason) }
+  if clash(db, access.viewer(user), rides, tx.now) is some(reason) { fail calls.invalid(reason) }
   claimed = Day { start, changing: db.changing(), rides }
   db.days.insert(tx.new_id(), Private(tx.user_id, claimed))
 }
@@ -100,11 +100,22 @@ fn still_open(db: State, ride: ShownTrip, now: Moment) -> Trip {
   trip
 }
 
-fn clash(db: State, viewer: Viewer, rides: [Trip]) -> Text? {
-  wanted = try Busy.riding(rides, db.changing())
-  held = try access.busy_times(db, viewer).first_where(busy => busy.overlaps(wanted))
-  hours = "{delhi.clock(held.starts)} until {delhi.clock(held.ends)}"
-  "You're already riding from {hours}, with time to change. Choose hours outside those."
+// Why these rides don't fit with the ones that the surveyor already holds.
+fn clash(db: State, viewer: Viewer, rides: [Trip], now: Moment) -> Text? {
+  (wanted, held) = (try Busy.riding(rides, db.changing()), access.busy_times(db, viewer))
+  if held.first_where(busy => busy.overlaps(wanted)) is some(taken) {
+    hours = "{delhi.clock(taken.starts)} until {delhi.clock(taken.ends)}"
+    return "You're already riding from {hours}, including the time to change."
+  }
+
+  // An earlier chain can be cut short until its last bus leaves, which would strand this one.
+  earlier = try held.last_where(busy => delhi.date(busy.starts) == delhi.date(wanted.starts))
+  if not earlier.last.has_left(now) {
+    return "You already hold a day on this date. You can add to it once its last bus has left."
+  }
+
+  if earlier.last.destination == rides[0].origin { return none }
+  "Your last ride ends at {terminals.name_of(db, earlier.last.destination)}, so start from there."
 }
 
 fn too_late(open: [Trip], rides: [Trip], start: Availability, changing: Duration) -> Trip? {

@@ -127,7 +127,7 @@ test "a day is refused if the planner has changed a ride or the changing time" w
   })
 }
 
-test "a second day has to leave time to change after the first" with scenarios {
+test "a second chain on one date has to connect with the first" with scenarios {
   play(() => {
     (planner, ann) = (planner_with_trips(), riding_from("ann", "Anand Vihar"))
     planner.send(Server.trips.add(tuesdays("729", "Kapashera", "12:09", "Mori Gate", "13:30")))
@@ -137,7 +137,13 @@ test "a second day has to leave time to change after the first" with scenarios {
         and e.message.contains("already riding from 07:00 until 12:10")
     }
 
-    ann.send(claiming(offer_from(ann, "Kapashera", begin: "12:10")))
+    onward = claiming(offer_from(ann, "Kapashera", begin: "12:10"))
+    expect ann.send(onward) fails e and e.message.contains("once its last bus has left")
+    wait_until("10:30")
+    planner.send(Server.trips.add(tuesdays("34", "Noida", "13:00", "Mehrauli", "14:00")))
+    expect ann.send(claiming(offer_from(ann, "Noida"))) fails e
+      and e.message == "Your last ride ends at Kapashera, so start from there."
+    ann.send(onward)
   })
 }
 

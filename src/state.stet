@@ -148,6 +148,15 @@ pub State is saved_state.Stored {
 
     tx.guard_rule("nobody is due on two buses at once", one_bus_at_a_time)
 
+    chains_join = days.all_changes(before.days, (_, old_row, new_row) => {
+      (none, some(row)) = (old_row, new_row) else return true
+      surveyor = private_rows.read_as(row.owner)
+      row.read(surveyor) is some(claimed)
+        and day_rules.follows_on(before.busy_times(surveyor), claimed, tx.now)
+    })
+
+    tx.guard_rule("a second chain on one date starts where the first ends", chains_join)
+
     only_own_reports = reports.all_changes(before.reports, (trip_id, _, new_row) => {
       new_row?.owner == tx.user_id
         and after.holder_of(trip_id) == tx.user_id

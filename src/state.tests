@@ -8,27 +8,33 @@ const outward = trip("1", "A", "07:00", "B", "08:00")
 const back = trip("2", "B", "08:10", "A", "09:00")
 const overlapping = trip("3", "A", "09:05", "B", "10:00")
 const evening = trip("4", "A", "17:00", "B", "18:00")
+const from_b = trip("6", "B", "17:00", "A", "18:00")
 const dawn = trip("5", "A", "05:00", "B", "06:00")
 
 fn day_of(owner: Str, rides: List<Trip>, changing: Duration = 10m) -> Private<Day> {
   Private(owner, Day { start: free_at("A", "05:00", "20:00"), changing, rides })
 }
 
-// Returns whether the rules let `user_id` make this edit. It's 07:30, and Ann is on the first of
+// Returns whether the rules let `user_id` make this edit. At 07:30, Ann is on the first of
 // her two rides.
-fn is_allowed(user_id: Str, role: Int = 0, make_edit: fn(edit State)) -> Bool {
+fn is_allowed(
+  user_id: Str,
+  role: Int = 0,
+  clock: Str = "07:30",
+  make_edit: fn(edit State),
+) -> Bool {
   var before = State {}
   for id in ["A", "B"] {
     before.terminals.insert(id, TerminalName.of(id) else panic("it's valid"))
   }
 
-  for listed in [outward, back, overlapping, evening, dawn] {
+  for listed in [outward, back, overlapping, evening, from_b, dawn] {
     before.trips.insert(listed.id, listed)
   }
 
   before.days.insert("anns", day_of("ann", [outward, back]))
   before.reports.insert(outward.id, Private("ann", counted(5)))
-  var after = copy before, tx = saved_state.fake_tx(user_id, tuesday_at("07:30"), role)
+  var after = copy before, tx = saved_state.fake_tx(user_id, tuesday_at(clock), role)
   make_edit(edit after)
   saved_state.run_rules(before, after, edit tx)
   tx.broken_rule is none  // It's an Error, whose text() is the rule's message, or else its name.
@@ -58,7 +64,7 @@ test "a claimed trip isn't changed or removed" {
 test "a day is claimed for oneself, from listed trips that haven't left" {
   expect is_allowed("bo", current => current.days.put("new", day_of("bo", [evening])))
   for bad in [
-    day_of("ann", [evening]),
+    day_of("cy", [evening]),
     day_of("bo", []),
     day_of("bo", [dawn]),
     day_of("bo", [Trip { ..evening, destination: "C" }]),
@@ -79,9 +85,14 @@ test "only its surveyor or a planner cuts a day short, and only of rides that ha
   }
 }
 
-test "nobody is due on two buses at once" {
-  expect is_allowed("ann", current => current.days.put("new", day_of("ann", [evening])))
-  expect not is_allowed("ann", current => current.days.put("new", day_of("ann", [overlapping])))
+test "a second chain waits for the first one's last bus, and connects with it" {
+  (next, too_soon) = (day_of("ann", [evening]), day_of("ann", [overlapping]))
+  afar =
+    Private("ann", Day { start: free_at("B", "05:00", "20:00"), changing: 10m, rides: [from_b] })
+  expect is_allowed("ann", clock: "08:30", current => current.days.put("new", next))
+  expect not is_allowed("ann", clock: "08:00", current => current.days.put("new", next))
+  expect not is_allowed("ann", clock: "08:30", current => current.days.put("new", too_soon))
+  expect not is_allowed("ann", clock: "08:30", current => current.days.put("new", afar))
 }
 
 test "the store itself won't have a trip in two days" {
