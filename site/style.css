@@ -28,7 +28,7 @@
 .trip-fields { display: grid; grid-template-columns: minmax(0, 1fr) 9.5rem; gap: 1rem }
 .import { width: 42rem }
 .import textarea { min-height: 9rem; max-height: 35vh; white-space: pre }
-.ride-note { flex-basis: 100%; overflow-wrap: anywhere }
+.ride-note { margin: 0; flex-basis: 100%; overflow-wrap: anywhere }
 .reading-width { width: 100%; max-width: 44rem; margin-inline: auto }
 .short-form { max-width: 32rem }
 

@@ -29,7 +29,7 @@ test "a surveyor is shown their day, where it ends, and the other starts"
     wait(1s)
     expect lines(tab, "article h2") == ["2 rides, ending at Mori Gate at 10:00"]
     expect tab.is_visible("If you can stay until 12:00, there's the 10:30 on route 729.")
-    tab.click("Finish later")
+    tab.click("Stay longer")
     expect lines(tab, "article h2") == ["3 rides, ending at Kapashera at 12:00"]
   })
 }

@@ -27,7 +27,7 @@ test "a surveyor tallies a ride through a reload, and corrects the count"
     expect tab.has_text(css("dialog"), "can't be more than the number who boarded")
     tab.type("Most on board at once (optional)", "9")
     tab.click("Send report")
-    tab.click("Correct the 07:00 on route 534")
+    tab.click("Edit the 07:00 on route 534")
     tab.click("+5")
     tab.click("Send report")
     expect lines(tab, ".ride-note") == ["16 boarded, at most 9 on board"]

@@ -1,4 +1,4 @@
-.hours { margin-inline-start: 12rem }
+.hours { margin-top: 1rem; margin-inline-start: 12rem }
 .route { margin: 0; padding: 0; border: 0; border-top: 1px solid var(--border); border-radius: 0 }
 .route summary { display: grid; grid-template-columns: 12rem 1fr; gap: 0; align-items: stretch; width: 100%; margin: 0; padding: 0 }
 .route summary::before, .route summary::after { content: none }

@@ -1,5 +1,5 @@
 .itinerary { --rail: 4rem; display: block; margin: 0; padding: 0; list-style: none }
-.itinerary li { margin: 0 }
+.itinerary li, .itinerary p { margin: 0 }
 .stop { position: relative; display: grid; grid-template-columns: calc(var(--rail) + 1.25rem) 1fr; align-items: baseline; font-size: 1.05rem; line-height: 1.5rem }
 .stop time { font-weight: 600; font-variant-numeric: tabular-nums }
 .stop p { display: flex; flex-wrap: wrap; align-items: baseline; column-gap: 0.75rem }

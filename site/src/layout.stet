@@ -23,7 +23,9 @@ pub view Layout(children: view()) {
 }
 
 // Goes around the screens that need no account.
-pub view Porch(children: view()) in Layout {
+pub view Porch(children: view()) in Layout { <PorchFrame>children()</PorchFrame> }
+
+pub view PorchFrame(children: view()) {
   <div class="porch">
     <aside>
       <Icon name={icons.bus_front}/>

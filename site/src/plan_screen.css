@@ -3,9 +3,10 @@
 .plan > :only-child { grid-column: 1 / -1 }
 .claim { min-height: 2.75rem; width: 100%; font-size: 1rem }
 .overtime { display: flex; align-items: center; justify-content: space-between; gap: 1rem; color: var(--muted-foreground) }
+.overtime p { margin: 0 }
 .overtime button { flex: none }
 .starts { display: grid; gap: 0.25rem }
-.starts h2 { padding: 0.5rem 0.75rem }
+.starts h2 { margin: 0; padding: 0.5rem 0.75rem }
 .starts button { display: grid; justify-content: start; gap: 0; padding: 0.5rem 0.75rem; border-radius: var(--radius); text-align: start }
 .starts button:hover { background: var(--muted) }
 .starts button[aria-pressed=true] { background: var(--selected); color: var(--primary-text) }

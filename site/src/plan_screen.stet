@@ -55,7 +55,7 @@ view PlanScreen(
         <div class="overtime">
           <p>"If you can stay until {delhi.clock(trip.arrives)}, there's {trip.label()}."</p>
           <button class="small" on.click={@finish = delhi.time_of_day(trip.arrives)}>
-            "Finish later"
+            "Stay longer"
           </button>
         </div>
       }

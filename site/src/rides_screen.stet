@@ -61,7 +61,7 @@ view OwnDay(day: ShownDay) {
 
 view ReportButton(ride: Ride) {
   var is_open = false
-  live verb = if ride.report is none { "Report" } else { "Correct" }
+  live verb = if ride.report is none { "Report" } else { "Edit" }
 
   <button
     class="small"
@@ -79,7 +79,7 @@ view GiveBackButton(day_id: Text, trips: List<ShownTrip>) {
   live label = "Give back {onward_label(trips)}"
 
   <button
-    class="small ghost"
+    class="small"
     aria-label={@label}
     on.click={
       detail = "Any surveyor can claim what you give back."

@@ -56,7 +56,7 @@ view TakeBackButton(day: ShownDay, trips: List<ShownTrip>) {
   live label = "Take back {onward_label(trips)}"
   var is_asking = false
 
-  <button class="small ghost" aria-label={@label} on.click={@is_asking = true}>"Take back"</button>
+  <button class="small" aria-label={@label} on.click={@is_asking = true}>"Take back"</button>
   if @is_asking {
     <dialog.Dialog aria-label="Say why" on.close={@is_asking = false}>
       <h2>"{@label}?"</h2>

@@ -12,7 +12,7 @@
 .is-counted, .is-missed { border-color: var(--ink); background: var(--ink); color: var(--background) }
 .is-missed { text-decoration: line-through }
 
-.legend { display: flex; flex-wrap: wrap; gap: 0.25rem 1rem; color: var(--muted-foreground); font-size: 0.8rem }
+.legend { max-width: none; display: flex; flex-wrap: wrap; gap: 0.25rem 1rem; color: var(--muted-foreground); font-size: 0.8rem }
 .legend span { display: flex; align-items: center; gap: 0.35rem }
 .legend i { width: 1.4rem; height: 0.85rem }
 
