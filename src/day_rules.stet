@@ -1,30 +1,24 @@
 // What `State.rules` asks of days. The mutations don't use these, so each checks the other.
+import ../share/chain { Trip }
 import ../share/delhi
 import ./day { Busy, Day }
 import ./state { State }
 
-// `old_day` is none for a day that's being claimed, and `new_day` for one that's being removed.
-pub fn may_become(db: State, old_day: Day?, new_day: Day?, now: Moment) -> Bool {
-  match (old_day, new_day) {
-    (none, none) => true
-    (none, some(claimed)) => is_claimable(db, claimed, now)
-    (some(held), none) => held.rides.all(ride => not ride.has_left(now))
-    (some(held), some(kept)) => is_cut_short(held, kept, now)
-  }
-}
+pub fn are_to_come(rides: [Trip], now: Moment) -> Bool { rides.all(ride => now < ride.departs) }
 
-fn is_claimable(db: State, claimed: Day, now: Moment) -> Bool {
+pub fn is_claimable(db: State, claimed: Day, now: Moment) -> Bool {
   claimed.changing == db.changing()
     and not claimed.rides.is_empty()
-    and claimed.rides.all(ride => db.trips.get(ride.id) == ride and not ride.has_left(now))
+    and claimed.rides.all(ride => db.trips.get(ride.id) == ride)
+    and are_to_come(claimed.rides, now)
 }
 
-fn is_cut_short(held: Day, kept: Day, now: Moment) -> Bool {
+pub fn is_cut_short(held: Day, kept: Day, now: Moment) -> Bool {
   count = kept.rides.size
   (kept.start, kept.changing) == (held.start, held.changing)
     and count <= held.rides.size
     and kept.rides == held.rides[..count]
-    and held.rides[count..].all(ride => not ride.has_left(now))
+    and are_to_come(held.rides[count..], now)
 }
 
 // `times` has the earliest first.

@@ -107,33 +107,51 @@ pub State is saved_state.Stored {
     is_planner = tx.role >= Role.planner.rank()
 
     only_own_name = names.all_changes(before.names, (member_id, _, _) => member_id == tx.user_id)
-    tx.guard_rule("only a planner can set someone else's name", only_own_name or is_planner)
+    kept_names =
+      tx.keeps_rule("only a planner can set someone else's name", only_own_name or is_planner)
+    proved require kept_names
 
     same_timetable = terminals.all_changes(before.terminals, (_, _, _) => false)
       and trips.all_changes(before.trips, (_, _, _) => false)
       and changing_minutes == before.changing_minutes
-    tx.guard_rule("only a planner can change the timetable", same_timetable or is_planner)
+    kept_timetable =
+      tx.keeps_rule("only a planner can change the timetable", same_timetable or is_planner)
+    proved require kept_timetable
 
     only_unclaimed = trips.all_changes(before.trips, (id, old_trip, _) => {
       old_trip is none or not after.is_claimed(id)
     })
 
-    tx.guard_rule("a claimed trip isn't changed or removed", only_unclaimed)
+    kept_only_unclaimed = tx.keeps_rule("a claimed trip isn't changed or removed", only_unclaimed)
+    proved require kept_only_unclaimed
 
     only_own_days = days.all_new_values(before.days, row => row.owner, id => id == tx.user_id)
       and days.all_old_rows(before.days, row => row.owner == tx.user_id or is_planner)
-    tx.guard_rule(
+    kept_only_own_days = tx.keeps_rule(
       "only its surveyor claims a day, and only they or a planner change it",
       only_own_days,
     )
+    proved require kept_only_own_days
 
-    days_are_sound = days.all_changes(before.days, (_, old_row, new_row) => {
-      was = old_row.map(row => copy (row.read(private_rows.read_as(row.owner)) else never))
-      now = new_row.map(row => copy (row.read(private_rows.read_as(row.owner)) else never))
-      day_rules.may_become(after, was, now, tx.now)
+    from_timetable = days.all_changes(before.days, (_, old_row, new_row) => {
+      (none, some(row)) = (old_row, new_row) else return true
+      row.read(private_rows.read_as(row.owner)) is some(claimed)
+        and day_rules.is_claimable(after, claimed, tx.now)
     })
 
-    tx.guard_rule("a day is claimed from the timetable, and then only cut short", days_are_sound)
+    tx.guard_rule("a day is made of listed trips that haven't left", from_timetable)
+
+    only_cut_short = days.all_changes(before.days, (_, old_row, new_row) => {
+      row = old_row else return true
+      surveyor = private_rows.read_as(row.owner)
+      held = row.read(surveyor) else return false
+      changed = new_row else return day_rules.are_to_come(held.rides, tx.now)
+      changed.read(surveyor) is some(kept) and day_rules.is_cut_short(held, kept, tx.now)
+    })
+
+    kept_only_cut_short =
+      tx.keeps_rule("a day only loses rides from its end, before they leave", only_cut_short)
+    proved require kept_only_cut_short
 
     one_bus_at_a_time = days.all_new_values(
       before.days,
@@ -164,6 +182,25 @@ pub State is saved_state.Stored {
         and trip.departs <= tx.now
     })
 
-    tx.guard_rule("only its surveyor reports on a ride, once it has left", only_own_reports)
+    kept_only_own_reports =
+      tx.keeps_rule("only its surveyor reports on a ride, once it has left", only_own_reports)
+    proved require kept_only_own_reports
+  }
+
+  fn invariants(before: State, after: State, edit checks: saved_state.Checks) {
+    State { terminals, trips, .. } = after
+
+    terminals_exist = trips.all_new_values(
+      before.trips,
+      trip => (trip.origin, trip.destination),
+      ends => terminals.has(ends.0) and terminals.has(ends.1),
+    )
+    checks.guard_rule("a trip's terminals exist", terminals_exist)
+
+    only_unused = terminals.all_changes(before.terminals, (id, _, _) => {
+      terminals.has(id) or trips.count_by(it => it.terminal, id) == 0
+    })
+
+    checks.guard_rule("a terminal that's in use isn't removed", only_unused)
   }
 }

@@ -113,3 +113,12 @@ test "only its surveyor reports on a ride, once it has left" {
     current => current.reports.put(outward.id, forged),
   )
 }
+
+test "a trip's terminals exist" {
+  rank = Role.planner.rank()
+  expect not is_allowed("pia", rank, current => current.terminals.remove("B"))
+  expect not is_allowed("pia", rank, current => current.trips.put("4", Trip {
+    ..evening,
+    destination: "Z",
+  }))
+}

@@ -14,7 +14,9 @@ pub data Added { new: Int = 0, already_listed: Int = 0, already_left: Int = 0 }
 
 export mutation add(_: Staff, edit db: State, edit tx: Tx, listed: Listing) {
   id = tx.new_id()
-  _ = save(edit db, edit tx, id, listed)
+  trip = resolve(edit db, edit tx, id, listed)
+  check_can_list(db, trip, tx.now)
+  db.trips.insert(id, trip)
 }
 
 // For an import or a copy, either of which may repeat trips that are listed already.
@@ -46,7 +48,9 @@ export mutation update(
   saved = db.trips.get(id) else fail calls.not_found("That trip has been removed.")
   check_unclaimed(db, id, saved)
   listed = change.over(as_listed(db, saved))
-  trip = save(edit db, edit tx, id, listed)
+  trip = resolve(edit db, edit tx, id, listed)
+  check_can_list(db, trip, tx.now)
+  db.trips.put(id, trip)
   as_listed(db, trip)
 }
 
@@ -76,18 +80,14 @@ fn check_unclaimed(db: State, id: Str, trip: Trip) {
   fail calls.invalid("A surveyor holds {label}, so nothing was changed. See the Roster.")
 }
 
-fn save(edit db: State, edit tx: Tx, id: Str, listed: Listing) -> Trip {
-  trip = resolve(edit db, edit tx, id, listed)
-  if trip.has_left(tx.now) {
+fn check_can_list(db: State, trip: Trip, now: Moment) {
+  if trip.has_left(now) {
     fail calls.invalid("That time has already passed in Delhi.", field: "departs")
   }
 
-  if db.trips.has_conflict(id, trip) {
+  if db.trips.has_conflict(trip.id, trip) {
     fail calls.invalid("Route {trip.route} already has a trip from there at that time.")
   }
-
-  db.trips.put(id, trip)
-  trip
 }
 
 // Turns what the planner wrote into a trip, and adds any terminal that's new.
