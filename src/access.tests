@@ -2,7 +2,7 @@ import calls { Edit, Seen }
 import server/access_test { Customer }
 import server/scenarios { TestClient, anonymous, wait }
 import server/two_worlds
-import ../share/delhi { monday, oclock }
+import ../share/delhi { monday, oclock, tuesday }
 import ../share/listing { Listing, TerminalName }
 import ./planning { claiming, offer_from, riding_from, wait_until }
 import ./rides { counted, first_day, missed, onward, reporting }
@@ -11,6 +11,7 @@ import ./account { joined, signed_in }
 import ./main { play }
 import ./people { invited }
 import ./terminals
+import ./board
 
 // This fails if a user can see or change what's another's, or use what's only for staff. It finds
 // each export by itself. If the app is meant to share
@@ -79,6 +80,9 @@ test "a surveyor can't tell what another has reported" with scenarios {
 fn pry(outsider: TestClient, planner: TestClient) {
   first = copy entries(planner)[0]
   _ = outsider.post_call(claiming(offer_from(outsider, "Anand Vihar")))
+  day_id = planner.send(Server.board.roster(tuesday)).days.first()?.id else "none"
+  _ = outsider.post_call(Server.rides.give_back(day_id, Seen.of([first.trip])))
+  _ = outsider.post_call(Server.rides.take_back(day_id, Seen.of([first.trip]), "Mine"))
   _ = outsider.post_call(Server.trips.add(first.listed))
   _ = outsider.post_call(Server.trips.add_all([first.listed]))
   _ = outsider.post_call(Server.trips.update(first.trip.id, Edit.of(first.listed, first.listed)))
