@@ -1,0 +1,66 @@
+#!/bin/sh
+# Runs the built server with far more trips on one date than a survey would have, and claims a day.
+exec node --input-type=module <<'END'
+import assert from "node:assert/strict";
+import { spawn } from "node:child_process";
+import { once } from "node:events";
+import { mkdtempSync, rmSync } from "node:fs";
+import { createServer } from "node:net";
+import { tmpdir } from "node:os";
+import { setTimeout as sleep } from "node:timers/promises";
+
+const probe = createServer().listen(0, "127.0.0.1");
+await once(probe, "listening");
+const { port } = probe.address();
+await once(probe.close(), "close");
+
+const site = `http://127.0.0.1:${port}`;
+const folder = mkdtempSync(`${tmpdir()}/busy-day-`);
+const admin = { email: "admin@example.com", password: "a-password" };
+const settings = { PORT: port, DATA: `${folder}/data`, ADMIN_EMAIL: admin.email, ADMIN_PASSWORD: admin.password };
+const server = spawn(process.env.PROGRAM, { env: { ...process.env, ...settings }, stdio: "ignore", timeout: 120_000 });
+const stopped = once(server, "exit");
+let cookie = "";
+
+async function call(name, args) {
+  console.time(name);
+  const reply = await fetch(`${site}/_calls/${name}`, {
+    method: "POST",
+    headers: { "content-type": "application/json", "idempotency-key": crypto.randomUUID(), origin: site, cookie },
+    body: JSON.stringify(args),
+  });
+  const body = await reply.text();
+  console.timeEnd(name);
+  assert.equal(reply.status, 200, body);
+  cookie ||= reply.headers.getSetCookie().map(line => line.split(";")[0]).join("; ");
+  return JSON.parse(body);
+}
+
+// A hundred terminals make a ring. Every 20 minutes from 05:00, a bus takes 50 to reach the next.
+const date = new Date(Date.now() + 3 * 86_400_000).toISOString().slice(0, 10);
+const clock = minute => new Date(minute * 60_000).toISOString().slice(11, 16);
+const listings = Array.from({ length: 5_000 }, (_, i) => {
+  const [stop, leaves] = [i % 100, 300 + 20 * Math.floor(i / 100)];
+  const [origin, destination] = [`Stop ${stop}`, `Stop ${(stop + 1) % 100}`];
+  return { route: `${stop}`, date, origin, departs: clock(leaves), destination, arrives: clock(leaves + 50) };
+});
+
+try {
+  const isUp = () => fetch(`${site}/healthz`).then(reply => reply.ok, () => false);
+  for (let tries = 0; tries < 300 && !(await isUp()); tries++) await sleep(100);
+  await call("account/sign_in", admin);
+  assert.equal((await call("trips/add_all", { listings })).new, 5_000);
+
+  const [first] = await call("terminals/list", {});
+  const offer = await call("planning/offer", { terminal: first.id, date, begin: "05:00", finish: "22:00" });
+  assert.equal(offer.rides.at(-1).destination, "Stop 17");
+  await call("planning/claim_day", { shift: offer.shift, seen: offer.rides });
+
+  const { entries } = await call("board/trips_on", { date });
+  assert.equal(entries.filter(entry => entry.status === "claimed").length, 17);
+} finally {
+  server.kill();
+  await stopped;
+  rmSync(folder, { recursive: true });
+}
+END
