@@ -34,11 +34,11 @@ These say what can't be saved. That a fair request is accepted is only tested. T
 **Checked on every save, and tested, but not proved:**
 - Two surveyors never hold the same trip, since the store has a unique index of them.
 - A day is saved whole, as one row whose type requires it to connect. It's made of listed trips that haven't left, with the planner's changing time.
-- A surveyor's days don't overlap, and a second chain on one date starts where the first ends.
+- A surveyor's days don't overlap, and a second chain on one date can only be claimed from where the first ends. Missed rides don't count.
 
 **Privacy.** The compiler checks that only src/access.stet and the store's rules can open a saved day or report, and it's proved that the former only does so for its owner or a planner. That no reply gives one away by other means is tested.
 
-**Only tested:** the screens and their figures, the import and the download, and what happens with simultaneous claims, stale screens, lost replies, crashes and restarts.
+**Only tested:** the screens and their figures, the import and the download, and what happens with simultaneous claims, stale screens, lost replies, crashes and restarts. test/busy_day.sh runs the built server with 5,000 trips on one date.
 
 ## Reading the code
 Start with share/chain.stet, which builds a day. src/state.stet and src/day.stet have what's saved and its rules, and src/access.stet says who may see it. The other files in src/ export what the screens in site/src/ call.

@@ -33,6 +33,7 @@ test "only planners can tell what a surveyor's email address is" with scenarios 
   set_time_limit(5m)
   two_worlds.run(play, worlds => {
     (admin, (bo, _)) = (planner_with_trips(), invited("bo"))
+    _ = riding_from("cy", "Noida")
     _ = worlds.secretly_either(
       owner: admin,
       outsiders: [bo, anonymous()],

@@ -10,6 +10,7 @@ test "the planner sees each route's gaps, and lists the lost trips again"
     with scenarios, test_tabs {
   play(() => {
     planner = planner_with_trips()
+    planner.send(Server.trips.add(tuesdays("729", "Kapashera", "13:00", "Mori Gate", "14:00")))
     (ann, bo) = (riding_from("ann", "Anand Vihar"), riding_from("bo", "Noida"))
     planner.send(Server.trips.add(tuesdays("534", "Anand Vihar", "15:30", "Mehrauli", "16:50")))
     wait_until("11:00")
@@ -20,10 +21,10 @@ test "the planner sees each route's gaps, and lists the lost trips again"
     tab = planner.open_tab("/gaps")
     expect lines(tab, ".stats dd") == [
       "1",
-      "of 7 trips",
+      "of 8 trips",
       "3",
       "missed, or left unclaimed",
-      "1",
+      "2",
       "1 count due",
       "2",
       "1,024 boarded",
@@ -35,13 +36,13 @@ test "the planner sees each route's gaps, and lists the lost trips again"
 
     // The timeline covers ten hours, and the 07:30 needs a lane of its own.
     expect lines(tab, ".axis span").join(" ") == "07 08 09 10 11 12 13 14 15 16"
-    expect lines(tab, ".bar") == ["984", "08:35", "15:30", "07:30", "ann", "40", "ann"]
+    expect lines(tab, ".bar") == ["984", "08:35", "15:30", "07:30", "ann", "40", "ann", "ann"]
     position = tab.attribute(css(".bar.is-awaited"), "style") else ""
     expect position.contains("left: 35%") and position.contains("width: 15%")
 
     tab.click("List 3 lost trips again")
     tab.click("Copy trips")
-    expect lines(tab, ".dates small")[1..3] == ["1 of 7 open", "3 of 3 open"]
+    expect lines(tab, ".dates small")[1..3] == ["1 of 8 open", "3 of 3 open"]
   })
 }
 

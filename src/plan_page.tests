@@ -21,6 +21,7 @@ test "a surveyor is shown their day, where it ends, and the other starts"
     expect lines(tab, ".stop time") == ["07:00", "08:40", "10:30", "12:00"]
     expect lines(tab, ".stop strong") == ["Anand Vihar", "Mehrauli", "Mori Gate", "Kapashera"]
     expect lines(tab, ".stop small") == ["10 min to change", "30 min to change", "Finish"]
+    expect lines(tab, ".bus")[1].ends_with("to Mori Gate, arriving 10:00")
     expect lines(tab, ".route-sign") == ["534", "502", "729"]
     expect lines(tab, ".starts strong") == ["Anand Vihar", "Noida", "Mehrauli", "Mori Gate"]
     expect lines(tab, ".starts small")[2] == "1 ride, ending at Anand Vihar at 10:05"

@@ -104,3 +104,16 @@ test "yesterday's rides stay in view until each has a report" with scenarios {
     expect (own.current.size, own.past.size) == (0, 1)
   })
 }
+
+test "earlier days are listed with the newest first" with scenarios {
+  play(() => {
+    (_, ann) = (planner_with_trips(), joined("ann"))
+    ann.send(claiming(offer_from(ann, "Noida", finish: "08:30")))
+    wait_until("08:00")
+    ann.send(claiming(offer_from(ann, "Mehrauli", begin: "08:40", finish: "10:00")))
+    wait(24h)
+    for _ in 0..2 { send_report(ann, 0, counted(9)) }
+    past = ann.send(Server.rides.mine()).past
+    expect departures(past.map(held => held.rides[0].trip)) == "08:40 07:10"
+  })
+}

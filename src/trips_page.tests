@@ -74,7 +74,8 @@ test "an import names new terminals, and waits for a bad line to be mended"
     tab.type("Timetable", "{good}\n120, Narela, soon, Mori Gate, 16:00")
     tab.click("Import trips")
     expect tab.is_visible("Line 3: “soon” isn't a time such as 17:05.")
-    tab.type("Timetable", good)
+    tab.add_file("trips.csv", "text/csv", good)
+    tab.type(css("input[type=file]"), "trips.csv")
     expect tab.is_visible("2 trips to import. New terminals: Narela.")
     tab.click("Import trips")
     expect tab.is_visible("Added 1 trip. Skipped 1 already listed.")
