@@ -29,14 +29,14 @@ Giving it just the unclaimed trips, breaking ties and converting Delhi's times a
 - Nobody claims a day for someone else. Only its surveyor or a planner cuts it short, and it only loses rides from its end, before they leave.
 - Only a ride's surveyor reports on it, once it has left, and no report is removed.
 
-These say what can't be saved. That a fair request is accepted is only tested. The proofs trust Stet's store.
+These say what can't be saved. That a fair request is accepted is only tested, and so is the index that finds who holds a trip. The proofs trust Stet's store.
 
 **Checked on every save, and tested, but not proved:**
 - Two surveyors never hold the same trip, since the store has a unique index of them.
 - A day is saved whole, as one row whose type requires it to connect. It's made of listed trips that haven't left, with the planner's changing time.
 - A surveyor's days don't overlap, and a second chain on one date can only be claimed from where the first ends. Missed rides don't count.
 
-**Privacy.** The compiler checks that only src/access.stet and the store's rules can open a saved day or report, and it's proved that the former only does so for its owner or a planner. That no reply gives one away by other means is tested.
+**Privacy.** The compiler checks that only src/access.stet and the store's rules can open a saved day or report, and it's proved that the former only does so for its owner or a planner. Working out who is asking is only tested, as is that no reply gives one away by other means.
 
 **Only tested:** the screens and their figures, the import and the download, and what happens with simultaneous claims, stale screens, lost replies, crashes and restarts. test/busy_day.sh runs the built server with 5,000 trips on one date.
 
