@@ -33,6 +33,7 @@ Reports:
 - An arrival or a finish that's earlier on the clock than its start is after midnight. A trip takes at most 6 hours and a day at most 18, which catches swapped times.
 - The first ride needs no changing time. Of trips that leave together, the one that arrives first is taken.
 - The changing time is 0 to 180 minutes, and starts at 10.
+- Between two chains, the changing time is the longer of those that they were claimed with.
 - A missed ride doesn't count toward where a surveyor is or when they're busy, so one who is stranded can give back the rest and plan again.
 - A planner who takes rides back has to say why. The surveyor sees that under My rides, and gets no mail.
 - Disabling a surveyor doesn't free their rides. The planner takes those back on the Roster.

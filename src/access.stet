@@ -5,8 +5,9 @@ import server/backend { Staff, User }
 import server/private_rows { Private }
 import ../share/chain { Trip }
 import ../share/report { Report }
-import ./day { Busy, Day }
+import ./day { Day }
 import ./roles { Role }
+import ./schedule { Booking }
 import ./state { State }
 
 // Who is asking. Only this file can make one, so an export can't ask as someone else.
@@ -60,9 +61,9 @@ pub fn own_days(db: State, asking: Viewer) -> List<HeldDay> {
   db.days.all_with_key(it => it.surveyor, asking.id).keys().map(id => held_day(db, asking, id))
 }
 
-// The times for which the viewer is already taken.
-pub fn busy_times(db: State, asking: Viewer) -> List<Busy> {
+// The viewer's own days, and which of their rides they haven't missed.
+pub fn bookings(db: State, asking: Viewer) -> List<Booking> {
   claim before private_rows.read_as(owner) { owner == asking.id }
 
-  db.busy_times(private_rows.read_as(asking.id))
+  db.bookings(private_rows.read_as(asking.id))
 }

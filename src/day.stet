@@ -30,13 +30,3 @@ pub DayIndexes is store.Indexes<Text, Private<Day>> {
     for ride in day.rides { @trip.add_unique(ride.id) }
   }
 }
-
-// A time for which a surveyor is taken, until they've changed after their last ride.
-pub data Busy { starts: Moment, ends: Moment, last: Trip }
-
-pub fn Busy.riding(rides: [Trip], changing: Duration) -> Busy? {
-  (first, last) = (try rides.first(), try rides.last())
-  Busy { starts: first.departs, ends: last.arrives + changing, last }
-}
-
-pub fn Busy.overlaps(self, other: Busy) -> Bool { @starts < other.ends and other.starts < @ends }

@@ -1,7 +1,8 @@
 // What `State.rules` asks of days. The mutations don't use these, so each checks the other.
 import ../share/chain { Trip }
 import ../share/delhi
-import ./day { Busy, Day }
+import ./day { Day }
+import ./schedule { Booking }
 import ./state { State }
 
 pub fn are_to_come(rides: [Trip], now: Moment) -> Bool { rides.all(ride => now < ride.departs) }
@@ -21,18 +22,31 @@ pub fn is_cut_short(held: Day, kept: Day, now: Moment) -> Bool {
     and are_to_come(held.rides[count..], now)
 }
 
-// `times` has the earliest first.
-pub fn are_apart(times: [Busy]) -> Bool {
-  for i in 1..times.size {
-    if times[i].starts < times[i - 1].ends { return false }
-  }
+// Whether the day with this id is wholly before or after each of the surveyor's others.
+pub fn is_apart(held: [Booking], id: Str) -> Bool {
+  held.all(own => {
+    own.id != id
+      or held.all(other => other.id == id or comes_before(own, other) or comes_before(other, own))
+  })
+}
 
-  true
+fn comes_before(first: Booking, second: Booking) -> Bool {
+  first.ridden.all(earlier => {
+    second.ridden.all(later => {
+      earlier.arrives + first.day.changing <= later.departs
+        and earlier.arrives + second.day.changing <= later.departs
+    })
+  })
 }
 
 // Whether a new day goes on from the surveyor's latest one on that date, if they have one.
-pub fn follows_on(times: [Busy], claimed: Day, now: Moment) -> Bool {
-  same_date = times.filter(busy => delhi.date(busy.starts) == delhi.date(claimed.begins()))
-  latest = same_date.last() else return true
-  latest.last.departs <= now and latest.last.destination == claimed.start.terminal
+pub fn follows_on(held: [Booking], claimed: Day, now: Moment) -> Bool {
+  same_date = held.filter(booking => {
+    booking.ridden.first() is some(first)
+      and delhi.date(first.departs) == delhi.date(claimed.begins())
+  })
+
+  ridden = same_date.flat_map(booking => booking.ridden)
+  latest = ridden.max_by(ride => ride.departs) else return true
+  latest.departs <= now and latest.destination == claimed.start.terminal
 }

@@ -7,7 +7,8 @@ import ../share/shown_trip { ShownTrip }
 import ../share/chain { Availability, Trip }
 import ../share/delhi
 import ./access { Viewer }
-import ./day { Busy, Day }
+import ./day { Day }
+import ./schedule
 import ./state { State }
 import ./terminals
 import ./timetable
@@ -50,7 +51,7 @@ export query offer(
     shift,
     rides: timetable.all_shown(db, rides),
     too_late: too_late(open, rides, start, db.changing()).map(trip => timetable.shown(db, trip)),
-    refusal: clash(db, access.viewer(user), rides, now),
+    refusal: refusal(db, access.viewer(user), Day { start, changing: db.changing(), rides }, now),
     starts: starts(db, open, start),
   }
 }
@@ -76,8 +77,11 @@ export mutation claim_day(
     fail calls.invalid("There are no rides to claim in those hours.")
   }
 
-  if clash(db, access.viewer(user), rides, tx.now) is some(reason) { fail calls.invalid(reason) }
   claimed = Day { start, changing: db.changing(), rides }
+  if refusal(db, access.viewer(user), claimed, tx.now) is some(reason) {
+    fail calls.invalid(reason)
+  }
+
   db.days.insert(tx.new_id(), Private(tx.user_id, claimed))
 }
 
@@ -100,22 +104,17 @@ fn still_open(db: State, ride: ShownTrip, now: Moment) -> Trip {
   trip
 }
 
-// Why these rides don't fit with the ones that the surveyor already holds.
-fn clash(db: State, viewer: Viewer, rides: [Trip], now: Moment) -> Text? {
-  (wanted, held) = (try Busy.riding(rides, db.changing()), access.busy_times(db, viewer))
-  if held.first_where(busy => busy.overlaps(wanted)) is some(taken) {
-    hours = "{delhi.clock(taken.starts)} until {delhi.clock(taken.ends)}"
-    return "You're already riding from {hours}, including the time to change."
+// Why this day doesn't fit with the ones that the surveyor already holds.
+fn refusal(db: State, viewer: Viewer, wanted: Day, now: Moment) -> Text? {
+  match try schedule.clash(access.bookings(db, viewer), wanted, now) {
+    :riding(taken) => {
+      hours = "{delhi.clock(taken.starts)} until {delhi.clock(taken.ends)}"
+      "You're already riding from {hours}, including the time to change."
+    }
+    :unfinished =>
+      "You already hold a day on this date. You can add to it once its last bus has left."
+    :elsewhere(id) => "Your last ride ends at {terminals.name_of(db, id)}, so start from there."
   }
-
-  // An earlier chain can be cut short until its last bus leaves, which would strand this one.
-  earlier = try held.last_where(busy => delhi.date(busy.starts) == delhi.date(wanted.starts))
-  if not earlier.last.has_left(now) {
-    return "You already hold a day on this date. You can add to it once its last bus has left."
-  }
-
-  if earlier.last.destination == rides[0].origin { return none }
-  "Your last ride ends at {terminals.name_of(db, earlier.last.destination)}, so start from there."
 }
 
 fn too_late(open: [Trip], rides: [Trip], start: Availability, changing: Duration) -> Trip? {

@@ -9,6 +9,7 @@ import ../share/shown_trip { ShownTrip }
 import ./access { HeldDay, Viewer }
 import ./account
 import ./day { Day }
+import ./schedule
 import ./state { State }
 import ./timetable
 
@@ -57,13 +58,13 @@ export mutation save_report(
     fail calls.invalid("That bus hasn't left yet. If you can't make it, give the ride back.")
   }
 
-  written = change.over(access.report_on(db, viewer, trip_id))
-    else fail calls.invalid("Enter a count, or mark the ride missed.")
+  saved = access.report_on(db, viewer, trip_id)
+  written = change.over(saved) else fail calls.invalid("Enter a count, or mark the ride missed.")
   db.reports.put(trip_id, Private(tx.user_id, written))
 
   // A missed ride frees its time, which another day may have taken since.
-  times = access.busy_times(db, viewer)
-  if times.any(busy => times.count(other => other.overlaps(busy)) > 1) {
+  was_missed = saved?.outcome is some(:missed(_))
+  if was_missed and schedule.is_double_booked(access.bookings(db, viewer), trip_id) {
     fail calls.invalid("You've claimed another ride at that time, so this one has to stay missed.")
   }
 

@@ -6,11 +6,12 @@ import server/private_rows { Private, Reader }
 import server/saved_state
 import server/store
 import ../share/report { Report }
-import ./day { Busy, Day, DayIndexes }
+import ./day { Day, DayIndexes }
 import ./day_rules
 import ../share/chain { Trip }
 import ../share/listing { TerminalName }
 import ./roles { Role }
+import ./schedule { Booking }
 
 // A form shows the message that follows each `where`.
 pub type UserName = Text
@@ -64,21 +65,17 @@ pub fn State.is_open(self, trip: Trip, now: Moment) -> Bool {
   not trip.has_left(now) and not @is_claimed(trip.id)
 }
 
-// The time that each of a surveyor's days takes up, earliest first. Missed rides are left
-// out, so that someone who is stranded can plan again.
-pub fn State.busy_times(self, surveyor: Reader) -> List<Busy> {
-  own = @days.all_with_key(it => it.surveyor, surveyor.owner).values()
-  times = own.filter_map(stored => {
+pub fn State.bookings(self, surveyor: Reader) -> List<Booking> {
+  @days.all_with_key(it => it.surveyor, surveyor.owner).keys().filter_map(id => {
+    stored = try @days.get(id)
     held = try stored.read(surveyor)
-    Busy.riding(held.rides.filter(ride => not @was_missed(surveyor, ride.id)), held.changing)
+    ridden = held.rides.filter(ride => not is_missed(@reports.get(ride.id), surveyor))
+    Booking { id, day: held, ridden }
   })
-
-  times.sorted_by(busy => busy.starts)
 }
 
-fn State.was_missed(self, surveyor: Reader, trip_id: Str) -> Bool {
-  stored = @reports.get(trip_id) else return false
-  stored.read(surveyor)?.outcome is some(:missed(_))
+fn is_missed(stored: Private<Report>?, surveyor: Reader) -> Bool {
+  stored is some(row) and row.read(surveyor)?.outcome is some(:missed(_))
 }
 
 pub const database = saved_state.Database<State>.new()
@@ -153,15 +150,19 @@ pub State is saved_state.Stored {
       tx.keeps_rule("a day only loses rides from its end, before they leave", only_cut_short)
     proved require kept_only_cut_short
 
-    one_bus_at_a_time = days.all_new_values(
-      before.days,
-      row => row.owner,
-      id => {
-        day_rules.are_apart(after.busy_times(private_rows.read_as(id)))
-      },
-    )
-      and reports.all_old_rows(before.reports, row => {
-        day_rules.are_apart(after.busy_times(private_rows.read_as(row.owner)))
+    // Only a new day, or a ride that's no longer missed, takes up more of a surveyor's time.
+    one_bus_at_a_time = days.all_changes(before.days, (id, old_row, new_row) => {
+      (none, some(row)) = (old_row, new_row) else return true
+      day_rules.is_apart(after.bookings(private_rows.read_as(row.owner)), id)
+    })
+      and reports.all_changes(before.reports, (trip_id, old_row, new_row) => {
+        row = new_row else return true
+        surveyor = private_rows.read_as(row.owner)
+        if not is_missed(old_row, surveyor) { return true }
+        held = after.bookings(surveyor)
+        held.all(
+          own => own.ridden.all(ride => ride.id != trip_id) or day_rules.is_apart(held, own.id)
+        )
       })
 
     tx.guard_rule("nobody is due on two buses at once", one_bus_at_a_time)
@@ -170,7 +171,7 @@ pub State is saved_state.Stored {
       (none, some(row)) = (old_row, new_row) else return true
       surveyor = private_rows.read_as(row.owner)
       row.read(surveyor) is some(claimed)
-        and day_rules.follows_on(before.busy_times(surveyor), claimed, tx.now)
+        and day_rules.follows_on(before.bookings(surveyor), claimed, tx.now)
     })
 
     tx.guard_rule("a second chain on one date starts where the first ends", chains_join)

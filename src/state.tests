@@ -23,21 +23,44 @@ fn is_allowed(
   clock: Str = "07:30",
   make_edit: fn(edit State),
 ) -> Bool {
-  var before = State {}
+  allows(anns_morning(), user_id, role, clock, make_edit)
+}
+
+fn anns_morning() -> State {
+  var current = State {}
   for id in ["A", "B"] {
-    before.terminals.insert(id, TerminalName.of(id) else panic("it's valid"))
+    current.terminals.insert(id, TerminalName.of(id) else panic("it's valid"))
   }
 
   for listed in [outward, back, overlapping, evening, from_b, dawn] {
-    before.trips.insert(listed.id, listed)
+    current.trips.insert(listed.id, listed)
   }
 
-  before.days.insert("anns", day_of("ann", [outward, back]))
-  before.reports.insert(outward.id, Private("ann", counted(5)))
+  current.days.insert("anns", day_of("ann", [outward, back]))
+  current.reports.insert(outward.id, Private("ann", counted(5)))
+  current
+}
+
+fn allows(before: State, user_id: Str, role: Int, clock: Str, make_edit: fn(edit State)) -> Bool {
   var after = copy before, tx = saved_state.fake_tx(user_id, tuesday_at(clock), role)
   make_edit(edit after)
   saved_state.run_rules(before, after, edit tx)
   tx.broken_rule is none  // It's an Error, whose text() is the rule's message, or else its name.
+}
+
+// Returns whether Ann may count her second ride after all, when she has marked both missed and then
+// claimed `next`.
+fn may_count_after_claiming(next: Private<Day>) -> Bool {
+  var before = anns_morning()
+  for ride in [outward, back] { before.reports.put(ride.id, Private("ann", missed)) }
+  before.days.insert("next", next)
+  allows(
+    before,
+    "ann",
+    0,
+    "09:00",
+    current => current.reports.put(back.id, Private("ann", counted(5))),
+  )
 }
 
 test "only a planner can set someone else's name" {
@@ -93,6 +116,27 @@ test "a second chain waits for the first one's last bus, and connects with it" {
   expect not is_allowed("ann", clock: "08:00", current => current.days.put("new", next))
   expect not is_allowed("ann", clock: "08:30", current => current.days.put("new", too_soon))
   expect not is_allowed("ann", clock: "08:30", current => current.days.put("new", afar))
+}
+
+test "a second chain leaves the longer of the two changing times after the first" {
+  for (minutes, departs, is_fair) in [
+    (30, "09:29", false), (30, "09:30", true), (0, "09:09", false),
+  ] {
+    next = trip("7", "A", departs, "B", "10:30")
+    allowed = is_allowed("ann", Role.planner.rank(), "08:30", current => {
+      current.changing_minutes = ChangingMinutes.of(minutes) else panic("it's valid")
+      current.trips.put(next.id, next)
+      current.days.put("new", day_of("ann", [next], current.changing()))
+    })
+
+    expect allowed == is_fair
+  }
+}
+
+test "a missed ride isn't counted once another day has taken its time" {
+  expect may_count_after_claiming(day_of("ann", [evening]))
+  expect may_count_after_claiming(day_of("bo", [overlapping]))
+  expect not may_count_after_claiming(day_of("ann", [overlapping]))
 }
 
 test "the store itself won't have a trip in two days" {
