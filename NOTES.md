@@ -3,6 +3,7 @@
 ## Open questions
 - **What should raising the changing time do to days that are already claimed?** They keep the time that they were claimed with, so that nobody's day breaks. Any change that's now too short is flagged to the surveyor and the planner.
 - **Should a longer day beat an earlier start?** The brief says to take the earliest trip, so the app does, even if that leads to a dead end. It shows what each other starting terminal would give.
+- **Should work on two dates have to connect?** Only if there's less than 3 hours between the two chains, as after a night shift. That's the longest changing time, and enough to cross Delhi.
 - **Who may become a surveyor?** Only someone whom a planner invites, since a stranger could claim every trip or make up counts.
 
 ## Rules that always hold
@@ -19,7 +20,7 @@ Days:
 - A day is claimed whole and just as it was shown, or not at all.
 - Two surveyors never hold the same trip.
 - Nobody is due on two buses at once.
-- A second chain on one date starts where the first ends, and can only be claimed once the first one's last bus has left.
+- A second chain on one date, or within 3 hours of the first, starts where the first ends. It can only be claimed once the first one's last bus has left.
 - Nobody claims a day for someone else, or claims a trip that has left.
 - A claimed trip can't be changed or removed.
 - A claimed day only changes by losing rides from its end, before they leave. Only its surveyor or a planner can do that.
@@ -29,7 +30,7 @@ Reports:
 - A report can be corrected, but never removed.
 
 ## Other rules
-- Every time is Delhi's, whatever the device's zone. A trip belongs to the date on which it leaves, and has left from its departure minute on.
+- Every time is Delhi's, whatever the device's zone. A trip belongs to the date on which it leaves, and has left from its departure minute on. A chain belongs to its first ride's date, even if that ride is missed.
 - An arrival or a finish that's earlier on the clock than its start is after midnight. A trip takes at most 6 hours and a day at most 18, which catches swapped times.
 - The first ride needs no changing time. Of trips that leave together, the one that arrives first is taken.
 - The changing time is 0 to 180 minutes, and starts at 10.

@@ -2,6 +2,10 @@
 import server/private_rows { Private }
 import server/store
 import ../share/chain { Availability, Trip }
+import ../share/delhi
+
+// This is the longest changing time that a planner can set, and enough to get across Delhi.
+const shortest_rest = 3h
 
 // `changing` is the planner's minimum when the day was claimed. `planner_note` says why a planner
 // took rides back. The `where` means that a broken day can't be made, saved or loaded.
@@ -13,6 +17,14 @@ pub data Day {
 } where chain.connects(rides, start, changing)
 
 pub fn Day.begins(self) -> Moment { @rides.first()?.departs else @start.ready }
+
+pub fn Day.ends(self) -> Moment { @rides.last()?.arrives else @start.ready }
+
+// Whether two chains are parts of one day's work. Midnight alone doesn't separate them.
+pub fn Day.adjoins(self, other: Day) -> Bool {
+  delhi.date(@begins()) == delhi.date(other.begins())
+    or (@begins() < other.ends() + shortest_rest and other.begins() < @ends() + shortest_rest)
+}
 
 pub data DayIndexes {
   surveyor: store.Index<Text>,

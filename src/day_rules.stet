@@ -1,6 +1,5 @@
 // What `State.rules` asks of days. The mutations don't use these, so each checks the other.
 import ../share/chain { Trip }
-import ../share/delhi
 import ./day { Day }
 import ./schedule { Booking }
 import ./state { State }
@@ -39,14 +38,9 @@ fn comes_before(first: Booking, second: Booking) -> Bool {
   })
 }
 
-// Whether a new day goes on from the surveyor's latest one on that date, if they have one.
+// Whether a new day goes on from the surveyor's latest ride in the days that adjoin it, if any.
 pub fn follows_on(held: [Booking], claimed: Day, now: Moment) -> Bool {
-  same_date = held.filter(booking => {
-    booking.ridden.first() is some(first)
-      and delhi.date(first.departs) == delhi.date(claimed.begins())
-  })
-
-  ridden = same_date.flat_map(booking => booking.ridden)
+  ridden = held.filter(booking => booking.day.adjoins(claimed)).flat_map(booking => booking.ridden)
   latest = ridden.max_by(ride => ride.departs) else return true
   latest.departs <= now and latest.destination == claimed.start.terminal
 }

@@ -111,8 +111,10 @@ fn refusal(db: State, viewer: Viewer, wanted: Day, now: Moment) -> Text? {
       hours = "{delhi.clock(taken.starts)} until {delhi.clock(taken.ends)}"
       "You're already riding from {hours}, including the time to change."
     }
-    :unfinished =>
-      "You already hold a day on this date. You can add to it once its last bus has left."
+    :unfinished => {
+      held = "You already hold a day on this date, or within 3 hours of this one."
+      "{held} You can add to it once its last bus has left."
+    }
     :elsewhere(id) => "Your last ride ends at {terminals.name_of(db, id)}, so start from there."
   }
 }

@@ -1,6 +1,5 @@
 // How the days that one surveyor holds have to fit together.
 import ../share/chain { Trip }
-import ../share/delhi
 import ./day { Day }
 
 // A day that's held. `ridden` leaves out its missed rides, so that someone who is stranded can plan
@@ -33,12 +32,7 @@ pub fn clash(held: [Booking], wanted: Day, now: Moment) -> Clash? {
   if overlaps.min_by(busy => busy.starts) is some(taken) { return :riding(taken) }
 
   // An earlier chain can be cut short until its last bus leaves, which would strand this one.
-  same_date = held.filter(booking => {
-    booking.ridden.first() is some(first)
-      and delhi.date(first.departs) == delhi.date(wanted.begins())
-  })
-
-  ridden = same_date.flat_map(booking => booking.ridden)
+  ridden = held.filter(booking => booking.day.adjoins(wanted)).flat_map(booking => booking.ridden)
   last = try ridden.max_by(ride => ride.departs)
   if not last.has_left(now) { return :unfinished }
   if last.destination != wanted.start.terminal { return :elsewhere(last.destination) }

@@ -1,13 +1,45 @@
 import calls { Edit }
-import server/scenarios { TestClient }
+import server/scenarios { TestClient, wait }
+import ../share/delhi { oclock, wednesday }
+import ../share/listing { Listing }
+import ./account { joined }
 import ./main { play }
 import ./planning { claiming, departures, offer_from, riding_from, wait_until }
+import ./rides { missed, send_report }
 import ./terminals { ChangingMinutes }
 import ./trips { planner_with_trips, tuesdays }
 
 pub fn set_changing(planner: TestClient, minutes: ChangingMinutes) {
   saved = planner.send(Server.terminals.changing_minutes())
   _ = planner.send(Server.terminals.set_changing_minutes(Edit.of(saved, minutes)))
+}
+
+fn wednesdays(origin: Str, departs: Str, destination: Str, arrives: Str) -> Listing {
+  Listing { ..tuesdays("034", origin, departs, destination, arrives), date: wednesday }
+}
+
+// Tuesday's night shift goes from Noida at 23:30 to Mehrauli, and on to Mori Gate by 01:45.
+fn planner_with_night_trips() -> TestClient {
+  planner = planner_with_trips()
+  _ = planner.send(Server.trips.add_all([
+    tuesdays("034", "Noida", "23:30", "Mehrauli", "00:30"),
+    wednesdays("Mehrauli", "00:45", "Mori Gate", "01:45"),
+    wednesdays("Mori Gate", "02:30", "Noida", "03:30"),
+    wednesdays("Kapashera", "04:44", "Narela", "05:30"),
+    wednesdays("Kapashera", "04:45", "Narela", "05:30"),
+  ]))
+
+  planner
+}
+
+fn claim_night(surveyor: TestClient) {
+  surveyor.send(claiming(offer_from(surveyor, "Noida", begin: "22:00", finish: "02:00")))
+}
+
+fn claim_wednesday(surveyor: TestClient, terminal: Str, begin: Str) {
+  id = offer_from(surveyor, terminal).shift.terminal
+  offered = surveyor.send(Server.planning.offer(id, wednesday, oclock(begin), oclock("12:00")))
+  surveyor.send(claiming(offered))
 }
 
 test "a second chain leaves the longer of the two changing times after the first" with scenarios {
@@ -27,5 +59,38 @@ test "a second chain leaves the longer of the two changing times after the first
     onward = offer_from(ann, "Kapashera", begin: "12:30")
     expect departures(onward.rides) == "12:30"
     ann.send(claiming(onward))
+  })
+}
+
+test "a chain that starts soon after a night shift has to connect with it" with scenarios {
+  play(() => {
+    (_, ann) = (planner_with_night_trips(), joined("ann"))
+    claim_night(ann)
+    expect claim_wednesday(ann, "Mori Gate", "02:00") fails e
+      and e.message.contains("once its last bus has left")
+    wait_until("23:59")
+    wait(46m)
+    expect claim_wednesday(ann, "Kapashera", "04:44") fails e
+      and e.message == "Your last ride ends at Mori Gate, so start from there."
+    claim_wednesday(ann, "Mori Gate", "02:00")
+  })
+}
+
+test "a night shift isn't slipped in just before a day that's already held" with scenarios {
+  play(() => {
+    (_, ann) = (planner_with_night_trips(), joined("ann"))
+    claim_wednesday(ann, "Kapashera", "04:44")
+    expect claim_night(ann) fails e and e.message.contains("within 3 hours")
+  })
+}
+
+test "after 3 hours' rest, the next date's work can start anywhere" with scenarios {
+  is_first_missed = each(false, true)
+  play(() => {
+    (_, ann) = (planner_with_night_trips(), joined("ann"))
+    claim_night(ann)
+    wait_until("23:30")
+    if is_first_missed { send_report(ann, 0, missed) }
+    claim_wednesday(ann, "Kapashera", "04:45")
   })
 }

@@ -174,7 +174,7 @@ pub State is saved_state.Stored {
         and day_rules.follows_on(before.bookings(surveyor), claimed, tx.now)
     })
 
-    tx.guard_rule("a second chain on one date starts where the first ends", chains_join)
+    tx.guard_rule("a second chain starts where the first ends", chains_join)
 
     only_own_reports = reports.all_changes(before.reports, (trip_id, _, new_row) => {
       new_row?.owner == tx.user_id
