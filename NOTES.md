@@ -27,7 +27,8 @@ Days:
 
 Reports:
 - Only the surveyor who holds a ride reports on it, and only once it has left.
-- A report can be corrected, but never removed.
+- A report can be corrected, but never removed. The one correction that's refused is counting a missed ride, if the surveyor's chains would then overlap or no longer connect.
+- Marking a ride missed is never refused for stranding a later one. That's the only way for a surveyor's rides to stop connecting.
 
 ## Other rules
 - Every time is Delhi's, whatever the device's zone. A trip belongs to the date on which it leaves, and has left from its departure minute on. A chain belongs to its first ride's date, even if that ride is missed.

@@ -26,6 +26,8 @@ pub fn Day.adjoins(self, other: Day) -> Bool {
     or (@begins() < other.ends() + shortest_rest and other.begins() < @ends() + shortest_rest)
 }
 
+pub fn Day.precedes(self, later: Day) -> Bool { @begins() < later.begins() and @adjoins(later) }
+
 pub data DayIndexes {
   surveyor: store.Index<Text>,
   begins: store.Index<Moment>,

@@ -62,10 +62,13 @@ export mutation save_report(
   written = change.over(saved) else fail calls.invalid("Enter a count, or mark the ride missed.")
   db.reports.put(trip_id, Private(tx.user_id, written))
 
-  // A missed ride frees its time, which another day may have taken since.
+  // A missed ride frees its time and its place, which another day may have taken since.
   was_missed = saved?.outcome is some(:missed(_))
-  if was_missed and schedule.is_double_booked(access.bookings(db, viewer), trip_id) {
-    fail calls.invalid("You've claimed another ride at that time, so this one has to stay missed.")
+  if was_missed and schedule.conflict(access.bookings(db, viewer), trip_id) is some(found) {
+    fail calls.invalid(match found {
+      :same_time => "You've claimed another ride at that time, so this one has to stay missed."
+      :other_place => "Your rides that day wouldn't connect, so this one has to stay missed."
+    })
   }
 
   written

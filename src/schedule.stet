@@ -39,11 +39,36 @@ pub fn clash(held: [Booking], wanted: Day, now: Moment) -> Clash? {
   none
 }
 
-// Whether the day that has this trip overlaps another.
-pub fn is_double_booked(held: [Booking], trip_id: Str) -> Bool {
-  held.any(own => {
-    own.ridden.any(ride => ride.id == trip_id) and held.any(other => {
-      other.id != own.id and other.in_the_way(own.ridden, own.day.changing) is not none
-    })
+pub type Conflict = same_time | other_place
+
+// Why a ride that was marked missed can't count after all. `held` already has it as ridden.
+pub fn conflict(held: [Booking], trip_id: Str) -> Conflict? {
+  for own in held {
+    if not own.ridden.any(ride => ride.id == trip_id) { continue }
+    for other in held {
+      if other.id != own.id and other.in_the_way(own.ridden, own.day.changing) is not none {
+        return :same_time
+      }
+    }
+
+    for other in held {
+      if other.ridden.is_empty() or not other.day.adjoins(own.day) { continue }
+      if not leads_to(held, other.day) { return :other_place }
+    }
+  }
+
+  none
+}
+
+// Whether the surveyor's last ride before `later` ends where that starts. One that they've missed
+// since will also do, as a miss has to be recorded even if it strands them.
+fn leads_to(held: [Booking], later: Day) -> Bool {
+  earlier = held.filter(booking => booking.day.precedes(later))
+  ridden = earlier.flat_map(booking => booking.ridden)
+  last = ridden.max_by(ride => ride.departs) else return true
+  earlier.any(booking => {
+    booking.day.rides.any(
+      ride => ride.departs >= last.departs and ride.destination == later.start.terminal
+    )
   })
 }

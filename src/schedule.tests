@@ -1,13 +1,14 @@
 import calls { Edit }
 import server/scenarios { TestClient, wait }
-import ../share/delhi { oclock, wednesday }
+import ../share/delhi { oclock, tuesday_at, wednesday }
 import ../share/listing { Listing }
+import ../share/report { Report }
 import ./account { joined }
 import ./main { play }
 import ./planning { claiming, departures, offer_from, riding_from, wait_until }
-import ./rides { missed, send_report }
+import ./rides { counted, missed, reporting, send_report }
 import ./terminals { ChangingMinutes }
-import ./trips { planner_with_trips, tuesdays }
+import ./trips { entries, planner_with_trips, tuesdays }
 
 pub fn set_changing(planner: TestClient, minutes: ChangingMinutes) {
   saved = planner.send(Server.terminals.changing_minutes())
@@ -40,6 +41,13 @@ fn claim_wednesday(surveyor: TestClient, terminal: Str, begin: Str) {
   id = offer_from(surveyor, terminal).shift.terminal
   offered = surveyor.send(Server.planning.offer(id, wednesday, oclock(begin), oclock("12:00")))
   surveyor.send(claiming(offered))
+}
+
+// Reports on the surveyor's ride that leaves at that time, whichever chain it's in.
+fn report_at(surveyor: TestClient, departs: Str, written: Report) {
+  held = surveyor.send(Server.rides.mine()).current.flat_map(it => it.rides)
+  ride = copy held.filter(it => it.trip.departs == tuesday_at(departs))[0]
+  _ = surveyor.send(reporting(ride, written))
 }
 
 test "a second chain leaves the longer of the two changing times after the first" with scenarios {
@@ -92,5 +100,36 @@ test "after 3 hours' rest, the next date's work can start anywhere" with scenari
     wait_until("23:30")
     if is_first_missed { send_report(ann, 0, missed) }
     claim_wednesday(ann, "Kapashera", "04:45")
+  })
+}
+
+test "a miss can't be undone once the next chain starts somewhere else" with scenarios {
+  play(() => {
+    (planner, ann) = (planner_with_trips(), riding_from("ann", "Mori Gate"))
+    planner.send(Server.trips.add(tuesdays("34", "Noida", "13:00", "Mehrauli", "14:00")))
+    wait_until("10:30")
+    report_at(ann, "10:30", missed)
+    ann.send(claiming(offer_from(ann, "Noida")))
+    expect report_at(ann, "10:30", counted(5)) fails e
+      and e.message == "Your rides that day wouldn't connect, so this one has to stay missed."
+
+    // Nor can it be done by missing the later chain for a moment.
+    wait_until("13:00")
+    report_at(ann, "13:00", missed)
+    report_at(ann, "10:30", counted(5))
+    expect report_at(ann, "13:00", counted(7)) fails e and e.message.contains("wouldn't connect")
+  })
+}
+
+test "misses that strand the next chain are accepted, and undone in any order" with scenarios {
+  undone = each(["07:00", "08:40", "10:30"], ["10:30", "07:00", "08:40"])
+  play(() => {
+    (planner, ann) = (planner_with_trips(), riding_from("ann", "Anand Vihar"))
+    planner.send(Server.trips.add(tuesdays("729", "Kapashera", "13:00", "Mori Gate", "14:00")))
+    wait_until("10:30")
+    ann.send(claiming(offer_from(ann, "Kapashera")))
+    for departs in ["10:30", "08:40", "07:00"] { report_at(ann, departs, missed) }
+    for departs in undone { report_at(ann, departs, counted(5)) }
+    expect entries(planner).count(entry => entry.status is :counted) == 3
   })
 }

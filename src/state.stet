@@ -150,22 +150,12 @@ pub State is saved_state.Stored {
       tx.keeps_rule("a day only loses rides from its end, before they leave", only_cut_short)
     proved require kept_only_cut_short
 
-    // Only a new day, or a ride that's no longer missed, takes up more of a surveyor's time.
     one_bus_at_a_time = days.all_changes(before.days, (id, old_row, new_row) => {
       (none, some(row)) = (old_row, new_row) else return true
       day_rules.is_apart(after.bookings(private_rows.read_as(row.owner)), id)
     })
-      and reports.all_changes(before.reports, (trip_id, old_row, new_row) => {
-        row = new_row else return true
-        surveyor = private_rows.read_as(row.owner)
-        if not is_missed(old_row, surveyor) { return true }
-        held = after.bookings(surveyor)
-        held.all(
-          own => own.ridden.all(ride => ride.id != trip_id) or day_rules.is_apart(held, own.id)
-        )
-      })
 
-    tx.guard_rule("nobody is due on two buses at once", one_bus_at_a_time)
+    tx.guard_rule("a new day doesn't overlap another of its surveyor's", one_bus_at_a_time)
 
     chains_join = days.all_changes(before.days, (_, old_row, new_row) => {
       (none, some(row)) = (old_row, new_row) else return true
@@ -175,6 +165,15 @@ pub State is saved_state.Stored {
     })
 
     tx.guard_rule("a second chain starts where the first ends", chains_join)
+
+    // Apart from a new day, only this can add to where and when a surveyor is riding.
+    still_fits = reports.all_changes(before.reports, (trip_id, old_row, _) => {
+      row = old_row else return true
+      surveyor = private_rows.read_as(row.owner)
+      not is_missed(row, surveyor) or day_rules.can_be_counted(after.bookings(surveyor), trip_id)
+    })
+
+    tx.guard_rule("a missed ride is only counted if its surveyor's days still fit", still_fits)
 
     only_own_reports = reports.all_changes(before.reports, (trip_id, _, new_row) => {
       new_row?.owner == tx.user_id

@@ -11,6 +11,9 @@ const evening = trip("4", "A", "17:00", "B", "18:00")
 const from_b = trip("6", "B", "17:00", "A", "18:00")
 const dawn = trip("5", "A", "05:00", "B", "06:00")
 
+const afar =
+  Private("ann", Day { start: free_at("B", "05:00", "20:00"), changing: 10m, rides: [from_b] })
+
 fn day_of(owner: Str, rides: List<Trip>, changing: Duration = 10m) -> Private<Day> {
   Private(owner, Day { start: free_at("A", "05:00", "20:00"), changing, rides })
 }
@@ -110,8 +113,6 @@ test "only its surveyor or a planner cuts a day short, and only of rides that ha
 
 test "a second chain waits for the first one's last bus, and connects with it" {
   (next, too_soon) = (day_of("ann", [evening]), day_of("ann", [overlapping]))
-  afar =
-    Private("ann", Day { start: free_at("B", "05:00", "20:00"), changing: 10m, rides: [from_b] })
   expect is_allowed("ann", clock: "08:30", current => current.days.put("new", next))
   expect not is_allowed("ann", clock: "08:00", current => current.days.put("new", next))
   expect not is_allowed("ann", clock: "08:30", current => current.days.put("new", too_soon))
@@ -137,6 +138,10 @@ test "a missed ride isn't counted once another day has taken its time" {
   expect may_count_after_claiming(day_of("ann", [evening]))
   expect may_count_after_claiming(day_of("bo", [overlapping]))
   expect not may_count_after_claiming(day_of("ann", [overlapping]))
+}
+
+test "a missed ride isn't counted if the next chain starts somewhere else" {
+  expect not may_count_after_claiming(afar)
 }
 
 test "the store itself won't have a trip in two days" {
