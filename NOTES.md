@@ -37,6 +37,7 @@ Reports:
 - The changing time is 0 to 180 minutes, and starts at 10.
 - Between two chains, the changing time is the longer of those that they were claimed with.
 - A missed ride doesn't count toward where a surveyor is or when they're busy, so one who is stranded can give back the rest and plan again.
+- A surveyor is warned about a ride if they missed the one that would have brought them to it, even if that's in an earlier chain.
 - A planner who takes rides back has to say why. The surveyor sees that under My rides, and gets no mail.
 - Disabling a surveyor doesn't free their rides. The planner takes those back on the Roster.
 - A gap is a trip that's unclaimed, that left with no surveyor, or that was missed.

@@ -61,6 +61,14 @@ pub fn own_days(db: State, asking: Viewer) -> List<HeldDay> {
   db.days.all_with_key(it => it.surveyor, asking.id).keys().map(id => held_day(db, asking, id))
 }
 
+// The same surveyor's earlier chains in that day's work, all of which begin within 24 hours of it.
+pub fn days_before(db: State, asking: Viewer, later: HeldDay) -> List<Day> {
+  (owner, begins) = (later.surveyor_id, later.day.begins())
+  nearby =
+    db.days.all_by(it => it.surveyor_begins).from((owner, begins - 24h)).before((owner, begins))
+  nearby.keys().map(id => held_day(db, asking, id).day).filter(it => it.precedes(later.day))
+}
+
 // The viewer's own days, and which of their rides they haven't missed.
 pub fn bookings(db: State, asking: Viewer) -> List<Booking> {
   claim before private_rows.read_as(owner) { owner == asking.id }

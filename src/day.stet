@@ -31,6 +31,7 @@ pub fn Day.precedes(self, later: Day) -> Bool { @begins() < later.begins() and @
 pub data DayIndexes {
   surveyor: store.Index<Text>,
   begins: store.Index<Moment>,
+  surveyor_begins: store.Index<(Text, Moment)>,
   trip: store.Index<Text>,
 }
 
@@ -39,6 +40,7 @@ pub DayIndexes is store.Indexes<Text, Private<Day>> {
     day = stored.read_for_index(@trip)
     @surveyor.add(stored.owner)
     @begins.add(day.begins())
+    @surveyor_begins.add((stored.owner, day.begins()))
 
     // Since this is unique, the store refuses any change that would put a trip in two days.
     for ride in day.rides { @trip.add_unique(ride.id) }

@@ -3,6 +3,7 @@ import calls { Edit, Seen }
 import time { Date }
 import server/backend { Now, Staff, Tx, User }
 import server/private_rows { Private }
+import ../share/chain { Trip }
 import ../share/delhi
 import ../share/report { Report, Status }
 import ../share/shown_trip { ShownTrip }
@@ -16,8 +17,13 @@ import ./timetable
 pub type Explanation = Text
   where not it.is_blank() and it.char_count() <= 300, "Say why, in up to 300 characters."
 
-// `is_tight` says that the change before it is shorter than the planner now asks for.
-pub data Ride { trip: ShownTrip, status: Status, report: Report?, is_tight: Bool }
+pub data Ride { trip: ShownTrip, status: Status, report: Report?, change: Change }
+
+// What may be wrong with the change before a ride.
+pub data Change {
+  is_tight: Bool = false,      // It's shorter than the planner now asks for.
+  follows_miss: Bool = false,  // The ride that would have brought the surveyor there was missed.
+}
 
 pub data ShownDay {
   key id: Text,
@@ -122,11 +128,20 @@ pub fn describe(db: State, viewer: Viewer, held: HeldDay, now: Moment) -> ShownD
   var rides = List<Ride>()
   for i, trip in held.day.rides {
     written = access.report_on(db, viewer, trip.id)
+    change = if i == 0 {
+      change_between_chains(db, viewer, held, trip, now)
+    } else {
+      Change {
+        is_tight: is_tight(db, held.day.rides[i - 1], trip),
+        follows_miss: rides[i - 1].status is :missed,
+      }
+    }
+
     rides.push(Ride {
       trip: timetable.shown(db, trip),
       status: report.status(written?.outcome, is_claimed: true, has_left: trip.has_left(now)),
       report: written,
-      is_tight: i > 0 and trip.departs < held.day.rides[i - 1].arrives + db.changing(),
+      change,
     })
   }
 
@@ -136,5 +151,28 @@ pub fn describe(db: State, viewer: Viewer, held: HeldDay, now: Moment) -> ShownD
     date: delhi.date(held.day.begins()),
     rides,
     planner_note: held.day.planner_note,
+  }
+}
+
+fn is_tight(db: State, previous: Trip, next: Trip) -> Bool {
+  next.departs < previous.arrives + db.changing()
+}
+
+fn change_between_chains(
+  db: State,
+  viewer: Viewer,
+  held: HeldDay,
+  first: Trip,
+  now: Moment,
+) -> Change {
+  if first.has_left(now) { return Change {} }  // Nobody is warned now, so past days need no search.
+  earlier = access.days_before(db, viewer, held).flat_map(it => it.rides)
+  made =
+    earlier.filter(ride => access.report_on(db, viewer, ride.id)?.outcome is not some(:missed(_)))
+  last = made.max_by(ride => ride.departs)
+  Change {
+    is_tight: last is some(previous) and is_tight(db, previous, first),
+    follows_miss: last?.destination != first.origin
+      and earlier.any(ride => ride.destination == first.origin),
   }
 }

@@ -91,7 +91,7 @@ test "a longer changing time flags a claimed day's short changes, and keeps it" 
   play(() => {
     (planner, ann) = (planner_with_trips(), riding_from("ann", "Anand Vihar"))
     _ = planner.send(Server.terminals.set_changing_minutes(Edit.of(10, 30)))
-    expect first_day(ann).rides.map(ride => ride.is_tight) == [false, true, false]
+    expect first_day(ann).rides.map(ride => ride.change.is_tight) == [false, true, false]
   })
 }
 

@@ -1,9 +1,10 @@
 import test_tabs { css, wait }
 import server/scenarios
 import ./main { play }
-import ./planning { holders, riding_from, wait_until }
-import ./rides { counted, send_report }
-import ./trips { planner_with_trips }
+import ./planning { claiming, holders, offer_from, riding_from, wait_until }
+import ./rides { counted, missed, send_report }
+import ./schedule { set_changing }
+import ./trips { planner_with_trips, tuesdays }
 import ./trips_page { lines }
 
 test "a surveyor tallies a ride through a reload, and corrects the count"
@@ -51,6 +52,27 @@ test "a surveyor marks a ride missed, and gives back the rest of the day"
     tab.click(css("dialog .danger"))
     expect tab.is_visible("1 ride, ending at Mehrauli at 08:30")
     expect holders(planner) == "ann - - - - -"
+  })
+}
+
+test "a second chain is flagged if the change to it is too short, or its ride there is missed"
+    with scenarios, test_tabs {
+  play(() => {
+    (planner, ann) = (planner_with_trips(), riding_from("ann", "Mori Gate"))
+    planner.send(Server.trips.add(tuesdays("729", "Kapashera", "12:20", "Noida", "13:30")))
+    wait_until("10:30")
+    ann.send(claiming(offer_from(ann, "Kapashera")))
+    set_changing(planner, 20)
+    expect lines(ann.open_tab("/rides"), ".warning") == []
+
+    set_changing(planner, 21)
+    for tab in [ann.open_tab("/rides"), planner.open_tab("/roster")] {
+      expect lines(tab, ".warning") == ["This change is shorter than the planner now asks for."]
+    }
+
+    send_report(ann, 0, missed)
+    warnings = lines(ann.open_tab("/rides"), ".warning")
+    expect warnings.size == 1 and warnings[0].starts_with("If you can't reach Kapashera in time")
   })
 }
 

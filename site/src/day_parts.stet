@@ -17,7 +17,7 @@ pub fn onward_label(trips: [ShownTrip]) -> Text {
 
 pub view RideNotes(ride: Ride) {
   if ride.report is some(written) { <p class="ride-note">{report_text(written)}</p> }
-  if ride.is_tight and ride.status is :claimed {
+  if ride.change.is_tight and ride.status is :claimed {
     <p class="ride-note warning">"This change is shorter than the planner now asks for."</p>
   }
 }

@@ -49,7 +49,7 @@ view OwnDay(day: ShownDay) {
           <ReportButton ride={ride}/>
         }
         <RideNotes ride={ride}/>
-        if ride.status is :claimed and day.rides.get(i - 1)?.status == :missed {
+        if ride.status is :claimed and ride.change.follows_miss {
           <p class="ride-note warning">
             "If you can't reach {ride.trip.origin} in time, give this back and plan again from where you are."
           </p>
