@@ -1,0 +1,405 @@
+// Draws a long mix of requests, and sends each to both the server and the plain model. They have to
+// accept the same ones, refuse the rest for the same reason, and then show the same things.
+import calls { Edit, ExportCall, Seen }
+import random
+import time { Date, TimeOfDay }
+import server/scenarios { TestClient, kill, start, wait }
+import ../share/delhi { monday }
+import ../share/entry { Entry }
+import ../share/listing { Listing, RouteName, TerminalName }
+import ../share/report { Passengers }
+import ../share/shown_trip { ShownTrip }
+import ./account { joined, signed_in }
+import ./board
+import ./main { play }
+import ./model { Bus, Hours, Model, Verdict }
+import ./planning { Offer, claiming }
+import ./rides { Ride, ShownDay, counted, missed, onward, reporting }
+import ./schedule { set_changing }
+import ./terminals
+import ./trips
+
+// With so few people, places and times, requests often get in each other's way.
+const crew: [Str] = ["ann", "bo", "cy"]
+const places: [Str] = ["Noida", "Narela", "Okhla"]
+const tick = 10
+
+table Action   | weight: Int {
+  list         | 5
+  edit_trip    | 2
+  remove_trip  | 2
+  set_changing | 1
+  look         | 2
+  claim_fresh  | 9
+  claim_seen   | 2
+  give_back    | 3
+  take_back    | 2
+  report       | 8
+  replan       | 3
+  pass_time    | 7
+}
+
+// An offer that a surveyor still has on their screen.
+data Screen { hours: Hours, offered: Offer }
+
+type Run {
+  rng: random.Rng,
+  model: Model,
+  planner: TestClient,
+  clients: Map<Text, TestClient>,
+  screens: Map<Text, Screen> = Map(),
+  listed: Int = 0,
+  reached: Set<Text> = Set(),  // such as "report overlaps"
+}
+
+test "the server agrees with a plain model on a mix of requests" (seed: u64) with scenarios {
+  set_time_limit(3m)
+  play(() => { _ = run_mix(seed, steps: 150) })
+}
+
+// Without this, a change to the weights could leave the test above with nothing hard to try.
+test "a long mix reaches every way for a request to end" with scenarios {
+  set_time_limit(3m)
+  play(() => {
+    reached = run_mix(1, steps: 600)
+    for (kind, verdicts) in [
+      ("claim", "accepted stale no_rides overlaps unfinished elsewhere"),
+      ("give back", "accepted not_theirs too_late"),
+      ("take back", "accepted too_late"),
+      ("report", "accepted not_theirs too_early"),
+      ("correct", "accepted not_theirs overlaps elsewhere"),
+      ("edit", "accepted held"),
+      ("remove", "accepted held"),
+    ] {
+      for verdict in verdicts.words() { expect reached.has("{kind} {verdict}") }
+    }
+  })
+}
+
+fn run_mix(seed: u64, steps: Int) -> Set<Text> {
+  var run = Run {
+    rng: random.new(seed),
+    model: Model { now: 15 * 60 },
+    planner: signed_in("admin"),
+    clients: Map.of(crew, name => (Text(name), joined(name))),
+  }
+
+  run.pass(tick * run.rng.below(50))
+  run.list(12)
+  actions = Action.all.flat_map(action => List.filled(action.weight, action))
+  for step in 0..steps {
+    if step == steps / 2 {
+      kill()
+      start([])
+    }
+
+    run.act(run.pick(actions))
+    run.compare()
+  }
+
+  run.reached
+}
+
+fn Run.pick<T: Copy>(edit self, choices: [T]) -> T { copy choices[@rng.below(choices.size)] }
+
+// Mostly the surveyor whose ride it is, but now and then anyone.
+fn Run.usually(edit self, owner: Str) -> Text {
+  if @rng.below(3) > 0 { owner } else { @pick(crew) }
+}
+
+// Picks a position near the end of a list, where things are still happening.
+fn Run.recent(edit self, size: Int, among: Int) -> Int? {
+  if size == 0 { none } else { size - 1 - @rng.below(min(size, among)) }
+}
+
+fn Run.act(edit self, action: Action) {
+  name = @pick(crew)
+  match action {
+    :list => @list(5)
+    :edit_trip => @edit_trip()
+    :remove_trip => @remove_trip()
+    :set_changing => {
+      minutes = @pick<terminals.ChangingMinutes>([0, 10, 30])
+      set_changing(@planner, minutes)
+      @model.changing = minutes
+    }
+    :look => @look(name)
+    :claim_fresh => {
+      @look(name)
+      @claim_seen(name)
+    }
+    :claim_seen => @claim_seen(name)
+    :give_back => @cut(is_planner: false)
+    :take_back => @cut(is_planner: true)
+    :report => if @recent_ride(5) is some(bus) {
+      @report(@usually(@model.holder(bus) else name), bus, is_missed: @rng.below(2) == 0)
+    }
+    :replan => @replan()
+    :pass_time => @pass(tick * @pick([1, 2, 3, 6, 12]))
+  }
+}
+
+// ## Requests
+
+fn Run.pass(edit self, minutes: Int) {
+  @model.now += minutes
+  wait(moment(@model.now) - Clock.now(), jumps: 1)
+}
+
+fn Run.draw_bus(edit self, route: Str) -> Bus {
+  departs = @model.now + tick * @rng.below(18)
+  (origin, destination) = (@pick(places), @pick(places))
+  Bus { route, origin, departs, destination, arrives: departs + tick * (1 + @rng.below(4)) }
+}
+
+fn Run.list(edit self, count: Int) {
+  var buses = List<Bus>()
+  for _ in 0..count {
+    @listed += 1
+    buses.push(@draw_bus("{@listed}"))
+  }
+
+  _ = @planner.send(Server.trips.add_all(buses.map(listing_of)))
+  for bus in buses { @model.list(bus) }
+}
+
+fn Run.edit_trip(edit self) {
+  position = @recent(@model.buses.size, 30) else return
+  (shown, bus) = (@entry(@model.buses[position]), @draw_bus(copy @model.buses[position].route))
+  call = Server.trips.update(shown.trip.id, Edit.of(shown.listed, listing_of(bus)))
+  @check("edit", verdict_on(@planner, call), @model.replace(position, bus))
+}
+
+fn Run.remove_trip(edit self) {
+  position = @recent(@model.buses.size, 30) else return
+  call = Server.trips.remove(Seen.of([@entry(@model.buses[position]).trip]))
+  @check("remove", verdict_on(@planner, call), @model.remove(position))
+}
+
+fn Run.look(edit self, name: Str) {
+  var terminal = @pick(places), begin = @model.now + tick * @pick([-2, 0, 0, 1, 3, 12])
+
+  // Half of the time, they try to go on from their last ride.
+  own = @model.chains.filter(it => it.surveyor == name).flat_map(it => it.rides)
+  if own.last_where(bus => not @model.is_missed(bus)) is some(last) and @rng.below(2) == 0 {
+    (terminal, begin) = (last.destination, max(@model.now, last.arrives + tick * @rng.below(4)))
+  }
+
+  hours = Hours { terminal, begin, finish: begin + tick * @pick([6, 9, 12, 18]) }
+  known = @clients[name].send(Server.terminals.list())
+  id = known.first_where(it => it.name == hours.terminal)?.id else return
+  offered =
+    @clients[name].send(Server.planning.offer(id, date(begin), clock(begin), clock(hours.finish)))
+
+  rides = @model.offer(hours)
+  expect offered.rides.map(bus_of) == rides
+  expect (offered.refusal is none) == (@model.room_for(name, rides) is :accepted | :no_rides)
+  for place in places {
+    from_there = offered.starts.filter(it => it.name == place).flat_map(it => it.rides)
+    expect from_there.map(bus_of) == @model.offer(Hours { ..hours, terminal: place })
+  }
+
+  @screens[name] = Screen { hours, offered }
+}
+
+fn Run.claim_seen(edit self, name: Str) {
+  screen = copy @screens.get(name) else return
+  verdict = @model.claim_day(name, screen.hours, screen.offered.rides.map(bus_of))
+  @check("claim", verdict_on(@clients[name], claiming(screen.offered)), verdict)
+}
+
+fn Run.cut(edit self, is_planner: Bool) {
+  position = @recent(@model.chains.size, 3) else return
+  chain = copy @model.chains[position]
+  count = @recent(chain.rides.size, 3) else return
+  held = copy @days(chain.surveyor).filter(it => bus_of(it.rides[0].trip) == chain.rides[0])[0]
+  seen = onward(held, count)
+  asking = if is_planner { none } else { some(@usually(chain.surveyor)) }
+  verdict = @model.cut(asking, position, count)
+  match asking {
+    some(name) => @check(
+      "give back",
+      verdict_on(@clients[name], Server.rides.give_back(held.id, seen)),
+      verdict,
+    )
+    none => @check(
+      "take back",
+      verdict_on(@planner, Server.rides.take_back(held.id, seen, "Ill")),
+      verdict,
+    )
+  }
+}
+
+// One of the last few rides that have left, or are about to.
+fn Run.recent_ride(edit self, among: Int) -> Bus? {
+  held = @model.chains.flat_map(chain => chain.rides).sorted_by(bus => bus.departs)
+  begun = held.filter(bus => bus.departs <= @model.now + tick)
+  begun[try @recent(begun.size, among)]
+}
+
+// A surveyor misses a ride, claims another day, and then says that they made the ride after all.
+fn Run.replan(edit self) {
+  bus = @recent_ride(2) else return
+  name = @model.holder(bus) else panic("it's in a chain")
+  @report(name, bus, is_missed: true)
+  @list(5)
+  for _ in 0..3 {
+    @look(name)
+    @claim_seen(name)
+  }
+
+  @report(name, bus, is_missed: false)
+}
+
+fn Run.report(edit self, name: Str, bus: Bus, is_missed: Bool) {
+  boarded = if is_missed { none } else { Passengers.of(@rng.below(99)) }
+  shown = @entry(bus)
+  written = if boarded is some(count) { counted(count) } else { missed }
+  call = Server.rides.save_report(shown.trip.id, Edit.of(shown.report, some(written)))
+  kind = if shown.report is none { "report" } else { "correct" }
+  @check(kind, verdict_on(@clients[name], call), @model.report(name, bus, boarded.map(n => Int(n))))
+}
+
+fn Run.check(edit self, kind: Str, actual: Verdict, expected: Verdict) {
+  expect (kind, actual) == (kind, expected)
+  @reached.add("{kind} {actual.name}")
+}
+
+// A refusal that isn't one of these, such as a broken rule's 500, fails the test.
+fn verdict_on<T: Owned>(client: TestClient, call: ExportCall<T>) -> Verdict {
+  reply = client.post_call(call)
+  if reply.status() == 200 { return :accepted }
+  expect reply.status() is 400 | 404 | 409
+  reasons: [(Str, Verdict)] = [
+    ("othing was claimed", :stale),
+    ("no rides to claim", :no_rides),
+    ("already riding", :overlaps),
+    ("another ride at that time", :overlaps),
+    ("once its last bus has left", :unfinished),
+    ("so start from there", :elsewhere),
+    ("wouldn't connect", :elsewhere),
+    ("isn't one of yours", :not_theirs),
+    ("hasn't left yet", :too_early),
+    ("has already left", :too_late),
+    ("has already passed", :too_late),
+    ("A surveyor holds", :held),
+  ]
+
+  (reasons.first_where(reason => reply.contains(reason.0)) else panic("an unknown refusal")).1
+}
+
+// ## What the server shows
+
+fn Run.board(self, minute: Int) -> List<Entry> {
+  @planner.send(Server.board.trips_on(date(minute))).entries
+}
+
+fn Run.entry(self, bus: Bus) -> Entry {
+  copy @board(bus.departs).filter(it => it.trip.route == bus.route)[0]
+}
+
+// Earliest first, and without those that have lost all of their rides.
+fn Run.days(self, name: Str) -> List<ShownDay> {
+  own = @clients[name].send(Server.rides.mine())
+  (own.past + own.current)
+    .filter(it => not it.rides.is_empty())
+    .sorted_by(it => it.rides[0].trip.departs)
+}
+
+fn Run.compare(self) {
+  expect @model.soundness() is :accepted
+
+  for day in Set.of([@model.now / 1440, (@model.now + 240) / 1440]) {
+    expected = @model.buses.filter(bus => bus.departs / 1440 == day).sorted_by(bus => bus.departs)
+    expect @board(day * 1440).map(it => (bus_of(it.trip), it.surveyor, it.status.name))
+      == expected.map(bus => (bus, @model.holder(bus), status_of(@model, bus)))
+  }
+
+  var claimed = List<Text>()
+  for name in crew {
+    held = @days(name)
+    expected = @model.chains.filter(it => it.surveyor == name).sorted_by(it => it.rides[0].departs)
+    expect held.map(day => day.rides.map(ride => bus_of(ride.trip))) == expected.map(it => it.rides)
+    for i, chain in expected {
+      for position, ride in held[i].rides {
+        if ride.status is not :claimed { continue }
+        expect (ride.change.is_tight, ride.change.follows_miss) == @model.warnings(chain, position)
+      }
+    }
+
+    rides = held.flat_map(day => day.rides)
+    for ride in rides {
+      expect ride.report.map(it => it.count().map(count => Int(count.boarded)))
+        == @model.boarded.get(ride.trip.route)
+    }
+
+    check_can_be_ridden(rides.sorted_by(ride => ride.trip.departs))
+    claimed += rides.map(ride => ride.trip.id)
+  }
+
+  expect Set.of(claimed).size == claimed.size  // No trip is held twice.
+}
+
+// The harm, judged without the model: a surveyor is never due on two buses at once, and only has to
+// get to another terminal by themselves after a miss or a rest.
+fn check_can_be_ridden(rides: [Ride]) {
+  made = rides.filter(ride => ride.status is not :missed).map(ride => ride.trip)
+  for i in 1..made.size {
+    (previous, next) = (made[i - 1], made[i])
+    expect previous.arrives <= next.departs
+    expect previous.destination == next.origin
+      or previous.arrives + 3h <= next.departs
+      or rides.any(
+        ride => ride.status is :missed and previous.departs < ride.trip.departs < next.departs
+      )
+  }
+}
+
+fn status_of(world: Model, bus: Bus) -> Str {
+  if world.boarded.has(bus.route) {
+    return if world.is_missed(bus) { "missed" } else { "counted" }
+  }
+
+  match (world.holder(bus) is not none, bus.departs <= world.now) {
+    (true, true) => "awaited"
+    (true, false) => "claimed"
+    (false, true) => "unridden"
+    (false, false) => "unclaimed"
+  }
+}
+
+// ## Between the model's values and the server's
+
+// Monday began in Delhi at 18:30 on Sunday in UTC.
+fn moment(minute: Int) -> Moment { monday.start_of_day() + 1m * (minute - 330) }
+
+fn minute_of(time: Moment) -> Int { (time - moment(0)).ms() / 60_000 }
+
+fn date(minute: Int) -> Date {
+  monday.plus_days(minute / 1440) else panic("it's only days away")
+}
+
+fn clock(minute: Int) -> TimeOfDay {
+  delhi.oclock("{(minute / 60 % 24).zero_pad(2)}:{(minute % 60).zero_pad(2)}")
+}
+
+fn bus_of(trip: ShownTrip) -> Bus {
+  Bus {
+    route: trip.route,
+    origin: trip.origin,
+    departs: minute_of(trip.departs),
+    destination: trip.destination,
+    arrives: minute_of(trip.arrives),
+  }
+}
+
+fn listing_of(bus: Bus) -> Listing {
+  Listing {
+    route: bus.route,
+    date: date(bus.departs),
+    origin: bus.origin,
+    departs: clock(bus.departs),
+    destination: bus.destination,
+    arrives: clock(bus.arrives),
+  }
+}

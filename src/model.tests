@@ -1,0 +1,173 @@
+// A plain, slow version of the rules in NOTES.md, which mixed.tests compares the server with. It
+// imports none of the app's code. Times are minutes since midnight on Monday in Delhi.
+
+// Each bus has a route of its own, which names it.
+pub data Bus { route: Text, origin: Text, departs: Int, destination: Text, arrives: Int }
+
+pub data Hours { terminal: Text, begin: Int, finish: Int }
+
+// A chain that has no rides left is dropped.
+pub data Chain { surveyor: Text, changing: Int, rides: List<Bus> }
+
+pub type Verdict =
+  | accepted
+  | stale
+  | no_rides
+  | overlaps
+  | unfinished
+  | elsewhere
+  | not_theirs
+  | too_early
+  | too_late
+  | held
+
+pub data Model {
+  now: Int,
+  changing: Int = 10,
+  buses: List<Bus> = [],  // in the order that they were listed
+  chains: List<Chain> = [],
+  boarded: Map<Text, Int?> = Map(),  // by route, with none for a missed ride
+}
+
+pub fn Model.holder(self, bus: Bus) -> Text? {
+  @chains.first_where(chain => chain.rides.has(bus))?.surveyor
+}
+
+pub fn Model.is_missed(self, bus: Bus) -> Bool { @boarded.get(bus.route) is some(none) }
+
+fn Model.made(self, chain: Chain) -> List<Bus> { chain.rides.filter(bus => not @is_missed(bus)) }
+
+// ## The timetable
+
+pub fn Model.list(edit self, bus: Bus) {
+  if bus.departs > @now { @buses.push(bus) }
+}
+
+pub fn Model.replace(edit self, position: Int, bus: Bus) -> Verdict {
+  if @holder(@buses[position]) is not none { return :held }
+  if bus.departs <= @now { return :too_late }
+  @buses[position] = bus
+  :accepted
+}
+
+pub fn Model.remove(edit self, position: Int) -> Verdict {
+  if @holder(@buses[position]) is not none { return :held }
+  _ = @buses.remove(position)
+  :accepted
+}
+
+// ## Claiming
+
+pub fn Model.offer(self, hours: Hours) -> List<Bus> {
+  var rides = List<Bus>(), place = copy hours.terminal, ready = max(hours.begin, @now + 1)
+  for bus in @buses.sorted_by(it => (it.departs, it.arrives)) {
+    if bus.origin != place or bus.departs < ready or bus.arrives > hours.finish { continue }
+    if @holder(bus) is not none { continue }
+    rides.push(bus)
+    (place, ready) = (bus.destination, bus.arrives + @changing)
+  }
+
+  rides
+}
+
+// Whether the surveyor has room for these rides beside the ones that they hold.
+pub fn Model.room_for(self, surveyor: Str, rides: List<Bus>) -> Verdict {
+  if rides.is_empty() { return :no_rides }
+  wanted = Chain { surveyor, changing: @changing, rides }
+  if @chains.any(chain => @overlap(chain, wanted)) { return :overlaps }
+
+  made = @rides_of(chain => are_one_day(chain, wanted)).filter(bus => not @is_missed(bus))
+  if made.any(bus => bus.departs > @now) { return :unfinished }
+  if made.last() is some(last) and last.destination != rides[0].origin { return :elsewhere }
+  :accepted
+}
+
+pub fn Model.claim_day(edit self, surveyor: Str, hours: Hours, seen: List<Bus>) -> Verdict {
+  if seen != @offer(hours) { return :stale }
+  verdict = @room_for(surveyor, seen)
+  if verdict is :accepted { @chains.push(Chain { surveyor, changing: @changing, rides: seen }) }
+  verdict
+}
+
+// Keeps the first `count` rides of a chain. `asking` is none for a planner.
+pub fn Model.cut(edit self, asking: Text?, position: Int, count: Int) -> Verdict {
+  if asking is some(name) and name != @chains[position].surveyor { return :not_theirs }
+  if @chains[position].rides[count].departs <= @now { return :too_late }
+  @chains[position].rides.truncate(count)
+  @chains.retain(chain => not chain.rides.is_empty())
+  :accepted
+}
+
+// ## Reporting
+
+// A report is tried out, and kept if all of the chains still fit together.
+pub fn Model.report(edit self, asking: Str, bus: Bus, boarded: Int?) -> Verdict {
+  if @holder(bus) != asking { return :not_theirs }
+  if bus.departs > @now { return :too_early }
+  var tried = copy self
+  tried.boarded[bus.route] = boarded
+  verdict = tried.soundness()
+  if verdict is :accepted { self = tried }
+  verdict
+}
+
+// ## How chains fit together
+
+pub fn Model.soundness(self) -> Verdict {
+  if @chains.any(a => @chains.any(b => a != b and @overlap(a, b))) { return :overlaps }
+  if @chains.any(chain => not @made(chain).is_empty() and not @is_reached(chain)) {
+    return :elsewhere
+  }
+
+  :accepted
+}
+
+fn Model.overlap(self, a: Chain, b: Chain) -> Bool {
+  (made_a, made_b, changing) = (@made(a), @made(b), max(a.changing, b.changing))
+  a.surveyor == b.surveyor
+    and made_a.any(x => made_b.any(y => x.departs < y.arrives + changing))
+    and made_b.any(y => made_a.any(x => y.departs < x.arrives + changing))
+}
+
+// Goes back from a chain's start, past missed rides, for the one that leads there.
+fn Model.is_reached(self, later: Chain) -> Bool {
+  for _, bus in reverse @rides_before(later) {
+    if bus.destination == later.rides[0].origin { return true }
+    if not @is_missed(bus) { return false }
+  }
+
+  true
+}
+
+// Whether the change before a ride is now too short, and whether the ride to it was missed.
+pub fn Model.warnings(self, chain: Chain, position: Int) -> (Bool, Bool) {
+  next = chain.rides[position]
+  if position > 0 {
+    previous = chain.rides[position - 1]
+    return (next.departs - previous.arrives < @changing, @is_missed(previous))
+  }
+
+  var is_stranded = false
+  for _, bus in reverse @rides_before(chain) {
+    leads_there = bus.destination == next.origin
+    if not @is_missed(bus) { return (next.departs - bus.arrives < @changing, not leads_there) }
+    if leads_there { is_stranded = true }
+  }
+
+  (false, is_stranded)
+}
+
+fn Model.rides_before(self, later: Chain) -> List<Bus> {
+  @rides_of(chain => are_one_day(chain, later) and chain.rides[0].departs < later.rides[0].departs)
+}
+
+fn Model.rides_of(self, is_wanted: fn(Chain) -> Bool) -> List<Bus> {
+  @chains.filter(is_wanted).flat_map(chain => chain.rides).sorted_by(bus => bus.departs)
+}
+
+fn are_one_day(a: Chain, b: Chain) -> Bool {
+  (begins_a, begins_b) = (a.rides[0].departs, b.rides[0].departs)
+  (ends_a, ends_b) = (a.rides[a.rides.size - 1].arrives, b.rides[b.rides.size - 1].arrives)
+  rest = max(begins_a, begins_b) - min(ends_a, ends_b)
+  a.surveyor == b.surveyor and (begins_a / 1440 == begins_b / 1440 or rest < 180)
+}
