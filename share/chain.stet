@@ -49,19 +49,37 @@ fn fits(rides: [Trip], done: Int, trip: Trip, start: Availability, changing: Dur
   trip.origin == previous.destination and trip.departs >= previous.arrives + changing
 }
 
-// The first trip to leave that can be caught. If two leave together, it's the first to arrive.
+// The order in which trips are preferred. Ids sort in the order that their trips were listed.
+spec fn is_no_later(a: Trip, b: Trip) -> Bool {
+  if a.departs != b.departs { return a.departs < b.departs }
+  if a.arrives != b.arrives { return a.arrives < b.arrives }
+  a.id <= b.id
+}
+
+// Whether the day does right by `trip`: it takes no later one when that could be caught, and
+// doesn't end while that's still there to catch.
+pub spec fn considers(rides: [Trip], trip: Trip, start: Availability, changing: Duration) -> Bool {
+  not fits(rides, rides.size, trip, start, changing) and every i in 0..rides.size {
+    if fits(rides, i, trip, start, changing) { is_no_later(rides[i], trip) }
+  }
+}
+
+// The first trip to leave that can be caught. If two leave together, it's the first to arrive, and
+// then the first that was listed.
 pub fn earliest(open: [Trip], free: Availability) -> Trip? {
   claim (result is none) == (every trip in open { not free.can_catch(trip) })
   claim if result is some(best) {
     open.has(best) and free.can_catch(best) and every trip in open {
-      if free.can_catch(trip) { best.departs <= trip.departs }
+      if free.can_catch(trip) { is_no_later(best, trip) }
     }
   }
 
   var best: Trip? = none
   for trip in open {
     if not free.can_catch(trip) { continue }
-    if best is some(rival) and (rival.departs, rival.arrives) <= (trip.departs, trip.arrives) {
+    if best is some(rival)
+        and (rival.departs, rival.arrives, rival.id[..])
+          <= (trip.departs, trip.arrives, trip.id[..]) {
       continue
     }
 
@@ -77,20 +95,17 @@ pub fn build(open: [Trip], start: Availability, changing: Duration) -> List<Trip
 
   claim connects(result, start, changing)
   claim every ride in result { open.has(ride) }
-
-  // No trip that they could have caught leaves before the one that they're given.
-  claim every i in 0..result.size {
-    every trip in open {
-      if fits(result, i, trip, start, changing) { result[i].departs <= trip.departs }
-    }
-  }
-
-  // The day only ends when there's nothing left to catch.
-  claim every trip in open { not fits(result, result.size, trip, start, changing) }
+  claim every trip in open { considers(result, trip, start, changing) }
 
   var rides = List<Trip>(), free = copy start
   while earliest(open, free) is some(trip) {
     invariant every i in 0..rides.size { fits(rides, i, rides[i], start, changing) }
+    invariant every i in 0..rides.size {
+      every other in open {
+        if fits(rides, i, other, start, changing) { is_no_later(rides[i], other) }
+      }
+    }
+
     invariant free == if rides.last() is some(last) { start.after(last, changing) } else { start }
 
     free = free.after(trip, changing)

@@ -44,6 +44,11 @@ test "of two trips that leave together, the one that arrives first is taken" {
     == "2"
 }
 
+test "of two trips with the same times, the one that was listed first is taken" {
+  twins = [trip("1", "A", "07:00", "B", "08:00"), trip("2", "A", "07:00", "C", "08:00")]
+  expect taken(twins) == "1" and taken(twins.reversed()) == "1"
+}
+
 test "a ring route is ridden once, even with no changing time" {
   ring = trip("1", "A", "07:00", "A", "08:00")
   expect build([ring], free_at("A", "07:00", "12:00"), 0s) == [ring]

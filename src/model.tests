@@ -85,7 +85,10 @@ pub fn Model.room_for(self, surveyor: Str, rides: List<Bus>) -> Verdict {
 pub fn Model.claim_day(edit self, surveyor: Str, hours: Hours, seen: List<Bus>) -> Verdict {
   if seen != @offer(hours) { return :stale }
   verdict = @room_for(surveyor, seen)
-  if verdict is :accepted { @chains.push(Chain { surveyor, changing: @changing, rides: seen }) }
+  if verdict is :accepted {
+    @chains.push(Chain { surveyor, changing: @changing, rides: seen })
+  }
+
   verdict
 }
 
@@ -150,7 +153,10 @@ pub fn Model.warnings(self, chain: Chain, position: Int) -> (Bool, Bool) {
   var is_stranded = false
   for _, bus in reverse @rides_before(chain) {
     leads_there = bus.destination == next.origin
-    if not @is_missed(bus) { return (next.departs - bus.arrives < @changing, not leads_there) }
+    if not @is_missed(bus) {
+      return (next.departs - bus.arrives < @changing, not leads_there)
+    }
+
     if leads_there { is_stranded = true }
   }
 
