@@ -28,6 +28,15 @@ pub fn Day.adjoins(self, other: Day) -> Bool {
 
 pub fn Day.precedes(self, later: Day) -> Bool { @begins() < later.begins() and @adjoins(later) }
 
+pub spec fn Day.has_ride(self, trip_id: Str) -> Bool {
+  any ride in @rides { ride.id == trip_id }
+}
+
+// What's in a row. Only claims can call this.
+pub spec fn inside(stored: Private<Day>) -> Day {
+  stored.read(private_rows.read_as(stored.owner)) else never
+}
+
 pub data DayIndexes {
   surveyor: store.Index<Text>,
   begins: store.Index<Moment>,
@@ -37,6 +46,14 @@ pub data DayIndexes {
 
 pub DayIndexes is store.Indexes<Text, Private<Day>> {
   fn add_keys(edit self, _id: Text, stored: Private<Day>) {
+    claim every owner: Text {
+      @surveyor.has(owner) == ((old @surveyor).has(owner) or owner == stored.owner)
+    }
+
+    claim every trip_id: Text {
+      @trip.has(trip_id) == ((old @trip).has(trip_id) or inside(stored).has_ride(trip_id))
+    }
+
     day = stored.read_for_index(@trip)
     @surveyor.add(stored.owner)
     @begins.add(day.begins())

@@ -77,6 +77,11 @@ export mutation claim_day(
     fail calls.invalid("There are no rides to claim in those hours.")
   }
 
+  prove every i in 0..rides.size { seen.value[i].id == rides[i].id }
+  prove every ride in rides {
+    db.trips.row(ride.id) == ride and tx.now < ride.departs and not db.is_held(ride.id)
+  }
+
   claimed = Day { start, changing: db.changing(), rides }
   if refusal(db, access.viewer(user), claimed, tx.now) is some(reason) {
     fail calls.invalid(reason)
@@ -92,11 +97,25 @@ fn availability(shift: Shift) -> Availability? {
 }
 
 fn open_trips(db: State, start: Availability, now: Moment) -> List<Trip> {
+  claim every trip in result {
+    db.is_listed(trip) and now < trip.departs and not db.is_held(trip.id)
+  }
+
+  claim every id: Text {
+    if db.trips.row(id) is some(trip) and now < trip.departs and not db.is_held(trip.id) {
+      if start.ready <= trip.departs <= start.finish_by { result.has(trip) }
+    }
+  }
+
   timetable.leaving_between(db, start.ready, start.finish_by + overtime)
     .filter(trip => db.is_open(trip, now))
 }
 
 fn still_open(db: State, ride: ShownTrip, now: Moment) -> Trip {
+  claim if succeeds {
+    db.trips.row(ride.id) == result and now < result.departs and not db.is_held(result.id)
+  }
+
   refused = "Nothing was claimed, because {ride.label()}"
   trip = db.trips.get(ride.id) else fail calls.invalid("{refused} is no longer listed.")
   if db.is_claimed(trip.id) { fail calls.invalid("{refused} has just been taken.") }

@@ -52,9 +52,42 @@ pub type State {
 
 pub State is store.Tables
 
-pub fn State.changing(self) -> Duration { 1m * @changing_minutes }
+pub fn State.changing(self) -> Duration {
+  claim result.ms() == @changing_minutes * 60_000
 
-pub fn State.is_claimed(self, trip_id: Str) -> Bool { @days.count_by(it => it.trip, trip_id) > 0 }
+  1m * @changing_minutes
+}
+
+pub spec fn State.is_listed(self, trip: Trip) -> Bool {
+  any id: Text { @trips.row(id) == trip }
+}
+
+// Whether the day with this id has a ride on that trip. This looks at the row, and not at an index.
+pub spec fn State.day_has(self, day_id: Str, trip_id: Str) -> Bool {
+  @days.row(day_id) is some(stored) and day.inside(stored).has_ride(trip_id)
+}
+
+pub spec fn State.is_held(self, trip_id: Str) -> Bool {
+  any day_id: Text { @day_has(day_id, trip_id) }
+}
+
+spec fn State.holds_no_trip_twice(self) -> Bool {
+  every trip_id: Text {
+    every one: Text {
+      every other: Text {
+        if @day_has(one, trip_id) and @day_has(other, trip_id) { one == other }
+      }
+    }
+  }
+}
+
+pub proof fn new_state_holds_no_trip_twice() { claim State {}.holds_no_trip_twice() }
+
+pub fn State.is_claimed(self, trip_id: Str) -> Bool {
+  claim result == @is_held(trip_id)
+
+  @days.count_by(it => it.trip, trip_id) > 0
+}
 
 pub fn State.holder_of(self, trip_id: Str) -> Text? {
   (_, stored) = try @days.find(it => it.trip, trip_id)
@@ -62,6 +95,8 @@ pub fn State.holder_of(self, trip_id: Str) -> Text? {
 }
 
 pub fn State.is_open(self, trip: Trip, now: Moment) -> Bool {
+  claim result == (now < trip.departs and not @is_held(trip.id))
+
   not trip.has_left(now) and not @is_claimed(trip.id)
 }
 
@@ -136,7 +171,14 @@ pub State is saved_state.Stored {
         and day_rules.is_claimable(after, claimed, tx.now)
     })
 
-    tx.guard_rule("a day is made of listed trips that haven't left", from_timetable)
+    kept_from_timetable =
+      tx.keeps_rule("a day is made of listed trips that haven't left", from_timetable)
+    proved require kept_from_timetable
+
+    // The unique index guards this at each save, and at each start.
+    if not tx.skips_proof {
+      proved require if before.holds_no_trip_twice() { after.holds_no_trip_twice() }
+    }
 
     only_cut_short = days.all_changes(before.days, (_, old_row, new_row) => {
       row = old_row else return true

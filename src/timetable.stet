@@ -40,6 +40,11 @@ pub fn all_shown(db: State, trips: [Trip]) -> List<ShownTrip> { trips.map(trip =
 
 // The trips that leave from `start` until just before `end`, earliest first.
 pub fn leaving_between(db: State, start: Moment, end: Moment) -> List<Trip> {
+  claim every trip in result { db.is_listed(trip) and start <= trip.departs < end }
+  claim every id: Text {
+    if db.trips.row(id) is some(trip) and start <= trip.departs < end { result.has(trip) }
+  }
+
   db.trips.all_by(it => it.departs).from(start).before(end).values()
 }
 
