@@ -10,6 +10,12 @@ pub fn at(day: Date, clock_time: TimeOfDay) -> Moment {
   day.start_of_day() + 1m * (clock_time.hour * 60 + clock_time.minute) - utc_offset
 }
 
+// A time that someone enters is shown as they entered it, on the same date.
+pub proof fn reads_back(day: Date, clock_time: TimeOfDay) {
+  claim date(at(day, clock_time)) == day
+  claim time_of_day(at(day, clock_time)) == TimeOfDay { ..clock_time, second: 0, ms: 0 }
+}
+
 // The moments at which something starts and ends. An end that's earlier on the clock is after
 // midnight.
 pub fn span(day: Date, start: TimeOfDay, end: TimeOfDay) -> (Moment, Moment) {

@@ -33,6 +33,21 @@ pub data Offer {
   starts: List<Start> = [],     // The one with the most rides is first.
 }
 
+// The day that the brief describes, judged against every trip in the store.
+spec fn is_due(db: State, start: Availability, now: Moment, rides: [Trip]) -> Bool {
+  chain.connects(rides, start, db.changing())
+    and every ride in rides { db.is_listed(ride) and is_free(db, ride, now) }
+    and every id: Text {
+      if db.trips.row(id) is some(trip) and is_free(db, trip, now) {
+        chain.considers(rides, trip, start, db.changing())
+      }
+    }
+}
+
+spec fn is_free(db: State, trip: Trip, now: Moment) -> Bool {
+  now < trip.departs and not db.is_held(trip.id)
+}
+
 // With no date, it's for the next date that has an unclaimed trip.
 export query offer(
   user: User,
@@ -43,10 +58,22 @@ export query offer(
   begin: TimeOfDay,
   finish: TimeOfDay,
 ) -> Offer {
+  claim succeeds
+    and result.shift == Shift { terminal, date: date else result.shift.date, begin, finish }
+  claim succeeds
+    and if availability(result.shift) is some(start) {
+      any rides: List<Trip> {
+        is_due(db, start, now, rides) and timetable.shows(db, result.rides, rides)
+      }
+    } else {
+      result.rides.is_empty()
+    }
+
   shift = Shift { terminal, date: date else timetable.next_open_date(db, now), begin, finish }
   start = availability(shift) else return Offer { shift, refusal: bad_hours }
   open = open_trips(db, start, now)
   rides = chain.build(open, start, db.changing())
+  prove is_due(db, start, now, rides)
   Offer {
     shift,
     rides: timetable.all_shown(db, rides),
@@ -65,6 +92,16 @@ export mutation claim_day(
   shift: Shift,
   seen: Seen<List<ShownTrip>>,
 ) {
+  claim if succeeds {
+    any id: Text {
+      (old db).days.row(id) is none
+        and db.days.differs_only_at((old db).days, id)
+        and db.days.row(id) is some(stored)
+        and stored.owner == tx.user_id
+        and is_as_seen(old db, shift, seen.value, tx.now, day.inside(stored))
+    }
+  }
+
   start = availability(shift) else fail calls.invalid(bad_hours)
   rides = seen.value.map(ride => still_open(db, ride, tx.now))
   changed = "The timetable has changed, so nothing was claimed. Check the day that's offered now."
@@ -78,10 +115,9 @@ export mutation claim_day(
   }
 
   prove every i in 0..rides.size { seen.value[i].id == rides[i].id }
-  prove every ride in rides {
-    db.trips.row(ride.id) == ride and tx.now < ride.departs and not db.is_held(ride.id)
-  }
+  prove every ride in rides { db.trips.row(ride.id) == ride and is_free(db, ride, tx.now) }
 
+  prove is_due(db, start, tx.now, rides)
   claimed = Day { start, changing: db.changing(), rides }
   if refusal(db, access.viewer(user), claimed, tx.now) is some(reason) {
     fail calls.invalid(reason)
@@ -90,19 +126,36 @@ export mutation claim_day(
   db.days.insert(tx.new_id(), Private(tx.user_id, claimed))
 }
 
+// Whether `claimed` is the day that's due in that shift, and is all of what the surveyor was shown.
+spec fn is_as_seen(db: State, shift: Shift, seen: [ShownTrip], now: Moment, claimed: Day) -> Bool {
+  availability(shift) == claimed.start
+    and claimed.changing == db.changing()
+    and is_due(db, claimed.start, now, claimed.rides)
+    and not seen.is_empty()
+    and timetable.shows(db, seen, claimed.rides)
+    and every ride in claimed.rides { db.trips.row(ride.id) == ride }
+}
+
 fn availability(shift: Shift) -> Availability? {
+  spec begin = shift.begin
+  spec finish = shift.finish
+  spec minutes = ((finish.hour - begin.hour) * 60 + finish.minute - begin.minute).floor_mod(24 * 60)
+  claim (result is none) == (minutes == 0 or minutes > 18 * 60)
+  claim if result is some(start) {
+    (start.terminal, start.ready) == (shift.terminal, delhi.at(shift.date, begin))
+      and start.finish_by.ms() == start.ready.ms() + minutes * 60_000
+  }
+
   (ready, finish_by) = delhi.span(shift.date, shift.begin, shift.finish)
   if finish_by == ready or finish_by > ready + longest_shift { return none }
   Availability { terminal: shift.terminal, ready, finish_by }
 }
 
 fn open_trips(db: State, start: Availability, now: Moment) -> List<Trip> {
-  claim every trip in result {
-    db.is_listed(trip) and now < trip.departs and not db.is_held(trip.id)
-  }
+  claim every trip in result { db.is_listed(trip) and is_free(db, trip, now) }
 
   claim every id: Text {
-    if db.trips.row(id) is some(trip) and now < trip.departs and not db.is_held(trip.id) {
+    if db.trips.row(id) is some(trip) and is_free(db, trip, now) {
       if start.ready <= trip.departs <= start.finish_by { result.has(trip) }
     }
   }
@@ -112,9 +165,7 @@ fn open_trips(db: State, start: Availability, now: Moment) -> List<Trip> {
 }
 
 fn still_open(db: State, ride: ShownTrip, now: Moment) -> Trip {
-  claim if succeeds {
-    db.trips.row(ride.id) == result and now < result.departs and not db.is_held(result.id)
-  }
+  claim if succeeds { db.trips.row(ride.id) == result and is_free(db, result, now) }
 
   refused = "Nothing was claimed, because {ride.label()}"
   trip = db.trips.get(ride.id) else fail calls.invalid("{refused} is no longer listed.")

@@ -36,7 +36,21 @@ pub fn shown(db: State, trip: Trip) -> ShownTrip {
   }
 }
 
-pub fn all_shown(db: State, trips: [Trip]) -> List<ShownTrip> { trips.map(trip => shown(db, trip)) }
+// Whether the page is shown just these trips, with their own times and terminals.
+pub spec fn shows(db: State, seen: [ShownTrip], trips: [Trip]) -> Bool {
+  seen.size == trips.size and every i, trip in trips {
+    (seen[i].id, seen[i].route) == (trip.id, trip.route)
+      and (seen[i].departs, seen[i].arrives) == (trip.departs, trip.arrives)
+      and db.terminals.row(trip.origin) == seen[i].origin
+      and db.terminals.row(trip.destination) == seen[i].destination
+  }
+}
+
+pub fn all_shown(db: State, trips: [Trip]) -> List<ShownTrip> {
+  claim shows(db, result, trips)
+
+  trips.map(trip => shown(db, trip))
+}
 
 // The trips that leave from `start` until just before `end`, earliest first.
 pub fn leaving_between(db: State, start: Moment, end: Moment) -> List<Trip> {
