@@ -72,6 +72,7 @@ pub fn days_before(db: State, asking: Viewer, later: HeldDay) -> List<Day> {
 // The viewer's own days, and which of their rides they haven't missed.
 pub fn bookings(db: State, asking: Viewer) -> List<Booking> {
   claim before private_rows.read_as(owner) { owner == asking.id }
+  claim db.has_bookings(asking.id, result)
 
   db.bookings(private_rows.read_as(asking.id))
 }

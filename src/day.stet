@@ -33,7 +33,7 @@ pub spec fn Day.has_ride(self, trip_id: Str) -> Bool {
 }
 
 // What's in a row. Only claims can call this.
-pub spec fn inside(stored: Private<Day>) -> Day {
+pub spec fn inside<T>(stored: Private<T>) -> T {
   stored.read(private_rows.read_as(stored.owner)) else never
 }
 

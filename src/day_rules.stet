@@ -25,18 +25,15 @@ pub fn is_cut_short(held: Day, kept: Day, now: Moment) -> Bool {
 pub fn can_be_counted(held: [Booking], trip_id: Str) -> Bool {
   held.all(own => {
     own.ridden.all(ride => ride.id != trip_id)
-      or (is_apart(held, own.id) and held.all(other => {
+      or (is_apart(held, own) and held.all(other => {
         other.ridden.is_empty() or not other.day.adjoins(own.day) or is_joined(held, other.day)
       }))
   })
 }
 
-// Whether the day with this id is wholly before or after each of the surveyor's others.
-pub fn is_apart(held: [Booking], id: Str) -> Bool {
-  held.all(own => {
-    own.id != id
-      or held.all(other => other.id == id or comes_before(own, other) or comes_before(other, own))
-  })
+// Whether one day is wholly before or after each of the surveyor's others.
+pub fn is_apart(held: [Booking], own: Booking) -> Bool {
+  held.all(other => other.id == own.id or comes_before(own, other) or comes_before(other, own))
 }
 
 fn comes_before(first: Booking, second: Booking) -> Bool {
@@ -48,23 +45,29 @@ fn comes_before(first: Booking, second: Booking) -> Bool {
   })
 }
 
-// Whether a new day goes on from the surveyor's latest ride in the days that adjoin it, if any.
+// Whether the rides that are made in the days adjoining a new one have all left, and the last of
+// them ends where it starts.
 pub fn follows_on(held: [Booking], claimed: Day, now: Moment) -> Bool {
-  ridden = held.filter(booking => booking.day.adjoins(claimed)).flat_map(booking => booking.ridden)
-  latest = ridden.max_by(ride => ride.departs) else return true
-  latest.departs <= now and latest.destination == claimed.start.terminal
+  held.all(earlier => {
+    not earlier.day.adjoins(claimed) or earlier.ridden.all(made => {
+      made.departs <= now and held.any(booking => {
+        booking.day.adjoins(claimed) and goes_to(booking.ridden, made, claimed)
+      })
+    })
+  })
+}
+
+// Whether one of the rides is `made` or a later one, and ends where `next` starts.
+fn goes_to(rides: [Trip], made: Trip, next: Day) -> Bool {
+  rides.any(ride => ride.departs >= made.departs and ride.destination == next.start.terminal)
 }
 
 // Whether each ride that's made before `later` goes to its start, or is followed by one that does,
 // which may have been missed.
-fn is_joined(held: [Booking], later: Day) -> Bool {
+pub fn is_joined(held: [Booking], later: Day) -> Bool {
   held.all(earlier => {
     not earlier.day.precedes(later) or earlier.ridden.all(made => {
-      held.any(booking => {
-        booking.day.precedes(later) and booking.day.rides.any(ride => {
-          ride.departs >= made.departs and ride.destination == later.start.terminal
-        })
-      })
+      held.any(booking => booking.day.precedes(later) and goes_to(booking.day.rides, made, later))
     })
   })
 }

@@ -99,7 +99,12 @@ export mutation claim_day(
         and db.days.row(id) is some(stored)
         and stored.owner == tx.user_id
         and is_as_seen(old db, shift, seen.value, tx.now, day.inside(stored))
+        and fits_in(old db, user.id, day.inside(stored), tx.now)
     }
+  }
+
+  claim if succeeds and user.id == tx.user_id and (old db).has_nobody_on_two_buses() {
+    db.has_nobody_on_two_buses()
   }
 
   start = availability(shift) else fail calls.invalid(bad_hours)
@@ -123,7 +128,19 @@ export mutation claim_day(
     fail calls.invalid(reason)
   }
 
-  db.days.insert(tx.new_id(), Private(tx.user_id, claimed))
+  prove is_as_seen(db, shift, seen.value, tx.now, claimed)
+  prove fits_in(db, user.id, claimed, tx.now)
+  id = tx.new_id()
+  db.days.insert(id, Private(tx.user_id, claimed))
+  prove db.days.differs_only_at((old db).days, id)
+  prove db.days.row(id) is some(stored)
+    and is_as_seen(old db, shift, seen.value, tx.now, day.inside(stored))
+  prove db.days.row(id) is some(stored) and fits_in(old db, user.id, day.inside(stored), tx.now)
+  prove if user.id == tx.user_id and (old db).has_nobody_on_two_buses() {
+    db.has_nobody_on_two_buses()
+  } by {
+    state.new_day_keeps_clear(old db, db, id)
+  }
 }
 
 // Whether `claimed` is the day that's due in that shift, and is all of what the surveyor was shown.
@@ -174,16 +191,29 @@ fn still_open(db: State, ride: ShownTrip, now: Moment) -> Trip {
   trip
 }
 
+spec fn fits_in(db: State, surveyor: Str, wanted: Day, now: Moment) -> Bool {
+  db.has_room_for(surveyor, wanted, none) and db.goes_on_to(surveyor, wanted, now)
+}
+
 // Why this day doesn't fit with the ones that the surveyor already holds.
 fn refusal(db: State, viewer: Viewer, wanted: Day, now: Moment) -> Text? {
-  match try schedule.clash(access.bookings(db, viewer), wanted, now) {
+  claim if result is none and not wanted.rides.is_empty() { fits_in(db, viewer.id, wanted, now) }
+
+  held = access.bookings(db, viewer)
+  proof state.bookings_go_on(db, viewer.id, held, wanted, now)
+  found = schedule.clash(held, wanted, now)
+  prove if found is none { db.has_room_for(viewer.id, wanted, none) } by {
+    state.bookings_leave_room(db, viewer.id, held, wanted, wanted.rides, none)
+  }
+
+  match try found {
     :riding(taken) => {
       hours = "{delhi.clock(taken.starts)} until {delhi.clock(taken.ends)}"
       "You're already riding from {hours}, including the time to change."
     }
     :unfinished => {
-      held = "You already hold a day on this date, or within 3 hours of this one."
-      "{held} You can add to it once its last bus has left."
+      clash = "You already hold a day on this date, or within 3 hours of this one."
+      "{clash} You can add to it once its last bus has left."
     }
     :elsewhere(id) => "Your last ride ends at {terminals.name_of(db, id)}, so start from there."
   }

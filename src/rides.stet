@@ -77,6 +77,7 @@ export mutation save_report(
     })
   }
 
+  proof state.report_keeps_clear(old db, db, user.id, trip_id, access.bookings(db, viewer))
   written
 }
 
@@ -95,6 +96,8 @@ export mutation give_back(
   } else {
     db.days.put(day_id, Private(held.surveyor_id, shorter))
   }
+
+  proof state.shorter_day_keeps_clear(old db, db, day_id)
 }
 
 // The day stays even if it has no rides left, so that its surveyor can read why.
@@ -109,6 +112,7 @@ export mutation take_back(
   held = access.held_day(db, access.planner(staff), day_id)
   shorter = without(db, held.day, seen, tx.now)
   db.days.put(day_id, Private(held.surveyor_id, Day { ..shorter, planner_note: why }))
+  proof state.shorter_day_keeps_clear(old db, db, day_id)
 }
 
 fn without(db: State, whole: Day, seen: Seen<List<ShownTrip>>, now: Moment) -> Day {

@@ -1,6 +1,7 @@
 // How the days that one surveyor holds have to fit together.
 import ../share/chain { Trip }
 import ./day { Day }
+import ./day_rules
 
 // A day that's held. `ridden` leaves out its missed rides, so that someone who is stranded can plan
 // again.
@@ -10,13 +11,34 @@ pub data Booking { id: Text, day: Day, ridden: List<Trip> }
 pub data Busy { starts: Moment, ends: Moment }
 
 fn Busy.riding(rides: [Trip], changing: Duration) -> Busy? {
+  claim (result is none) == rides.is_empty()
+  claim if result is some(busy) {
+    (every ride in rides {
+      busy.starts <= ride.departs and ride.arrives + changing <= busy.ends
+    })
+      and (any ride in rides { busy.starts == ride.departs })
+      and (any ride in rides { busy.ends == ride.arrives + changing })
+  }
+
   (first, last) = (try rides.min_by(ride => ride.departs), try rides.max_by(ride => ride.arrives))
   Busy { starts: first.departs, ends: last.arrives + changing }
+}
+
+// Whether all of one chain comes before all of the other, with time to change in between.
+pub spec fn are_apart(one: [Trip], other: [Trip], changing: Duration) -> Bool {
+  (every a in one {
+    every b in other { a.arrives + changing <= b.departs }
+  })
+    or (every a in one {
+      every b in other { b.arrives + changing <= a.departs }
+    })
 }
 
 // The time that this booking takes up, if that's in the way of `rides`. If the planner has changed
 // the changing time in between, the longer one counts.
 fn Booking.in_the_way(self, rides: [Trip], changing: Duration) -> Busy? {
+  claim (result is none) == are_apart(@ridden, rides, max(@day.changing, changing))
+
   longer = max(@day.changing, changing)
   (taken, wanted) = (try Busy.riding(@ridden, longer), try Busy.riding(rides, longer))
   if taken.starts < wanted.ends and wanted.starts < taken.ends { taken } else { none }
@@ -27,30 +49,59 @@ pub type Clash = riding(Busy) | unfinished | elsewhere(Text)
 
 // Why a surveyor who holds these days can't claim `wanted` too.
 pub fn clash(held: [Booking], wanted: Day, now: Moment) -> Clash? {
+  claim (result is some(:riding(_))) == any booking in held {
+    not are_apart(booking.ridden, wanted.rides, max(booking.day.changing, wanted.changing))
+  }
+
+  claim if result is none {
+    wanted.rides.is_empty() or day_rules.follows_on(held, wanted, now)
+  }
+
+  // Nor is a day refused without cause.
+  claim if result is some(:unfinished) {
+    last_ride(held, wanted) is some(last) and now < last.departs
+  }
+
+  claim if result is some(:elsewhere(terminal)) {
+    last_ride(held, wanted)?.destination == terminal and terminal != wanted.start.terminal
+  }
+
   if wanted.rides.is_empty() { return none }
   overlaps = held.filter_map(booking => booking.in_the_way(wanted.rides, wanted.changing))
   if overlaps.min_by(busy => busy.starts) is some(taken) { return :riding(taken) }
 
   // An earlier chain can be cut short until its last bus leaves, which would strand this one.
-  ridden = held.filter(booking => booking.day.adjoins(wanted)).flat_map(booking => booking.ridden)
-  last = try ridden.max_by(ride => ride.departs)
+  last = try last_ride(held, wanted)
   if not last.has_left(now) { return :unfinished }
   if last.destination != wanted.start.terminal { return :elsewhere(last.destination) }
   none
+}
+
+// The last ride that the surveyor is making in the days that adjoin `wanted`.
+fn last_ride(held: [Booking], wanted: Day) -> Trip? {
+  claim if result is some(last) {
+    any booking in held { booking.day.adjoins(wanted) and booking.ridden.has(last) }
+  }
+
+  claim every booking in held {
+    every ride in booking.ridden {
+      if booking.day.adjoins(wanted) { result is some(last) and ride.departs <= last.departs }
+    }
+  }
+
+  ridden = held.filter(booking => booking.day.adjoins(wanted)).flat_map(booking => booking.ridden)
+  ridden.max_by(ride => ride.departs)
 }
 
 pub type Conflict = same_time | other_place
 
 // Why a ride that was marked missed can't count after all. `held` already has it as ridden.
 pub fn conflict(held: [Booking], trip_id: Str) -> Conflict? {
+  claim (result is none) == day_rules.can_be_counted(held, trip_id)
+
   for own in held {
     if not own.ridden.any(ride => ride.id == trip_id) { continue }
-    for other in held {
-      if other.id != own.id and other.in_the_way(own.ridden, own.day.changing) is not none {
-        return :same_time
-      }
-    }
-
+    if overlaps_another(held, own) { return :same_time }
     for other in held {
       if other.ridden.is_empty() or not other.day.adjoins(own.day) { continue }
       if not leads_to(held, other.day) { return :other_place }
@@ -60,9 +111,19 @@ pub fn conflict(held: [Booking], trip_id: Str) -> Conflict? {
   none
 }
 
+fn overlaps_another(held: [Booking], own: Booking) -> Bool {
+  claim result != day_rules.is_apart(held, own)
+
+  held.any(
+    other => other.id != own.id and other.in_the_way(own.ridden, own.day.changing) is not none
+  )
+}
+
 // Whether the surveyor's last ride before `later` ends where that starts. One that they've missed
 // since will also do, as a miss has to be recorded even if it strands them.
 fn leads_to(held: [Booking], later: Day) -> Bool {
+  claim result == day_rules.is_joined(held, later)
+
   earlier = held.filter(booking => booking.day.precedes(later))
   ridden = earlier.flat_map(booking => booking.ridden)
   last = ridden.max_by(ride => ride.departs) else return true

@@ -1,12 +1,15 @@
 // What the server saves, and the rules that it follows. Rows are held in memory, and each change is
 // synced to a log on disk before the reply is sent.
+part promises
+part promise_lemmas
+
 import unicode
 import server/members
 import server/private_rows { Private, Reader }
 import server/saved_state
 import server/store
 import ../share/report { Report }
-import ./day { Day, DayIndexes }
+import ./day { Day, DayIndexes, inside }
 import ./day_rules
 import ../share/chain { Trip }
 import ../share/listing { TerminalName }
@@ -58,31 +61,6 @@ pub fn State.changing(self) -> Duration {
   1m * @changing_minutes
 }
 
-pub spec fn State.is_listed(self, trip: Trip) -> Bool {
-  any id: Text { @trips.row(id) == trip }
-}
-
-// Whether the day with this id has a ride on that trip. This looks at the row, and not at an index.
-pub spec fn State.day_has(self, day_id: Str, trip_id: Str) -> Bool {
-  @days.row(day_id) is some(stored) and day.inside(stored).has_ride(trip_id)
-}
-
-pub spec fn State.is_held(self, trip_id: Str) -> Bool {
-  any day_id: Text { @day_has(day_id, trip_id) }
-}
-
-spec fn State.holds_no_trip_twice(self) -> Bool {
-  every trip_id: Text {
-    every one: Text {
-      every other: Text {
-        if @day_has(one, trip_id) and @day_has(other, trip_id) { one == other }
-      }
-    }
-  }
-}
-
-pub proof fn new_state_holds_no_trip_twice() { claim State {}.holds_no_trip_twice() }
-
 pub fn State.is_claimed(self, trip_id: Str) -> Bool {
   claim result == @is_held(trip_id)
 
@@ -101,12 +79,22 @@ pub fn State.is_open(self, trip: Trip, now: Moment) -> Bool {
 }
 
 pub fn State.bookings(self, surveyor: Reader) -> List<Booking> {
+  claim @has_bookings(surveyor.owner, result)
+
   @days.all_with_key(it => it.surveyor, surveyor.owner).keys().filter_map(id => {
     stored = try @days.get(id)
     held = try stored.read(surveyor)
     ridden = held.rides.filter(ride => not is_missed(@reports.get(ride.id), surveyor))
     Booking { id, day: held, ridden }
   })
+}
+
+fn State.leads_on_to(self, surveyor: Reader, claimed: Day, now: Moment) -> Bool {
+  claim result == @goes_on_to(surveyor.owner, claimed, now)
+
+  held = @bookings(surveyor)
+  proof bookings_go_on(self, surveyor.owner, held, claimed, now)
+  day_rules.follows_on(held, claimed, now)
 }
 
 fn is_missed(stored: Private<Report>?, surveyor: Reader) -> Bool {
@@ -175,11 +163,6 @@ pub State is saved_state.Stored {
       tx.keeps_rule("a day is made of listed trips that haven't left", from_timetable)
     proved require kept_from_timetable
 
-    // The unique index guards this at each save, and at each start.
-    if not tx.skips_proof {
-      proved require if before.holds_no_trip_twice() { after.holds_no_trip_twice() }
-    }
-
     only_cut_short = days.all_changes(before.days, (_, old_row, new_row) => {
       row = old_row else return true
       surveyor = private_rows.read_as(row.owner)
@@ -194,7 +177,8 @@ pub State is saved_state.Stored {
 
     one_bus_at_a_time = days.all_changes(before.days, (id, old_row, new_row) => {
       (none, some(row)) = (old_row, new_row) else return true
-      day_rules.is_apart(after.bookings(private_rows.read_as(row.owner)), id)
+      held = after.bookings(private_rows.read_as(row.owner))
+      held.all(own => own.id != id or day_rules.is_apart(held, own))
     })
 
     tx.guard_rule("a new day doesn't overlap another of its surveyor's", one_bus_at_a_time)
@@ -202,20 +186,23 @@ pub State is saved_state.Stored {
     chains_join = days.all_changes(before.days, (_, old_row, new_row) => {
       (none, some(row)) = (old_row, new_row) else return true
       surveyor = private_rows.read_as(row.owner)
-      row.read(surveyor) is some(claimed)
-        and day_rules.follows_on(before.bookings(surveyor), claimed, tx.now)
+      row.read(surveyor) is some(claimed) and before.leads_on_to(surveyor, claimed, tx.now)
     })
 
-    tx.guard_rule("a second chain starts where the first ends", chains_join)
+    kept_chains_join = tx.keeps_rule("a second chain starts where the first ends", chains_join)
+    proved require kept_chains_join
 
     // Apart from a new day, only this can add to where and when a surveyor is riding.
-    still_fits = reports.all_changes(before.reports, (trip_id, old_row, _) => {
-      row = old_row else return true
+    still_fits = reports.all_changes(before.reports, (trip_id, old_row, new_row) => {
+      row = new_row else return true
       surveyor = private_rows.read_as(row.owner)
-      not is_missed(row, surveyor) or day_rules.can_be_counted(after.bookings(surveyor), trip_id)
+      not is_missed(old_row, surveyor)
+        or day_rules.can_be_counted(after.bookings(surveyor), trip_id)
     })
 
-    tx.guard_rule("a missed ride is only counted if its surveyor's days still fit", still_fits)
+    kept_still_fits =
+      tx.keeps_rule("a missed ride is only counted if its surveyor's days still fit", still_fits)
+    proved require kept_still_fits
 
     only_own_reports = reports.all_changes(before.reports, (trip_id, _, new_row) => {
       new_row?.owner == tx.user_id
@@ -227,6 +214,13 @@ pub State is saved_state.Stored {
     kept_only_own_reports =
       tx.keeps_rule("only its surveyor reports on a ride, once it has left", only_own_reports)
     proved require kept_only_own_reports
+
+    // These are about all of the days together. The unique index also guards the first at each
+    // save.
+    if not tx.skips_proof {
+      proved require if before.holds_no_trip_twice() { after.holds_no_trip_twice() }
+      proved require if before.has_nobody_on_two_buses() { after.has_nobody_on_two_buses() }
+    }
   }
 
   fn invariants(before: State, after: State, edit checks: saved_state.Checks) {
