@@ -1,4 +1,5 @@
-// What `State.rules` asks of days. The mutations don't use these, so each checks the other.
+// What `State.rules` asks of days. The mutations don't run these, but are proved to agree with
+// them.
 import ../share/chain { Trip }
 import ./day { Day }
 import ./schedule { Booking }

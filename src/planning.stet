@@ -94,12 +94,9 @@ export mutation claim_day(
 ) {
   claim if succeeds {
     any id: Text {
-      (old db).days.row(id) is none
-        and db.days.differs_only_at((old db).days, id)
-        and db.days.row(id) is some(stored)
-        and stored.owner == tx.user_id
-        and is_as_seen(old db, shift, seen.value, tx.now, day.inside(stored))
-        and fits_in(old db, user.id, day.inside(stored), tx.now)
+      db.added_day(old db, id, tx.user_id) is some(saved)
+        and is_as_seen(old db, shift, seen.value, tx.now, saved)
+        and fits_in(old db, user.id, saved, tx.now)
     }
   }
 
@@ -120,8 +117,6 @@ export mutation claim_day(
   }
 
   prove every i in 0..rides.size { seen.value[i].id == rides[i].id }
-  prove every ride in rides { db.trips.row(ride.id) == ride and is_free(db, ride, tx.now) }
-
   prove is_due(db, start, tx.now, rides)
   claimed = Day { start, changing: db.changing(), rides }
   if refusal(db, access.viewer(user), claimed, tx.now) is some(reason) {
@@ -129,18 +124,11 @@ export mutation claim_day(
   }
 
   prove is_as_seen(db, shift, seen.value, tx.now, claimed)
-  prove fits_in(db, user.id, claimed, tx.now)
+  spec wanted = claimed
   id = tx.new_id()
   db.days.insert(id, Private(tx.user_id, claimed))
-  prove db.days.differs_only_at((old db).days, id)
-  prove db.days.row(id) is some(stored)
-    and is_as_seen(old db, shift, seen.value, tx.now, day.inside(stored))
-  prove db.days.row(id) is some(stored) and fits_in(old db, user.id, day.inside(stored), tx.now)
-  prove if user.id == tx.user_id and (old db).has_nobody_on_two_buses() {
-    db.has_nobody_on_two_buses()
-  } by {
-    state.new_day_keeps_clear(old db, db, id)
-  }
+  prove identical(db.added_day(old db, id, tx.user_id), some(wanted))
+  proof state.new_day_keeps_clear(old db, db, id, user.id)
 }
 
 // Whether `claimed` is the day that's due in that shift, and is all of what the surveyor was shown.

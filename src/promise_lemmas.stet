@@ -47,11 +47,13 @@ pub proof fn bookings_leave_room(
   }
 }
 
-pub proof fn new_day_keeps_clear(before: State, after: State, id: Text) {
-  require identical(after.reports, before.reports) and after.days.differs_only_at(before.days, id)
-  require after.days.row(id) is some(stored)
-    and before.has_room_for(stored.owner, inside(stored), none)
-  claim if before.has_nobody_on_two_buses() { after.has_nobody_on_two_buses() }
+pub proof fn new_day_keeps_clear(before: State, after: State, id: Text, surveyor: Str) {
+  require identical(after.reports, before.reports)
+  claim if after.added_day(before, id, surveyor) is some(added)
+      and before.has_room_for(surveyor, added, none)
+      and before.has_nobody_on_two_buses() {
+    after.has_nobody_on_two_buses()
+  }
 }
 
 pub proof fn shorter_day_keeps_clear(before: State, after: State, id: Text) {

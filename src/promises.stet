@@ -6,6 +6,12 @@ pub spec fn State.is_listed(self, trip: Trip) -> Bool {
   any id: Text { @trips.row(id) == trip }
 }
 
+// The surveyor's new day with this id, if adding it is all that has been done to the days.
+pub spec fn State.added_day(self, before: State, id: Text, surveyor: Str) -> Day? {
+  if before.days.row(id) is not none or not @days.differs_only_at(before.days, id) { return none }
+  @day_of(surveyor, id)
+}
+
 // ## Two surveyors never hold the same trip
 
 spec fn State.day_has(self, day_id: Str, trip_id: Str) -> Bool {

@@ -26,12 +26,13 @@ fn Busy.riding(rides: [Trip], changing: Duration) -> Busy? {
 
 // Whether all of one chain comes before all of the other, with time to change in between.
 pub spec fn are_apart(one: [Trip], other: [Trip], changing: Duration) -> Bool {
-  (every a in one {
-    every b in other { a.arrives + changing <= b.departs }
-  })
-    or (every a in one {
-      every b in other { b.arrives + changing <= a.departs }
-    })
+  is_over_before(one, other, changing) or is_over_before(other, one, changing)
+}
+
+spec fn is_over_before(first: [Trip], second: [Trip], changing: Duration) -> Bool {
+  every a in first {
+    every b in second { a.arrives + changing <= b.departs }
+  }
 }
 
 // The time that this booking takes up, if that's in the way of `rides`. If the planner has changed
