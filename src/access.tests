@@ -77,6 +77,19 @@ test "a surveyor can't tell what another has reported" with scenarios {
   })
 }
 
+test "a surveyor can't tell whether another has reported at all" with scenarios {
+  set_time_limit(5m)
+  two_worlds.run(play, worlds => {
+    (planner, ann) = (planner_with_trips(), riding_from("ann", "Anand Vihar"))
+    bo = riding_from("bo", "Mehrauli")
+    wait_until("07:05")
+    ride = copy first_day(ann).rides[0]
+    _ = worlds.secretly(owner: ann, outsiders: [bo], () => ann.post_call(reporting(ride, missed)))
+    _ = bo.post_call(reporting(ride, missed))
+    pry(bo, planner)
+  })
+}
+
 // Sends the calls for which two_worlds can't make up arguments.
 fn pry(outsider: TestClient, planner: TestClient) {
   first = copy entries(planner)[0]

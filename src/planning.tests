@@ -3,9 +3,11 @@ import tasks
 import server/scenarios { TestClient, kill, start, wait }
 import ../share/delhi { oclock, tuesday, tuesday_at, wednesday }
 import ../share/listing { Listing }
-import ./account { joined }
+import ./account { joined, signed_in }
 import ./main { play }
 import ./trips { entries, entry_at, planner_with_trips, tuesdays }
+import ./rides
+import ./board
 
 pub fn offer_from(
   surveyor: TestClient,
@@ -157,6 +159,43 @@ test "a night shift goes on into the next date" with scenarios {
     ]))
     expect departures(offer_from(ann, "Noida", begin: "22:00", finish: "02:00").rides)
       == "23:30 00:45"
+  })
+}
+
+test "a later finish is only suggested if the day would still be within 18 hours" with scenarios {
+  play(() => {
+    (planner, ann) = (planner_with_trips(), joined("ann"))
+    planner.send(Server.trips.add(tuesdays("729", "Kapashera", "22:00", "Noida", "23:00")))
+    expect offer_from(ann, "Kapashera", begin: "05:00", finish: "22:30").too_late?.route == "729"
+    expect offer_from(ann, "Kapashera", begin: "04:59", finish: "22:30").too_late is none
+  })
+}
+
+test "with no date, the offer is for the next one that has an unclaimed trip" with scenarios {
+  play(() => {
+    (planner, ann) = (signed_in("admin"), joined("ann"))
+    only = tuesdays("34", "Noida", "07:10", "Mehrauli", "08:28")
+    _ = planner.send(Server.trips.add_all([only, Listing { ..only, date: wednesday }]))
+    asking = Server.planning.offer("", none, oclock("07:00"), oclock("15:00"))
+    expect ann.send(asking).shift.date == tuesday
+    _ = riding_from("bo", "Noida")
+    expect ann.send(asking).shift.date == wednesday
+  })
+}
+
+test "a night shift can be claimed and read on the calendar's last date" with scenarios {
+  play(() => {
+    (planner, ann) = (planner_with_trips(), joined("ann"))
+    last = Date { year: 9999, month: 12, day: 31 }
+    planner.send(Server.trips.add(Listing {
+      ..tuesdays("34", "Noida", "23:30", "Mehrauli", "00:30"),
+      date: last,
+    }))
+
+    id = offer_from(ann, "Noida").shift.terminal
+    ann.send(claiming(ann.send(Server.planning.offer(id, last, oclock("22:00"), oclock("02:00")))))
+    expect ann.send(Server.rides.mine()).current.map(held => held.date) == [last]
+    expect planner.send(Server.board.roster(last)).days.size == 1
   })
 }
 

@@ -74,6 +74,16 @@ test "only the end of a day can be given back, and only before it leaves" with s
   })
 }
 
+test "a planner's reason stays when the surveyor gives back more" with scenarios {
+  play(() => {
+    (planner, ann) = (planner_with_trips(), riding_from("ann", "Anand Vihar"))
+    id = first_day(ann).id
+    planner.send(Server.rides.take_back(id, onward(first_day(ann), 2), "Road closed"))
+    ann.send(Server.rides.give_back(id, onward(first_day(ann), 1)))
+    expect first_day(ann).planner_note == "Road closed"
+  })
+}
+
 test "a stranded surveyor plans again, and can't then count the bus they missed" with scenarios {
   play(() => {
     (_, ann) = (planner_with_trips(), riding_from("ann", "Anand Vihar"))

@@ -1,4 +1,5 @@
 import calls { Edit }
+import tasks
 import server/scenarios { TestClient, wait }
 import ../share/delhi { oclock, tuesday_at, wednesday }
 import ../share/listing { Listing }
@@ -6,7 +7,7 @@ import ../share/report { Report }
 import ./account { joined }
 import ./main { play }
 import ./planning { claiming, departures, offer_from, riding_from, wait_until }
-import ./rides { counted, missed, reporting, send_report }
+import ./rides { counted, first_day, missed, reporting, send_report }
 import ./terminals { ChangingMinutes }
 import ./trips { entries, planner_with_trips, tuesdays }
 
@@ -131,5 +132,32 @@ test "misses that strand the next chain are accepted, and undone in any order" w
     for departs in ["10:30", "08:40", "07:00"] { report_at(ann, departs, missed) }
     for departs in undone { report_at(ann, departs, counted(5)) }
     expect entries(planner).count(entry => entry.status is :counted) == 3
+  })
+}
+
+test "of two days that one surveyor claims at once, just one is saved" with scenarios {
+  play(() => {
+    (_, ann) = (planner_with_trips(), joined("ann"))
+    both = [claiming(offer_from(ann, "Mehrauli")), claiming(offer_from(ann, "Mori Gate"))]
+    statuses = simulate(only: [], () => tasks.map_index(2, i => ann.post_call(both[i]).status()))
+    expect statuses.sorted() == [200, 400] and ann.send(Server.rides.mine()).current.size == 1
+  })
+}
+
+test "a correction and a claim that rule each other out aren't both saved" with scenarios {
+  play(() => {
+    (planner, ann) = (planner_with_trips(), riding_from("ann", "Mori Gate"))
+    planner.send(Server.trips.add(tuesdays("34", "Noida", "13:00", "Mehrauli", "14:00")))
+    wait_until("10:30")
+    report_at(ann, "10:30", missed)
+    (counting, again) =
+      (reporting(first_day(ann).rides[0], counted(5)), claiming(offer_from(ann, "Noida")))
+    (corrected, claimed) = simulate(only: [], () => {
+      tasks.all(() => ann.post_call(counting).status(), () => ann.post_call(again).status())
+    })
+
+    expect (corrected, claimed) is (200, 400) | (400, 200)
+    expect (first_day(ann).rides[0].status is :counted) == (corrected == 200)
+    expect ann.send(Server.rides.mine()).current.size == if claimed == 200 { 2 } else { 1 }
   })
 }

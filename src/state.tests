@@ -106,7 +106,12 @@ test "only its surveyor or a planner cuts a day short, and only of rides that ha
   expect is_allowed("pia", Role.planner.rank(), current => current.days.put("anns", shorter))
   expect not is_allowed("bo", current => current.days.put("anns", shorter))
   expect not is_allowed("ann", current => current.days.remove("anns"))
-  for bad in [day_of("ann", []), day_of("ann", [dawn]), day_of("ann", [outward, back, evening])] {
+  for bad in [
+    day_of("ann", []),
+    day_of("ann", [dawn]),
+    day_of("ann", [outward, back, evening]),
+    day_of("ann", [outward], changing: 0m),
+  ] {
     expect not is_allowed("ann", current => current.days.put("anns", bad))
   }
 }

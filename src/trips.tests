@@ -71,6 +71,16 @@ test "a trip is refused if it's a repeat, has left, or has its times swapped" wi
   })
 }
 
+test "a trip may take 6 hours, but no longer" with scenarios {
+  play(() => {
+    planner = signed_in("admin")
+    expect planner.send(
+      Server.trips.add(tuesdays("1", "Narela", "21:00", "Noida", "03:01"))
+    ) fails e and e.message == listing.bad_times
+    planner.send(Server.trips.add(tuesdays("1", "Narela", "21:00", "Noida", "03:00")))
+  })
+}
+
 test "a batch skips repeats and trips that have left" with scenarios {
   play(() => {
     planner = signed_in("admin")
