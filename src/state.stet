@@ -68,6 +68,12 @@ pub fn State.is_claimed(self, trip_id: Str) -> Bool {
 }
 
 pub fn State.holder_of(self, trip_id: Str) -> Text? {
+  claim every day_id: Text {
+    if @day_has(day_id, trip_id) { result == @days.row(day_id)?.owner }
+  }
+
+  claim if result is not none { @is_held(trip_id) }
+
   (_, stored) = try @days.find(it => it.trip, trip_id)
   stored.owner
 }
