@@ -18,30 +18,39 @@ Admins give out roles, and can demote or disable each other.
 ## What's proved, and what's tested
 `stet prove --thorough` and `stet test --thorough --scripts` check all of this.
 
-**Proved of the function that builds a day,** for any list of trips:
-- The day starts at the surveyor's terminal and stays within their hours. Each later ride leaves from where the last one ends, after the changing time, so no two overlap.
-- Each ride is the earliest in the list that they can catch, and the day only ends when there's none left.
+**Proved of the day that's offered, and of the one that's claimed,** against every trip in the store:
+- It's made of listed trips that nobody holds and that haven't left. It starts at the surveyor's terminal and stays within their hours. Each later ride leaves from where the last one ends, after the planner's changing time, so no two overlap.
+- Each ride is the earliest such trip that they can catch, and the day only ends when there's none left. A tie goes to the first to arrive, and then to the lower id.
+- A claim that succeeds adds one day, with all of the rides that were shown and no others, and changes no other day.
 
-Giving it just the unclaimed trips, breaking ties and converting Delhi's times are only tested.
+That a lower id means "listed first" is only tested. So are the rest of an offer (its default date, its refusal, the other starts and the later finish), and that Delhi is 5½ hours ahead of UTC.
 
-**Proved of every mutation:**
-- Only a planner changes trips, terminals or the changing time, and nobody changes or removes a claimed trip.
-- Nobody claims a day for someone else. Only its surveyor or a planner cuts it short, and it only loses rides from its end, before they leave.
+**Proved of every mutation,** including any that's added later:
+- No trip is ever in two days, so two surveyors never hold the same one.
+- A new day is made of listed trips that haven't left, with the planner's changing time. Nobody claims one for someone else.
+- Nobody is due on two buses at once. Between any two rides in different days of theirs, there's at least the changing time that each day was claimed with. Missed rides don't count.
+- A second chain is only added once the rides in the first have left, and it starts where the last of them ends, again leaving out missed ones.
+- A missed ride can only be counted after all if that day's chains are still apart and still connect. A gap that another miss explains is allowed.
+- Only its surveyor or a planner cuts a day short, and it only loses rides from its end, before they leave.
 - Only a ride's surveyor reports on it, once it has left, and no report is removed.
+- Only a planner changes trips, terminals or the changing time, and nobody changes or removes a claimed trip.
 
-These say what can't be saved. That a fair request is accepted is only tested, and so is the index that finds who holds a trip. The proofs trust Stet's store.
+**Where those proofs stop:**
+- They say what can't be saved. It's proved that the checks between a surveyor's chains refuse nothing without cause, but that a whole fair request is accepted is only tested.
+- The code and the claims share `Day.adjoins` and `Day.precedes`, which say which chains make one day's work and in what order. Those are only tested.
+- Chains are proved to connect when one is added and when a miss is undone. That they stay connected through any series of changes is only tested.
+- They trust Stet's store, and its word for who is calling and when. They don't cover rows that an earlier release saved, though the store won't start if a trip is in two days.
 
-**Checked on every save, and tested, but not proved:**
-- Two surveyors never hold the same trip, since the store has a unique index of them.
-- A day is saved whole, as one row whose type requires it to connect. It's made of listed trips that haven't left, with the planner's changing time.
-- A surveyor's days don't overlap, and a second chain on one date can only be claimed from where the first ends. Missed rides don't count.
+**Checked on every save, and tested, but not proved:** a trip's terminals exist, terminals' names differ, a route leaves a terminal once in any minute, and a new day doesn't fit in between the rides of another.
+
+**Tested against a plain model.** src/mixed.tests draws long mixes of claims, give-backs, take-backs, reports, corrections, timetable changes and waits, across midnight and a restart. The server has to accept just what src/model.tests does, and show the same offers, holders, counts and warnings.
 
 **Privacy.** The compiler checks that only src/access.stet and the store's rules can open a saved day or report, and it's proved that the former only does so for its owner or a planner. Working out who is asking is only tested, as is that no reply gives one away by other means.
 
-**Only tested:** the screens and their figures, the import and the download, and what happens with simultaneous claims, stale screens, lost replies, crashes and restarts. test/busy_day.sh runs the built server with 5,000 trips on one date.
+**Only tested:** the screens and their figures, the import and the download, and what happens with simultaneous claims and corrections, stale screens, lost replies, crashes and restarts. test/busy_day.sh runs the built server with 5,000 trips on one date.
 
 ## Reading the code
-Start with share/chain.stet, which builds a day. src/state.stet and src/day.stet have what's saved and its rules, and src/access.stet says who may see it. The other files in src/ export what the screens in site/src/ call.
+Start with share/chain.stet, which builds a day. src/state.stet and src/day.stet have what's saved and its rules, and src/access.stet says who may see it. src/schedule.stet fits one surveyor's chains together, and src/promises.stet says what's proved of all the days. The other files in src/ export what the screens in site/src/ call.
 
 The page uses Stet's look, data table, dialogs, menus, toasts, tooltips, combobox, file button and icons. It leaves out `widgets/tabs`, since each screen has its own address and the row of dates pages through weeks. The starting terminal is a plain select and not a `SearchableSelect`, which suits a phone. The timeline and the itinerary are drawn by hand, since Stet has no chart.
 
