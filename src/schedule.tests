@@ -104,6 +104,28 @@ test "after 3 hours' rest, the next date's work can start anywhere" with scenari
   })
 }
 
+test "the rest is counted from the last ride that was made, and not a missed one" with scenarios {
+  terminal = each("Okhla", "Narela")
+  play(() => {
+    (planner, ann) = (planner_with_trips(), joined("ann"))
+    _ = planner.send(Server.trips.add_all([
+      tuesdays("1", "Noida", "22:00", "Mehrauli", "23:00"),
+      tuesdays("2", "Mehrauli", "23:30", "Okhla", "01:30"),
+      tuesdays("3", "Mehrauli", "23:45", "Okhla", "00:30"),
+      wednesdays(terminal, "03:30", "Noida", "05:00"),
+    ]))
+
+    claim_night(ann)
+    wait_until("23:30")
+    report_at(ann, "23:30", missed)
+    ann.send(claiming(offer_from(ann, "Mehrauli", begin: "23:30", finish: "02:00")))
+    wait(1h)
+    claim_wednesday(ann, terminal, "03:00")
+    last = copy ann.send(Server.rides.mine()).current.last() else panic("it was just claimed")
+    expect last.date == wednesday and not last.rides[0].change.follows_miss
+  })
+}
+
 test "a miss can't be undone once the next chain starts somewhere else" with scenarios {
   play(() => {
     (planner, ann) = (planner_with_trips(), riding_from("ann", "Mori Gate"))
