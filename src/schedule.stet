@@ -1,5 +1,6 @@
 // How the days that one surveyor holds have to fit together.
 import ../share/chain { Trip }
+import ../share/delhi
 import ./day { Day }
 import ./day_rules
 
@@ -45,6 +46,20 @@ fn Booking.in_the_way(self, rides: [Trip], changing: Duration) -> Busy? {
   if taken.starts < wanted.ends and wanted.starts < taken.ends { taken } else { none }
 }
 
+// Whether `next` is another date's work, and begins at least 3 hours after this ride.
+spec fn rests(booking: Booking, ride: Trip, next: Day) -> Bool {
+  delhi.date(booking.day.begins()) != delhi.date(next.begins())
+    and ride.arrives + 3h <= next.begins()
+}
+
+spec fn rides_on_to(held: [Booking], made: Trip, terminal: Str) -> Bool {
+  any booking in held {
+    any ride in booking.ridden {
+      ride.departs >= made.departs and ride.destination == terminal
+    }
+  }
+}
+
 // `elsewhere` has the id of the terminal where the surveyor's last ride ends.
 pub type Clash = riding(Busy) | unfinished | elsewhere(Text)
 
@@ -65,6 +80,26 @@ pub fn clash(held: [Booking], wanted: Day, now: Moment) -> Clash? {
 
   claim if result is some(:elsewhere(terminal)) {
     last_ride(held, wanted)?.destination == terminal and terminal != wanted.start.terminal
+  }
+
+  // The harms, without `Day.adjoins`: someone who has rested is told where to start, or someone
+  // who hasn't is sent to a terminal that they don't ride to.
+  claim if result is some(:elsewhere(terminal)) {
+    any booking in held {
+      any ride in booking.ridden {
+        ride.destination == terminal and not rests(booking, ride, wanted)
+      }
+    }
+  }
+
+  claim if result is none and not wanted.rides.is_empty() {
+    every booking in held {
+      every ride in booking.ridden {
+        if booking.day.begins() < wanted.ends() + 3h and not rests(booking, ride, wanted) {
+          ride.departs <= now and rides_on_to(held, ride, wanted.start.terminal)
+        }
+      }
+    }
   }
 
   if wanted.rides.is_empty() { return none }
