@@ -3,7 +3,7 @@
 ## Open questions
 - **What should raising the changing time do to days that are already claimed?** They keep the time that they were claimed with, so that nobody's day breaks. Any change that's now too short is flagged to the surveyor and the planner.
 - **Should a longer day beat an earlier start?** The brief says to take the earliest trip, so the app does, even if that leads to a dead end. It shows what each other starting terminal would give.
-- **Should work on two dates have to connect?** Only if there's less than 3 hours between the two chains, as after a night shift. That's the longest changing time, and enough to cross Delhi.
+- **Should work on two dates have to connect?** Only if the second chain begins less than 3 hours after the last ride that was made, as after a night shift. That's the longest changing time, and enough to cross Delhi.
 - **Should a late count beat a later chain?** No. If a surveyor marks a ride missed and plans again from somewhere else, that ride stays missed while they hold the new chain, unless they miss that too.
 - **Who may become a surveyor?** Only someone whom a planner invites, since a stranger could claim every trip or make up counts.
 

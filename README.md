@@ -37,7 +37,7 @@ That a lower id means "listed first" is only tested. So are the rest of an offer
 
 **Where those proofs stop:**
 - They say what can't be saved. It's proved that the checks between a surveyor's chains refuse nothing without cause, but that a whole fair request is accepted is only tested.
-- The code and the claims share `Day.adjoins` and `Day.precedes`, which say which chains make one day's work and in what order. Those are only tested.
+- The code and most claims share `Day.adjoins` and `Day.precedes`, which say which rides make one day's work and in what order. For a new chain, the rule of one date or under 3 hours' rest is also proved without them. For a correction it's only tested.
 - Chains are proved to connect when one is added and when a miss is undone. That they stay connected through any series of changes is only tested.
 - They trust Stet's store, and its word for who is calling and when. They don't cover rows that an earlier release saved, though the store won't start if a trip is in two days.
 

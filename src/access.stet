@@ -61,12 +61,12 @@ pub fn own_days(db: State, asking: Viewer) -> List<HeldDay> {
   db.days.all_with_key(it => it.surveyor, asking.id).keys().map(id => held_day(db, asking, id))
 }
 
-// The same surveyor's earlier chains in that day's work, all of which begin within 24 hours of it.
+// The same surveyor's chains from the 24 hours before this one. No earlier ride can adjoin it.
 pub fn days_before(db: State, asking: Viewer, later: HeldDay) -> List<Day> {
   (owner, begins) = (later.surveyor_id, later.day.begins())
   nearby =
     db.days.all_by(it => it.surveyor_begins).from((owner, begins - 24h)).before((owner, begins))
-  nearby.keys().map(id => held_day(db, asking, id).day).filter(it => it.precedes(later.day))
+  nearby.keys().map(id => held_day(db, asking, id).day)
 }
 
 // The viewer's own days, and which of their rides they haven't missed.

@@ -20,13 +20,14 @@ pub fn Day.begins(self) -> Moment { @rides.first()?.departs else @start.ready }
 
 pub fn Day.ends(self) -> Moment { @rides.last()?.arrives else @start.ready }
 
-// Whether two chains are parts of one day's work. Midnight alone doesn't separate them.
-pub fn Day.adjoins(self, other: Day) -> Bool {
+// Whether `ride`, which is in this chain, is part of the same day's work as `other`. Midnight alone
+// doesn't separate them. This goes by the ride, since the chain's later ones may have been missed.
+pub fn Day.adjoins(self, ride: Trip, other: Day) -> Bool {
   delhi.date(@begins()) == delhi.date(other.begins())
-    or (@begins() < other.ends() + shortest_rest and other.begins() < @ends() + shortest_rest)
+    or (@begins() < other.ends() + shortest_rest and other.begins() < ride.arrives + shortest_rest)
 }
 
-pub fn Day.precedes(self, later: Day) -> Bool { @begins() < later.begins() and @adjoins(later) }
+pub fn Day.precedes(self, later: Day) -> Bool { @begins() < later.begins() }
 
 pub spec fn Day.has_ride(self, trip_id: Str) -> Bool {
   any ride in @rides { ride.id == trip_id }

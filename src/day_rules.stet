@@ -25,10 +25,16 @@ pub fn is_cut_short(held: Day, kept: Day, now: Moment) -> Bool {
 // Whether the day that has this trip is clear of the surveyor's others, and joins up with them.
 pub fn can_be_counted(held: [Booking], trip_id: Str) -> Bool {
   held.all(own => {
-    own.ridden.all(ride => ride.id != trip_id)
-      or (is_apart(held, own) and held.all(other => {
-        other.ridden.is_empty() or not other.day.adjoins(own.day) or is_joined(held, other.day)
-      }))
+    own.ridden.all(ride => {
+      ride.id != trip_id or (is_apart(held, own) and are_joined_beside(held, own.day, ride))
+    })
+  })
+}
+
+// Whether each chain that this ride adjoins is joined up, unless all of it was missed.
+pub fn are_joined_beside(held: [Booking], own: Day, ride: Trip) -> Bool {
+  held.all(other => {
+    other.ridden.is_empty() or not own.adjoins(ride, other.day) or is_joined(held, other.day)
   })
 }
 
@@ -46,29 +52,33 @@ fn comes_before(first: Booking, second: Booking) -> Bool {
   })
 }
 
-// Whether the rides that are made in the days adjoining a new one have all left, and the last of
-// them ends where it starts.
+// Whether the rides that are made and adjoin a new day have all left, and the last of them ends
+// where it starts.
 pub fn follows_on(held: [Booking], claimed: Day, now: Moment) -> Bool {
   held.all(earlier => {
-    not earlier.day.adjoins(claimed) or earlier.ridden.all(made => {
-      made.departs <= now and held.any(booking => {
-        booking.day.adjoins(claimed) and goes_to(booking.ridden, made, claimed)
-      })
+    earlier.ridden.all(made => {
+      not earlier.day.adjoins(made, claimed)
+        or (made.departs <= now and held.any(it => goes_to(it.day, it.ridden, made, claimed)))
     })
   })
 }
 
-// Whether one of the rides is `made` or a later one, and ends where `next` starts.
-fn goes_to(rides: [Trip], made: Trip, next: Day) -> Bool {
-  rides.any(ride => ride.departs >= made.departs and ride.destination == next.start.terminal)
+// Whether one of these rides of a day is `made` or a later one, and leads into `next`.
+fn goes_to(earlier: Day, rides: [Trip], made: Trip, next: Day) -> Bool {
+  rides.any(ride => {
+    ride.departs >= made.departs
+      and earlier.adjoins(ride, next)
+      and ride.destination == next.start.terminal
+  })
 }
 
-// Whether each ride that's made before `later` goes to its start, or is followed by one that does,
-// which may have been missed.
+// Whether each ride that's made before `later`, and adjoins it, goes to its start or is followed by
+// one that does, which may have been missed.
 pub fn is_joined(held: [Booking], later: Day) -> Bool {
   held.all(earlier => {
     not earlier.day.precedes(later) or earlier.ridden.all(made => {
-      held.any(booking => booking.day.precedes(later) and goes_to(booking.day.rides, made, later))
+      not earlier.day.adjoins(made, later)
+        or held.any(it => it.day.precedes(later) and goes_to(it.day, it.day.rides, made, later))
     })
   })
 }

@@ -76,7 +76,7 @@ pub fn Model.room_for(self, surveyor: Str, rides: List<Bus>) -> Verdict {
   wanted = Chain { surveyor, changing: @changing, rides }
   if @chains.any(chain => @overlap(chain, wanted)) { return :overlaps }
 
-  made = @rides_of(chain => are_one_day(chain, wanted)).filter(bus => not @is_missed(bus))
+  made = @rides_beside(wanted).filter(bus => not @is_missed(bus))
   if made.any(bus => bus.departs > @now) { return :unfinished }
   if made.last() is some(last) and last.destination != rides[0].origin { return :elsewhere }
   :accepted
@@ -164,16 +164,20 @@ pub fn Model.warnings(self, chain: Chain, position: Int) -> (Bool, Bool) {
 }
 
 fn Model.rides_before(self, later: Chain) -> List<Bus> {
-  @rides_of(chain => are_one_day(chain, later) and chain.rides[0].departs < later.rides[0].departs)
+  @rides_beside(later).filter(bus => bus.departs < later.rides[0].departs)
 }
 
-fn Model.rides_of(self, is_wanted: fn(Chain) -> Bool) -> List<Bus> {
-  @chains.filter(is_wanted).flat_map(chain => chain.rides).sorted_by(bus => bus.departs)
-}
+// The surveyor's rides in the same day's work as `chain`, earliest first.
+fn Model.rides_beside(self, chain: Chain) -> List<Bus> {
+  (begins, ends) = (chain.rides[0].departs, chain.rides[chain.rides.size - 1].arrives)
+  var found = List<Bus>()
+  for other in @chains.filter(it => it.surveyor == chain.surveyor) {
+    other_begins = other.rides[0].departs
+    for bus in other.rides {
+      rest = if other_begins < begins { begins - bus.arrives } else { other_begins - ends }
+      if other_begins / 1440 == begins / 1440 or rest < 180 { found.push(bus) }
+    }
+  }
 
-fn are_one_day(a: Chain, b: Chain) -> Bool {
-  (begins_a, begins_b) = (a.rides[0].departs, b.rides[0].departs)
-  (ends_a, ends_b) = (a.rides[a.rides.size - 1].arrives, b.rides[b.rides.size - 1].arrives)
-  rest = max(begins_a, begins_b) - min(ends_a, ends_b)
-  a.surveyor == b.surveyor and (begins_a / 1440 == begins_b / 1440 or rest < 180)
+  found.sorted_by(bus => bus.departs)
 }

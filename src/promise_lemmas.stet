@@ -7,13 +7,15 @@ pub proof fn bookings_go_on(db: State, surveyor: Str, held: [Booking], wanted: D
 
   prove every booking in held {
     every ride in booking.ridden {
-      if booking.day.adjoins(wanted) { db.is_made_beside(surveyor, wanted, ride) }
+      if booking.day.adjoins(ride, wanted) { db.is_made_beside(surveyor, wanted, ride) }
     }
   }
 
   prove every ride: Trip {
     if db.is_made_beside(surveyor, wanted, ride) {
-      any booking in held { booking.day.adjoins(wanted) and booking.ridden.has(ride) }
+      any booking in held {
+        booking.day.adjoins(ride, wanted) and booking.ridden.has(ride)
+      }
     }
   }
 }

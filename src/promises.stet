@@ -84,10 +84,10 @@ pub proof fn new_state_keeps_promises() {
 
 // ## A second chain starts where the first ends
 
-// Whether the surveyor is making `ride`, in a day of theirs that adjoins `wanted`.
+// Whether the surveyor is making `ride`, and it adjoins `wanted`.
 spec fn State.is_made_beside(self, surveyor: Str, wanted: Day, ride: Trip) -> Bool {
   not @has_missed(surveyor, ride.id) and any id: Text {
-    @day_of(surveyor, id) is some(held) and held.adjoins(wanted) and held.rides.has(ride)
+    @day_of(surveyor, id) is some(held) and held.adjoins(ride, wanted) and held.rides.has(ride)
   }
 }
 

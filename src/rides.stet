@@ -170,13 +170,17 @@ fn change_between_chains(
   now: Moment,
 ) -> Change {
   if first.has_left(now) { return Change {} }  // Nobody is warned now, so past days need no search.
-  earlier = access.days_before(db, viewer, held).flat_map(it => it.rides)
-  made =
-    earlier.filter(ride => access.report_on(db, viewer, ride.id)?.outcome is not some(:missed(_)))
-  last = made.max_by(ride => ride.departs)
+  earlier = access.days_before(db, viewer, held)
+  last = earlier
+    .flat_map(it => it.rides)
+    .filter(ride => access.report_on(db, viewer, ride.id)?.outcome is not some(:missed(_)))
+    .max_by(ride => ride.departs)
+  ways_there = earlier
+    .flat_map(it => it.rides.filter(ride => it.adjoins(ride, held.day)))
+    .filter(ride => ride.destination == first.origin)
+    .filter(ride => ride.departs >= (last?.departs else ride.departs))
   Change {
     is_tight: last is some(previous) and is_tight(db, previous, first),
-    follows_miss: last?.destination != first.origin
-      and earlier.any(ride => ride.destination == first.origin),
+    follows_miss: not ways_there.is_empty() and ways_there.all(ride => ride != last),
   }
 }

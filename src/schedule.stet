@@ -113,19 +113,21 @@ pub fn clash(held: [Booking], wanted: Day, now: Moment) -> Clash? {
   none
 }
 
-// The last ride that the surveyor is making in the days that adjoin `wanted`.
+// Of the rides that the surveyor is making, the last that adjoins `wanted`.
 fn last_ride(held: [Booking], wanted: Day) -> Trip? {
   claim if result is some(last) {
-    any booking in held { booking.day.adjoins(wanted) and booking.ridden.has(last) }
+    any booking in held {
+      booking.day.adjoins(last, wanted) and booking.ridden.has(last)
+    }
   }
 
   claim every booking in held {
     every ride in booking.ridden {
-      if booking.day.adjoins(wanted) { result is some(last) and ride.departs <= last.departs }
+      if booking.day.adjoins(ride, wanted) { result is some(last) and ride.departs <= last.departs }
     }
   }
 
-  ridden = held.filter(booking => booking.day.adjoins(wanted)).flat_map(booking => booking.ridden)
+  ridden = held.flat_map(it => it.ridden.filter(ride => it.day.adjoins(ride, wanted)))
   ridden.max_by(ride => ride.departs)
 }
 
@@ -138,9 +140,8 @@ pub fn conflict(held: [Booking], trip_id: Str) -> Conflict? {
   for own in held {
     if not own.ridden.any(ride => ride.id == trip_id) { continue }
     if overlaps_another(held, own) { return :same_time }
-    for other in held {
-      if other.ridden.is_empty() or not other.day.adjoins(own.day) { continue }
-      if not leads_to(held, other.day) { return :other_place }
+    if own.ridden.any(ride => ride.id == trip_id and strands_a_chain(held, own.day, ride)) {
+      return :other_place
     }
   }
 
@@ -155,17 +156,26 @@ fn overlaps_another(held: [Booking], own: Booking) -> Bool {
   )
 }
 
+fn strands_a_chain(held: [Booking], own: Day, ride: Trip) -> Bool {
+  claim result != day_rules.are_joined_beside(held, own, ride)
+
+  held.any(other => {
+    not other.ridden.is_empty() and own.adjoins(ride, other.day) and not leads_to(held, other.day)
+  })
+}
+
 // Whether the surveyor's last ride before `later` ends where that starts. One that they've missed
 // since will also do, as a miss has to be recorded even if it strands them.
 fn leads_to(held: [Booking], later: Day) -> Bool {
   claim result == day_rules.is_joined(held, later)
 
   earlier = held.filter(booking => booking.day.precedes(later))
-  ridden = earlier.flat_map(booking => booking.ridden)
-  last = ridden.max_by(ride => ride.departs) else return true
+  last = last_ride(earlier, later) else return true
   earlier.any(booking => {
-    booking.day.rides.any(
-      ride => ride.departs >= last.departs and ride.destination == later.start.terminal
-    )
+    booking.day.rides.any(ride => {
+      ride.departs >= last.departs
+        and booking.day.adjoins(ride, later)
+        and ride.destination == later.start.terminal
+    })
   })
 }
