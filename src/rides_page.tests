@@ -1,9 +1,10 @@
 import test_tabs { css, wait }
 import server/scenarios
+import ./account { joined }
 import ./main { play }
 import ./planning { claiming, holders, offer_from, riding_from, wait_until }
-import ./rides { counted, missed, send_report }
-import ./schedule { set_changing }
+import ./rides { counted, first_day, missed, onward, send_report }
+import ./schedule { claim_night, planner_with_night_trips, set_changing }
 import ./trips { planner_with_trips, tuesdays }
 import ./trips_page { lines }
 
@@ -73,6 +74,19 @@ test "a second chain is flagged if the change to it is too short, or its ride th
     send_report(ann, 0, missed)
     warnings = lines(ann.open_tab("/rides"), ".warning")
     expect warnings.size == 1 and warnings[0].starts_with("If you can't reach Kapashera in time")
+  })
+}
+
+test "a night surveyor is told why a ride was taken back after midnight" with scenarios, test_tabs {
+  play(() => {
+    (planner, ann) = (planner_with_night_trips(), joined("ann"))
+    claim_night(ann)
+    wait_until("23:59")
+    wait(31m)
+    send_report(ann, 0, counted(12))
+    held = first_day(ann)
+    planner.send(Server.rides.take_back(held.id, onward(held, 1), "Road closed"))
+    expect ann.open_tab("/").is_visible("A planner took rides back from this day: “Road closed”")
   })
 }
 

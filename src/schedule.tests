@@ -21,7 +21,7 @@ fn wednesdays(origin: Str, departs: Str, destination: Str, arrives: Str) -> List
 }
 
 // Tuesday's night shift goes from Noida at 23:30 to Mehrauli, and on to Mori Gate by 01:45.
-fn planner_with_night_trips() -> TestClient {
+pub fn planner_with_night_trips() -> TestClient {
   planner = planner_with_trips()
   _ = planner.send(Server.trips.add_all([
     tuesdays("034", "Noida", "23:30", "Mehrauli", "00:30"),
@@ -34,7 +34,7 @@ fn planner_with_night_trips() -> TestClient {
   planner
 }
 
-fn claim_night(surveyor: TestClient) {
+pub fn claim_night(surveyor: TestClient) {
   surveyor.send(claiming(offer_from(surveyor, "Noida", begin: "22:00", finish: "02:00")))
 }
 
