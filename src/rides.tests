@@ -1,10 +1,12 @@
 import calls { ExportCall }
 import server/scenarios { TestClient, wait }
+import ../share/delhi { tuesday_at }
+import ../share/listing { Listing }
 import ../share/report { Count, Passengers }
 import ./account { joined }
 import ./main { play }
 import ./planning { claiming, departures, holders, offer_from, riding_from, wait_until }
-import ./trips { planner_with_trips }
+import ./trips { planner_with_trips, tuesdays }
 import ./terminals
 
 pub const missed = Report { outcome: :missed(:could_not_board) }
@@ -112,6 +114,34 @@ test "yesterday's rides stay in view until each has a report" with scenarios {
     send_report(ann, 0, counted(0))
     own = ann.send(Server.rides.mine())
     expect (own.current.size, own.past.size) == (0, 1)
+  })
+}
+
+type Hour = Int where 0 <= it < 24
+
+test "a day stays in view while any ride that was claimed in it is running" (begin: Hour)
+    with scenarios {
+  kept = each(0..=3)
+  play(() => {
+    (planner, ann) = (planner_with_trips(), joined("ann"))
+    ready = tuesday_at("00:00") + 1h * begin
+    laps = [ready + 1h, ready + 7h, ready + 13h]
+    for departs in laps {
+      lap = tuesdays("1", "Okhla", delhi.clock(departs), "Okhla", delhi.clock(departs + 5h))
+      planner.send(Server.trips.add(Listing { ..lap, date: delhi.date(departs) }))
+    }
+
+    ann.send(claiming(offer_from(ann, "Okhla", delhi.clock(ready), delhi.clock(ready + 18h))))
+    held = first_day(ann)
+    if kept < 3 {
+      planner.send(Server.rides.take_back(held.id, onward(held, kept), "Ill"))
+    }
+
+    for i, departs in laps {
+      wait(departs + 299m - Clock.now(), jumps: 1)
+      if i < kept { _ = ann.send(reporting(held.rides[i], counted(1))) }
+      expect ann.send(Server.rides.mine()).current.map(it => it.id) == [held.id]
+    }
   })
 }
 
