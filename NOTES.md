@@ -40,6 +40,7 @@ Reports:
 - A missed ride doesn't count toward where a surveyor is or when they're busy, so one who is stranded can give back the rest and plan again.
 - A surveyor is warned about a ride if they missed the one that would have brought them to it, even if that's in an earlier chain.
 - A planner who takes rides back has to say why. The surveyor sees that under My rides, and gets no mail.
+- A day moves to "earlier days" once each ride has a report, and the date on which the surveyor had to finish is over.
 - Disabling a surveyor doesn't free their rides. The planner takes those back on the Roster.
 - A gap is a trip that's unclaimed, that left with no surveyor, or that was missed.
 - A route leaves a terminal only once in any minute, and a trip that has left can't be listed. An import or a copy skips such trips, and says how many. One bad line stops a whole import.

@@ -33,8 +33,8 @@ pub data ShownDay {
   planner_note: Text?,
 }
 
-// `current` has the days from today on, and any with a report still due, earliest first. `past` has
-// the rest, newest first.
+// `current` has the days whose hours end today or later, and any with a report still due, earliest
+// first. `past` has the rest, newest first.
 pub data OwnDays { current: List<ShownDay> = [], past: List<ShownDay> = [] }
 
 export query mine(user: User, db: State, now: Now) -> OwnDays {
@@ -43,7 +43,7 @@ export query mine(user: User, db: State, now: Now) -> OwnDays {
   for held in access.own_days(db, viewer).sorted_by(it => it.day.begins()) {
     described = describe(db, viewer, held, now)
     is_unfinished = described.rides.any(ride => ride.report is none)
-    is_current = is_unfinished or described.date >= delhi.date(now)
+    is_current = is_unfinished or delhi.date(held.day.start.finish_by) >= delhi.date(now)
     if is_current { own.current.push(described) } else { own.past.push(described) }
   }
 
