@@ -1,10 +1,15 @@
 import test_tabs { BrowserTab, css, wait }
 import server/scenarios { TestClient }
-import ./account { joined }
+import ../share/delhi { wednesday }
+import ../share/listing { Listing }
+import ./account { joined, signed_in }
 import ./main { play }
 import ./planning { holders, riding_from }
-import ./trips { planner_with_trips }
+import ./rides
+import ./trips { planner_with_trips, tuesdays }
 import ./trips_page { lines }
+
+const only_trip = tuesdays("34", "Noida", "07:10", "Mehrauli", "08:28")
 
 fn planning_from(surveyor: TestClient, terminal: Str) -> BrowserTab {
   tab = surveyor.open_tab("/plan")
@@ -58,6 +63,18 @@ test "a day that someone else has cut short isn't claimed unread" with scenarios
       and holders(planner) == "ann - - - ann ann"
     tab.click("Claim this day")
     expect holders(planner) == "ann bo - - ann ann"
+  })
+}
+
+test "Wednesday isn't claimed unread when Tuesday's last trip goes" with scenarios, test_tabs {
+  play(() => {
+    (planner, bo) = (signed_in("admin"), joined("bo"))
+    _ = planner.send(Server.trips.add_all([only_trip, Listing { ..only_trip, date: wednesday }]))
+    tab = planning_from(bo, "Noida")
+    _ = riding_from("ann", "Noida")
+    wait(2s)
+    tab.click("Claim this day")
+    expect bo.send(Server.rides.mine()).current == []
   })
 }
 
