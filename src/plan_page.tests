@@ -1,12 +1,13 @@
+import calls { Seen }
 import test_tabs { BrowserTab, css, wait }
 import server/scenarios { TestClient }
-import ../share/delhi { wednesday }
+import ../share/delhi { monday, wednesday }
 import ../share/listing { Listing }
 import ./account { joined, signed_in }
 import ./main { play }
-import ./planning { holders, riding_from }
+import ./planning { holders, riding_from, wait_until }
 import ./rides
-import ./trips { planner_with_trips, tuesdays }
+import ./trips { entry_at, planner_with_trips, tuesdays }
 import ./trips_page { lines }
 
 const only_trip = tuesdays("34", "Noida", "07:10", "Mehrauli", "08:28")
@@ -75,6 +76,37 @@ test "Wednesday isn't claimed unread when Tuesday's last trip goes" with scenari
     wait(2s)
     tab.click("Claim this day")
     expect bo.send(Server.rides.mine()).current == []
+  })
+}
+
+type Cause = taken | removed | left | listed_sooner | own_choice
+
+test "a press is stopped if the offer's date has moved, unless the surveyor moved it"
+    with scenarios, test_tabs {
+  cause = each(Cause.all)
+  play(() => {
+    (planner, bo) = (signed_in("admin"), joined("bo"))
+    _ = planner.send(Server.trips.add_all([only_trip, Listing { ..only_trip, date: wednesday }]))
+    if cause is :left { wait_until("07:09") }
+    tab = planning_from(bo, "Noida")
+    sooner = Listing { ..tuesdays("34", "Noida", "15:00", "Mehrauli", "15:50"), date: monday }
+    match cause {
+      :taken => _ = riding_from("ann", "Noida")
+      :removed => planner.send(Server.trips.remove(Seen.of([entry_at(planner, "07:10").trip])))
+      :left => wait(2m)
+      :listed_sooner => planner.send(Server.trips.add(sooner))
+      :own_choice => tab.click(css(".dates strong", text: "Wed 3 Mar"))
+    }
+
+    wait(2s)
+    if cause is not :own_choice {
+      tab.click("Claim this day")
+      expect tab.has_text(css("body"), "has changed since")
+    }
+
+    tab.click("Claim this day")
+    expect bo.send(Server.rides.mine()).current.map(it => it.date)
+      == [if cause is :listed_sooner { monday } else { wednesday }]
   })
 }
 
