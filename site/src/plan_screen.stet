@@ -45,9 +45,11 @@ view PlanScreen(
       if @offer.rides.is_empty() {
         <p class="empty">{why_no_rides(@offer)}</p>
       } else {
+        // The key has only what the surveyor chose, so that any other change stops their next press.
         shift = @offer.shift
+        chosen_date = if @date is none { "" } else { "{shift.date}" }
         <OfferedDay
-          key="{shift.terminal} {shift.date} {shift.begin} {shift.finish}"
+          key="{shift.terminal} {chosen_date} {shift.begin} {shift.finish}"
           offer={@offer}
         />
       }
