@@ -171,6 +171,15 @@ test "a later finish is only suggested if the day would still be within 18 hours
   })
 }
 
+test "a later finish isn't suggested if a long trip would then replace the day" with scenarios {
+  play(() => {
+    (planner, ann) = (planner_with_trips(), joined("ann"))
+    planner.send(Server.trips.add(tuesdays("OMS", "Anand Vihar", "06:55", "Narela", "11:45")))
+    expect departures(offer_from(ann, "Anand Vihar", "06:00", "12:00").rides) == "06:55"
+    expect offer_from(ann, "Anand Vihar", "06:00", "11:30").too_late is none
+  })
+}
+
 test "with no date, the offer is for the next one that has an unclaimed trip" with scenarios {
   play(() => {
     (planner, ann) = (signed_in("admin"), joined("ann"))
