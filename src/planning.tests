@@ -1,4 +1,5 @@
 import calls { Edit, ExportCall }
+import random
 import tasks
 import server/scenarios { TestClient, kill, start, wait }
 import ../share/delhi { oclock, tuesday, tuesday_at, wednesday }
@@ -178,6 +179,25 @@ test "a later finish isn't suggested if a long trip would then replace the day" 
     expect departures(offer_from(ann, "Anand Vihar", "06:00", "12:00").rides) == "06:55"
     expect offer_from(ann, "Anand Vihar", "06:00", "11:30").too_late is none
   })
+}
+
+test "staying longer adds just the trip that was suggested" (seed: u64) {
+  var rng = random.new(seed), open = List<Trip>()
+  for i in 0..20 {
+    departs = tuesday_at("07:00") + 10m * rng.below(36)
+    arrives = departs + 10m * (1 + rng.below(24))
+    (origin, destination) = ("{rng.below(2)}", "{rng.below(2)}")
+    open.push(Trip { id: "{i}", route: "1", origin, departs, destination, arrives })
+  }
+
+  start = chain.free_at("0", "07:00", "10:00")
+  day = chain.build(open, start, 10m)
+  if too_late(open, day, start, 10m) is some(trip) {
+    expect chain.build(open, Availability { ..start, finish_by: trip.arrives }, 10m) == day + [trip]
+  } else {
+    longest = chain.build(open, chain.free_at("0", "07:00", "12:00"), 10m)
+    expect longest.size <= day.size or longest[..day.size] != day
+  }
 }
 
 test "with no date, the offer is for the next one that has an unclaimed trip" with scenarios {
