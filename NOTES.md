@@ -35,6 +35,7 @@ Reports:
 - Every time is Delhi's, whatever the device's zone. A trip belongs to the date on which it leaves, and has left from its departure minute on. A chain belongs to its first ride's date, even if that ride is missed.
 - An arrival or a finish that's earlier on the clock than its start is after midnight. A trip takes at most 6 hours and a day at most 18, which catches swapped times.
 - The first ride needs no changing time. Of trips that leave together, the one that arrives first is taken, and then the one that was listed first.
+- A finish of up to 2 hours later is suggested if it would add the next ride and leave the others as they are.
 - The changing time is 0 to 180 minutes, and starts at 10.
 - Between two chains, the changing time is the longer of those that they were claimed with.
 - A missed ride doesn't count toward where a surveyor is or when they're busy, so one who is stranded can give back the rest and plan again.

@@ -210,7 +210,11 @@ fn refusal(db: State, viewer: Viewer, wanted: Day, now: Moment) -> Text? {
 fn too_late(open: [Trip], rides: [Trip], start: Availability, changing: Duration) -> Trip? {
   free = if rides.last() is some(last) { start.after(last, changing) } else { start }
   finish_by = min(start.finish_by + overtime, start.ready + longest_shift)
-  chain.earliest(open, Availability { ..free, finish_by })
+  next = try chain.earliest(open, Availability { ..free, finish_by })
+
+  // A later finish may also let in a long trip that leaves earlier, which gives a different day.
+  longer = chain.build(open, Availability { ..start, finish_by: next.arrives }, changing)
+  if longer == rides + [next] { next } else { none }
 }
 
 fn starts(db: State, open: [Trip], hours: Availability) -> List<Start> {
