@@ -90,6 +90,15 @@ test "a batch skips repeats and trips that have left" with scenarios {
   })
 }
 
+test "a trip that's skipped adds no terminal" with scenarios {
+  play(() => {
+    planner = planner_with_trips()
+    repeat = tuesdays("34", "Noida", "07:10", "Mehroli", "08:28")
+    expect planner.send(Server.trips.add_all([repeat])) == Added { already_listed: 1 }
+    expect planner.send(Server.terminals.list()).size == 5
+  })
+}
+
 test "a night trip belongs to the date on which it leaves" with scenarios {
   play(() => {
     planner = signed_in("admin")
