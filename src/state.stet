@@ -144,6 +144,12 @@ pub State is saved_state.Stored {
       tx.keeps_rule("only a planner can change the timetable", same_timetable or is_planner)
     proved require kept_timetable
 
+    only_with_trip = terminals.all_changes(before.terminals, (id, old_name, _) => {
+      old_name is not none or trips.count_by(it => it.terminal, id) > 0
+    })
+
+    tx.guard_rule("a terminal is only added with a trip that names it", only_with_trip)
+
     only_unclaimed = trips.all_changes(before.trips, (id, old_trip, _) => {
       old_trip is none or not after.is_claimed(id)
     })

@@ -75,9 +75,22 @@ test "only a planner can set someone else's name" {
 test "only a planner can change the timetable" {
   rank = each(Role.surveyor, Role.planner).rank()
   extra = trip("9", "A", "18:00", "B", "19:00")
-  expect is_allowed("pia", rank, current => current.terminals.put("N", "Narela")) == (rank > 0)
+  expect is_allowed("pia", rank, current => current.terminals.put("B", "Narela")) == (rank > 0)
   expect is_allowed("pia", rank, current => current.trips.put("9", extra)) == (rank > 0)
   expect is_allowed("pia", rank, current => { current.changing_minutes = 5 }) == (rank > 0)
+}
+
+test "a terminal is only added by a planner, with a trip that names it" {
+  rank = each(Role.surveyor, Role.planner).rank()
+  has_trip = each(false, true)
+  allowed = is_allowed("pia", rank, current => {
+    current.terminals.put("N", "Narela")
+    if has_trip {
+      current.trips.put("9", trip("9", "A", "18:00", "N", "19:00"))
+    }
+  })
+
+  expect allowed == (rank > 0 and has_trip)
 }
 
 test "a claimed trip isn't changed or removed" {
