@@ -41,7 +41,7 @@ That a lower id means "listed first" is only tested. So are the rest of an offer
 - Chains are proved to connect when one is added and when a miss is undone. That they stay connected through any series of changes is only tested.
 - They trust Stet's store, and its word for who is calling and when. They don't cover rows that an earlier release saved, though the store won't start if a trip is in two days.
 
-**Checked on every save, and tested, but not proved:** a trip's terminals exist, terminals' names differ, a route leaves a terminal once in any minute, and a new day doesn't fit in between the rides of another.
+**Checked on every save, and tested, but not proved:** a trip's terminals exist, a terminal is only added with a trip, terminals' names differ, a route leaves a terminal once in any minute, and a new day doesn't fit in between the rides of another.
 
 **Tested against a plain model.** src/mixed.tests draws long mixes of claims, give-backs, take-backs, reports, corrections, timetable changes and waits, across midnight and a restart. The server has to accept just what src/model.tests does, and show the same offers, holders, counts and warnings.
 

@@ -53,12 +53,16 @@ pub fn name_of(db: State, id: Str) -> TerminalName {
   db.terminals.get(id) else panic("a terminal that's in use is never removed")
 }
 
+pub fn find(db: State, typed: TerminalName) -> Text? {
+  (id, _) = try db.terminals.find(it => it.name, unicode.name_key(tidy(typed)))
+  id
+}
+
 // Returns the id of the terminal with this name, and adds one if there's none.
 pub fn find_or_add(edit db: State, edit tx: Tx, typed: TerminalName) -> Text {
-  name = tidy(typed)
-  if db.terminals.find(it => it.name, unicode.name_key(name)) is some((id, _)) { return id }
+  if find(db, typed) is some(id) { return id }
   id = tx.new_id()
-  db.terminals.insert(id, name)
+  db.terminals.insert(id, tidy(typed))
   id
 }
 

@@ -23,13 +23,15 @@ export mutation add(_: Staff, edit db: State, edit tx: Tx, listed: Listing) {
 export mutation add_all(_: Staff, edit db: State, edit tx: Tx, listings: List<Listing>) -> Added {
   var added = Added {}
   for listed in listings {
-    id = tx.new_id()
-    trip = resolve(edit db, edit tx, id, listed)
-    if db.trips.has_conflict(id, trip) {
+    (route, departs) = (route_of(listed), times_of(listed).0)
+    if terminals.find(db, listed.origin) is some(origin)
+        and db.trips.count_by(it => it.slot, (route, origin, departs)) > 0 {
       added.already_listed += 1
-    } else if trip.has_left(tx.now) {
+    } else if departs <= tx.now {
       added.already_left += 1
     } else {
+      id = tx.new_id()
+      trip = resolve(edit db, edit tx, id, listed)
       db.trips.insert(id, trip)
       added.new += 1
     }
@@ -92,12 +94,18 @@ fn check_can_list(db: State, trip: Trip, now: Moment) {
 
 // Turns what the planner wrote into a trip, and adds any terminal that's new.
 fn resolve(edit db: State, edit tx: Tx, id: Str, listed: Listing) -> Trip {
-  (departs, arrives) = listed.times() else fail calls.invalid(listing.bad_times, field: "arrives")
-
-  // A few letters are longer as capitals.
-  route = RouteName.of(unicode.upper(listing.tidy(listed.route)))
-    else fail calls.invalid("That route number is too long.", field: "route")
+  ((departs, arrives), route) = (times_of(listed), route_of(listed))
   origin = terminals.find_or_add(edit db, edit tx, listed.origin)
   destination = terminals.find_or_add(edit db, edit tx, listed.destination)
   Trip { id, route, origin, departs, destination, arrives }
+}
+
+fn times_of(listed: Listing) -> (Moment, Moment) {
+  listed.times() else fail calls.invalid(listing.bad_times, field: "arrives")
+}
+
+fn route_of(listed: Listing) -> Text {
+  // A few letters are longer as capitals.
+  RouteName.of(unicode.upper(listing.tidy(listed.route)))
+    else fail calls.invalid("That route number is too long.", field: "route")
 }
