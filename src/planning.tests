@@ -150,6 +150,15 @@ test "a second chain on one date has to connect with the first" with scenarios {
   })
 }
 
+test "a day goes on through a terminal whose name was pasted with an invisible mark"
+    with scenarios {
+  play(() => {
+    (planner, ann) = (planner_with_trips(), joined("ann"))
+    planner.send(Server.trips.add(tuesdays("729", "Kapashera\u{200e}", "13:00", "Noida", "14:00")))
+    expect departures(offer_from(ann, "Mori Gate").rides) == "10:30 13:00"
+  })
+}
+
 test "a night shift goes on into the next date" with scenarios {
   play(() => {
     (planner, ann) = (planner_with_trips(), joined("ann"))
