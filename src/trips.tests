@@ -1,4 +1,5 @@
 // A scene starts on Monday 1 March 2027, just after 14:30 in Delhi.
+import random
 import server/scenarios { TestClient }
 import ../share/delhi { monday, oclock, tuesday, tuesday_at, wednesday }
 import ./account { signed_in }
@@ -51,6 +52,48 @@ test "a terminal or a route is the same however it's typed" with scenarios {
     expect entries(planner)[0].listed
       == tuesdays("534A", "Anand Vihar", "06:00", "Mehrauli", "07:00")
     expect planner.send(Server.terminals.list()).size == 5
+  })
+}
+
+const invisible: [Str] = [
+  "\u{ad}",
+  "\u{200b}",
+  "\u{200c}",
+  "\u{200d}",
+  "\u{200e}",
+  "\u{202a}",
+  "\u{2060}",
+  "\u{fe0f}",
+]
+
+// Another way to write `name` that reads the same.
+fn disguise(edit rng: random.Rng, name: Str) -> Text {
+  padded = " {name.replace(" ", "  ")} "
+  at = rng.below(padded.size + 1)
+  "{padded[..at]}{invisible[rng.below(invisible.size)]}{padded[at..].upper_ascii()}"
+}
+
+test "names that read the same are one route, or one terminal" (seed: u64) with scenarios {
+  play(() => {
+    planner = planner_with_trips()
+    var rng = random.new(seed)
+    (route, origin, destination) =
+      (disguise(edit rng, "534"), disguise(edit rng, "Anand Vihar"), disguise(edit rng, "Noida"))
+    again =
+      ["07:00", "06:00"].map(departs => tuesdays(route, origin, departs, destination, "08:00"))
+    expect planner.send(Server.trips.add_all(again)) == Added { new: 1, already_listed: 1 }
+    expect entries(planner)[0].listed == tuesdays("534", "Anand Vihar", "06:00", "Noida", "08:00")
+
+    first = copy planner.send(Server.terminals.list())[0]
+    renaming = Server.terminals.rename(first.id, Edit.of(first.name, again[0].destination))
+    expect planner.send(renaming) fails e and e.message == "Another terminal has that name."
+
+    blank = disguise(edit rng, "")
+    for (number, name) in [(blank[..], "Noida"), ("1", blank[..])] {
+      expect planner.send(
+        Server.trips.add(tuesdays(number, name, "09:00", "Noida", "10:00"))
+      ) fails e and e.kind is :invalid
+    }
   })
 }
 
