@@ -45,4 +45,4 @@ Reports:
 - Disabling a surveyor doesn't free their rides. The planner takes those back on the Roster.
 - A gap is a trip that's unclaimed, that left with no surveyor, or that was missed.
 - A route leaves a terminal only once in any minute, and a trip that has left can't be listed. An import or a copy skips such trips, and says how many. One bad line stops a whole import.
-- Routes are written in capitals. Terminals whose names differ only in case or spacing are the same, and one is added when a trip first names it.
+- Routes are written in capitals, without any invisible characters. Terminals whose names differ only in case, extra spaces or invisible characters are the same, and one is added when a trip first names it.

@@ -7,6 +7,14 @@ const longest_trip = 6h
 
 pub fn tidy(name: Str) -> Text { unicode.words(name).join(" ") }
 
+// What a reader sees of a name. Pasted text may have direction marks or zero-width spaces.
+pub fn visible(name: Str) -> Text {
+  tidy(unicode.split_where(name, c => unicode.is_default_ignorable(c)).join(""))
+}
+
+// Names with the same key are one terminal.
+pub fn terminal_key(name: Str) -> Text { unicode.name_key(visible(name)) }
+
 pub fn is_name(text: Str, max_length: Int) -> Bool {
   text.char_count() <= max_length and not tidy(text).is_empty()
 }

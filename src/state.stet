@@ -22,10 +22,14 @@ pub type UserName = Text
 
 pub type ChangingMinutes = Int where 0 <= it <= 180, "Enter 0 to 180 minutes."
 
-pub data TerminalIndexes { name: store.Index<Text> }
+// `visible` isn't unique, since an earlier release may have saved two names that read the same.
+pub data TerminalIndexes { name: store.Index<Text>, visible: store.Index<Text> }
 
 pub TerminalIndexes is store.Indexes<Text, TerminalName> {
-  fn add_keys(edit self, _id: Text, name: TerminalName) { @name.add_unique(unicode.name_key(name)) }
+  fn add_keys(edit self, _id: Text, name: TerminalName) {
+    @name.add_unique(unicode.name_key(name))
+    @visible.add(listing.terminal_key(name))
+  }
 }
 
 pub data TripIndexes {

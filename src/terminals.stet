@@ -22,7 +22,7 @@ export mutation rename(
 ) -> TerminalName {
   saved = db.terminals.get(id) else fail calls.not_found("That terminal has been removed.")
   name = tidy(change.over(saved))
-  if db.terminals.has_conflict(id, name) { fail calls.invalid("Another terminal has that name.") }
+  if reading_as(db, name).any(other => other != id) { fail calls.invalid("Another terminal has that name.") }
   db.terminals.put(id, name)
   name
 }
@@ -53,9 +53,15 @@ pub fn name_of(db: State, id: Str) -> TerminalName {
   db.terminals.get(id) else panic("a terminal that's in use is never removed")
 }
 
+// An exact match comes first, so that editing or copying a trip never moves it to a lookalike.
 pub fn find(db: State, typed: TerminalName) -> Text? {
-  (id, _) = try db.terminals.find(it => it.name, unicode.name_key(tidy(typed)))
-  id
+  exact = db.terminals.find(it => it.name, unicode.name_key(listing.tidy(typed)))
+  if exact is some((id, _)) { return id }
+  copy reading_as(db, typed).first()
+}
+
+fn reading_as(db: State, name: Str) -> List<Text> {
+  db.terminals.all_with_key(it => it.visible, listing.terminal_key(name)).keys()
 }
 
 // Returns the id of the terminal with this name, and adds one if there's none.
@@ -67,6 +73,7 @@ pub fn find_or_add(edit db: State, edit tx: Tx, typed: TerminalName) -> Text {
 }
 
 fn tidy(name: TerminalName) -> TerminalName {
+  if listing.visible(name).is_empty() { fail calls.invalid("A terminal needs a name.") }
   TerminalName.of(listing.tidy(name)) else panic("tidying only removes spaces")
 }
 

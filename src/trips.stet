@@ -105,7 +105,7 @@ fn times_of(listed: Listing) -> (Moment, Moment) {
 }
 
 fn route_of(listed: Listing) -> Text {
-  // A few letters are longer as capitals.
-  RouteName.of(unicode.upper(listing.tidy(listed.route)))
-    else fail calls.invalid("That route number is too long.", field: "route")
+  // A few letters are longer as capitals, and some characters are invisible.
+  RouteName.of(unicode.upper(listing.visible(listed.route)))
+    else fail calls.invalid("A route needs 1 to 16 characters.", field: "route")
 }

@@ -1,7 +1,6 @@
 // Lists many trips at once, from a spreadsheet.
 import calls
 import time { Date }
-import unicode
 import uploads
 import widgets/dialog
 import ../../share/delhi
@@ -79,10 +78,10 @@ pub view ImportDialog(date: Date, on.close) {
 
 // Naming the new terminals lets the planner spot one that's misspelled.
 fn preview(listings: [Listing], known: [Terminal]) -> Text {
-  var seen = Set.of(known.map(terminal => unicode.name_key(terminal.name))), new = List<Text>()
+  var seen = Set.of(known.map(terminal => listing.terminal_key(terminal.name))), new = List<Text>()
   for listed in listings {
     for name in [listed.origin, listed.destination] {
-      if seen.add(unicode.name_key(name)) { new.push(name) }
+      if seen.add(listing.terminal_key(name)) { new.push(name) }
     }
   }
 
