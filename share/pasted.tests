@@ -19,6 +19,11 @@ test "each bad line is named" {
     ]
 }
 
+test "a trip with no times yet isn't taken for a heading" {
+  expect parse("1,A,07:00,B,08:00\nRoute OMS,A,TBD,B,TBD\n", tuesday).problems
+    == ["Line 2: “TBD” isn't a time such as 17:05."]
+}
+
 test "any text can be pasted" (text: Text) {
   expect parse(text, tuesday).listings.all(listed => listed.times() is not none)
 }
