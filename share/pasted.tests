@@ -24,6 +24,15 @@ test "a trip with no times yet isn't taken for a heading" {
     == ["Line 2: “TBD” isn't a time such as 17:05."]
 }
 
+test "each line but a heading is imported, or named as a problem" {
+  heading = each("", "Route", "ROUTE NO.", "Route number", "route_id")
+  route = each("534", "OMS", "Route 534", "Route OMS", "routeTMS(+)", "")
+  (departs, arrives) = each(("07:00", "08:00"), ("TBD", "TBD"), ("", ""))
+  top = if heading == "" { "" } else { "{heading},From,Leaves,To,Arrives\n" }
+  found = parse("{top}{route},A,{departs},B,{arrives}\n".repeat(2), tuesday)
+  expect found.listings.size + found.problems.size == 2
+}
+
 test "any text can be pasted" (text: Text) {
   expect parse(text, tuesday).listings.all(listed => listed.times() is not none)
 }
