@@ -44,5 +44,5 @@ Reports:
 - A day moves to "earlier days" once each ride has a report, and the date on which the surveyor had to finish is over.
 - Disabling a surveyor doesn't free their rides. The planner takes those back on the Roster.
 - A gap is a trip that's unclaimed, that left with no surveyor, or that was missed.
-- A route leaves a terminal only once in any minute, and a trip that has left can't be listed. An import or a copy skips such trips, and says how many. One bad line stops a whole import.
+- A route leaves a terminal only once in any minute, and a trip that has left can't be listed. An import or a copy skips such trips, and says how many. One bad line stops a whole import. A heading is skipped if it has no digits, and its first cell is "Route", "Route no." or the like.
 - Routes are written in capitals, without any invisible characters. Terminals whose names differ only in case, extra spaces or invisible characters are the same, and one is added when a trip first names it.

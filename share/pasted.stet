@@ -1,6 +1,7 @@
 // Reads a timetable that's pasted from a spreadsheet or a CSV file.
 import csv
 import time { Date, TimeOfDay }
+import unicode
 import ./listing { Listing, RouteName, TerminalName }
 
 pub data Pasted { listings: List<Listing> = [], problems: List<Text> = [] }
@@ -27,9 +28,12 @@ pub fn parse(text: Str, date: Date) -> Pasted {
   }
 }
 
+// "Route no." begins a heading, but "Route OMS" begins a trip.
 fn is_heading(cells: [Text]) -> Bool {
-  line = cells.join(" ").lower_ascii()
-  line.starts_with("route") and not line.bytes.any(byte => byte.is_digit())
+  first = cells.first() else return false
+  letters = unicode.split_where(first.lower_ascii(), c => not unicode.is_letter(c)).join("")
+  letters.strip_prefix("route") is some("" | "s" | "no" | "number" | "name" | "id" | "code")
+    and not cells.join("").bytes.any(byte => byte.is_digit())
 }
 
 fn parse_line(cells: [Text], date: Date) -> Listing {
