@@ -1,4 +1,4 @@
-import test_tabs { css, wait }
+import test_tabs { BrowserTab, css, wait }
 import server/scenarios
 import ./account { joined }
 import ./main { play }
@@ -33,6 +33,25 @@ test "a surveyor tallies a ride through a reload, and corrects the count"
     tab.click("+5")
     tab.click("Send report")
     expect lines(tab, ".ride-note") == ["16 boarded, at most 9 on board"]
+  })
+}
+
+// Ann is on her first bus, and has typed this as its count.
+fn counting(typed: Str) -> BrowserTab {
+  (_, ann) = (planner_with_trips(), riding_from("ann", "Anand Vihar"))
+  wait_until("07:05")
+  tab = ann.open_tab("/rides")
+  tab.click("Report the 07:00 on route 534")
+  tab.click("I rode it")
+  tab.type("Passengers who boarded", typed)
+  tab
+}
+
+test "a stray key doesn't start the tally again" with scenarios, test_tabs {
+  play(() => {
+    tab = counting("84-")
+    tab.click("+1")
+    expect tab.value("Passengers who boarded").starts_with("84")
   })
 }
 
