@@ -55,6 +55,27 @@ test "a stray key doesn't start the tally again" with scenarios, test_tabs {
   })
 }
 
+test "a tally button adds to the count, or leaves it and says why" with scenarios, test_tabs {
+  play(() => {
+    tab = counting("")
+    for (button, step) in [("−1", -1), ("+1", 1), ("+5", 5)] {
+      for typed in ["84.", "8 4x", "-84", "8.4", "84000"] {
+        tab.type("Passengers who boarded", typed)
+        tab.click(button)
+        expect tab.value("Passengers who boarded") == typed
+        expect tab.has_text(css("dialog"), "Mend the number")
+      }
+
+      for typed in ["84", " 84 ", "८४"] {
+        tab.type("Passengers who boarded", typed)
+        tab.click(button)
+        expect tab.value("Passengers who boarded") == "{84 + step}"
+        expect not tab.has_text(css("dialog"), "Mend the number")
+      }
+    }
+  })
+}
+
 test "a surveyor marks a ride missed, and gives back the rest of the day"
     with scenarios, test_tabs {
   play(() => {
