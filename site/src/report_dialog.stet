@@ -58,8 +58,10 @@ pub view ReportDialog(ride: Ride, on.close) {
 
 // The buttons make a hand tally, to use on the bus.
 view CountFields(edit count: Draft<Count>) {
+  live so_far: Passengers? = if @count.boarded.text().is_blank() { 0 } else { @count.boarded.value() }
+
   fn tally(step: Int) {
-    if Passengers.of((@count.boarded.value() else 0) + step) is some(total) {
+    if @so_far is some(boarded) and Passengers.of(boarded + step) is some(total) {
       @count.boarded.set(total)
     }
   }
@@ -76,5 +78,8 @@ view CountFields(edit count: Draft<Count>) {
     <button type="button" on.click={tally(1)}>"+1"</button>
     <button type="button" on.click={tally(5)}>"+5"</button>
   </div>
+  if @so_far is none {
+    <p class="alert warning" role="status">"Mend the number above to go on counting."</p>
+  }
   <Field label="Most on board at once (optional)" inputmode="numeric" value={edit @count.peak}/>
 }
