@@ -22,7 +22,10 @@ export mutation rename(
 ) -> TerminalName {
   saved = db.terminals.get(id) else fail calls.not_found("That terminal has been removed.")
   name = tidy(change.over(saved))
-  if reading_as(db, name).any(other => other != id) { fail calls.invalid("Another terminal has that name.") }
+  if reading_as(db, name).any(other => other != id) {
+    fail calls.invalid("Another terminal has that name.")
+  }
+
   db.terminals.put(id, name)
   name
 }

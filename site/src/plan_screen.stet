@@ -45,7 +45,8 @@ view PlanScreen(
       if @offer.rides.is_empty() {
         <p class="empty">{why_no_rides(@offer)}</p>
       } else {
-        // The key has only what the surveyor chose, so that any other change stops their next press.
+        // The key has only what the surveyor chose, so that any other change stops their next
+        // press.
         shift = @offer.shift
         chosen_date = if @date is none { "" } else { "{shift.date}" }
         <OfferedDay

@@ -58,7 +58,11 @@ pub view ReportDialog(ride: Ride, on.close) {
 
 // The buttons make a hand tally, to use on the bus.
 view CountFields(edit count: Draft<Count>) {
-  live so_far: Passengers? = if @count.boarded.text().is_blank() { 0 } else { @count.boarded.value() }
+  live so_far: Passengers? = if @count.boarded.text().is_blank() {
+    0
+  } else {
+    @count.boarded.value()
+  }
 
   fn tally(step: Int) {
     if @so_far is some(boarded) and Passengers.of(boarded + step) is some(total) {
