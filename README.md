@@ -25,6 +25,8 @@ Admins give out roles, and can demote or disable each other.
 
 That a lower id means "listed first" is only tested. So are the rest of an offer (its default date, its refusal, the other starts and the later finish), and that Delhi is 5½ hours ahead of UTC.
 
+**Proved of a report that's accepted:** it's saved as it was sent, and no other report changes.
+
 **Proved of every mutation,** including any that's added later:
 - No trip is ever in two days, so two surveyors never hold the same one.
 - A new day is made of listed trips that haven't left, with the planner's changing time. Nobody claims one for someone else.
@@ -45,7 +47,7 @@ That a lower id means "listed first" is only tested. So are the rest of an offer
 
 **Tested against a plain model.** src/mixed.tests draws long mixes of claims, give-backs, take-backs, reports, corrections, timetable changes and waits, across midnight and a restart. The server has to accept just what src/model.tests does, and show the same offers, holders, counts and warnings.
 
-**Privacy.** The compiler checks that only src/access.stet and the store's rules can open a saved day or report, and it's proved that the former only does so for its owner or a planner. Working out who is asking is only tested, as is that no reply gives one away by other means.
+**Privacy.** The compiler checks that only src/access.stet and the store's rules can open a saved day or report, and it's proved that the former only does so for its owner or a planner. It's also proved that a surveyor's role never counts as a planner's there. Signing in and the planners' own calls are only tested, as is that no reply gives one away by other means.
 
 **Only tested:** the screens and their figures, the import and the download, and what happens with simultaneous claims and corrections, stale screens, lost replies, crashes and restarts. test/busy_day.sh runs the built server with 5,000 trips on one date.
 

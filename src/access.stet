@@ -15,7 +15,11 @@ pub check Viewer { pub readonly id: Text, is_planner: Bool }
 
 pub fn is_planner(rank: Int) -> Bool { rank >= Role.planner.rank() }
 
-pub fn viewer(user: User) -> Viewer { Viewer { id: user.id, is_planner: is_planner(user.role) } }
+pub fn viewer(user: User) -> Viewer {
+  claim result.id == user.id and result.is_planner == (user.role > Role.surveyor.rank())
+
+  Viewer { id: user.id, is_planner: is_planner(user.role) }
+}
 
 pub fn planner(staff: Staff) -> Viewer { Viewer { id: staff.id, is_planner: true } }
 

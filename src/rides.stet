@@ -9,7 +9,7 @@ import ../share/report { Report, Status }
 import ../share/shown_trip { ShownTrip }
 import ./access { HeldDay, Viewer }
 import ./account
-import ./day { Day }
+import ./day { Day, inside }
 import ./schedule
 import ./state { State }
 import ./timetable
@@ -59,6 +59,14 @@ export mutation save_report(
   trip_id: Text,
   change: Edit<Report?>,
 ) -> Report? {
+  claim if succeeds {
+    db.reports.differs_only_at((old db).reports, trip_id)
+      and db.reports.row(trip_id) is some(stored)
+      and result == inside(stored)
+      and result
+        == (change.over(access.report_on(old db, access.viewer(user), trip_id)) catch _ { none })
+  }
+
   viewer = access.viewer(user)
   if not access.own_ride(db, viewer, trip_id).has_left(tx.now) {
     fail calls.invalid("That bus hasn't left yet. If you can't make it, give the ride back.")
