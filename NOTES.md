@@ -1,10 +1,14 @@
 # Notes
 
 ## Open questions
+- **Should a ride that nobody reports on become a gap?** Today it stays "Count due" for good, even if its surveyor is disabled, and its route can read "No gaps". It could become a gap after a deadline, or a planner could mark it missed.
+- **May a surveyor book two chains on one date in advance?** Not today, even if they connect, since cutting the first short would strand the second. So holding an afternoon rules out that morning. They can give it back and claim one longer day.
+- **Should the Roster show a night shift on both dates?** It's only on its first ride's date, so after midnight a planner has to look at yesterday's.
+- **Should renaming a terminal change claimed rides?** It does, with no notice, which suits mending a spelling but could send a surveyor to the wrong place. Two terminals can't be merged, so their trips have to be edited.
 - **What should raising the changing time do to days that are already claimed?** They keep the time that they were claimed with, so that nobody's day breaks. Any change that's now too short is flagged to the surveyor and the planner.
 - **Should a longer day beat an earlier start?** The brief says to take the earliest trip, so the app does, even if that leads to a dead end. It shows what each other starting terminal would give.
 - **Should work on two dates have to connect?** Only if the second chain begins less than 3 hours after the last ride that was made, as after a night shift. That's the longest changing time, and enough to cross Delhi.
-- **Should a late count beat a later chain?** No. If a surveyor marks a ride missed and plans again from somewhere else, that ride stays missed while they hold the new chain, unless they miss that too.
+- **Should a late count beat a later chain?** No. If a surveyor marks a ride missed and plans again from somewhere else, that ride stays missed while they hold the new chain, unless they miss that too. A third chain that starts where the missed one would have ended is then stranded, and they're warned. The alternative is to refuse that count too.
 - **Who may become a surveyor?** Only someone whom a planner invites, since a stranger could claim every trip or make up counts.
 
 ## Rules that always hold
@@ -28,8 +32,8 @@ Days:
 
 Reports:
 - Only the surveyor who holds a ride reports on it, and only once it has left.
-- A report can be corrected, but never removed. The one correction that's refused is counting a missed ride, if the surveyor's chains would then overlap or no longer connect.
-- Marking a ride missed is never refused for stranding a later one. That's the only way for a surveyor's rides to stop connecting.
+- A report can be corrected, but never removed. The one correction that's refused is counting a missed ride, if the surveyor's chains would then overlap, or have a break that no other miss explains.
+- Marking a ride missed is never refused for stranding a later one. A surveyor's rides only fail to connect where one that they missed would have led to the next.
 
 ## Other rules
 - Every time is Delhi's, whatever the device's zone. A trip belongs to the date on which it leaves, and has left from its departure minute on. A chain belongs to its first ride's date, even if that ride is missed.
