@@ -33,7 +33,7 @@ Days:
 Reports:
 - Only the surveyor who holds a ride reports on it, and only once it has left.
 - A report can be corrected, but never removed. The one correction that's refused is counting a missed ride, if the surveyor's chains would then overlap, or have a break that no other miss explains.
-- Marking a ride missed is never refused for stranding a later one. A surveyor's rides only fail to connect where one that they missed would have led to the next.
+- Marking a ride missed is never refused for stranding a later one. In one day's work, a surveyor's rides only fail to connect where one that they missed would have led to the next.
 
 ## Other rules
 - Every time is Delhi's, whatever the device's zone. A trip belongs to the date on which it leaves, and has left from its departure minute on. A chain belongs to its first ride's date, even if that ride is missed.
