@@ -2,30 +2,24 @@
 
 ## Open questions
 - **Should a ride that nobody reports on become a gap?** Today it stays "Count due" for good, even if its surveyor is disabled, and its route can read "No gaps". It could become a gap after a deadline, or a planner could mark it missed.
-- **May a surveyor book two chains on one date in advance?** Not today, even if they connect, since cutting the first short would strand the second. So holding an afternoon rules out that morning. They can give it back and claim one longer day.
 - **Should the Roster show a night shift on both dates?** It's only on its first ride's date, so after midnight a planner has to look at yesterday's.
-- **Should renaming a terminal change claimed rides?** It does, with no notice, which suits mending a spelling but could send a surveyor to the wrong place. Two terminals can't be merged, so their trips have to be edited.
-- **What should raising the changing time do to days that are already claimed?** They keep the time that they were claimed with, so that nobody's day breaks. Any change that's now too short is flagged to the surveyor and the planner.
-- **Should a longer day beat an earlier start?** The brief says to take the earliest trip, so the app does, even if that leads to a dead end. It shows what each other starting terminal would give.
-- **Should work on two dates have to connect?** Only if the second chain begins less than 3 hours after the last ride that was made, as after a night shift. That's the longest changing time, and enough to cross Delhi.
-- **Should a late count beat a later chain?** No. If a surveyor marks a ride missed and plans again from somewhere else, that ride stays missed while they hold the new chain, unless they miss that too. A third chain that starts where the missed one would have ended is then stranded, and they're warned. The alternative is to refuse that count too.
-- **Who may become a surveyor?** Only someone whom a planner invites, since a stranger could claim every trip or make up counts.
 
 ## Rules that always hold
 Who may see and do what:
-- A visitor sees only the sign-in page.
+- A visitor sees only the sign-in page. Surveyors join by invitation only.
 - A surveyor sees unclaimed trips, and their own days and reports. They never see who holds another trip, or what anyone else reported.
 - A planner sees every trip, day and report, and may ride too. Only a planner lists trips, names terminals or sets the changing time.
+- Only planners are told how many claimed rides use a terminal.
 - An admin is a planner who also gives out roles.
 
 Days:
 - Each ride leaves from the terminal where the one before it ends, at least the planner's changing time later.
 - A day starts where the surveyor said, no earlier than they said, and ends by the time that they must finish.
-- Each ride that's offered is the earliest unclaimed trip that they can catch, and the day goes on until there's none.
+- Each ride that's offered is the earliest unclaimed trip that they can catch, even if it leads to a dead end, and the day goes on until there's none.
 - A day is claimed whole and just as it was shown, or not at all.
 - Two surveyors never hold the same trip.
 - Nobody is due on two buses at once.
-- A second chain on one date, or within 3 hours of the first, starts where the first ends. It can only be claimed once the first one's last bus has left.
+- A second chain starts where the first ends, if it's on the same date or begins less than 3 hours after the last ride that was made. It can only be claimed once the first one's last bus has left, so two chains on one date can't be booked in advance.
 - Nobody claims a day for someone else, or claims a trip that has left.
 - A claimed trip can't be changed or removed.
 - A claimed day only changes by losing rides from its end, before they leave. Only its surveyor or a planner can do that.
@@ -41,12 +35,15 @@ Reports:
 - The first ride needs no changing time. Of trips that leave together, the one that arrives first is taken, and then the one that was listed first.
 - A finish of up to 2 hours later is suggested if it would add the next ride and leave the others as they are.
 - The changing time is 0 to 180 minutes, and starts at 10.
+- A claimed day keeps the changing time that it was claimed with. A change that's shorter than the planner now asks for is flagged to the surveyor and the planner.
 - Between two chains, the changing time is the longer of those that they were claimed with.
 - A missed ride doesn't count toward where a surveyor is or when they're busy, so one who is stranded can give back the rest and plan again.
 - A surveyor is warned about a ride if they missed the one that would have brought them to it, even if that's in an earlier chain.
+- A late count doesn't beat a later chain, so a missed ride stays missed while its surveyor holds a chain that they planned from somewhere else. If they miss that too, the count is accepted, and they're warned about any third chain that it strands.
 - A planner who takes rides back has to say why. The surveyor sees that under My rides, and gets no mail.
 - A day moves to "earlier days" once each ride has a report, and the date on which the surveyor had to finish is over.
 - Disabling a surveyor doesn't free their rides. The planner takes those back on the Roster.
 - A gap is a trip that's unclaimed, that left with no surveyor, or that was missed.
 - A route leaves a terminal only once in any minute, and a trip that has left can't be listed. An import or a copy skips such trips, and says how many. One bad line stops a whole import. A heading is skipped if it has no digits, and its first cell is "Route", "Route no." or the like.
 - Routes are written in capitals, without any invisible characters. Terminals whose names differ only in case, extra spaces or invisible characters are the same, and one is added when a trip first names it.
+- Renaming a terminal changes its name in claimed rides too. If any that haven't left start or end there, the rename form says how many before anything is saved, and that their surveyors get no notice. A ride that starts and ends there counts once. Two terminals can't be merged.
