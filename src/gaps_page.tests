@@ -1,9 +1,10 @@
 import test_tabs { css, wait }
 import server/scenarios
+import ../share/delhi { wednesday }
 import ./main { play }
 import ./planning { riding_from, wait_until }
 import ./rides { counted, missed, send_report }
-import ./trips { planner_with_trips, tuesdays }
+import ./trips { planner_with_trips, planner_with_two_trips, tuesdays }
 import ./trips_page { lines }
 
 test "the planner sees each route's gaps, and lists the lost trips again"
@@ -56,5 +57,36 @@ test "a screen that's left open sees a bus leave" with scenarios, test_tabs {
     expect lines(tab, ".bar.is-unridden") == ["07:00"]
     tab.click("A week later")
     expect tab.is_visible("No trips are listed for this date yet.")
+  })
+}
+
+test "a ride with no report is a gap from 24 hours after it arrives" with scenarios, test_tabs {
+  play(() => {
+    (planner, _) = (planner_with_two_trips(), riding_from("ann", "Anand Vihar"))
+    wait_until("08:29", date: wednesday)
+    tab = planner.open_tab("/gaps?date=2027-03-02")
+    expect lines(tab, ".gap-count") == ["No gaps", "No gaps"]
+    expect tab.count(css(".bar.is-awaited")) == 2
+    expect lines(tab, ".stats dt + dd") == ["0", "0", "2", "0"]
+
+    wait_until("08:30", date: wednesday)
+    tab.reload()
+    expect lines(tab, ".name") == ["534 1 gap in 1", "502 No gaps"]
+    expect lines(tab, ".stats dt + dd") == ["0", "1", "1", "0"]
+    tab.click(css(".route-sign", text: "534"))
+    expect lines(tab, "[open] li") == ["07:00 Anand Vihar to Mehrauli ann Count overdue"]
+    expect tab.attribute(css(".bar.is-overdue"), "aria-label")
+      == "07:00 Anand Vihar to Mehrauli: Count overdue, ann"
+
+    wait_until("10:00", date: wednesday)
+    tab.reload()
+    expect lines(tab, ".stats dt + dd") == ["0", "2", "0", "0"]
+    expect tab.is_visible("List 2 lost trips again")
+    tab.visit("/roster?date=2027-03-02")
+    expect lines(tab, ".badge") == ["Count overdue", "Count overdue"]
+    tab.visit("/trips?date=2027-03-02")
+    expect lines(tab, "tbody .badge") == ["Count overdue", "Count overdue"]
+    tab.click("Download")
+    expect tab.downloads()[0].text().lines().count(row => row.contains(",Count overdue,ann,")) == 2
   })
 }

@@ -34,6 +34,14 @@ pub fn planner_with_trips() -> TestClient {
   planner
 }
 
+// From Anand Vihar, the day is both of these.
+pub fn planner_with_two_trips() -> TestClient {
+  planner = signed_in("admin")
+  planner.send(Server.trips.add(tuesdays("534", "Anand Vihar", "07:00", "Mehrauli", "08:30")))
+  planner.send(Server.trips.add(tuesdays("502", "Mehrauli", "08:40", "Mori Gate", "10:00")))
+  planner
+}
+
 pub fn entries(planner: TestClient) -> List<Entry> {
   planner.send(Server.board.trips_on(tuesday)).entries
 }
