@@ -7,6 +7,7 @@ import ../share/entry { Entry }
 import ../share/report
 import ./access { Viewer }
 import ./account
+import ./day { inside }
 import ./rides { ShownDay }
 import ./state { State }
 import ./timetable
@@ -15,7 +16,29 @@ import ./trips
 pub data Board { date: Date, entries: List<Entry> }
 pub data Roster { date: Date, days: List<ShownDay> }
 
+// From 24 hours after a trip arrives, it has a count or is a gap on its route, and never both.
+// Whatever the time is, it has the holder and the report that were saved.
+spec fn accounts_for(db: State, shown: Entry, trip: Trip, now: Moment) -> Bool {
+  saved = if db.reports.row(trip.id) is some(stored) { some(inside(stored)) } else { none }
+  has_count = saved?.outcome is some(:counted(_))
+  (shown.trip.id, shown.trip.route) == (trip.id, trip.route)
+    and shown.report == saved
+    and (shown.surveyor is not none) == db.is_held(trip.id)
+    and if now >= trip.arrives + 24h { shown.status.is_gap != has_count }
+}
+
 export query trips_on(staff: Staff, db: State, now: Now, date: Date?) -> Board {
+  spec midnight = delhi.midnight(date else delhi.date(now))
+  claim succeeds and every id: Text {
+    if db.trips.row(id) is some(trip) and midnight <= trip.departs < midnight + 24h {
+      any shown in result.entries { accounts_for(db, shown, trip, now) }
+    }
+  }
+
+  claim succeeds and every shown in result.entries {
+    any trip: Trip { db.is_listed(trip) and accounts_for(db, shown, trip, now) }
+  }
+
   (viewer, day) = (access.planner(staff), date else delhi.date(now))
   entries = timetable.leaving_on(db, day).map(trip => entry_for(db, viewer, trip, now))
   Board { date: day, entries }

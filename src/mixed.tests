@@ -6,6 +6,7 @@ import time { Date, TimeOfDay }
 import server/scenarios { TestClient, kill, start, wait }
 import ../share/delhi { monday }
 import ../share/entry { Entry }
+import ../share/gaps
 import ../share/listing { Listing, RouteName, TerminalName }
 import ../share/report { Passengers }
 import ../share/shown_trip { ShownTrip }
@@ -94,6 +95,13 @@ fn run_mix(seed: u64, steps: Int) -> Set<Text> {
     }
 
     run.act(run.pick(actions))
+    run.compare()
+  }
+
+  // The survey winds down, with a late report now and then, until no count can still be due.
+  while run.model.buses.any(bus => run.model.now <= bus.arrives + 1440) {
+    run.pass(tick * run.pick([1, 6, 12, 24]))
+    run.act(:report)
     run.compare()
   }
 
@@ -309,9 +317,11 @@ fn Run.days(self, name: Str) -> List<ShownDay> {
 fn Run.compare(self) {
   expect @model.soundness() is :accepted
 
-  for day in Set.of([@model.now / 1440, (@model.now + 240) / 1440]) {
+  for day in 0..=(@model.now + 240) / 1440 {
     expected = @model.buses.filter(bus => bus.departs / 1440 == day).sorted_by(bus => bus.departs)
-    expect @board(day * 1440).map(it => (bus_of(it.trip), it.surveyor, it.status.name))
+    shown = @board(day * 1440)
+    check_is_accounted_for(shown, moment(@model.now))
+    expect shown.map(it => (bus_of(it.trip), it.surveyor, it.status.name))
       == expected.map(bus => (bus, @model.holder(bus), status_of(@model, bus)))
   }
 
@@ -329,6 +339,7 @@ fn Run.compare(self) {
 
     rides = held.flat_map(day => day.rides)
     for ride in rides {
+      expect ride.status.name == status_of(@model, bus_of(ride.trip))
       expect ride.report.map(it => it.count().map(count => Int(count.boarded)))
         == @model.boarded.get(ride.trip.route)
     }
@@ -355,13 +366,22 @@ fn check_can_be_ridden(rides: [Ride]) {
   }
 }
 
+// A day after it arrives, a trip either has a count or is listed among its route's gaps.
+fn check_is_accounted_for(board: [Entry], now: Moment) {
+  routes = gaps.by_route(board)
+  for shown in board.filter(it => it.trip.arrives + 24h <= now) {
+    is_gap = routes.any(route => route.name == shown.trip.route and route.gaps().has(shown))
+    expect is_gap != (shown.boarded() is not none)
+  }
+}
+
 fn status_of(world: Model, bus: Bus) -> Str {
   if world.boarded.has(bus.route) {
     return if world.is_missed(bus) { "missed" } else { "counted" }
   }
 
   match (world.holder(bus) is not none, bus.departs <= world.now) {
-    (true, true) => "awaited"
+    (true, true) => if world.now - bus.arrives < 24 * 60 { "awaited" } else { "overdue" }
     (true, false) => "claimed"
     (false, true) => "unridden"
     (false, false) => "unclaimed"

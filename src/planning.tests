@@ -33,7 +33,9 @@ pub fn riding_from(name: Str, terminal: Str) -> TestClient {
 
 pub fn departures(rides: [ShownTrip]) -> Text { rides.map(it => delhi.clock(it.departs)).join(" ") }
 
-pub fn wait_until(clock: Str, date: Date = tuesday) { wait(delhi.at(date, oclock(clock)) - Clock.now()) }
+pub fn wait_until(clock: Str, date: Date = tuesday) {
+  wait(delhi.at(date, oclock(clock)) - Clock.now())
+}
 
 // Who holds each of Tuesday's trips, in the order 07:00, 07:10, 07:30, 08:35, 08:40 and 10:30.
 pub fn holders(planner: TestClient) -> Text {
