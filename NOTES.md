@@ -1,7 +1,6 @@
 # Notes
 
 ## Open questions
-- **Should a ride that nobody reports on become a gap?** Today it stays "Count due" for good, even if its surveyor is disabled, and its route can read "No gaps". It could become a gap after a deadline, or a planner could mark it missed.
 - **Should the Roster show a night shift on both dates?** It's only on its first ride's date, so after midnight a planner has to look at yesterday's.
 
 ## Rules that always hold
@@ -26,6 +25,8 @@ Days:
 
 Reports:
 - Only the surveyor who holds a ride reports on it, and only once it has left.
+- From 24 hours after a trip's arrival, it either has a count or is one of its route's gaps, and never both.
+- Time passing never changes who holds a ride or what they reported, and never stops its surveyor from reporting.
 - A report can be corrected, but never removed. The one correction that's refused is counting a missed ride, if the surveyor's chains would then overlap, or have a break that no other miss explains.
 - Marking a ride missed is never refused for stranding a later one. In one day's work, a surveyor's rides only fail to connect where one that they missed would have led to the next.
 
@@ -43,7 +44,8 @@ Reports:
 - A planner who takes rides back has to say why. The surveyor sees that under My rides, and gets no mail.
 - A day moves to "earlier days" once each ride has a report, and the date on which the surveyor had to finish is over.
 - Disabling a surveyor doesn't free their rides. The planner takes those back on the Roster.
-- A gap is a trip that's unclaimed, that left with no surveyor, or that was missed.
+- A claimed ride with no report is "Count overdue" from 24 hours after its listed arrival, even if its surveyor is disabled. That's neither a report nor a miss, so the ride stays theirs, and a report replaces the status however late it comes.
+- A gap is a trip that's unclaimed or lost. A lost one left with no surveyor, was missed or is overdue, and can be listed again. The copy stays listed even if a count comes after all.
 - A route leaves a terminal only once in any minute, and a trip that has left can't be listed. An import or a copy skips such trips, and says how many. One bad line stops a whole import. A heading is skipped if it has no digits, and its first cell is "Route", "Route no." or the like.
 - Routes are written in capitals, without any invisible characters. Terminals whose names differ only in case, extra spaces or invisible characters are the same, and one is added when a trip first names it.
 - Renaming a terminal changes its name in claimed rides too. If any that haven't left start or end there, the rename form says how many before anything is saved, and that their surveyors get no notice. A ride that starts and ends there counts once. Two terminals can't be merged.

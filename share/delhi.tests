@@ -1,6 +1,8 @@
 pub const monday = Date { year: 2027, month: 3, day: 1 }
 pub const tuesday = Date { year: 2027, month: 3, day: 2 }
 pub const wednesday = Date { year: 2027, month: 3, day: 3 }
+pub const thursday = Date { year: 2027, month: 3, day: 4 }
+pub const friday = Date { year: 2027, month: 3, day: 5 }
 
 pub fn oclock(text: Str) -> TimeOfDay { TimeOfDay.parse(text) else panic("not a time") }
 

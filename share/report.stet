@@ -1,5 +1,8 @@
 // What a surveyor says about a ride, and where that leaves its trip.
 import json { Json }
+import ./chain { Trip }
+
+const time_to_report = 24h
 
 pub type Passengers = Int where 0 <= it <= 9_999, "Enter a number from 0 to 9,999."
 pub type Note = Text where it.char_count() <= 500, "Keep the note to 500 characters."
@@ -26,20 +29,24 @@ pub fn Report.count(self) -> Count? {
   if @outcome is :counted(count) { count } else { none }
 }
 
-pub table Status | label: Str       | is_gap: Bool {
-  counted        | "Counted"        | false
-  awaited        | "Count due"      | false
-  claimed        | "Claimed"        | false
-  unclaimed      | "Unclaimed"      | true
-  missed         | "Missed"         | true
-  unridden       | "Left unclaimed" | true
+// A lost trip is a gap that nobody can claim any more, so it may be listed again.
+pub table Status | label: Str       | is_gap: Bool | is_lost: Bool {
+  counted        | "Counted"        | false        | false
+  awaited        | "Count due"      | false        | false
+  claimed        | "Claimed"        | false        | false
+  unclaimed      | "Unclaimed"      | true         | false
+  overdue        | "Count overdue"  | true         | true
+  missed         | "Missed"         | true         | true
+  unridden       | "Left unclaimed" | true         | true
 }
 
-pub table status(outcome: Outcome?, is_claimed: Bool, has_left: Bool) -> Status {
-  some(:counted(_)) | _     | _     => :counted
-  some(:missed(_))  | _     | _     => :missed
-  none              | true  | true  => :awaited
-  none              | true  | false => :claimed
-  none              | false | true  => :unridden
-  none              | false | false => :unclaimed
+// This isn't saved, so a report that comes however late replaces `:overdue`.
+pub fn status(trip: Trip, outcome: Outcome?, is_claimed: Bool, now: Moment) -> Status {
+  match outcome {
+    some(:counted(_)) => :counted
+    some(:missed(_)) => :missed
+    none if not is_claimed => if trip.has_left(now) { :unridden } else { :unclaimed }
+    none if now >= trip.arrives + time_to_report => :overdue
+    none => if trip.has_left(now) { :awaited } else { :claimed }
+  }
 }

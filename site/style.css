@@ -8,7 +8,7 @@
 .is-counted { --ink: var(--success); --soft: var(--success-soft); --mark: var(--success-mark) }
 .is-claimed, .is-awaited { --ink: var(--primary-text); --soft: var(--selected); --mark: var(--ring) }
 .is-unclaimed { --ink: var(--warning); --soft: var(--warning-soft); --mark: var(--warning-mark) }
-.is-missed, .is-unridden { --ink: var(--destructive); --soft: var(--destructive-soft); --mark: var(--destructive) }
+.is-overdue, .is-missed, .is-unridden { --ink: var(--destructive); --soft: var(--destructive-soft); --mark: var(--destructive) }
 .toned { color: var(--ink); background: var(--soft) }
 
 .route-sign {

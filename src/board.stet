@@ -57,11 +57,7 @@ fn entry_for(db: State, viewer: Viewer, trip: Trip, now: Moment) -> Entry {
   Entry {
     trip: timetable.shown(db, trip),
     listed: trips.as_listed(db, trip),
-    status: report.status(
-      written?.outcome,
-      is_claimed: holder is not none,
-      has_left: trip.has_left(now),
-    ),
+    status: report.status(trip, written?.outcome, is_claimed: holder is not none, now: now),
     surveyor: holder.map(id => account.name_of(db, id)),
     report: written,
   }

@@ -1,11 +1,14 @@
-import test_tabs { css, wait }
+import test_tabs { BrowserTab, css, wait }
 import server/scenarios
-import ../share/delhi { wednesday }
+import ../share/delhi { friday, oclock, thursday, wednesday }
+import ./account { joined }
 import ./main { play }
-import ./planning { riding_from, wait_until }
+import ./people { invited }
+import ./planning { claiming, offer_from, riding_from, wait_until }
 import ./rides { counted, missed, send_report }
-import ./trips { planner_with_trips, planner_with_two_trips, tuesdays }
+import ./trips { entries, planner_with_trips, planner_with_two_trips, tuesdays }
 import ./trips_page { lines }
+import ./board
 
 test "the planner sees each route's gaps, and lists the lost trips again"
     with scenarios, test_tabs {
@@ -24,7 +27,7 @@ test "the planner sees each route's gaps, and lists the lost trips again"
       "1",
       "of 8 trips",
       "3",
-      "missed, or left unclaimed",
+      "missed, overdue or left unclaimed",
       "2",
       "1 count due",
       "2",
@@ -89,4 +92,57 @@ test "a ride with no report is a gap from 24 hours after it arrives" with scenar
     tab.click("Download")
     expect tab.downloads()[0].text().lines().count(row => row.contains(",Count overdue,ann,")) == 2
   })
+}
+
+test "a late report replaces the overdue status, and a copy stays listed"
+    with scenarios, test_tabs {
+  play(() => {
+    (planner, ann) = (planner_with_two_trips(), riding_from("ann", "Anand Vihar"))
+    wait_until("09:00", date: thursday)
+    (phone, tab) = (ann.open_tab("/rides"), planner.open_tab("/gaps?date=2027-03-02"))
+    list_again_on_friday(tab)
+    expect lines(phone, ".badge") == ["Count overdue", "Count overdue"]
+    phone.click("Report the 07:00 on route 534")
+    phone.click("I rode it")
+    phone.type("Passengers who boarded", "84")
+    phone.click("Send report")
+    wait(2s)
+    expect lines(phone, ".badge") == ["Counted", "Count overdue"]
+    expect lines(tab, ".name") == ["502 1 gap in 1", "534 No gaps"]
+    expect lines(tab, ".stats dt + dd") == ["0", "1", "0", "1"]
+
+    send_report(ann, 1, missed)
+    wait(2s)
+    expect entries(planner).map(it => it.status.label) == ["Counted", "Missed"]
+    expect lines(tab, ".stats dt + dd") == ["0", "1", "0", "1"]
+    expect planner.send(Server.board.trips_on(friday)).entries.size == 2
+  })
+}
+
+test "a disabled surveyor's rides become overdue, and stay theirs when they're listed again"
+    with scenarios, test_tabs {
+  play(() => {
+    (planner, (ann, ann_id)) = (planner_with_two_trips(), invited("ann"))
+    offered = offer_from(ann, "Anand Vihar")
+    ann.send(claiming(offered))
+    wait_until("12:00")
+    planner.send(Server.people.set_disabled(ann_id, true))
+    for (clock, overdue) in [("08:29", 0), ("08:30", 1), ("09:59", 1), ("10:00", 2)] {
+      wait_until(clock, date: wednesday)
+      expect entries(planner).count(it => it.status is :overdue) == overdue
+    }
+
+    list_again_on_friday(planner.open_tab("/gaps?date=2027-03-02"))
+    asking = Server.planning.offer(offered.shift.terminal, friday, oclock("07:00"), oclock("15:00"))
+    expect joined("bo").send(asking).rides.map(it => (it.route, it.departs))
+      == offered.rides.map(it => (it.route, it.departs + 72h))
+    expect entries(planner).map(it => "{it.surveyor else "-"}: {it.status.label}")
+      == ["ann: Count overdue", "ann: Count overdue"]
+  })
+}
+
+fn list_again_on_friday(tab: BrowserTab) {
+  tab.click("List 2 lost trips again")
+  tab.type("New date", "2027-03-05")
+  tab.click("Copy trips")
 }

@@ -151,7 +151,7 @@ pub fn describe(db: State, viewer: Viewer, held: HeldDay, now: Moment) -> ShownD
 
     rides.push(Ride {
       trip: timetable.shown(db, trip),
-      status: report.status(written?.outcome, is_claimed: true, has_left: trip.has_left(now)),
+      status: report.status(trip, written?.outcome, is_claimed: true, now: now),
       report: written,
       change,
     })

@@ -14,7 +14,7 @@ import ./week_strip { WeekStrip }
 view GapsScreen(edit date: Date? = none) at "/gaps" in Shell {
   live shown = await Server.board.trips_on(@date)
   live scale = Scale.around(@shown.date, @shown.entries)
-  live lost = @shown.entries.filter(it => it.status is :missed | :unridden)
+  live lost = @shown.entries.filter(it => it.status.is_lost)
   var is_relisting = false
 
   <title>"Gaps by route"</title>
@@ -64,8 +64,8 @@ view Totals(entries: List<Entry>) {
     </div>
     <div>
       <dt>"Lost"</dt>
-      <dd>{@statuses.count(it => it is :missed | :unridden)}</dd>
-      <dd>"missed, or left unclaimed"</dd>
+      <dd>{@statuses.count(it => it.is_lost)}</dd>
+      <dd>"missed, overdue or left unclaimed"</dd>
     </div>
     <div>
       <dt>"With a surveyor"</dt>
@@ -105,6 +105,8 @@ view RouteRow(route: Route, scale: Scale) {
             "{delhi.clock(gap.trip.departs)} {gap.trip.origin} to {gap.trip.destination}"
             if gap.report is some(written) {
               <small>"{gap.surveyor else ""}: {report_text(written)}"</small>
+            } else if gap.surveyor is some(name) {
+              <small>{name}</small>
             }
           </div>
           <StatusBadge status={gap.status}/>

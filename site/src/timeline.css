@@ -8,7 +8,8 @@
 .mark { border: 1px solid var(--mark); border-radius: 0.3rem; background: var(--soft); color: var(--ink); print-color-adjust: exact }
 .is-unclaimed { border-style: dashed }
 .is-unridden { border-style: dotted }
-.is-awaited { box-shadow: inset 0 -0.2rem var(--mark) }
+.is-awaited, .is-overdue { box-shadow: inset 0 -0.2rem var(--mark) }
+.mark.is-overdue { background-image: repeating-linear-gradient(135deg, transparent 0 4px, color-mix(in srgb, var(--mark) 22%, transparent) 4px 7px) }
 .is-counted, .is-missed { border-color: var(--ink); background: var(--ink); color: var(--background) }
 .is-missed { text-decoration: line-through }
 
