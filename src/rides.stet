@@ -67,6 +67,17 @@ export mutation save_report(
         == (change.over(access.report_on(old db, access.viewer(user), trip_id)) catch _ { none })
   }
 
+  // Once a ride has left, its surveyor's first report is accepted, however late it is.
+  spec is_theirs = (old db).holder_of(trip_id) == user.id
+  spec has_left = (old db).trips.row(trip_id) is some(trip) and trip.departs <= (old tx).now
+  spec is_first = (old db).reports.row(trip_id) is none
+  claim if is_theirs
+      and has_left
+      and is_first
+      and (change.over(none) catch _ { none }) is not none {
+    succeeds
+  }
+
   viewer = access.viewer(user)
   if not access.own_ride(db, viewer, trip_id).has_left(tx.now) {
     fail calls.invalid("That bus hasn't left yet. If you can't make it, give the ride back.")
