@@ -16,7 +16,7 @@ pub fn set_changing(planner: TestClient, minutes: ChangingMinutes) {
   _ = planner.send(Server.terminals.set_changing_minutes(Edit.of(saved, minutes)))
 }
 
-fn wednesdays(origin: Str, departs: Str, destination: Str, arrives: Str) -> Listing {
+pub fn wednesdays(origin: Str, departs: Str, destination: Str, arrives: Str) -> Listing {
   Listing { ..tuesdays("034", origin, departs, destination, arrives), date: wednesday }
 }
 
@@ -38,7 +38,7 @@ pub fn claim_night(surveyor: TestClient) {
   surveyor.send(claiming(offer_from(surveyor, "Noida", begin: "22:00", finish: "02:00")))
 }
 
-fn claim_wednesday(surveyor: TestClient, terminal: Str, begin: Str) {
+pub fn claim_wednesday(surveyor: TestClient, terminal: Str, begin: Str) {
   id = offer_from(surveyor, terminal).shift.terminal
   offered = surveyor.send(Server.planning.offer(id, wednesday, oclock(begin), oclock("12:00")))
   surveyor.send(claiming(offered))
