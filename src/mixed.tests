@@ -323,6 +323,11 @@ fn Run.compare(self) {
     check_is_accounted_for(shown, moment(@model.now))
     expect shown.map(it => (bus_of(it.trip), it.surveyor, it.status.name))
       == expected.map(bus => (bus, @model.holder(bus), status_of(@model, bus)))
+
+    roster = @planner.send(Server.board.roster(date(day * 1440))).days
+      .filter(it => not it.rides.is_empty())
+    expect roster.map(it => (it.surveyor, it.date, it.rides.map(ride => bus_of(ride.trip))))
+      == @model.roster(day).map(it => (it.surveyor, date(it.rides[0].departs), it.rides))
   }
 
   var claimed = List<Text>()

@@ -37,6 +37,16 @@ pub fn Model.is_missed(self, bus: Bus) -> Bool { @boarded.get(bus.route) is some
 
 fn Model.made(self, chain: Chain) -> List<Bus> { chain.rides.filter(bus => not @is_missed(bus)) }
 
+// The chains that last into a date from the one before, and then those that begin on it.
+pub fn Model.roster(self, day: Int) -> List<Chain> {
+  in_order = @chains.sorted_by(chain => chain.rides[0].departs)
+  carried = in_order.filter(chain => {
+    chain.rides[0].departs / 1440 == day - 1 and chain.rides.any(bus => bus.arrives > day * 1440)
+  })
+
+  carried + in_order.filter(chain => chain.rides[0].departs / 1440 == day)
+}
+
 // ## The timetable
 
 pub fn Model.list(edit self, bus: Bus) {
