@@ -1,7 +1,7 @@
 # Notes
 
 ## Open questions
-- **Should the Roster show a night shift on both dates?** It's only on its first ride's date, so after midnight a planner has to look at yesterday's.
+None.
 
 ## Rules that always hold
 Who may see and do what:
@@ -21,6 +21,7 @@ Days:
 - A second chain starts where the first ends, if it's on the same date or begins less than 3 hours after the last ride that was made. It can only be claimed once the first one's last bus has left, so two chains on one date can't be booked in advance.
 - Nobody claims a day for someone else, or claims a trip that has left.
 - A claimed trip can't be changed or removed.
+- Every claimed ride is on the Roster of each date during which it's on the road.
 - A claimed day only changes by losing rides from its end, before they leave. Only its surveyor or a planner can do that.
 
 Reports:
@@ -32,6 +33,7 @@ Reports:
 
 ## Other rules
 - Every time is Delhi's, whatever the device's zone. A trip belongs to the date on which it leaves, and has left from its departure minute on. A chain belongs to its first ride's date, even if that ride is missed.
+- A chain whose last ride arrives after midnight, and not at 00:00 exactly, is on the next date's Roster too. It's shown there whole and once, ahead of that date's own chains, with the date on which it began. Rides can be taken back from either Roster.
 - An arrival or a finish that's earlier on the clock than its start is after midnight. A trip takes at most 6 hours and a day at most 18, which catches swapped times.
 - The first ride needs no changing time. Of trips that leave together, the one that arrives first is taken, and then the one that was listed first.
 - A finish of up to 2 hours later is suggested if it would add the next ride and leave the others as they are.

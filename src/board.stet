@@ -44,11 +44,15 @@ export query trips_on(staff: Staff, db: State, now: Now, date: Date?) -> Board {
   Board { date: day, entries }
 }
 
+// In the order that the chains begin, so a night shift from the date before comes first.
 export query roster(staff: Staff, db: State, now: Now, date: Date?) -> Roster {
   (viewer, day) = (access.planner(staff), date else delhi.date(now))
   midnight = delhi.midnight(day)
-  ids = db.days.all_by(it => it.begins).from(midnight).before(midnight + 24h).keys()
-  days = ids.map(id => rides.describe(db, viewer, access.held_day(db, viewer, id), now))
+
+  // A chain lasts less than 24 hours, so none that began any earlier can still be out.
+  ids = db.days.all_by(it => it.begins).from(midnight - 24h).before(midnight + 24h).keys()
+  out = ids.map(id => access.held_day(db, viewer, id)).filter(held => held.day.ends() > midnight)
+  days = out.map(held => rides.describe(db, viewer, held, now))
   Roster { date: day, days }
 }
 

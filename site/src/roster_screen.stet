@@ -25,17 +25,24 @@ view RosterScreen(edit date: Date? = none) at "/roster" in Shell {
   <WeekStrip date={@roster.date} on.choose={@date = value}/>
   if @working.is_empty() { <p class="empty">"Nobody holds a day on this date."</p> }
   <div class="roster">
-    for day in @working { <RosterDay day={day}/> }
+    for day in @working { <RosterDay day={day} date={@roster.date}/> }
   </div>
 }
 
-view RosterDay(day: ShownDay) {
+// `date` is the Roster's, which is the day after a night shift's own if that's carried over.
+view RosterDay(day: ShownDay, date: Date) {
   live trips = trips_of(day.rides)
 
   <article class="card stack">
     <div class="who">
       <Avatar name={day.surveyor}/>
-      <hgroup><h2>{day.surveyor}</h2><p>{day_summary(day.date, @trips)}</p></hgroup>
+      <hgroup>
+        <h2>{day.surveyor}</h2>
+        <p>{day_summary(date, @trips)}</p>
+        if day.date < date {
+          <p><span class="badge">"Began on {delhi.date_label(day.date)}"</span></p>
+        }
+      </hgroup>
     </div>
     <Itinerary trips={@trips}>
       view details(i) {
