@@ -330,6 +330,12 @@ fn Run.compare(self) {
       == @model.roster(day).map(it => (it.surveyor, date(it.rides[0].departs), it.rides))
   }
 
+  to_come = @model.chains.flat_map(it => it.rides).filter(bus => bus.departs > @model.now)
+  for terminal in @planner.send(Server.terminals.list()) {
+    expect @planner.send(Server.terminals.rides_to_come(terminal.id))
+      == to_come.count(bus => [bus.origin, bus.destination].has(terminal.name))
+  }
+
   var claimed = List<Text>()
   for name in crew {
     held = @days(name)

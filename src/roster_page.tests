@@ -1,13 +1,15 @@
 import calls
-import test_tabs { wait }
+import test_tabs { BrowserTab, wait }
 import server/scenarios
 import ../share/delhi { wednesday }
 import ./account { joined, signed_in }
 import ./main { play }
-import ./planning { holders, riding_from, wait_until }
+import ./planning { holders, offer_from, riding_from, wait_until }
+import ./rides { first_day }
 import ./schedule { claim_night, claim_wednesday, planner_with_night_trips, wednesdays }
-import ./trips { entry_at, planner_with_trips, tuesdays }
+import ./trips { entry_at, planner_with_trips, planner_with_two_trips, tuesdays }
 import ./trips_page { lines }
+import ./terminals
 
 test "a planner takes a day back, and its surveyor is told why" with scenarios, test_tabs {
   play(() => {
@@ -96,5 +98,56 @@ test "a planner renames a terminal, and removes one that has no trips" with scen
     tab.click("Save name")
     expect lines(tab, "li strong") == ["Anand Vihar", "Kapashera", "Mori Gate", "Qutub"]
     expect lines(tab, "li small") == ["3 trips", "1 trip", "2 trips", "4 trips"]
+  })
+}
+
+fn rename_warnings(tab: BrowserTab, terminal: Str) -> List<Text> {
+  tab.click("Rename {terminal}")
+  expect not tab.is_disabled("Save name")
+  shown = lines(tab, ".warning")
+  tab.click("Cancel")
+  shown
+}
+
+const one_ride = "This is the start or end of 1 claimed ride that hasn't left. Its surveyor will see the new name with no notice."
+const two_rides = "This is the start or end of 2 claimed rides that haven't left. Their surveyors will see the new name with no notice."
+
+test "the rename form warns of claimed rides that haven't left" with scenarios, test_tabs {
+  play(() => {
+    (planner, ann) = (planner_with_two_trips(), riding_from("ann", "Anand Vihar"))
+    tab = planner.open_tab("/terminals")
+    expect rename_warnings(tab, "Mehrauli") == [two_rides]
+    expect rename_warnings(tab, "Anand Vihar") == [one_ride]
+    wait_until("07:00")
+    expect rename_warnings(tab, "Mehrauli") == [one_ride]
+    expect rename_warnings(tab, "Anand Vihar") == []
+
+    tab.click("Rename Mehrauli")
+    tab.type("Name", "Mehrauli Terminal")
+    tab.click("Save name")
+    expect lines(ann.open_tab("/rides"), ".stop strong")
+      == ["Anand Vihar", "Mehrauli Terminal", "Mori Gate"]
+    id = offer_from(ann, "Mori Gate").shift.terminal
+    expect ann.send(Server.terminals.rides_to_come(id)) fails e and e.kind is :forbidden
+  })
+}
+
+test "a name can't be saved ahead of its warning, which follows new claims"
+    with scenarios, test_tabs {
+  play(() => {
+    tab = planner_with_two_trips().open_tab("/terminals")
+    tab.set_network(:late_reply(5s), only: "rides_to_come")
+    tab.click("Rename Mehrauli")
+    tab.type("Name", "Dwarka")
+    expect tab.is_disabled("Save name")
+    tab.press("enter")
+    tab.set_network(:ok)
+    wait(10s)
+    expect not tab.is_disabled("Save name") and lines(tab, ".warning") == []
+
+    ann = riding_from("ann", "Anand Vihar")
+    wait(2s)
+    expect lines(tab, ".warning") == [two_rides] and tab.value("Name") == "Dwarka"
+    expect first_day(ann).rides[0].trip.destination == "Mehrauli"
   })
 }

@@ -1,7 +1,7 @@
 // The places where trips begin and end, and how long a surveyor needs to change buses there.
 import calls { Edit, Seen }
 import unicode
-import server/backend { Staff, Tx, User }
+import server/backend { Now, Staff, Tx, User }
 import ../share/listing { TerminalName }
 import ./state { State }
 
@@ -12,6 +12,12 @@ pub data Terminal { key id: Text, name: TerminalName, trip_count: Int }
 // In the order of their names.
 export query list(_: User, db: State) -> List<Terminal> {
   db.terminals.all_by(it => it.name).keys().map(id => shown(db, id))
+}
+
+// How many claimed rides that haven't left start or end at this terminal.
+export query rides_to_come(_: Staff, db: State, now: Now, id: Text) -> Int {
+  to_come = db.trips.all_by(it => it.departs).after(now).values()
+  to_come.count(trip => (trip.origin == id or trip.destination == id) and db.is_claimed(trip.id))
 }
 
 export mutation rename(

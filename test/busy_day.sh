@@ -58,6 +58,8 @@ try {
 
   const { entries } = await call("board/trips_on", { date });
   assert.equal(entries.filter(entry => entry.status === "claimed").length, 17);
+  assert.equal((await call("board/roster", { date })).days[0].rides.length, 17);
+  assert.equal(await call("terminals/rides_to_come", { id: first.id }), 1);
 } finally {
   server.kill();
   await stopped;

@@ -81,6 +81,7 @@ view TerminalRow(terminal: Terminal, may_change: Bool) {
 
 view RenameForm(terminal: Terminal, on.close) {
   var draft = Draft.of(terminal.name)
+  live claimed = Server.terminals.rides_to_come(terminal.id)
 
   <form
     class="row"
@@ -92,7 +93,17 @@ view RenameForm(terminal: Terminal, on.close) {
     }
   >
     <div><input aria-label="Name" value={edit @draft} required autofocus/></div>
-    <button class="primary">"Save name"</button>
+    // Otherwise, on a slow network, the name could be saved before the warning has come.
+    <button class="primary" disabled={@claimed is none}>"Save name"</button>
     <button type="button" on.click={on.close()}>"Cancel"</button>
+    if @claimed is some(count) and count > 0 {
+      <p class="alert warning rename-warning" role="status">{rename_warning(count)}</p>
+    }
   </form>
+}
+
+fn rename_warning(count: Int) -> Text {
+  rides = count.with_noun("claimed ride that hasn't left", "claimed rides that haven't left")
+  surveyors = if count == 1 { "Its surveyor" } else { "Their surveyors" }
+  "This is the start or end of {rides}. {surveyors} will see the new name with no notice."
 }
