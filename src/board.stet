@@ -17,14 +17,16 @@ pub data Board { date: Date, entries: List<Entry> }
 pub data Roster { date: Date, days: List<ShownDay> }
 
 // From 24 hours after a trip arrives, it has a count or is a gap on its route, and never both.
-// Whatever the time is, it has the holder and the report that were saved.
+// Whatever the time is, it has the report that was saved, and a surveyor if it's held.
 spec fn accounts_for(db: State, shown: Entry, trip: Trip, now: Moment) -> Bool {
   saved = if db.reports.row(trip.id) is some(stored) { some(inside(stored)) } else { none }
   has_count = saved?.outcome is some(:counted(_))
+  is_day_old = now >= trip.arrives + 24h
   (shown.trip.id, shown.trip.route) == (trip.id, trip.route)
     and shown.report == saved
     and (shown.surveyor is not none) == db.is_held(trip.id)
-    and if now >= trip.arrives + 24h { shown.status.is_gap != has_count }
+    and (shown.status is :overdue) == (is_day_old and db.is_held(trip.id) and saved is none)
+    and if is_day_old { shown.status.is_gap != has_count }
 }
 
 export query trips_on(staff: Staff, db: State, now: Now, date: Date?) -> Board {
