@@ -1,7 +1,7 @@
 # Notes
 
 ## Open questions
-None.
+- **Which date should listing lost trips again suggest?** It suggests the day after theirs. By the time that a ride is overdue, its bus on that day has left too, so the planner has to pick a later date, or else is told that it was skipped.
 
 ## Rules that always hold
 Who may see and do what:

@@ -25,7 +25,9 @@ Admins give out roles, and can demote or disable each other.
 
 That a lower id means "listed first" is only tested. So are the rest of an offer (its default date, its refusal, the other starts and the later finish), and that Delhi is 5½ hours ahead of UTC.
 
-**Proved of a report that's accepted:** it's saved as it was sent, and no other report changes.
+**Proved of a report that's accepted:** it's saved as it was sent, and no other report changes. It's also proved that a surveyor's first report on a ride that has left is accepted, however late it is.
+
+**Proved of the trips that a planner is sent for a date:** none is left out, and each has the report that was saved. From 24 hours after a trip's arrival, it either has a count or is marked as a gap, and never both. From then on, and no sooner, a held ride with no report is overdue. Grouping those gaps by route, the totals, the surveyor's name and the statuses on the Roster and under My rides are only tested.
 
 **Proved of every mutation,** including any that's added later:
 - No trip is ever in two days, so two surveyors never hold the same one.
@@ -45,11 +47,11 @@ That a lower id means "listed first" is only tested. So are the rest of an offer
 
 **Checked on every save, and tested, but not proved:** a trip's terminals exist, a terminal is only added with a trip, terminals' names differ, a route leaves a terminal once in any minute, and a new day doesn't fit in between the rides of another.
 
-**Tested against a plain model.** src/mixed.tests draws long mixes of claims, give-backs, take-backs, reports, corrections, timetable changes and waits, across midnight and a restart. The server has to accept just what src/model.tests does, and show the same offers, holders, counts and warnings.
+**Tested against a plain model.** src/mixed.tests draws long mixes of claims, give-backs, take-backs, reports, corrections, timetable changes and waits, across midnight and a restart. The server has to accept just what src/model.tests does, and show the same offers, holders, statuses, counts, Rosters and warnings. Each mix runs on until no count can still be due.
 
 **Privacy.** The compiler checks that only src/access.stet and the store's rules can open a saved day or report, and it's proved that the former only does so for its owner or a planner. It's also proved that a surveyor's role never counts as a planner's there. Signing in and the planners' own calls are only tested, as is that no reply gives one away by other means.
 
-**Only tested:** the screens and their figures, the import and the download, and what happens with simultaneous claims and corrections, stale screens, lost replies, crashes and restarts. test/busy_day.sh runs the built server with 5,000 trips on one date.
+**Only tested:** the screens and their figures, which dates' Rosters a chain is on, the number in the rename warning, the import and the download, and what happens with simultaneous claims and corrections, stale screens, lost replies, crashes and restarts. test/busy_day.sh runs the built server with 5,000 trips on one date.
 
 ## Reading the code
 Start with share/chain.stet, which builds a day. src/state.stet and src/day.stet have what's saved and its rules, and src/access.stet says who may see it. src/schedule.stet fits one surveyor's chains together, and src/promises.stet says what's proved of all the days. The other files in src/ export what the screens in site/src/ call.
