@@ -1,12 +1,12 @@
 # Notes
 
 ## Open questions
-- **Which date should listing lost trips again suggest?** It suggests the day after theirs. By the time that a ride is overdue, its bus on that day has left too, so the planner has to pick a later date, or else is told that it was skipped.
+- **Should a second chain's break keep clear of the first chain's rides?** A break is judged by its own chain alone, since wishes belong to one. So if a surveyor gives hours that begin while they're still on an earlier chain, a break "before the first ride" can fall while they're on that bus.
 
 ## Rules that always hold
 Who may see and do what:
 - A visitor sees only the sign-in page. Surveyors join by invitation only.
-- A surveyor sees unclaimed trips, and their own days and reports. They never see who holds another trip, or what anyone else reported.
+- A surveyor sees unclaimed trips, and their own days and reports. They never see who holds another trip, or what anyone else wished for or reported.
 - A planner sees every trip, day and report, and may ride too. Only a planner lists trips, names terminals or sets the changing time.
 - Only planners are told how many claimed rides use a terminal.
 - An admin is a planner who also gives out roles.
@@ -14,8 +14,11 @@ Who may see and do what:
 Days:
 - Each ride leaves from the terminal where the one before it ends, at least the planner's changing time later.
 - A day starts where the surveyor said, no earlier than they said, and ends by the time that they must finish.
-- Each ride that's offered is the earliest unclaimed trip that they can catch, even if it leads to a dead end, and the day goes on until there's none.
-- A day is claimed whole and just as it was shown, or not at all.
+- With no wishes, each ride that's offered is the earliest unclaimed trip that they can catch, even if it leads to a dead end, and the day goes on until there's none.
+- With a wish, each ride is the earliest such trip that still leaves a way to keep the wishes, by unclaimed trips and within their hours. The day goes on until there's none, so it may pass through its finishing terminal and come back.
+- A day that's offered or claimed ends at the terminal that was asked for, and has room for the break. Only losing rides can change where it ends, and the break always fits.
+- If any chain of unclaimed trips fits the surveyor's start, hours and wishes, a day is offered. A wish is never dropped quietly.
+- A day is claimed whole and just as it was shown, break included, or not at all. It keeps its wishes, which don't restrict a second chain.
 - Two surveyors never hold the same trip.
 - Nobody is due on two buses at once.
 - A second chain starts where the first ends, if it's on the same date or begins less than 3 hours after the last ride that was made. It can only be claimed once the first one's last bus has left, so two chains on one date can't be booked in advance.
@@ -36,9 +39,13 @@ Reports:
 - A chain whose last ride arrives after midnight, and not at 00:00 exactly, is on the next date's Roster too. It's shown there whole and once, ahead of that date's own chains, with the date on which it began. Rides can be taken back from either Roster.
 - An arrival or a finish that's earlier on the clock than its start is after midnight. A trip takes at most 6 hours and a day at most 18, which catches swapped times.
 - The first ride needs no changing time. Of trips that leave together, the one that arrives first is taken, and then the one that was listed first.
-- A finish of up to 2 hours later is suggested if it would add the next ride and leave the others as they are.
+- A surveyor may wish for a finishing terminal, which may be their start, and for a break of 15 to 360 minutes that lies wholly between two times. Both times have to be within their hours and leave room for it, and one that's earlier on the clock than their start is after midnight. Otherwise, or if the break is only partly filled in, the offer is refused with the reason.
+- A break is one stretch off the buses, at the earliest time that fits around the day's rides. It can begin as a ride arrives. Between two rides the changing time comes after it, and the itinerary shows it. Before the first ride or after the last it needs no changing time, and isn't drawn.
+- If no day keeps their wishes, the surveyor is told so, and how many rides there'd be without them. "Where you could start" uses the same wishes.
+- With no wishes, a finish of up to 2 hours later is suggested if it would add the next ride and leave the others as they are. With a wish, it's the earliest finish in those 2 hours that would add any rides and leave the others, and all that it adds are named.
 - The changing time is 0 to 180 minutes, and starts at 10.
-- A claimed day keeps the changing time that it was claimed with. A change that's shorter than the planner now asks for is flagged to the surveyor and the planner.
+- A claimed day keeps the changing time that it was claimed with, so its break doesn't move. A change that's shorter than the planner now asks for is flagged to the surveyor and the planner. After a break, the change is counted from the break's end.
+- My rides and the Roster show a day's wishes. If giving or taking rides back would leave it ending away from its finishing terminal, the confirmation says where, and both screens then say that it no longer ends where they asked. Neither is said if no ride is left, or because of a miss. A wish doesn't stop a terminal from being removed, and it then goes unnamed.
 - Between two chains, the changing time is the longer of those that they were claimed with.
 - A missed ride doesn't count toward where a surveyor is or when they're busy, so one who is stranded can give back the rest and plan again.
 - A surveyor is warned about a ride if they missed the one that would have brought them to it, even if that's in an earlier chain.
@@ -47,7 +54,7 @@ Reports:
 - A day moves to "earlier days" once each ride has a report, and the date on which the surveyor had to finish is over.
 - Disabling a surveyor doesn't free their rides. The planner takes those back on the Roster.
 - A claimed ride with no report is "Count overdue" from 24 hours after its listed arrival, even if its surveyor is disabled. That's neither a report nor a miss, so the ride stays theirs, and a report replaces the status however late it comes.
-- A gap is a trip that's unclaimed or lost. A lost one left with no surveyor, was missed or is overdue, and can be listed again. The copy stays listed even if a count comes after all.
+- A gap is a trip that's unclaimed or lost. A lost one left with no surveyor, was missed or is overdue, and can be listed again. The date that's suggested is the first after theirs on which none of the lost trips has left. The copy stays listed even if a count comes after all.
 - A route leaves a terminal only once in any minute, and a trip that has left can't be listed. An import or a copy skips such trips, and says how many. One bad line stops a whole import. A heading is skipped if it has no digits, and its first cell is "Route", "Route no." or the like.
 - Routes are written in capitals, without any invisible characters. Terminals whose names differ only in case, extra spaces or invisible characters are the same, and one is added when a trip first names it.
 - Renaming a terminal changes its name in claimed rides too. If any that haven't left start or end there, the rename form says how many before anything is saved, and that their surveyors get no notice. A ride that starts and ends there counts once. Two terminals can't be merged.
