@@ -1,4 +1,4 @@
-import ./delhi { oclock, tuesday, tuesday_at }
+import ./delhi { friday, oclock, thursday, tuesday, tuesday_at, wednesday }
 import ./listing { Listing }
 import ./report { Status }
 import ./shown_trip { ShownTrip }
@@ -27,4 +27,13 @@ test "routes with more gaps come first, and then lower numbers" {
     entry_on("120", :awaited),
   ]
   expect by_route(entries).map(route => route.name) == ["729", "34", "120"]
+}
+
+test "only lost trips hold back the date to list them again on" {
+  (counted, missed) = (entry_on("34", :counted), entry_on("729", :missed))
+  late = Entry { ..missed, listed: Listing { ..missed.listed, departs: oclock("07:30") } }
+  now = delhi.at(wednesday, oclock("07:15"))
+  expect relisting_date(tuesday, [counted, late], now) == wednesday
+  expect relisting_date(tuesday, [late, missed], now) == thursday
+  expect relisting_date(tuesday, [late], now + 48h) == friday
 }

@@ -4,6 +4,7 @@ import server/backend { Now, Staff }
 import ../share/chain { Trip }
 import ../share/delhi
 import ../share/entry { Entry }
+import ../share/gaps
 import ../share/report
 import ./access { Viewer }
 import ./account
@@ -13,7 +14,9 @@ import ./state { State }
 import ./timetable
 import ./trips
 
-pub data Board { date: Date, entries: List<Entry> }
+// `relist_on` is the date to suggest for listing the lost trips again.
+pub data Board { date: Date, entries: List<Entry>, relist_on: Date }
+
 pub data Roster { date: Date, days: List<ShownDay> }
 
 // From 24 hours after a trip arrives, it has a count or is a gap on its route, and never both.
@@ -43,7 +46,7 @@ export query trips_on(staff: Staff, db: State, now: Now, date: Date?) -> Board {
 
   (viewer, day) = (access.planner(staff), date else delhi.date(now))
   entries = timetable.leaving_on(db, day).map(trip => entry_for(db, viewer, trip, now))
-  Board { date: day, entries }
+  Board { date: day, relist_on: gaps.relisting_date(day, entries, now), entries }
 }
 
 // In the order that the chains begin, so a night shift from the date before comes first.

@@ -1,12 +1,14 @@
 import test_tabs { BrowserTab, css, wait }
 import server/scenarios
-import ../share/delhi { friday, oclock, thursday, wednesday }
+import ../share/delhi { friday, oclock, thursday, tuesday, wednesday }
 import ./account { joined }
 import ./main { play }
 import ./people { invited }
 import ./planning { claiming, offer_from, riding_from, wait_until }
 import ./rides { counted, missed, send_report }
-import ./trips { entries, planner_with_trips, planner_with_two_trips, tuesdays }
+import ./trips {
+  entries, planner_with_eight_trips, planner_with_trips, planner_with_two_trips, tuesdays,
+}
 import ./trips_page { lines }
 import ./board
 
@@ -138,6 +140,29 @@ test "a disabled surveyor's rides become overdue, and stay theirs when they're l
       == offered.rides.map(it => (it.route, it.departs + 72h))
     expect entries(planner).map(it => "{it.surveyor else "-"}: {it.status.label}")
       == ["ann: Count overdue", "ann: Count overdue"]
+  })
+}
+
+test "listing lost trips again suggests the first date on which none has left"
+    with scenarios, test_tabs {
+  play(() => {
+    planner = planner_with_eight_trips()
+    for (today, clock, suggested) in [
+      (tuesday, "18:00", wednesday),
+      (wednesday, "06:59", wednesday),
+      (wednesday, "07:00", thursday),
+    ] {
+      wait_until(clock, date: today)
+      tab = planner.open_tab("/gaps?date=2027-03-02")
+      tab.click("List 8 lost trips again")
+      expect tab.value("New date") == "{suggested}"
+      if suggested == thursday {
+        tab.click("Copy trips")
+        expect tab.is_visible("Added 8 trips.")
+      }
+
+      tab.close()
+    }
   })
 }
 

@@ -42,6 +42,24 @@ pub fn planner_with_two_trips() -> TestClient {
   planner
 }
 
+// From Anand Vihar, the earliest trips lead to a dead end at Narela. The tests of wishes name these
+// by their letters.
+pub fn planner_with_eight_trips() -> TestClient {
+  planner = signed_in("admin")
+  _ = planner.send(Server.trips.add_all([
+    tuesdays("534", "Anand Vihar", "07:00", "Mehrauli", "08:30"),  // A
+    tuesdays("502", "Mehrauli", "08:40", "Mori Gate", "10:00"),    // B
+    tuesdays("131", "Mori Gate", "10:10", "Narela", "11:30"),      // C
+    tuesdays("502", "Mori Gate", "10:20", "Mehrauli", "11:40"),    // D
+    tuesdays("534", "Mehrauli", "11:50", "Anand Vihar", "13:20"),  // E
+    tuesdays("534", "Mehrauli", "12:30", "Anand Vihar", "14:00"),  // F
+    tuesdays("473", "Anand Vihar", "14:10", "Badarpur", "15:20"),  // G
+    tuesdays("473", "Badarpur", "15:30", "Anand Vihar", "16:40"),  // H
+  ]))
+
+  planner
+}
+
 pub fn entries(planner: TestClient) -> List<Entry> {
   planner.send(Server.board.trips_on(tuesday)).entries
 }

@@ -46,7 +46,7 @@ view GapsScreen(edit date: Date? = none) at "/gaps" in Shell {
   }
   if @is_relisting {
     <CopyDialog
-      date={@shown.date}
+      suggested={@shown.relist_on}
       listings={@lost.map(it => it.listed)}
       on.close={@is_relisting = false}
     />

@@ -84,7 +84,7 @@ view TerminalField(label: Str, edit name: Draft<TerminalName>) {
   </div>
 }
 
-pub view CopyDialog(date: Date, listings: List<Listing>, on.close) {
+pub view CopyDialog(suggested: Date, listings: List<Listing>, on.close) {
   fn copy_trips(target: Date) {
     announce(await Server.trips.add_all(listings.map(listed => Listing { ..listed, date: target })))
   }
@@ -102,7 +102,7 @@ pub view CopyDialog(date: Date, listings: List<Listing>, on.close) {
         label="New date"
         name="target"
         type="date"
-        value="{date.plus_days(1) else date}"
+        value="{suggested}"
         required
       />
       <FormButtons label="Copy trips" on.cancel={on.close()}/>

@@ -99,7 +99,7 @@ view TripTable(date: Date, entries: List<Entry>) {
   }
   if @is_copying {
     <CopyDialog
-      date={date}
+      suggested={date.plus_days(1) else date}
       listings={@selected.map(entry => entry.listed)}
       on.close={@is_copying = false}
     />
