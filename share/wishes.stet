@@ -1,0 +1,56 @@
+// What a surveyor may wish of a day, and where in it their break falls.
+import ./chain { Trip }
+
+// One stretch off the buses, which has to lie wholly between two times.
+pub data BreakWish { length: Duration, from: Moment, until: Moment }
+
+// `finish_at` is a terminal's id.
+pub data Wishes { finish_at: Text? = none, break_wish: BreakWish? = none }
+
+// `position` is the number of rides that come before it.
+pub data Break { position: Int, starts: Moment, ends: Moment }
+
+pub fn Wishes.is_empty(self) -> Bool { @finish_at is none and @break_wish is none }
+
+pub fn Wishes.may_end_with(self, ride: Trip) -> Bool {
+  @finish_at is none or @finish_at == ride.destination
+}
+
+pub fn Wishes.leave_room(self, rides: [Trip], changing: Duration) -> Bool {
+  wish = @break_wish else return true
+  wish.place(rides, changing) is not none
+}
+
+// Whether the rides make a day that keeps both wishes. No rides make no day.
+pub fn Wishes.are_kept_by(self, rides: [Trip], changing: Duration) -> Bool {
+  rides.last() is some(last) and @may_end_with(last) and @leave_room(rides, changing)
+}
+
+// The break as an itinerary shows it, which is only if it falls between two rides.
+pub fn Wishes.break_between(self, rides: [Trip], changing: Duration) -> Break? {
+  placed = try (try @break_wish).place(rides, changing)
+  if 0 < placed.position < rides.size { placed } else { none }
+}
+
+// When the break would end, if it began as soon as it may after this ride.
+pub fn BreakWish.ends_after(self, ride: Trip) -> Moment { max(@from, ride.arrives) + @length }
+
+// The earliest break that comes after the first `position` rides, and before the rest.
+pub fn BreakWish.at(self, rides: [Trip], position: Int, changing: Duration) -> Break? {
+  require 0 <= position <= rides.size
+
+  starts = if position == 0 { @from } else { max(@from, rides[position - 1].arrives) }
+  ends = starts + @length
+  ready = if position == 0 { ends } else { ends + changing }
+  if ends > @until or (position < rides.size and rides[position].departs < ready) { return none }
+  Break { position, starts, ends }
+}
+
+// The earliest break that fits around these rides.
+pub fn BreakWish.place(self, rides: [Trip], changing: Duration) -> Break? {
+  for position in 0..=rides.size {
+    if @at(rides, position, changing) is some(found) { return found }
+  }
+
+  none
+}
