@@ -1,4 +1,6 @@
 // How trips are chained into a day's work.
+import ./ways { Ways }
+import ./wishes { Wishes }
 
 // `origin` and `destination` are terminals' ids.
 pub data Trip {
@@ -89,30 +91,23 @@ pub fn earliest(open: [Trip], free: Availability) -> Trip? {
   best
 }
 
-// Builds a day by repeatedly taking the earliest of the open trips that the surveyor can catch.
-pub fn build(open: [Trip], start: Availability, changing: Duration) -> List<Trip> {
+// Builds a day by repeatedly taking the earliest of the open trips that the surveyor can catch, and
+// that still leaves a way to keep their wishes.
+pub fn build(
+  open: [Trip],
+  start: Availability,
+  changing: Duration,
+  wishes: Wishes = Wishes {},
+) -> List<Trip> {
   require changing >= 0s
 
   claim connects(result, start, changing)
   claim every ride in result { open.has(ride) }
-  claim every trip in open { considers(result, trip, start, changing) }
-
-  var rides = List<Trip>(), free = copy start
-  while earliest(open, free) is some(trip) {
-    invariant every i in 0..rides.size { fits(rides, i, rides[i], start, changing) }
-    invariant every i in 0..rides.size {
-      every other in open {
-        if fits(rides, i, other, start, changing) { is_no_later(rides[i], other) }
-      }
-    }
-
-    invariant free == if rides.last() is some(last) { start.after(last, changing) } else { start }
-
-    free = free.after(trip, changing)
-    rides.push(trip)
+  claim if wishes.is_empty() {
+    every trip in open { considers(result, trip, start, changing) }
   }
 
-  rides
+  Ways(open, start.finish_by, changing, wishes).day_from(start.terminal, start.ready)
 }
 
 // The harm that `connects` is there to prevent: nobody is due on a bus before they've got off an

@@ -32,9 +32,6 @@ pub fn Wishes.break_between(self, rides: [Trip], changing: Duration) -> Break? {
   if 0 < placed.position < rides.size { placed } else { none }
 }
 
-// When the break would end, if it began as soon as it may after this ride.
-pub fn BreakWish.ends_after(self, ride: Trip) -> Moment { max(@from, ride.arrives) + @length }
-
 // The earliest break that comes after the first `position` rides, and before the rest.
 pub fn BreakWish.at(self, rides: [Trip], position: Int, changing: Duration) -> Break? {
   require 0 <= position <= rides.size

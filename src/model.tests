@@ -4,7 +4,15 @@
 // Each bus has a route of its own, which names it.
 pub data Bus { route: Text, origin: Text, departs: Int, destination: Text, arrives: Int }
 
-pub data Hours { terminal: Text, begin: Int, finish: Int }
+pub data Pause { minutes: Int, from: Int, until: Int }
+
+pub data Hours {
+  terminal: Text,
+  begin: Int,
+  finish: Int,
+  finish_at: Text? = none,
+  pause: Pause? = none,
+}
 
 // A chain that has no rides left is dropped.
 pub data Chain { surveyor: Text, changing: Int, rides: List<Bus> }
@@ -69,15 +77,49 @@ pub fn Model.remove(edit self, position: Int) -> Verdict {
 // ## Claiming
 
 pub fn Model.offer(self, hours: Hours) -> List<Bus> {
-  var rides = List<Bus>(), place = copy hours.terminal, ready = max(hours.begin, @now + 1)
-  for bus in @buses.sorted_by(it => (it.departs, it.arrives)) {
-    if bus.origin != place or bus.departs < ready or bus.arrives > hours.finish { continue }
-    if @holder(bus) is not none { continue }
-    rides.push(bus)
-    (place, ready) = (bus.destination, bus.arrives + @changing)
+  var rides = List<Bus>()
+  while @catchable(hours, rides).first_where(bus => @has_way(hours, rides + [bus])) is some(next) {
+    rides.push(next)
   }
 
   rides
+}
+
+// The unclaimed trips that could follow these rides, earliest first.
+fn Model.catchable(self, hours: Hours, rides: List<Bus>) -> List<Bus> {
+  place = rides.last()?.destination else hours.terminal
+  ready = if rides.last() is some(last) { last.arrives + @changing } else { hours.begin }
+  @buses
+    .filter(bus => bus.origin == place and bus.departs >= ready and bus.arrives <= hours.finish)
+    .filter(bus => bus.departs > @now and @holder(bus) is none)
+    .sorted_by(bus => (bus.departs, bus.arrives))
+}
+
+// Tries every chain that begins with these rides, for one that keeps the wishes.
+fn Model.has_way(self, hours: Hours, rides: List<Bus>) -> Bool {
+  ends_well = hours.finish_at is none or hours.finish_at == rides.last()?.destination
+  has_room = hours.pause is none or break_start(hours, rides, @changing) is not none
+  (ends_well and has_room) or @catchable(hours, rides).any(bus => @has_way(hours, rides + [bus]))
+}
+
+// Tries every minute, for the first at which the break is clear of all of the rides.
+fn break_start(hours: Hours, rides: List<Bus>, changing: Int) -> Int? {
+  pause = try hours.pause
+  for minute in pause.from..=pause.until - pause.minutes {
+    to_change = if rides.any(bus => bus.arrives <= minute) { changing } else { 0 }
+    if rides.all(bus => bus.arrives <= minute or minute + pause.minutes + to_change <= bus.departs) {
+      return minute
+    }
+  }
+
+  none
+}
+
+// When the break starts and ends, if there's a ride on each side of it.
+pub fn drawn_break(hours: Hours, rides: List<Bus>, changing: Int) -> (Int, Int)? {
+  starts = try break_start(hours, rides, changing)
+  if rides.all(bus => bus.arrives <= starts) or rides.all(bus => bus.arrives > starts) { return none }
+  (starts, starts + (try hours.pause).minutes)
 }
 
 // Whether the surveyor has room for these rides beside the ones that they hold.

@@ -1,0 +1,89 @@
+// Which trips leave a way to keep a surveyor's wishes. That doesn't depend on where they start, so
+// one pass back through the timetable serves every terminal.
+import ./chain { Availability, Trip }
+import ./wishes { Wishes }
+
+data Goal { finish_by: Moment, changing: Duration, wishes: Wishes }
+
+// By terminal, when the last bus leaves that still leads to the goal. Anyone who is there by then
+// can wait for it, so nothing else about the later trips matters.
+data LastBuses {
+  after_break: Map<Text, Moment> = Map(),   // for someone who has had their break, or wants none
+  before_break: Map<Text, Moment> = Map(),  // for someone who still has to have it
+}
+
+// `trips` is in the order that they're preferred.
+pub type Ways { trips: List<Trip>, goal: Goal, last_buses: LastBuses }
+
+pub fn Ways.new(open: [Trip], finish_by: Moment, changing: Duration, wishes: Wishes) -> Ways {
+  goal = Goal { finish_by, changing, wishes }
+  trips = open.sorted_by(trip => (trip.departs, trip.arrives, trip.id[..]))
+  var last_buses = LastBuses {}
+  for _, trip in reverse trips { last_buses.note(trip, goal) }
+  Ways { trips, goal, last_buses }
+}
+
+// Builds a day by repeatedly taking the earliest trip that can be caught and leaves a way.
+pub fn Ways.day_from(self, terminal: Str, ready: Moment) -> List<Trip> {
+  var rides = List<Trip>(), free = Availability { terminal, ready, finish_by: @goal.finish_by }
+
+  // The soonest that they can board with their break behind them, given the rides so far.
+  var rested = @goal.rested_at_start(ready)
+  for trip in @trips {
+    if not free.can_catch(trip) { continue }
+    if rested is some(moment) and moment <= trip.departs {
+      if not @last_buses.can_finish(trip, @goal) { continue }
+    } else {
+      if not @last_buses.can_rest_and_finish(trip, @goal) { continue }
+      rested = @goal.rested_after(trip)
+    }
+
+    free = free.after(trip, @goal.changing)
+    rides.push(trip)
+  }
+
+  rides
+}
+
+fn Goal.rested_at_start(self, ready: Moment) -> Moment? {
+  wish = @wishes.break_wish else return ready
+  ends = wish.from + wish.length
+  if ends <= wish.until { ends } else { none }
+}
+
+// When the surveyor could board again if they had their break after this ride.
+fn Goal.rested_after(self, ride: Trip) -> Moment? {
+  wish = try @wishes.break_wish
+  ends = max(wish.from, ride.arrives) + wish.length
+  if ends <= wish.until { ends + @changing } else { none }
+}
+
+// Every trip that leaves later than this one has been noted already.
+fn LastBuses.note(edit self, trip: Trip, goal: Goal) {
+  if not @after_break.has(trip.origin) and @can_finish(trip, goal) {
+    @after_break[trip.origin] = trip.departs
+  }
+
+  if not @before_break.has(trip.origin) and @can_rest_and_finish(trip, goal) {
+    @before_break[trip.origin] = trip.departs
+  }
+}
+
+// Whether someone who takes this trip can finish where they wish, within their hours.
+fn LastBuses.can_finish(self, trip: Trip, goal: Goal) -> Bool {
+  trip.arrives <= goal.finish_by
+    and (goal.wishes.may_end_with(trip)
+      or is_in_time(@after_break, trip.destination, trip.arrives + goal.changing))
+}
+
+// Whether they can also have their break, either straight after this trip or after a later one.
+fn LastBuses.can_rest_and_finish(self, trip: Trip, goal: Goal) -> Bool {
+  if not @can_finish(trip, goal) { return false }
+  if is_in_time(@before_break, trip.destination, trip.arrives + goal.changing) { return true }
+  rested = goal.rested_after(trip) else return false
+  goal.wishes.may_end_with(trip) or is_in_time(@after_break, trip.destination, rested)
+}
+
+fn is_in_time(last_buses: Map<Text, Moment>, terminal: Str, ready: Moment) -> Bool {
+  last_buses.get(terminal) is some(departs) and ready <= departs
+}
