@@ -3,18 +3,21 @@ import server/private_rows { Private }
 import server/store
 import ../share/chain { Availability, Trip }
 import ../share/delhi
+import ../share/wishes { Wishes }
 
 // This is the longest changing time that a planner can set, and enough to get across Delhi.
 const shortest_rest = 3h
 
 // `changing` is the planner's minimum when the day was claimed. `planner_note` says why a planner
-// took rides back. The `where` means that a broken day can't be made, saved or loaded.
+// took rides back. The `where` means that a day that's broken, or has no room for its break,
+// can't be made, saved or loaded.
 pub data Day {
   start: Availability,
   changing: Duration,
   rides: List<Trip>,
   planner_note: Text? = none,
-} where chain.connects(rides, start, changing)
+  wishes: Wishes = Wishes {},
+} where chain.connects(rides, start, changing) and wishes.leave_room(rides, changing)
 
 pub fn Day.begins(self) -> Moment { @rides.first()?.departs else @start.ready }
 

@@ -16,7 +16,7 @@ pub fn is_claimable(db: State, claimed: Day, now: Moment) -> Bool {
 
 pub fn is_cut_short(held: Day, kept: Day, now: Moment) -> Bool {
   count = kept.rides.size
-  (kept.start, kept.changing) == (held.start, held.changing)
+  (kept.start, kept.changing, kept.wishes) == (held.start, held.changing, held.wishes)
     and count <= held.rides.size
     and kept.rides == held.rides[..count]
     and are_to_come(held.rides[count..], now)

@@ -6,7 +6,10 @@ import server/private_rows { Private }
 import ../share/shown_trip { ShownTrip }
 import ../share/chain { Availability, Trip }
 import ../share/delhi
+import ../share/ways { Ways }
+import ../share/wishes { Break, Wishes }
 import ./access { Viewer }
+import ./asked_break { AskedBreak }
 import ./day { Day }
 import ./schedule
 import ./state { State }
@@ -19,19 +22,32 @@ const bad_hours = "Choose a finish that's after your start, and within 18 hours 
 // How much later than their finish a trip may end, and still be worth mentioning.
 const overtime = 2h
 
-// What a surveyor enters. `terminal` is an id.
-pub data Shift { terminal: Text, date: Date, begin: TimeOfDay, finish: TimeOfDay }
+// What a surveyor enters. `terminal` and `finish_at` are ids.
+pub data Shift {
+  terminal: Text,
+  date: Date,
+  begin: TimeOfDay,
+  finish: TimeOfDay,
+  finish_at: Text? = none,
+  asked_break: AskedBreak? = none,
+}
 
-// The day that the same hours would give from one terminal.
+// The day that the same hours and wishes would give from one terminal.
 pub data Start { key id: Text, name: Text, rides: List<ShownTrip> }
 
 pub data Offer {
   shift: Shift,
   rides: List<ShownTrip> = [],
+  shown_break: Break? = none,
+  // If no day keeps their wishes, how many rides there'd be otherwise.
+  without_wishes: Int? = none,
   too_late: ShownTrip? = none,  // The trip that would come next, if they could finish later.
   refusal: Text? = none,        // Why they can't claim a day in these hours.
   starts: List<Start> = [],     // The one with the most rides is first.
 }
+
+// What a surveyor decides on. A new changing time can move the break, and leave the rides alone.
+pub data Plan { rides: List<ShownTrip>, shown_break: Break? }
 
 // The day that the brief describes, judged against every trip in the store.
 spec fn is_due(db: State, start: Availability, now: Moment, rides: [Trip]) -> Bool {
@@ -57,9 +73,19 @@ export query offer(
   date: Date?,
   begin: TimeOfDay,
   finish: TimeOfDay,
+  finish_at: Text? = none,
+  asked_break: AskedBreak? = none,
 ) -> Offer {
   claim succeeds
-    and result.shift == Shift { terminal, date: date else result.shift.date, begin, finish }
+    and result.shift == Shift {
+      terminal,
+      date: date else result.shift.date,
+      begin,
+      finish,
+      finish_at,
+      asked_break,
+    }
+
   claim succeeds
     and if availability(result.shift) is some(start) {
       any rides: List<Trip> {
@@ -69,33 +95,36 @@ export query offer(
       result.rides.is_empty()
     }
 
-  shift = Shift { terminal, date: date else timetable.next_open_date(db, now), begin, finish }
+  chosen_date = date else timetable.next_open_date(db, now)
+  shift = Shift { terminal, date: chosen_date, begin, finish, finish_at, asked_break }
   start = availability(shift) else return Offer { shift, refusal: bad_hours }
-  open = open_trips(db, start, now)
-  rides = chain.build(open, start, db.changing())
+  wished = wishes_in(shift, start) catch e { return Offer { shift, refusal: e.message } }
+  (open, changing) = (open_trips(db, start, now), db.changing())
+  rides = chain.build(open, start, changing, wishes: wished)
   prove is_due(db, start, now, rides)
+  is_thwarted = rides.is_empty() and not wished.is_empty()
   Offer {
     shift,
     rides: timetable.all_shown(db, rides),
-    too_late: too_late(open, rides, start, db.changing()).map(trip => timetable.shown(db, trip)),
-    refusal: refusal(db, access.viewer(user), Day { start, changing: db.changing(), rides }, now),
-    starts: starts(db, open, start),
+    shown_break: wished.break_between(rides, changing),
+    without_wishes: if is_thwarted { chain.build(open, start, changing).size } else { none },
+    too_late: if wished.is_empty() {
+      too_late(open, rides, start, changing).map(trip => timetable.shown(db, trip))
+    } else {
+      none
+    },
+    refusal: refusal(db, access.viewer(user), Day { start, changing, rides, wishes: wished }, now),
+    starts: starts(db, open, start, wished),
   }
 }
 
 // The server builds the day again, and only compares it with the one that was shown. The day is a
 // single row, so there's no way to save part of it.
-export mutation claim_day(
-  user: User,
-  edit db: State,
-  edit tx: Tx,
-  shift: Shift,
-  seen: Seen<List<ShownTrip>>,
-) {
+export mutation claim_day(user: User, edit db: State, edit tx: Tx, shift: Shift, seen: Seen<Plan>) {
   claim if succeeds {
     any id: Text {
       db.added_day(old db, id, tx.user_id) is some(saved)
-        and is_as_seen(old db, shift, seen.value, tx.now, saved)
+        and is_as_seen(old db, shift, seen.value.rides, tx.now, saved)
         and fits_in(old db, user.id, saved, tx.now)
     }
   }
@@ -105,10 +134,15 @@ export mutation claim_day(
   }
 
   start = availability(shift) else fail calls.invalid(bad_hours)
-  rides = seen.value.map(ride => still_open(db, ride, tx.now))
+  wished = wishes_in(shift, start)
+  rides = seen.value.rides.map(ride => still_open(db, ride, tx.now))
   changed = "The timetable has changed, so nothing was claimed. Check the day that's offered now."
-  seen.check_unchanged(timetable.all_shown(db, rides), message: changed)
-  if rides != chain.build(open_trips(db, start, tx.now), start, db.changing()) {
+  shown_break = wished.break_between(rides, db.changing())
+  seen.check_unchanged(
+    Plan { rides: timetable.all_shown(db, rides), shown_break },
+    message: changed,
+  )
+  if rides != chain.build(open_trips(db, start, tx.now), start, db.changing(), wishes: wished) {
     fail calls.invalid(changed)
   }
 
@@ -116,14 +150,14 @@ export mutation claim_day(
     fail calls.invalid("There are no rides to claim in those hours.")
   }
 
-  prove every i in 0..rides.size { seen.value[i].id == rides[i].id }
+  prove every i in 0..rides.size { seen.value.rides[i].id == rides[i].id }
   prove is_due(db, start, tx.now, rides)
-  claimed = Day { start, changing: db.changing(), rides }
+  claimed = Day { start, changing: db.changing(), rides, wishes: wished }
   if refusal(db, access.viewer(user), claimed, tx.now) is some(reason) {
     fail calls.invalid(reason)
   }
 
-  prove is_as_seen(db, shift, seen.value, tx.now, claimed)
+  prove is_as_seen(db, shift, seen.value.rides, tx.now, claimed)
   spec wanted = claimed
   id = tx.new_id()
   db.days.insert(id, Private(tx.user_id, claimed))
@@ -154,6 +188,14 @@ fn availability(shift: Shift) -> Availability? {
   (ready, finish_by) = delhi.span(shift.date, shift.begin, shift.finish)
   if finish_by == ready or finish_by > ready + longest_shift { return none }
   Availability { terminal: shift.terminal, ready, finish_by }
+}
+
+fn wishes_in(shift: Shift, start: Availability) -> Wishes {
+  asked = shift.asked_break else return Wishes { finish_at: shift.finish_at }
+  Wishes {
+    finish_at: shift.finish_at,
+    break_wish: asked.within(shift.date, shift.begin, start.finish_by),
+  }
 }
 
 fn open_trips(db: State, start: Availability, now: Moment) -> List<Trip> {
@@ -217,10 +259,11 @@ fn too_late(open: [Trip], rides: [Trip], start: Availability, changing: Duration
   if longer == rides + [next] { next } else { none }
 }
 
-fn starts(db: State, open: [Trip], hours: Availability) -> List<Start> {
+fn starts(db: State, open: [Trip], hours: Availability, wished: Wishes) -> List<Start> {
+  search = Ways(open, hours.finish_by, db.changing(), wished)
   var found = List<Start>()
   for id in Set.of(open.map(trip => trip.origin)) {
-    rides = chain.build(open, Availability { ..hours, terminal: id }, db.changing())
+    rides = search.day_from(id, hours.ready)
     if rides.is_empty() { continue }
     found.push(Start { id, name: terminals.name_of(db, id), rides: timetable.all_shown(db, rides) })
   }

@@ -15,13 +15,25 @@ pub fn offer_from(
   name: Str,
   begin: Str = "07:00",
   finish: Str = "15:00",
+  finish_at: Str? = none,
+  asked: AskedBreak? = none,
 ) -> Offer {
-  id = surveyor.send(Server.terminals.list()).filter(it => it.name == name)[0].id
-  surveyor.send(Server.planning.offer(id, tuesday, oclock(begin), oclock(finish)))
+  ids = Map.of(surveyor.send(Server.terminals.list()), it => (Text(it.name), it.id))
+  surveyor.send(
+    Server.planning.offer(
+      ids[name],
+      tuesday,
+      oclock(begin),
+      oclock(finish),
+      finish_at: finish_at.map(it => copy ids[it]),
+      asked_break: asked,
+    )
+  )
 }
 
 pub fn claiming(offered: Offer) -> ExportCall<()> {
-  Server.planning.claim_day(offered.shift, Seen.of(offered.rides))
+  seen = Plan { rides: offered.rides, shown_break: offered.shown_break }
+  Server.planning.claim_day(offered.shift, Seen.of(seen))
 }
 
 // Returns a new surveyor, who has claimed Tuesday's day from that terminal.

@@ -179,6 +179,15 @@ pub State is saved_state.Stored {
       tx.keeps_rule("a day is made of listed trips that haven't left", from_timetable)
     proved require kept_from_timetable
 
+    as_wished = days.all_changes(before.days, (_, old_row, new_row) => {
+      (none, some(row)) = (old_row, new_row) else return true
+      row.read(private_rows.read_as(row.owner)) is some(claimed)
+        and claimed.wishes.are_kept_by(claimed.rides, claimed.changing)
+    })
+
+    kept_as_wished = tx.keeps_rule("a new day keeps its wishes", as_wished)
+    proved require kept_as_wished
+
     only_cut_short = days.all_changes(before.days, (_, old_row, new_row) => {
       row = old_row else return true
       surveyor = private_rows.read_as(row.owner)

@@ -3,6 +3,7 @@
 import ./rides { counted, missed }
 import ../share/chain { free_at, trip }
 import ../share/delhi { tuesday_at }
+import ../share/wishes { Wishes, off }
 
 const outward = trip("1", "A", "07:00", "B", "08:00")
 const back = trip("2", "B", "08:10", "A", "09:00")
@@ -14,8 +15,13 @@ const dawn = trip("5", "A", "05:00", "B", "06:00")
 const afar =
   Private("ann", Day { start: free_at("B", "05:00", "20:00"), changing: 10m, rides: [from_b] })
 
-fn day_of(owner: Str, rides: List<Trip>, changing: Duration = 10m) -> Private<Day> {
-  Private(owner, Day { start: free_at("A", "05:00", "20:00"), changing, rides })
+fn day_of(
+  owner: Str,
+  rides: List<Trip>,
+  changing: Duration = 10m,
+  wished: Wishes = Wishes {},
+) -> Private<Day> {
+  Private(owner, Day { start: free_at("A", "05:00", "20:00"), changing, rides, wishes: wished })
 }
 
 // Returns whether the rules let `user_id` make this edit. At 07:30, Ann is on the first of
@@ -113,6 +119,12 @@ test "a day is claimed for oneself, from listed trips that haven't left" {
   }
 }
 
+test "a new day ends where its surveyor wished" {
+  terminal = each("A", "B")
+  wanted = day_of("bo", [evening], wished: Wishes { finish_at: terminal })
+  expect is_allowed("bo", current => current.days.put("new", wanted)) == (terminal == "B")
+}
+
 test "only its surveyor or a planner cuts a day short, and only of rides that haven't left" {
   shorter = day_of("ann", [outward])
   expect is_allowed("ann", current => current.days.put("anns", shorter))
@@ -124,6 +136,7 @@ test "only its surveyor or a planner cuts a day short, and only of rides that ha
     day_of("ann", [dawn]),
     day_of("ann", [outward, back, evening]),
     day_of("ann", [outward], changing: 0m),
+    day_of("ann", [outward], wished: Wishes { break_wish: off(30, "12:00", "13:00") }),
   ] {
     expect not is_allowed("ann", current => current.days.put("anns", bad))
   }

@@ -54,7 +54,7 @@ try {
   const [first] = await call("terminals/list", {});
   const offer = await call("planning/offer", { terminal: first.id, date, begin: "05:00", finish: "22:00" });
   assert.equal(offer.rides.at(-1).destination, "Stop 17");
-  await call("planning/claim_day", { shift: offer.shift, seen: offer.rides });
+  await call("planning/claim_day", { shift: offer.shift, seen: { rides: offer.rides } });
 
   const { entries } = await call("board/trips_on", { date });
   assert.equal(entries.filter(entry => entry.status === "claimed").length, 17);

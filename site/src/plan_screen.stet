@@ -4,7 +4,7 @@ import router
 import time { Date, TimeOfDay }
 import widgets/toasts
 import ../../share/delhi
-import ../../src/planning { Offer, Start }
+import ../../src/planning { Offer, Plan, Start }
 import ../../src/terminals
 import ./itinerary { Itinerary, day_summary }
 import ./layout { Field, Shell }
@@ -68,7 +68,7 @@ view PlanScreen(
 }
 
 view OfferedDay(offer: Offer) {
-  live decision = calls.deciding_on(offer.rides)
+  live decision = calls.deciding_on(Plan { rides: offer.rides, shown_break: offer.shown_break })
 
   <hgroup>
     <h2>{day_summary(offer.shift.date, offer.rides)}</h2>
