@@ -26,6 +26,10 @@ pub fn Availability.after(self, trip: Trip, changing: Duration) -> Availability 
   Availability { terminal: trip.destination, ready: trip.arrives + changing, finish_by: @finish_by }
 }
 
+pub fn Availability.extended_by(self, extra: Duration) -> Availability {
+  Availability { ..self, finish_by: @finish_by + extra }
+}
+
 // Whether the rides make an unbroken day. This is the rule that `build` is proved against, so the
 // two share no code.
 pub fn connects(rides: [Trip], start: Availability, changing: Duration) -> Bool {

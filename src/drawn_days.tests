@@ -5,6 +5,7 @@ import ../share/chain { Availability, Trip }
 import ../share/delhi { tuesday_at }
 import ../share/wishes { BreakWish, Wishes }
 import ./model { Bus, Hours, Model, Pause }
+import ./planning
 
 const places: [Str] = ["A", "B", "C"]
 
@@ -68,5 +69,17 @@ test "a day and its break are what trying every chain would give" (seed: u64) {
     expect rides == expected.map(trip_of)
     expect wished.break_between(rides, changing).map(it => (it.starts, it.ends))
       == model.drawn_break(hours, expected, world.changing).map(it => (moment(it.0), moment(it.1)))
+  }
+}
+
+test "with a wish, staying longer adds what trying each later finish would" (seed: u64) {
+  var rng = random.new(seed)
+  for _ in 0..20 {
+    Drawn { world, hours } = draw(edit rng)
+    (open, rides, wished) =
+      (world.buses.map(trip_of), world.offer(hours).map(trip_of), wishes_of(hours))
+    if wished.is_empty() { continue }
+    added = planning.added_by_staying(open, rides, start_of(hours), 1m * world.changing, wished)
+    expect added == world.added_by_staying(hours).map(trip_of)
   }
 }

@@ -85,6 +85,18 @@ pub fn Model.offer(self, hours: Hours) -> List<Bus> {
   rides
 }
 
+// For someone who has a wish, what the earliest finish that only adds rides would add.
+pub fn Model.added_by_staying(self, hours: Hours) -> List<Bus> {
+  rides = @offer(hours)
+  for finish in hours.finish + 1..=min(hours.finish + 120, hours.begin + 18 * 60) {
+    if not @buses.any(bus => bus.arrives == finish) { continue }
+    longer = @offer(Hours { ..hours, finish })
+    if longer.size > rides.size and longer[..rides.size] == rides { return longer[rides.size..] }
+  }
+
+  []
+}
+
 // The unclaimed trips that could follow these rides, earliest first.
 fn Model.catchable(self, hours: Hours, rides: List<Bus>) -> List<Bus> {
   place = rides.last()?.destination else hours.terminal

@@ -39,11 +39,10 @@ pub data Offer {
   shift: Shift,
   rides: List<ShownTrip> = [],
   shown_break: Break? = none,
-  // If no day keeps their wishes, how many rides there'd be otherwise.
-  without_wishes: Int? = none,
-  too_late: ShownTrip? = none,  // The trip that would come next, if they could finish later.
-  refusal: Text? = none,        // Why they can't claim a day in these hours.
-  starts: List<Start> = [],     // The one with the most rides is first.
+  without_wishes: Int? = none,     // If no day keeps their wishes, how many rides there'd be.
+  too_late: List<ShownTrip> = [],  // What they'd add by staying until the last of these arrives.
+  refusal: Text? = none,           // Why they can't claim a day in these hours.
+  starts: List<Start> = [],        // The one with the most rides is first.
 }
 
 // What a surveyor decides on. A new changing time can move the break, and leave the rides alone.
@@ -108,11 +107,7 @@ export query offer(
     rides: timetable.all_shown(db, rides),
     shown_break: wished.break_between(rides, changing),
     without_wishes: if is_thwarted { chain.build(open, start, changing).size } else { none },
-    too_late: if wished.is_empty() {
-      too_late(open, rides, start, changing).map(trip => timetable.shown(db, trip))
-    } else {
-      none
-    },
+    too_late: timetable.all_shown(db, added_by_staying(open, rides, start, changing, wished)),
     refusal: refusal(db, access.viewer(user), Day { start, changing, rides, wishes: wished }, now),
     starts: starts(db, open, start, wished),
   }
@@ -249,10 +244,36 @@ fn refusal(db: State, viewer: Viewer, wanted: Day, now: Moment) -> Text? {
   }
 }
 
+fn latest_finish(start: Availability) -> Moment {
+  min(start.finish_by + overtime, start.ready + longest_shift)
+}
+
+// With a wish, it may take several rides to get back to the finishing terminal, or past the break.
+pub fn added_by_staying(
+  open: [Trip],
+  rides: [Trip],
+  start: Availability,
+  changing: Duration,
+  wished: Wishes,
+) -> List<Trip> {
+  if wished.is_empty() {
+    return if too_late(open, rides, start, changing) is some(next) { [next] } else { [] }
+  }
+
+  // A later finish only opens more ways. So once the day has changed it never changes back, and a
+  // ride that has been displaced stays so. Only the first minute at which it changes can do.
+  spare_minutes = (latest_finish(start) - start.finish_by) / 1m
+  minutes = spare_minutes.partition_point(later => {
+    chain.build(open, start.extended_by(1m * later), changing, wishes: wished) == rides
+  })
+
+  longer = chain.build(open, start.extended_by(1m * minutes), changing, wishes: wished)
+  if longer.starts_with(rides) { longer[rides.size..] } else { [] }
+}
+
 fn too_late(open: [Trip], rides: [Trip], start: Availability, changing: Duration) -> Trip? {
   free = if rides.last() is some(last) { start.after(last, changing) } else { start }
-  finish_by = min(start.finish_by + overtime, start.ready + longest_shift)
-  next = try chain.earliest(open, Availability { ..free, finish_by })
+  next = try chain.earliest(open, Availability { ..free, finish_by: latest_finish(start) })
 
   // A later finish may also let in a long trip that leaves earlier, which gives a different day.
   longer = chain.build(open, Availability { ..start, finish_by: next.arrives }, changing)

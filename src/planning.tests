@@ -190,8 +190,10 @@ test "a later finish is only suggested if the day would still be within 18 hours
   play(() => {
     (planner, ann) = (planner_with_trips(), joined("ann"))
     planner.send(Server.trips.add(tuesdays("729", "Kapashera", "22:00", "Noida", "23:00")))
-    expect offer_from(ann, "Kapashera", begin: "05:00", finish: "22:30").too_late?.route == "729"
-    expect offer_from(ann, "Kapashera", begin: "04:59", finish: "22:30").too_late is none
+    expect offer_from(ann, "Kapashera", begin: "05:00", finish: "22:30").too_late
+        .map(it => it.route)
+      == ["729"]
+    expect offer_from(ann, "Kapashera", begin: "04:59", finish: "22:30").too_late == []
   })
 }
 
@@ -200,7 +202,7 @@ test "a later finish isn't suggested if a long trip would then replace the day" 
     (planner, ann) = (planner_with_trips(), joined("ann"))
     planner.send(Server.trips.add(tuesdays("OMS", "Anand Vihar", "06:55", "Narela", "11:45")))
     expect departures(offer_from(ann, "Anand Vihar", "06:00", "12:00").rides) == "06:55"
-    expect offer_from(ann, "Anand Vihar", "06:00", "11:30").too_late is none
+    expect offer_from(ann, "Anand Vihar", "06:00", "11:30").too_late == []
   })
 }
 

@@ -52,6 +52,19 @@ test "a day ends at the terminal that was asked for, from every start" with scen
   })
 }
 
+test "a later finish is suggested if it's within 2 hours, and the day within 18" with scenarios {
+  play(() => {
+    (planner, ann) = (planner_with_eight_trips(), joined("ann"))
+    for (finish, added) in [("16:39", "GH"), ("16:00", "GH"), ("14:40", "GH"), ("14:39", "")] {
+      expect letters(offer_from(ann, home, finish: finish, finish_at: home).too_late) == added
+    }
+
+    planner.send(Server.trips.add(tuesdays("729", "Saket", "22:00", "Noida", "23:00")))
+    expect offer_from(ann, "Saket", "05:00", "22:30", finish_at: "Noida").too_late.size == 1
+    expect offer_from(ann, "Saket", "04:59", "22:30", finish_at: "Noida").too_late == []
+  })
+}
+
 test "a day leaves room for the break, which is shown if it's between two rides" with scenarios {
   play(() => {
     (_, ann) = (planner_with_eight_trips(), joined("ann"))
@@ -73,7 +86,7 @@ test "a day whose way home has been taken is refused, and no other is offered" w
     expect holders(planner) == "- - - - - bo - -"
 
     offered = wishing(ann, home, lunch)
-    expect offered.rides == [] and offered.without_wishes == 3
+    expect offered.rides == [] and offered.without_wishes == 3 and letters(offered.too_late) == "GH"
     expect ann.send(claiming(offered)) fails e and e.message.contains("no rides to claim")
   })
 }

@@ -4,6 +4,7 @@ import router
 import time { Date, TimeOfDay }
 import widgets/toasts
 import ../../share/delhi
+import ../../share/shown_trip { ShownTrip }
 import ../../src/planning { Offer, Plan, Start }
 import ../../src/terminals
 import ./itinerary { Itinerary, day_summary }
@@ -54,10 +55,10 @@ view PlanScreen(
           offer={@offer}
         />
       }
-      if @offer.too_late is some(trip) {
+      if @offer.too_late.last() is some(last) {
         <div class="overtime">
-          <p>"If you can stay until {delhi.clock(trip.arrives)}, there's {trip.label()}."</p>
-          <button class="small" on.click={@finish = delhi.time_of_day(trip.arrives)}>
+          <p>"If you can stay until {delhi.clock(last.arrives)}, there's {listed(@offer.too_late)}."</p>
+          <button class="small" on.click={@finish = delhi.time_of_day(last.arrives)}>
             "Stay longer"
           </button>
         </div>
@@ -105,6 +106,12 @@ view Starts(offer: Offer, on.choose: Text) {
       </button>
     }
   </aside>
+}
+
+fn listed(trips: [ShownTrip]) -> Text {
+  var labels = trips.map(trip => trip.label())
+  last = labels.pop() else return "nothing"
+  if labels.is_empty() { last } else { "{labels.join(", ")} and {last}" }
 }
 
 fn why_no_rides(offer: Offer) -> Text {
