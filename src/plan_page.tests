@@ -5,9 +5,10 @@ import ../share/delhi { monday, wednesday }
 import ../share/listing { Listing }
 import ./account { joined, signed_in }
 import ./main { play }
-import ./planning { holders, riding_from, wait_until }
+import ./planning { claiming, holders, offer_from, riding_from, wait_until }
 import ./rides
-import ./trips { entry_at, planner_with_trips, tuesdays }
+import ./schedule { set_changing }
+import ./trips { entry_at, planner_with_eight_trips, planner_with_trips, tuesdays }
 import ./trips_page { lines }
 
 const only_trip = tuesdays("34", "Noida", "07:10", "Mehrauli", "08:28")
@@ -118,5 +119,111 @@ test "the page says why there's nothing to claim" with scenarios, test_tabs {
     expect tab.has_text(css(".alert"), "already riding") and not tab.is_visible("Claim this day")
     tab.type("I can start at", "Kapashera")
     expect tab.has_text(css(".empty"), "some from other terminals do")
+  })
+}
+
+fn ask_for_break(tab: BrowserTab, minutes: Str, from: Str, until: Str) {
+  if not tab.is_checked("I want a break") { tab.click("I want a break") }
+  tab.type("Break length, in minutes", minutes)
+  tab.type("Break starts from", from)
+  tab.type("Break ends by", until)
+  wait(1s)
+}
+
+test "a surveyor chooses where to finish, and stays longer to get back there"
+    with scenarios, test_tabs {
+  play(() => {
+    _ = planner_with_eight_trips()
+    tab = planning_from(joined("ann"), "Anand Vihar")
+    expect lines(tab, "article h2") == ["3 rides, ending at Narela at 11:30"]
+    tab.type("Where to finish", "Anand Vihar")
+    expect lines(tab, "article h2") == ["4 rides, ending at Anand Vihar at 13:20"]
+    expect lines(tab, ".starts strong") == ["Anand Vihar", "Mehrauli", "Mori Gate"]
+    expect lines(tab, ".starts small")
+      == [4, 3, 2].map(count => "{count} rides, ending at Anand Vihar at 13:20")
+    expect lines(tab, ".overtime p")
+      == ["If you can stay until 16:40, there's the 14:10 on route 473 and the 15:30 on route 473."]
+    tab.click("Stay longer")
+    expect lines(tab, "article h2") == ["6 rides, ending at Anand Vihar at 16:40"]
+    tab.type("Where to finish", "Anywhere")
+    expect lines(tab, "article h2") == ["3 rides, ending at Narela at 11:30"]
+  })
+}
+
+test "the offer draws a break between two rides, and is claimed with one press"
+    with scenarios, test_tabs {
+  play(() => {
+    planner = planner_with_eight_trips()
+    tab = planning_from(joined("ann"), "Anand Vihar")
+    ask_for_break(tab, "30", "09:00", "10:10")
+    expect lines(tab, ".day-break") == ["Break at Mehrauli from 09:00 to 09:30"]
+    ask_for_break(tab, "30", "09:00", "10:30")
+    expect lines(tab, ".route-sign") == ["534", "502"] and lines(tab, ".day-break") == []
+
+    tab.type("Where to finish", "Anand Vihar")
+    ask_for_break(tab, "41", "11:30", "13:00")
+    tab.reload()
+    expect lines(tab, ".day-break") == ["Break at Mehrauli from 11:30 to 12:11"]
+    tab.type("Break length, in minutes", "40")
+    wait(1s)
+    expect lines(tab, "li:nth-child(4) .day-break") == ["Break at Mehrauli from 11:40 to 12:20"]
+    expect lines(tab, ".stop small")
+      == ["10 min to change", "20 min to change", "10 min to change", "Finish"]
+    tab.click("Claim this day")
+    expect holders(planner) == "ann ann - ann - ann - -"
+  })
+}
+
+test "the page says that no day keeps the wishes, and what there'd be without them"
+    with scenarios, test_tabs {
+  play(() => {
+    (_, bo) = (planner_with_eight_trips(), joined("bo"))
+    tab = planning_from(joined("ann"), "Anand Vihar")
+    tab.type("Where to finish", "Anand Vihar")
+    ask_for_break(tab, "40", "11:30", "13:00")
+    bo.send(claiming(offer_from(bo, "Mehrauli", begin: "12:00", finish: "14:00")))
+    wait(2s)
+    expect lines(tab, ".empty") == ["No day keeps your wishes. Without them, there'd be 3 rides."]
+    expect tab.has_text(css(".overtime"), "until 16:40") and not tab.is_visible("Claim this day")
+    tab.type("I can start at", "Choose a terminal")
+    expect lines(tab, ".empty") == ["No day keeps your wishes, from any terminal."]
+  })
+}
+
+test "a break that's unfinished or can't be read is refused, until it's switched off"
+    with scenarios, test_tabs {
+  play(() => {
+    _ = planner_with_eight_trips()
+    tab = planning_from(joined("ann"), "Anand Vihar")
+    for (minutes, until, reason) in [
+      ("", "13:00", "Enter the break's length"),
+      ("4o", "13:00", "Enter the break's length"),
+      ("40", "", "Enter the break's length"),
+      ("14", "13:00", "from 15 to 360 minutes"),
+      ("40", "16:01", "within your hours"),
+    ] {
+      ask_for_break(tab, "40", "11:30", "13:00")
+      ask_for_break(tab, minutes, "11:30", until)
+      expect tab.has_text(css(".empty"), reason) and not tab.is_visible("Claim this day")
+    }
+
+    tab.click("I want a break")
+    expect lines(tab, "article h2") == ["3 rides, ending at Narela at 11:30"]
+  })
+}
+
+test "a day whose break has moved isn't claimed unread" with scenarios, test_tabs {
+  play(() => {
+    (planner, ann) = (signed_in("admin"), joined("ann"))
+    planner.send(Server.trips.add(tuesdays("1", "Okhla", "07:00", "Noida", "08:00")))
+    planner.send(Server.trips.add(tuesdays("2", "Noida", "08:40", "Saket", "09:00")))
+    tab = planning_from(ann, "Okhla")
+    ask_for_break(tab, "30", "08:00", "10:00")
+    set_changing(planner, 11)
+    wait(2s)
+    tab.click("Claim this day")
+    expect tab.has_text(css("body"), "has changed since") and holders(planner) == "- -"
+    tab.click("Claim this day")
+    expect holders(planner) == "ann ann"
   })
 }

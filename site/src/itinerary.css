@@ -10,3 +10,5 @@ li:not(.final) { position: relative }
 li:not(.final)::before { content: ""; position: absolute; inset-block: 0.75rem -0.75rem; inset-inline-start: calc(var(--rail) - 0.125rem); border-inline-start: 0.25rem solid var(--ring) }
 .leg { display: flex; flex-wrap: wrap; align-items: center; gap: 0.5rem 0.75rem; margin-inline-start: calc(var(--rail) + 1.25rem); padding-block: 0.5rem 1.25rem }
 .bus { flex: 1 1 16rem; display: flex; align-items: baseline; gap: 0.5rem; color: var(--muted-foreground) }
+.itinerary .day-break { display: flex; align-items: center; gap: 0.5rem; width: fit-content; margin-block-end: 1rem; margin-inline-start: calc(var(--rail) + 1.25rem); padding: 0.375rem 0.75rem; border-radius: var(--radius); background: var(--selected); color: var(--primary-text) }
+.day-break svg { flex: none }

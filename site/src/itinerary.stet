@@ -1,20 +1,30 @@
 // A day drawn as a line of terminals, with a ride between each two.
+import icons { Icon }
 import time { Date }
 import ../../share/delhi
 import ../../share/shown_trip { ShownTrip }
+import ../../share/wishes { Break }
 import ./trip_parts { RouteSign, clock_on }
 
 // `details` draws whatever else goes with the ride at a position.
-pub view Itinerary(trips: List<ShownTrip>, details: view(Int)) {
+pub view Itinerary(trips: List<ShownTrip>, shown_break: Break? = none, details: view(Int)) {
   <ol class="itinerary">
     for i, trip in trips {
+      break_before = if shown_break?.position == i { shown_break } else { none }
       <li>
+        if break_before is some(taken) {
+          <p class="day-break">
+            <Icon name={icons.coffee}/>
+            "Break at {trip.origin} from {delhi.clock(taken.starts)} to {delhi.clock(taken.ends)}"
+          </p>
+        }
         <div class="stop">
           <time>{delhi.clock(trip.departs)}</time>
           <p>
             <strong>{trip.origin}</strong>
             if trips.get(i - 1) is some(previous) {
-              <small>"{delhi.length_label(trip.departs - previous.arrives)} to change"</small>
+              free_from = break_before?.ends else previous.arrives
+              <small>"{delhi.length_label(trip.departs - free_from)} to change"</small>
             }
           </p>
         </div>

@@ -1,4 +1,5 @@
 .shift { display: grid; grid-template-columns: 2fr 1fr 1fr; gap: 1rem }
+.wants-break { grid-column: span 2; align-self: end; padding-block: 0.375rem }
 .plan { display: grid; grid-template-columns: minmax(0, 1fr) minmax(0, 22rem); gap: 1.5rem; align-items: start }
 .plan > :only-child { grid-column: 1 / -1 }
 .claim { min-height: 2.75rem; width: 100%; font-size: 1rem }
@@ -13,6 +14,6 @@
 .starts small { color: var(--muted-foreground) }
 @media (max-width: 48rem) {
   .shift { grid-template-columns: 1fr 1fr }
-  .shift > :first-child { grid-column: 1 / -1 }
+  .shift > label, .shift div:has(> label > [inputmode]) { grid-column: 1 / -1 }
   .plan { grid-template-columns: minmax(0, 1fr) }
 }

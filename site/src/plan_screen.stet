@@ -5,7 +5,8 @@ import time { Date, TimeOfDay }
 import widgets/toasts
 import ../../share/delhi
 import ../../share/shown_trip { ShownTrip }
-import ../../src/planning { Offer, Plan, Start }
+import ../../src/asked_break { AskedBreak }
+import ../../src/planning { Offer, Plan, Shift, Start }
 import ../../src/terminals
 import ./itinerary { Itinerary, day_summary }
 import ./layout { Field, Shell }
@@ -19,10 +20,26 @@ view PlanScreen(
   edit date: Date? = none,
   edit begin: TimeOfDay = usual_begin,
   edit finish: TimeOfDay = usual_finish,
+  edit finish_at: Text = "",
+  edit wants_break: Bool = false,
+  edit break_minutes: Int? = none,
+  edit break_from: TimeOfDay? = none,
+  edit break_until: TimeOfDay? = none,
 ) at "/plan" in Shell {
   live known = await Server.terminals.list()
   live minutes = await Server.terminals.changing_minutes()
-  live offer = await Server.planning.offer(@terminal, @date, @begin, @finish)
+  live offer = await Server.planning.offer(
+    @terminal,
+    @date,
+    @begin,
+    @finish,
+    finish_at: if @finish_at == "" { none } else { some(@finish_at) },
+    asked_break: if @wants_break {
+      some(AskedBreak { minutes: @break_minutes, from: @break_from, until: @break_until })
+    } else {
+      none
+    },
+  )
 
   <title>"Plan a day"</title>
   <hgroup>
@@ -40,6 +57,19 @@ view PlanScreen(
     </label>
     <Field label="Ready from" type="time" value={edit @begin}/>
     <Field label="Must finish by" type="time" value={edit @finish}/>
+    <label>
+      "Where to finish"
+      <select value={edit @finish_at}>
+        <option value="">"Anywhere"</option>
+        for choice in @known { <option value={choice.id}>{choice.name}</option> }
+      </select>
+    </label>
+    <label class="wants-break"><input type="checkbox" checked={edit @wants_break}/>"I want a break"</label>
+    if @wants_break {
+      <Field label="Break length, in minutes" inputmode="numeric" value={edit @break_minutes}/>
+      <Field label="Break starts from" type="time" value={edit @break_from}/>
+      <Field label="Break ends by" type="time" value={edit @break_until}/>
+    }
   </div>
   <div class="plan">
     <article class="card stack" aria-label="Your day">
@@ -51,7 +81,7 @@ view PlanScreen(
         shift = @offer.shift
         chosen_date = if @date is none { "" } else { "{shift.date}" }
         <OfferedDay
-          key="{shift.terminal} {chosen_date} {shift.begin} {shift.finish}"
+          key="{shift.terminal} {chosen_date} {shift.begin} {shift.finish} {wishes_key(shift)}"
           offer={@offer}
         />
       }
@@ -75,7 +105,7 @@ view OfferedDay(offer: Offer) {
     <h2>{day_summary(offer.shift.date, offer.rides)}</h2>
     <p>"{delhi.date_label(offer.shift.date)}. These are open to everyone until you claim them."</p>
   </hgroup>
-  <Itinerary trips={offer.rides}/>
+  <Itinerary trips={offer.rides} shown_break={offer.shown_break}/>
   if offer.refusal is some(reason) {
     <p class="alert warning">{reason}</p>
   } else {
@@ -108,6 +138,12 @@ view Starts(offer: Offer, on.choose: Text) {
   </aside>
 }
 
+fn wishes_key(shift: Shift) -> Text {
+  terminal = shift.finish_at else ""
+  some(AskedBreak { minutes: some(minutes), from: some(from), until: some(until) }) = shift.asked_break else return terminal
+  "{terminal} {minutes} {from} {until}"
+}
+
 fn listed(trips: [ShownTrip]) -> Text {
   var labels = trips.map(trip => trip.label())
   last = labels.pop() else return "nothing"
@@ -116,6 +152,14 @@ fn listed(trips: [ShownTrip]) -> Text {
 
 fn why_no_rides(offer: Offer) -> Text {
   if offer.refusal is some(reason) { return reason }
+  if offer.without_wishes is some(count) {
+    if offer.shift.terminal != "" {
+      return "No day keeps your wishes. Without them, there'd be {count.with_noun("ride", "rides")}."
+    }
+
+    if offer.starts.is_empty() { return "No day keeps your wishes, from any terminal." }
+  }
+
   if offer.starts.is_empty() {
     return "No unclaimed trip fits those hours. Try other hours, or another date."
   }
