@@ -7,6 +7,7 @@ import ../share/chain { Trip }
 import ../share/delhi
 import ../share/report { Report, Status }
 import ../share/shown_trip { ShownTrip }
+import ../share/wishes { Break }
 import ./access { HeldDay, Viewer }
 import ./account
 import ./day { Day, inside }
@@ -17,7 +18,8 @@ import ./timetable
 pub type Explanation = Text
   where not it.is_blank() and it.char_count() <= 300, "Say why, in up to 300 characters."
 
-pub data Ride { trip: ShownTrip, status: Status, report: Report?, change: Change }
+// `ends_away` says that it doesn't go to the terminal where the surveyor asked to finish.
+pub data Ride { trip: ShownTrip, status: Status, report: Report?, change: Change, ends_away: Bool }
 
 // What may be wrong with the change before a ride.
 pub data Change {
@@ -25,12 +27,17 @@ pub data Change {
   follows_miss: Bool = false,  // The ride that would have brought the surveyor there was missed.
 }
 
+pub data ShownBreakWish { minutes: Int, from: Moment, until: Moment }
+
 pub data ShownDay {
   key id: Text,
   surveyor: Text,
   date: Date,
   rides: List<Ride>,
   planner_note: Text?,
+  finish_at: Text?,  // The name of the terminal that was asked for, unless it has been removed.
+  break_wish: ShownBreakWish?,
+  shown_break: Break?,
 }
 
 // `current` has the days whose hours end today or later, and any with a report still due, earliest
@@ -148,14 +155,17 @@ fn without(db: State, whole: Day, seen: Seen<List<ShownTrip>>, now: Moment) -> D
 }
 
 pub fn describe(db: State, viewer: Viewer, held: HeldDay, now: Moment) -> ShownDay {
+  wished = held.day.wishes
+  shown_break = wished.break_between(held.day.rides, held.day.changing)
   var rides = List<Ride>()
   for i, trip in held.day.rides {
     written = access.report_on(db, viewer, trip.id)
     change = if i == 0 {
       change_between_chains(db, viewer, held, trip, now)
     } else {
+      break_before = if shown_break?.position == i { shown_break } else { none }
       Change {
-        is_tight: is_tight(db, held.day.rides[i - 1], trip),
+        is_tight: is_tight(db, break_before?.ends else held.day.rides[i - 1].arrives, trip),
         follows_miss: rides[i - 1].status is :missed,
       }
     }
@@ -165,6 +175,7 @@ pub fn describe(db: State, viewer: Viewer, held: HeldDay, now: Moment) -> ShownD
       status: report.status(trip, written?.outcome, is_claimed: true, now: now),
       report: written,
       change,
+      ends_away: not wished.may_end_with(trip),
     })
   }
 
@@ -174,11 +185,16 @@ pub fn describe(db: State, viewer: Viewer, held: HeldDay, now: Moment) -> ShownD
     date: delhi.date(held.day.begins()),
     rides,
     planner_note: held.day.planner_note,
+    finish_at: if wished.finish_at is some(id) { db.terminals.get(id) } else { none },
+    break_wish: wished.break_wish.map(it => {
+      ShownBreakWish { minutes: it.length / 1m, from: it.from, until: it.until }
+    }),
+    shown_break,
   }
 }
 
-fn is_tight(db: State, previous: Trip, next: Trip) -> Bool {
-  next.departs < previous.arrives + db.changing()
+fn is_tight(db: State, free_from: Moment, next: Trip) -> Bool {
+  next.departs < free_from + db.changing()
 }
 
 fn change_between_chains(
@@ -199,7 +215,7 @@ fn change_between_chains(
     .filter(ride => ride.destination == first.origin)
     .filter(ride => ride.departs >= (last?.departs else ride.departs))
   Change {
-    is_tight: last is some(previous) and is_tight(db, previous, first),
+    is_tight: last is some(previous) and is_tight(db, previous.arrives, first),
     follows_miss: not ways_there.is_empty() and ways_there.all(ride => ride != last),
   }
 }

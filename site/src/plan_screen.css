@@ -14,6 +14,6 @@
 .starts small { color: var(--muted-foreground) }
 @media (max-width: 48rem) {
   .shift { grid-template-columns: 1fr 1fr }
-  .shift > label, .shift div:has(> label > [inputmode]) { grid-column: 1 / -1 }
+  .shift > label { grid-column: 1 / -1 }
   .plan { grid-template-columns: minmax(0, 1fr) }
 }

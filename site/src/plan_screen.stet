@@ -61,12 +61,15 @@ view PlanScreen(
       "Where to finish"
       <select value={edit @finish_at}>
         <option value="">"Anywhere"</option>
+        if @finish_at != "" and not @known.any(it => it.id == @finish_at) {
+          <option value={@finish_at}>"A terminal that has been removed"</option>
+        }
         for choice in @known { <option value={choice.id}>{choice.name}</option> }
       </select>
     </label>
     <label class="wants-break"><input type="checkbox" checked={edit @wants_break}/>"I want a break"</label>
     if @wants_break {
-      <Field label="Break length, in minutes" inputmode="numeric" value={edit @break_minutes}/>
+      <label>"Break length, in minutes" <input inputmode="numeric" value={edit @break_minutes}/></label>
       <Field label="Break starts from" type="time" value={edit @break_from}/>
       <Field label="Break ends by" type="time" value={edit @break_until}/>
     }

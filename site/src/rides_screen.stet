@@ -4,7 +4,7 @@ import widgets/dialog
 import ../../share/delhi
 import ../../share/shown_trip { ShownTrip }
 import ../../src/rides { Ride, ShownDay }
-import ./day_parts { RideNotes, onward_label, trips_of }
+import ./day_parts { RideNotes, WishNotes, onward_label, stranding_warning, trips_of }
 import ./itinerary { Itinerary, day_summary }
 import ./layout { Shell }
 import ./report_dialog { ReportDialog }
@@ -39,11 +39,12 @@ view OwnDay(day: ShownDay) {
     if day.planner_note is some(note) {
       <p class="alert warning">"A planner took rides back from this day: “{note}”"</p>
     }
-    <Itinerary trips={@trips}>
+    <WishNotes day={day}/>
+    <Itinerary trips={@trips} shown_break={day.shown_break}>
       view details(i) {
         ride = day.rides.get(i) else return
         if ride.status is :claimed {
-          <GiveBackButton day_id={day.id} trips={trips_of(day.rides[i..])}/>
+          <GiveBackButton day_id={day.id} trips={trips_of(day.rides[i..])} warning={stranding_warning(day, i)}/>
         } else {
           <StatusBadge status={ride.status}/>
           <ReportButton ride={ride}/>
@@ -74,7 +75,7 @@ view ReportButton(ride: Ride) {
   if @is_open { <ReportDialog ride={ride} on.close={@is_open = false}/> }
 }
 
-view GiveBackButton(day_id: Text, trips: List<ShownTrip>) {
+view GiveBackButton(day_id: Text, trips: List<ShownTrip>, warning: Text?) {
   live decision = calls.deciding_on(trips)
   live label = "Give back {onward_label(trips)}"
 
@@ -82,7 +83,8 @@ view GiveBackButton(day_id: Text, trips: List<ShownTrip>) {
     class="small"
     aria-label={@label}
     on.click={
-      detail = "Any surveyor can claim what you give back."
+      usual = "Any surveyor can claim what you give back."
+      detail = if warning is some(text) { "{text} {usual}" } else { usual }
       if await dialog.confirm(
         "{@label}?",
         detail: detail,

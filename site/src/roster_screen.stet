@@ -7,7 +7,7 @@ import ../../share/delhi
 import ../../share/shown_trip { ShownTrip }
 import ../../src/board
 import ../../src/rides { ShownDay }
-import ./day_parts { RideNotes, onward_label, trips_of }
+import ./day_parts { RideNotes, WishNotes, onward_label, stranding_warning, trips_of }
 import ./itinerary { Itinerary, day_summary }
 import ./layout { Field, FormButtons, Shell }
 import ./trip_parts { StatusBadge }
@@ -44,7 +44,8 @@ view RosterDay(day: ShownDay, date: Date) {
         }
       </hgroup>
     </div>
-    <Itinerary trips={@trips}>
+    <WishNotes day={day}/>
+    <Itinerary trips={@trips} shown_break={day.shown_break}>
       view details(i) {
         ride = day.rides.get(i) else return
         if ride.status is :claimed {
@@ -68,6 +69,9 @@ view TakeBackButton(day: ShownDay, trips: List<ShownTrip>) {
     <dialog.Dialog aria-label="Say why" on.close={@is_asking = false}>
       <h2>"{@label}?"</h2>
       <form on.submit={await Server.rides.take_back(day.id, @decision.seen, form)}>
+        if stranding_warning(day, day.rides.size - trips.size) is some(warning) {
+          <p class="alert warning wish-note">{warning}</p>
+        }
         <p class="muted">
           "{day.surveyor} will see your reason under My rides, but gets no mail. Call them if it's soon."
         </p>
