@@ -12,6 +12,7 @@ import ./main { play }
 import ./people { invited }
 import ./terminals
 import ./board
+import ./wished_days { lunch }
 
 // This fails if a user can see or change what's another's, or use what's only for staff. It finds
 // each export by itself. If the app is meant to share
@@ -57,6 +58,23 @@ test "a surveyor can't tell who holds a trip" with scenarios {
     )
     _ = cy.post_call(call)
     pry(cy, planner)
+  })
+}
+
+test "a surveyor can't tell what another wished for" with scenarios {
+  set_time_limit(5m)
+  two_worlds.run(play, worlds => {
+    (planner, ann, bo) = (planner_with_trips(), joined("ann"), joined("bo"))
+    plain = offer_from(ann, "Noida")
+    wished = offer_from(ann, "Noida", finish_at: "Kapashera", asked: lunch)
+    expect wished.rides == plain.rides
+    _ = worlds.secretly_either(
+      owner: ann,
+      outsiders: [bo],
+      () => ann.post_call(claiming(plain)),
+      () => ann.post_call(claiming(wished)),
+    )
+    pry(bo, planner)
   })
 }
 

@@ -10,10 +10,12 @@ import ../share/gaps
 import ../share/listing { Listing, RouteName, TerminalName }
 import ../share/report { Passengers }
 import ../share/shown_trip { ShownTrip }
+import ../share/wishes { Break }
 import ./account { joined, signed_in }
-import ./board
+import ./asked_break { AskedBreak }
+import ./board { Board }
 import ./main { play }
-import ./model { Bus, Hours, Model, Verdict }
+import ./model { Bus, Hours, Model, Pause, Verdict }
 import ./planning { Offer, claiming }
 import ./rides { Ride, ShownDay, counted, missed, onward, reporting }
 import ./schedule { set_changing }
@@ -37,6 +39,7 @@ table Action   | weight: Int {
   take_back    | 2
   report       | 8
   replan       | 3
+  lose_finish  | 3
   pass_time    | 7
 }
 
@@ -71,6 +74,7 @@ test "a long mix reaches every way for a request to end" with scenarios {
       ("correct", "accepted not_theirs overlaps elsewhere"),
       ("edit", "accepted held"),
       ("remove", "accepted held"),
+      ("wishes", "thwarted extended break_drawn ends_away"),
     ] {
       for verdict in verdicts.words() { expect reached.has("{kind} {verdict}") }
     }
@@ -143,6 +147,7 @@ fn Run.act(edit self, action: Action) {
       @report(@usually(@model.holder(bus) else name), bus, is_missed: @rng.below(2) == 0)
     }
     :replan => @replan()
+    :lose_finish => @lose_finish(name)
     :pass_time => @pass(tick * @pick([1, 2, 3, 6, 12]))
   }
 }
@@ -184,7 +189,7 @@ fn Run.remove_trip(edit self) {
   @check("remove", verdict_on(@planner, call), @model.remove(position))
 }
 
-fn Run.look(edit self, name: Str) {
+fn Run.look(edit self, name: Str, has_finish: Bool = false) {
   var terminal = @pick(places), begin = @model.now + tick * @pick([-2, 0, 0, 1, 3, 12])
 
   // Half of the time, they try to go on from their last ride.
@@ -193,15 +198,44 @@ fn Run.look(edit self, name: Str) {
     (terminal, begin) = (last.destination, max(@model.now, last.arrives + tick * @rng.below(4)))
   }
 
-  hours = Hours { terminal, begin, finish: begin + tick * @pick([6, 9, 12, 18]) }
-  known = @clients[name].send(Server.terminals.list())
-  id = known.first_where(it => it.name == hours.terminal)?.id else return
-  offered =
-    @clients[name].send(Server.planning.offer(id, date(begin), clock(begin), clock(hours.finish)))
+  var hours = Hours { terminal, begin, finish: begin + tick * @pick([6, 9, 12, 18]) }
+  if has_finish or @rng.below(4) == 0 { hours.finish_at = @pick(places) }
+  if @rng.below(4) == 0 {
+    (minutes, from) = (@pick([15, 20, 30]), begin + tick * @rng.below(4))
+    hours.pause = Pause { minutes, from, until: min(hours.finish, from + tick * @pick([3, 6, 12])) }
+  }
+
+  ids = Map.of(@clients[name].send(Server.terminals.list()), it => (Text(it.name), it.id))
+  id = ids.get(hours.terminal) else return
+  offered = @clients[name].send(
+    Server.planning.offer(
+      id,
+      date(begin),
+      clock(begin),
+      clock(hours.finish),
+      finish_at: hours.finish_at.map(place => Text(ids.get(place) else "not listed")),
+      asked_break: hours.pause.map(it => AskedBreak {
+        minutes: it.minutes,
+        from: clock(it.from),
+        until: clock(it.until),
+      }),
+    )
+  )
 
   rides = @model.offer(hours)
   expect offered.rides.map(bus_of) == rides
-  expect (offered.refusal is none) == (@model.room_for(name, rides) is :accepted | :no_rides)
+  expect minutes_of(offered.shown_break) == model.drawn_break(hours, rides, @model.changing)
+  expect (offered.refusal is none) == (@model.room_for(name, hours, rides) is :accepted | :no_rides)
+  plain = Hours { ..hours, finish_at: none, pause: none }
+  is_thwarted = hours != plain and rides.is_empty()
+  expect offered.without_wishes
+    == if is_thwarted { some(Int(@model.offer(plain).size)) } else { none }
+  if is_thwarted { @reached.add("wishes thwarted") }
+  if hours != plain {
+    expect offered.too_late.map(bus_of) == @model.added_by_staying(hours)
+    if not offered.too_late.is_empty() { @reached.add("wishes extended") }
+  }
+
   for place in places {
     from_there = offered.starts.filter(it => it.name == place).flat_map(it => it.rides)
     expect from_there.map(bus_of) == @model.offer(Hours { ..hours, terminal: place })
@@ -212,14 +246,19 @@ fn Run.look(edit self, name: Str) {
 
 fn Run.claim_seen(edit self, name: Str) {
   screen = copy @screens.get(name) else return
-  verdict = @model.claim_day(name, screen.hours, screen.offered.rides.map(bus_of))
+  (rides, shown_break) = (screen.offered.rides.map(bus_of), minutes_of(screen.offered.shown_break))
+  verdict = @model.claim_day(name, screen.hours, rides, shown_break)
   @check("claim", verdict_on(@clients[name], claiming(screen.offered)), verdict)
 }
 
 fn Run.cut(edit self, is_planner: Bool) {
   position = @recent(@model.chains.size, 3) else return
+  count = @recent(@model.chains[position].rides.size, 3) else return
+  @cut_to(position, count, is_planner: is_planner)
+}
+
+fn Run.cut_to(edit self, position: Int, count: Int, is_planner: Bool) {
   chain = copy @model.chains[position]
-  count = @recent(chain.rides.size, 3) else return
   held = copy @days(chain.surveyor).filter(it => bus_of(it.rides[0].trip) == chain.rides[0])[0]
   seen = onward(held, count)
   asking = if is_planner { none } else { some(@usually(chain.surveyor)) }
@@ -235,6 +274,16 @@ fn Run.cut(edit self, is_planner: Bool) {
       verdict_on(@planner, Server.rides.take_back(held.id, seen, "Ill")),
       verdict,
     )
+  }
+}
+
+// A surveyor claims a day with a finishing terminal, and the planner takes back its last ride.
+fn Run.lose_finish(edit self, name: Str) {
+  count = @model.chains.size
+  @look(name, has_finish: true)
+  @claim_seen(name)
+  if @model.chains.size > count {
+    @cut_to(count, @model.chains[count].rides.size - 1, is_planner: true)
   }
 }
 
@@ -314,15 +363,20 @@ fn Run.days(self, name: Str) -> List<ShownDay> {
     .sorted_by(it => it.rides[0].trip.departs)
 }
 
-fn Run.compare(self) {
+fn Run.compare(edit self) {
   expect @model.soundness() is :accepted
 
   for day in 0..=(@model.now + 240) / 1440 {
     expected = @model.buses.filter(bus => bus.departs / 1440 == day).sorted_by(bus => bus.departs)
-    shown = @board(day * 1440)
+    Board { entries: shown, relist_on, .. } = @planner.send(Server.board.trips_on(date(day * 1440)))
     check_is_accounted_for(shown, moment(@model.now))
     expect shown.map(it => (bus_of(it.trip), it.surveyor, it.status.name))
       == expected.map(bus => (bus, @model.holder(bus), status_of(@model, bus)))
+
+    lost = shown.filter(it => it.status.is_lost).map(it => bus_of(it.trip))
+    if not lost.is_empty() {
+      expect relist_on == date(@model.relisting_day(day, lost) * 1440)
+    }
 
     roster = @planner.send(Server.board.roster(date(day * 1440))).days
       .filter(it => not it.rides.is_empty())
@@ -342,6 +396,12 @@ fn Run.compare(self) {
     expected = @model.chains.filter(it => it.surveyor == name).sorted_by(it => it.rides[0].departs)
     expect held.map(day => day.rides.map(ride => bus_of(ride.trip))) == expected.map(it => it.rides)
     for i, chain in expected {
+      drawn = model.drawn_break(chain.hours, chain.rides, chain.changing)
+      ends_away = chain.hours.finish_at is some(place) and place != chain.rides.last()?.destination
+      expect (minutes_of(held[i].shown_break), held[i].finish_at) == (drawn, chain.hours.finish_at)
+      expect held[i].rides.last()?.ends_away == ends_away
+      if drawn is not none { @reached.add("wishes break_drawn") }
+      if ends_away { @reached.add("wishes ends_away") }
       for position, ride in held[i].rides {
         if ride.status is not :claimed { continue }
         expect (ride.change.is_tight, ride.change.follows_miss) == @model.warnings(chain, position)
@@ -405,6 +465,10 @@ fn status_of(world: Model, bus: Bus) -> Str {
 fn moment(minute: Int) -> Moment { monday.start_of_day() + 1m * (minute - 330) }
 
 fn minute_of(time: Moment) -> Int { (time - moment(0)).ms() / 60_000 }
+
+fn minutes_of(shown: Break?) -> (Int, Int)? {
+  shown.map(it => (minute_of(it.starts), minute_of(it.ends)))
+}
 
 fn date(minute: Int) -> Date {
   monday.plus_days(minute / 1440) else panic("it's only days away")

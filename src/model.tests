@@ -15,7 +15,7 @@ pub data Hours {
 }
 
 // A chain that has no rides left is dropped.
-pub data Chain { surveyor: Text, changing: Int, rides: List<Bus> }
+pub data Chain { surveyor: Text, hours: Hours, changing: Int, rides: List<Bus> }
 
 pub type Verdict =
   | accepted
@@ -53,6 +53,13 @@ pub fn Model.roster(self, day: Int) -> List<Chain> {
   })
 
   carried + in_order.filter(chain => chain.rides[0].departs / 1440 == day)
+}
+
+// The first date after `day` on which none of its lost trips has left.
+pub fn Model.relisting_day(self, day: Int, lost: [Bus]) -> Int {
+  var later = 1
+  while lost.any(bus => bus.departs + later * 1440 <= @now) { later += 1 }
+  day + later
 }
 
 // ## The timetable
@@ -135,9 +142,9 @@ pub fn drawn_break(hours: Hours, rides: List<Bus>, changing: Int) -> (Int, Int)?
 }
 
 // Whether the surveyor has room for these rides beside the ones that they hold.
-pub fn Model.room_for(self, surveyor: Str, rides: List<Bus>) -> Verdict {
+pub fn Model.room_for(self, surveyor: Str, hours: Hours, rides: List<Bus>) -> Verdict {
   if rides.is_empty() { return :no_rides }
-  wanted = Chain { surveyor, changing: @changing, rides }
+  wanted = Chain { surveyor, hours, changing: @changing, rides }
   if @chains.any(chain => @overlap(chain, wanted)) { return :overlaps }
 
   made = @rides_beside(wanted).filter(bus => not @is_missed(bus))
@@ -146,11 +153,11 @@ pub fn Model.room_for(self, surveyor: Str, rides: List<Bus>) -> Verdict {
   :accepted
 }
 
-pub fn Model.claim_day(edit self, surveyor: Str, hours: Hours, seen: List<Bus>) -> Verdict {
-  if seen != @offer(hours) { return :stale }
-  verdict = @room_for(surveyor, seen)
+pub fn Model.claim_day(edit self, surveyor: Str, hours: Hours, seen: List<Bus>, seen_break: (Int, Int)?) -> Verdict {
+  if seen != @offer(hours) or seen_break != drawn_break(hours, seen, @changing) { return :stale }
+  verdict = @room_for(surveyor, hours, seen)
   if verdict is :accepted {
-    @chains.push(Chain { surveyor, changing: @changing, rides: seen })
+    @chains.push(Chain { surveyor, hours, changing: @changing, rides: seen })
   }
 
   verdict
@@ -211,7 +218,12 @@ pub fn Model.warnings(self, chain: Chain, position: Int) -> (Bool, Bool) {
   next = chain.rides[position]
   if position > 0 {
     previous = chain.rides[position - 1]
-    return (next.departs - previous.arrives < @changing, @is_missed(previous))
+    free_from = match drawn_break(chain.hours, chain.rides, chain.changing) {
+      some((starts, ends)) if previous.arrives <= starts < next.departs => ends
+      else => previous.arrives
+    }
+
+    return (next.departs - free_from < @changing, @is_missed(previous))
   }
 
   var is_stranded = false
