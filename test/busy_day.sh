@@ -51,7 +51,22 @@ try {
   await call("account/sign_in", admin);
   assert.equal((await call("trips/add_all", { listings })).new, 5_000);
 
-  const [first] = await call("terminals/list", {});
+  const terminals = await call("terminals/list", {});
+  const [first] = terminals;
+
+  // With a break, the sixteenth ride arrives at 21:30. Such an offer also searches for a later finish.
+  const wishes = {
+    finish_at: terminals.find(terminal => terminal.name === "Stop 16").id,
+    asked_break: { minutes: 30, from: "12:00", until: "14:00" },
+  };
+  const wishing = finish => call("planning/offer", { terminal: first.id, date, begin: "05:00", finish, ...wishes });
+  const began = performance.now();
+  const thwarted = await wishing("21:00");
+  assert.ok(performance.now() - began < 1_000, "an offer comes within a second");
+  assert.deepEqual([thwarted.rides.length, thwarted.without_wishes, thwarted.too_late.length], [0, 16, 16]);
+  const wished = await wishing("21:30");
+  assert.deepEqual([wished.rides.length, wished.shown_break.position, wished.starts.length], [16, 8, 16]);
+
   const offer = await call("planning/offer", { terminal: first.id, date, begin: "05:00", finish: "22:00" });
   assert.equal(offer.rides.at(-1).destination, "Stop 17");
   await call("planning/claim_day", { shift: offer.shift, seen: { rides: offer.rides } });
