@@ -26,36 +26,32 @@ pub fn Ways.new(open: [Trip], finish_by: Moment, changing: Duration, wishes: Wis
 // Builds a day by repeatedly taking the earliest trip that can be caught and leaves a way.
 pub fn Ways.day_from(self, terminal: Str, ready: Moment) -> List<Trip> {
   var rides = List<Trip>(), free = Availability { terminal, ready, finish_by: @goal.finish_by }
-
-  // The soonest that they can board with their break behind them, given the rides so far.
-  var rested = @goal.rested_at_start(ready)
+  var has_rested = @goal.wishes.break_wish is none
   for trip in @trips {
     if not free.can_catch(trip) { continue }
-    if rested is some(moment) and moment <= trip.departs {
-      if not @last_buses.can_finish(trip, @goal) { continue }
-    } else {
-      if not @last_buses.can_rest_and_finish(trip, @goal) { continue }
-      rested = @goal.rested_after(trip)
-    }
-
-    free = free.after(trip, @goal.changing)
+    is_rested = has_rested or @goal.can_rest_before(trip, rides.last()?.arrives)
+    if not @leaves_a_way(trip, is_rested) { continue }
+    (free, has_rested) = (free.after(trip, @goal.changing), is_rested)
     rides.push(trip)
   }
 
   rides
 }
 
-fn Goal.rested_at_start(self, ready: Moment) -> Moment? {
-  wish = @wishes.break_wish else return ready
-  ends = wish.from + wish.length
-  if ends <= wish.until { ends } else { none }
+fn Ways.leaves_a_way(self, trip: Trip, is_rested: Bool) -> Bool {
+  if is_rested {
+    @last_buses.can_finish(trip, @goal)
+  } else {
+    @last_buses.can_rest_and_finish(trip, @goal)
+  }
 }
 
-// When the surveyor could board again if they had their break after this ride.
-fn Goal.rested_after(self, ride: Trip) -> Moment? {
-  wish = try @wishes.break_wish
-  ends = max(wish.from, ride.arrives) + wish.length
-  if ends <= wish.until { ends + @changing } else { none }
+fn Goal.ready_after_break(self, arrived: Moment?) -> Moment? {
+  (try @wishes.break_wish).ready_again(arrived, @changing)
+}
+
+fn Goal.can_rest_before(self, trip: Trip, arrived: Moment?) -> Bool {
+  @ready_after_break(arrived) is some(ready) and ready <= trip.departs
 }
 
 // Every trip that leaves later than this one has been noted already.
@@ -80,8 +76,8 @@ fn LastBuses.can_finish(self, trip: Trip, goal: Goal) -> Bool {
 fn LastBuses.can_rest_and_finish(self, trip: Trip, goal: Goal) -> Bool {
   if not @can_finish(trip, goal) { return false }
   if is_in_time(@before_break, trip.destination, trip.arrives + goal.changing) { return true }
-  rested = goal.rested_after(trip) else return false
-  goal.wishes.may_end_with(trip) or is_in_time(@after_break, trip.destination, rested)
+  ready = goal.ready_after_break(trip.arrives) else return false
+  goal.wishes.may_end_with(trip) or is_in_time(@after_break, trip.destination, ready)
 }
 
 fn is_in_time(last_buses: Map<Text, Moment>, terminal: Str, ready: Moment) -> Bool {

@@ -2,7 +2,7 @@
 import ./chain { Trip }
 
 // One stretch off the buses, which has to lie wholly between two times.
-pub data BreakWish { length: Duration, from: Moment, until: Moment }
+pub data BreakWish { length: Duration, from: Moment, until: Moment } where length > 0s
 
 // `finish_at` is a terminal's id.
 pub data Wishes { finish_at: Text? = none, break_wish: BreakWish? = none }
@@ -32,15 +32,23 @@ pub fn Wishes.break_between(self, rides: [Trip], changing: Duration) -> Break? {
   if 0 < placed.position < rides.size { placed } else { none }
 }
 
+// `arrived` is when the ride before the break ends, and is none before the first ride.
+fn BreakWish.earliest_start(self, arrived: Moment?) -> Moment { max(@from, arrived else @from) }
+
+// When the surveyor could board again after the break, or none if it's too late to have it.
+pub fn BreakWish.ready_again(self, arrived: Moment?, changing: Duration) -> Moment? {
+  ends = @earliest_start(arrived) + @length
+  if ends > @until { return none }
+  if arrived is none { ends } else { ends + changing }
+}
+
 // The earliest break that comes after the first `position` rides, and before the rest.
 pub fn BreakWish.at(self, rides: [Trip], position: Int, changing: Duration) -> Break? {
-  require 0 <= position <= rides.size
-
-  starts = if position == 0 { @from } else { max(@from, rides[position - 1].arrives) }
-  ends = starts + @length
-  ready = if position == 0 { ends } else { ends + changing }
-  if ends > @until or (position < rides.size and rides[position].departs < ready) { return none }
-  Break { position, starts, ends }
+  arrived = rides.get(position - 1)?.arrives
+  ready = try @ready_again(arrived, changing)
+  if rides.get(position) is some(next) and next.departs < ready { return none }
+  starts = @earliest_start(arrived)
+  Break { position, starts, ends: starts + @length }
 }
 
 // The earliest break that fits around these rides.
