@@ -126,7 +126,9 @@ fn break_start(hours: Hours, rides: List<Bus>, changing: Int) -> Int? {
   pause = try hours.pause
   for minute in pause.from..=pause.until - pause.minutes {
     to_change = if rides.any(bus => bus.arrives <= minute) { changing } else { 0 }
-    if rides.all(bus => bus.arrives <= minute or minute + pause.minutes + to_change <= bus.departs) {
+    if rides.all(
+      bus => bus.arrives <= minute or minute + pause.minutes + to_change <= bus.departs
+    ) {
       return minute
     }
   }
@@ -137,7 +139,10 @@ fn break_start(hours: Hours, rides: List<Bus>, changing: Int) -> Int? {
 // When the break starts and ends, if there's a ride on each side of it.
 pub fn drawn_break(hours: Hours, rides: List<Bus>, changing: Int) -> (Int, Int)? {
   starts = try break_start(hours, rides, changing)
-  if rides.all(bus => bus.arrives <= starts) or rides.all(bus => bus.arrives > starts) { return none }
+  if rides.all(bus => bus.arrives <= starts) or rides.all(bus => bus.arrives > starts) {
+    return none
+  }
+
   (starts, starts + (try hours.pause).minutes)
 }
 
@@ -153,7 +158,13 @@ pub fn Model.room_for(self, surveyor: Str, hours: Hours, rides: List<Bus>) -> Ve
   :accepted
 }
 
-pub fn Model.claim_day(edit self, surveyor: Str, hours: Hours, seen: List<Bus>, seen_break: (Int, Int)?) -> Verdict {
+pub fn Model.claim_day(
+  edit self,
+  surveyor: Str,
+  hours: Hours,
+  seen: List<Bus>,
+  seen_break: (Int, Int)?,
+) -> Verdict {
   if seen != @offer(hours) or seen_break != drawn_break(hours, seen, @changing) { return :stale }
   verdict = @room_for(surveyor, hours, seen)
   if verdict is :accepted {

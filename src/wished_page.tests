@@ -2,9 +2,7 @@
 import calls { Seen }
 import test_tabs { BrowserTab, css, wait }
 import server/scenarios { TestClient, kill, start }
-import ../share/delhi
 import ./account { joined }
-import ./board
 import ./main { play }
 import ./planning { claiming, offer_from, wait_until }
 import ./rides { first_day, missed, onward, send_report }

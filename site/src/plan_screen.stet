@@ -67,9 +67,13 @@ view PlanScreen(
         for choice in @known { <option value={choice.id}>{choice.name}</option> }
       </select>
     </label>
-    <label class="wants-break"><input type="checkbox" checked={edit @wants_break}/>"I want a break"</label>
+    <label class="wants-break">
+      <input type="checkbox" checked={edit @wants_break}/>"I want a break"
+    </label>
     if @wants_break {
-      <label>"Break length, in minutes" <input inputmode="numeric" value={edit @break_minutes}/></label>
+      <label>
+        "Break length, in minutes" <input inputmode="numeric" value={edit @break_minutes}/>
+      </label>
       <Field label="Break starts from" type="time" value={edit @break_from}/>
       <Field label="Break ends by" type="time" value={edit @break_until}/>
     }
@@ -90,7 +94,9 @@ view PlanScreen(
       }
       if @offer.too_late.last() is some(last) {
         <div class="overtime">
-          <p>"If you can stay until {delhi.clock(last.arrives)}, there's {listed(@offer.too_late)}."</p>
+          <p>
+            "If you can stay until {delhi.clock(last.arrives)}, there's {listed(@offer.too_late)}."
+          </p>
           <button class="small" on.click={@finish = delhi.time_of_day(last.arrives)}>
             "Stay longer"
           </button>
@@ -143,7 +149,8 @@ view Starts(offer: Offer, on.choose: Text) {
 
 fn wishes_key(shift: Shift) -> Text {
   terminal = shift.finish_at else ""
-  some(AskedBreak { minutes: some(minutes), from: some(from), until: some(until) }) = shift.asked_break else return terminal
+  some(AskedBreak { minutes: some(minutes), from: some(from), until: some(until) }) =
+    shift.asked_break else return terminal
   "{terminal} {minutes} {from} {until}"
 }
 

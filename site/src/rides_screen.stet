@@ -44,7 +44,11 @@ view OwnDay(day: ShownDay) {
       view details(i) {
         ride = day.rides.get(i) else return
         if ride.status is :claimed {
-          <GiveBackButton day_id={day.id} trips={trips_of(day.rides[i..])} warning={stranding_warning(day, i)}/>
+          <GiveBackButton
+            day_id={day.id}
+            trips={trips_of(day.rides[i..])}
+            warning={stranding_warning(day, i)}
+          />
         } else {
           <StatusBadge status={ride.status}/>
           <ReportButton ride={ride}/>

@@ -98,13 +98,7 @@ pub view CopyDialog(suggested: Date, listings: List<Listing>, on.close) {
         on.close()
       }
     >
-      <Field
-        label="New date"
-        name="target"
-        type="date"
-        value="{suggested}"
-        required
-      />
+      <Field label="New date" name="target" type="date" value="{suggested}" required/>
       <FormButtons label="Copy trips" on.cancel={on.close()}/>
     </form>
   </dialog.Dialog>
