@@ -43,7 +43,7 @@ pub fn connects(rides: [Trip], start: Availability, changing: Duration) -> Bool 
 }
 
 // Whether `trip` could follow the first `done` rides.
-fn fits(rides: [Trip], done: Int, trip: Trip, start: Availability, changing: Duration) -> Bool {
+pub fn fits(rides: [Trip], done: Int, trip: Trip, start: Availability, changing: Duration) -> Bool {
   require 0 <= done <= rides.size
 
   if trip.arrives > start.finish_by { return false }
@@ -56,7 +56,7 @@ fn fits(rides: [Trip], done: Int, trip: Trip, start: Availability, changing: Dur
 }
 
 // The order in which trips are preferred. Ids sort in the order that their trips were listed.
-spec fn is_no_later(a: Trip, b: Trip) -> Bool {
+pub spec fn is_no_later(a: Trip, b: Trip) -> Bool {
   if a.departs != b.departs { return a.departs < b.departs }
   if a.arrives != b.arrives { return a.arrives < b.arrives }
   a.id <= b.id
@@ -67,6 +67,16 @@ spec fn is_no_later(a: Trip, b: Trip) -> Bool {
 pub spec fn considers(rides: [Trip], trip: Trip, start: Availability, changing: Duration) -> Bool {
   not fits(rides, rides.size, trip, start, changing) and every i in 0..rides.size {
     if fits(rides, i, trip, start, changing) { is_no_later(rides[i], trip) }
+  }
+}
+
+// Whether the day does right by `other`, a chain that keeps the wishes: wherever that goes on from
+// the same rides, so does the day, and by no later a trip. So the day isn't empty.
+pub spec fn is_no_worse(rides: [Trip], other: [Trip]) -> Bool {
+  every i in 0..other.size {
+    if i <= rides.size and rides[..i] == other[..i] {
+      i < rides.size and is_no_later(rides[i], other[i])
+    }
   }
 }
 
@@ -111,7 +121,29 @@ pub fn build(
     every trip in open { considers(result, trip, start, changing) }
   }
 
-  Ways(open, start.finish_by, changing, wishes).day_from(start.terminal, start.ready)
+  claim result.is_empty() or wishes.are_kept_by(result, changing)
+  claim every other: List<Trip> {
+    if connects(other, start, changing)
+        and wishes.are_kept_by(other, changing)
+        and every ride in other { open.has(ride) } {
+      is_no_worse(result, other)
+    }
+  }
+
+  search = Ways(open, start.finish_by, changing, wishes)
+  rides = search.day_from(start.terminal, start.ready)
+  proof ways.keeps_wishes(search, start, rides)
+  prove every other: List<Trip> {
+    if connects(other, start, changing)
+        and wishes.are_kept_by(other, changing)
+        and every ride in other { open.has(ride) } {
+      is_no_worse(rides, other)
+    }
+  } by {
+    ways.misses_no_way(search, start, rides, other)
+  }
+
+  rides
 }
 
 // The harm that `connects` is there to prevent: nobody is due on a bus before they've got off an

@@ -1,9 +1,11 @@
 // Which trips leave a way to keep a surveyor's wishes. That doesn't depend on where they start, so
 // one pass back through the timetable serves every terminal.
+part way_lemmas
+
 import ./chain { Availability, Trip }
 import ./wishes { Wishes }
 
-data Goal { finish_by: Moment, changing: Duration, wishes: Wishes }
+data Goal { finish_by: Moment, changing: Duration, wishes: Wishes } where changing >= 0s
 
 // By terminal, when the last bus leaves that still leads to the goal. Anyone who is there by then
 // can wait for it, so nothing else about the later trips matters.
@@ -14,20 +16,42 @@ data LastBuses {
 
 // `trips` is in the order that they're preferred.
 pub type Ways { trips: List<Trip>, goal: Goal, last_buses: LastBuses }
+  claim is_in_order(@trips) and @last_buses.sums_up(@trips, 0, @goal)
 
 pub fn Ways.new(open: [Trip], finish_by: Moment, changing: Duration, wishes: Wishes) -> Ways {
+  require changing >= 0s
+
+  claim result.goal == Goal { finish_by, changing, wishes }
+  claim every trip: Trip { result.trips.has(trip) == open.has(trip) }
+
   goal = Goal { finish_by, changing, wishes }
   trips = open.sorted_by(trip => (trip.departs, trip.arrives, trip.id[..]))
   var last_buses = LastBuses {}
-  for _, trip in reverse trips { last_buses.note(trip, goal) }
+  for at, trip in reverse trips {
+    invariant last_buses.sums_up(trips, at, goal)
+
+    spec before = last_buses
+    last_buses.note(trip, goal)
+    proof noting_sums_up(before, last_buses, trips, at, goal)
+  }
+
   Ways { trips, goal, last_buses }
 }
 
 // Builds a day by repeatedly taking the earliest trip that can be caught and leaves a way.
 pub fn Ways.day_from(self, terminal: Str, ready: Moment) -> List<Trip> {
+  spec start = Availability { terminal, ready, finish_by: @goal.finish_by }
+  claim @gives(start, result)
+
   var rides = List<Trip>(), free = Availability { terminal, ready, finish_by: @goal.finish_by }
   var has_rested = @goal.wishes.break_wish is none
-  for trip in @trips {
+  for at, trip in @trips {
+    invariant every i in 0..rides.size { @is_choice(start, rides, i) }
+    invariant every j in 0..at { not @could_follow(start, rides, rides.size, @trips[j]) }
+    invariant has_rested == @goal.has_rested(rides, rides.size)
+    invariant free
+      == if rides.last() is some(last) { start.after(last, @goal.changing) } else { start }
+
     if not free.can_catch(trip) { continue }
     is_rested = has_rested or @goal.can_rest_before(trip, rides.last()?.arrives)
     if not @leaves_a_way(trip, is_rested) { continue }
@@ -56,6 +80,8 @@ fn Goal.can_rest_before(self, trip: Trip, arrived: Moment?) -> Bool {
 
 // Every trip that leaves later than this one has been noted already.
 fn LastBuses.note(edit self, trip: Trip, goal: Goal) {
+  claim @adds_to(old self, trip, goal)
+
   if not @after_break.has(trip.origin) and @can_finish(trip, goal) {
     @after_break[trip.origin] = trip.departs
   }

@@ -1,5 +1,5 @@
 // What a surveyor may wish of a day, and where in it their break falls.
-import ./chain { Trip }
+import ./chain { Availability, Trip }
 
 // One stretch off the buses, which has to lie wholly between two times.
 pub data BreakWish { length: Duration, from: Moment, until: Moment } where length > 0s
@@ -53,9 +53,82 @@ pub fn BreakWish.at(self, rides: [Trip], position: Int, changing: Duration) -> B
 
 // The earliest break that fits around these rides.
 pub fn BreakWish.place(self, rides: [Trip], changing: Duration) -> Break? {
+  claim (result is none)
+    == (every position in 0..=rides.size { @at(rides, position, changing) is none })
+  claim if result is some(found) {
+    @allows(found, rides, changing) and found == @at(rides, found.position, changing)
+  }
+
+  claim every other: Break {
+    if @allows(other, rides, changing) {
+      result is some(found) and found.position <= other.position
+    }
+  }
+
   for position in 0..=rides.size {
     if @at(rides, position, changing) is some(found) { return found }
   }
 
   none
+}
+
+// Whether this is a break as the surveyor wished. `place` is proved against it, so the two share no
+// code.
+pub spec fn BreakWish.allows(self, taken: Break, rides: [Trip], changing: Duration) -> Bool {
+  position = taken.position
+  to_change = if position == 0 { 0s } else { changing }
+  0 <= position <= rides.size
+    and @from <= taken.starts
+    and taken.ends == taken.starts + @length
+    and taken.ends <= @until
+    and (position == 0 or rides[position - 1].arrives <= taken.starts)
+    and (position == rides.size or taken.ends + to_change <= rides[position].departs)
+}
+
+// No break that fits is earlier than the one that's placed. Nor is the surveyor on any bus during
+// it.
+pub proof fn is_earliest_and_off_the_buses(
+  wish: BreakWish,
+  rides: [Trip],
+  start: Availability,
+  changing: Duration,
+) {
+  require chain.connects(rides, start, changing) and changing >= 0s
+  claim every other: Break {
+    if wish.allows(other, rides, changing) {
+      wish.place(rides, changing) is some(found) and found.starts <= other.starts
+    }
+  }
+
+  claim if wish.place(rides, changing) is some(found) {
+    every ride in rides { ride.arrives <= found.starts or found.ends <= ride.departs }
+  }
+
+  prove every later in 0..rides.size {
+    every earlier in 0..later { rides[earlier].arrives <= rides[later].departs }
+  } by {
+    chain.can_be_ridden(rides, start, changing, later)
+  }
+}
+
+// Losing rides leaves room for the break, and doesn't move one that's before the new last ride.
+pub proof fn survives_a_cut(
+  wished: Wishes,
+  rides: [Trip],
+  start: Availability,
+  changing: Duration,
+  kept: Int,
+) {
+  require chain.connects(rides, start, changing) and changing >= 0s and 0 <= kept <= rides.size
+  require wished.leave_room(rides, changing)
+  claim wished.leave_room(rides[..kept], changing)
+  claim if wished.break_between(rides[..kept], changing) is some(shown) {
+    wished.break_between(rides, changing) == shown
+  }
+
+  prove every later in 0..rides.size {
+    every earlier in 0..later { rides[earlier].arrives <= rides[later].departs }
+  } by {
+    chain.can_be_ridden(rides, start, changing, later)
+  }
 }

@@ -49,14 +49,24 @@ pub data Offer {
 pub data Plan { rides: List<ShownTrip>, shown_break: Break? }
 
 // The day that the brief describes, judged against every trip in the store.
-spec fn is_due(db: State, start: Availability, now: Moment, rides: [Trip]) -> Bool {
-  chain.connects(rides, start, db.changing())
-    and every ride in rides { db.is_listed(ride) and is_free(db, ride, now) }
+spec fn is_due(db: State, start: Availability, wished: Wishes, now: Moment, rides: [Trip]) -> Bool {
+  is_free_chain(db, start, now, rides)
+    and (rides.is_empty() or wished.are_kept_by(rides, db.changing()))
+    and (every other: List<Trip> {
+      if is_free_chain(db, start, now, other) and wished.are_kept_by(other, db.changing()) {
+        not rides.is_empty() and chain.is_no_worse(rides, other)
+      }
+    })
     and every id: Text {
-      if db.trips.row(id) is some(trip) and is_free(db, trip, now) {
+      if wished.is_empty() and db.trips.row(id) is some(trip) and is_free(db, trip, now) {
         chain.considers(rides, trip, start, db.changing())
       }
     }
+}
+
+spec fn is_free_chain(db: State, start: Availability, now: Moment, rides: [Trip]) -> Bool {
+  chain.connects(rides, start, db.changing())
+    and every ride in rides { db.is_listed(ride) and is_free(db, ride, now) }
 }
 
 spec fn is_free(db: State, trip: Trip, now: Moment) -> Bool {
@@ -86,21 +96,25 @@ export query offer(
     }
 
   claim succeeds
-    and if availability(result.shift) is some(start) {
-      any rides: List<Trip> {
-        is_due(db, start, now, rides) and timetable.shows(db, result.rides, rides)
-      }
-    } else {
-      result.rides.is_empty()
-    }
+    and if availability(result.shift) is some(start)
+        and accepted_wishes(result.shift, start) is some(wished) {
+          any rides: List<Trip> {
+            is_due(db, start, wished, now, rides)
+              and timetable.shows(db, result.rides, rides)
+              and result.shown_break == wished.break_between(rides, db.changing())
+              and (result.without_wishes is not none)
+                == (rides.is_empty() and not wished.is_empty())
+          }
+        } else {
+          result.rides.is_empty() and result.refusal is not none
+        }
 
   chosen_date = date else timetable.next_open_date(db, now)
   shift = Shift { terminal, date: chosen_date, begin, finish, finish_at, asked_break }
   start = availability(shift) else return Offer { shift, refusal: bad_hours }
   wished = wishes_in(shift, start) catch e { return Offer { shift, refusal: e.message } }
   (open, changing) = (open_trips(db, start, now), db.changing())
-  rides = chain.build(open, start, changing, wishes: wished)
-  prove is_due(db, start, now, rides)
+  rides = due_day(db, open, start, wished, now)
   is_thwarted = rides.is_empty() and not wished.is_empty()
   Offer {
     shift,
@@ -119,7 +133,7 @@ export mutation claim_day(user: User, edit db: State, edit tx: Tx, shift: Shift,
   claim if succeeds {
     any id: Text {
       db.added_day(old db, id, tx.user_id) is some(saved)
-        and is_as_seen(old db, shift, seen.value.rides, tx.now, saved)
+        and is_as_seen(old db, shift, seen.value, tx.now, saved)
         and fits_in(old db, user.id, saved, tx.now)
     }
   }
@@ -137,7 +151,7 @@ export mutation claim_day(user: User, edit db: State, edit tx: Tx, shift: Shift,
     Plan { rides: timetable.all_shown(db, rides), shown_break },
     message: changed,
   )
-  if rides != chain.build(open_trips(db, start, tx.now), start, db.changing(), wishes: wished) {
+  if rides != due_day(db, open_trips(db, start, tx.now), start, wished, tx.now) {
     fail calls.invalid(changed)
   }
 
@@ -146,13 +160,13 @@ export mutation claim_day(user: User, edit db: State, edit tx: Tx, shift: Shift,
   }
 
   prove every i in 0..rides.size { seen.value.rides[i].id == rides[i].id }
-  prove is_due(db, start, tx.now, rides)
+  prove is_due(db, start, wished, tx.now, rides)
   claimed = Day { start, changing: db.changing(), rides, wishes: wished }
   if refusal(db, access.viewer(user), claimed, tx.now) is some(reason) {
     fail calls.invalid(reason)
   }
 
-  prove is_as_seen(db, shift, seen.value.rides, tx.now, claimed)
+  prove is_as_seen(db, shift, seen.value, tx.now, claimed)
   spec wanted = claimed
   id = tx.new_id()
   db.days.insert(id, Private(tx.user_id, claimed))
@@ -161,12 +175,14 @@ export mutation claim_day(user: User, edit db: State, edit tx: Tx, shift: Shift,
 }
 
 // Whether `claimed` is the day that's due in that shift, and is all of what the surveyor was shown.
-spec fn is_as_seen(db: State, shift: Shift, seen: [ShownTrip], now: Moment, claimed: Day) -> Bool {
+spec fn is_as_seen(db: State, shift: Shift, seen: Plan, now: Moment, claimed: Day) -> Bool {
   availability(shift) == claimed.start
     and claimed.changing == db.changing()
-    and is_due(db, claimed.start, now, claimed.rides)
-    and not seen.is_empty()
-    and timetable.shows(db, seen, claimed.rides)
+    and accepted_wishes(shift, claimed.start) == claimed.wishes
+    and is_due(db, claimed.start, claimed.wishes, now, claimed.rides)
+    and not seen.rides.is_empty()
+    and timetable.shows(db, seen.rides, claimed.rides)
+    and seen.shown_break == claimed.wishes.break_between(claimed.rides, claimed.changing)
     and every ride in claimed.rides { db.trips.row(ride.id) == ride }
 }
 
@@ -185,7 +201,20 @@ fn availability(shift: Shift) -> Availability? {
   Availability { terminal: shift.terminal, ready, finish_by }
 }
 
+// Both of the wishes that were entered, or none if the break is refused.
+spec fn accepted_wishes(shift: Shift, start: Availability) -> Wishes? {
+  asked = shift.asked_break else return Wishes { finish_at: shift.finish_at }
+  break_wish = asked.within(shift.date, shift.begin, start.finish_by) catch _ { return none }
+  Wishes { finish_at: shift.finish_at, break_wish }
+}
+
 fn wishes_in(shift: Shift, start: Availability) -> Wishes {
+  claim if succeeds {
+    accepted_wishes(shift, start) == result
+  } else {
+    accepted_wishes(shift, start) is none
+  }
+
   asked = shift.asked_break else return Wishes { finish_at: shift.finish_at }
   Wishes {
     finish_at: shift.finish_at,
@@ -193,14 +222,45 @@ fn wishes_in(shift: Shift, start: Availability) -> Wishes {
   }
 }
 
-fn open_trips(db: State, start: Availability, now: Moment) -> List<Trip> {
-  claim every trip in result { db.is_listed(trip) and is_free(db, trip, now) }
-
-  claim every id: Text {
+// Whether `open` has just free trips, and all of those that leave in these hours.
+spec fn has_free_trips(db: State, start: Availability, now: Moment, open: [Trip]) -> Bool {
+  (every trip in open { db.is_listed(trip) and is_free(db, trip, now) }) and every id: Text {
     if db.trips.row(id) is some(trip) and is_free(db, trip, now) {
-      if start.ready <= trip.departs <= start.finish_by { result.has(trip) }
+      if start.ready <= trip.departs <= start.finish_by { open.has(trip) }
     }
   }
+}
+
+fn due_day(
+  db: State,
+  open: [Trip],
+  start: Availability,
+  wished: Wishes,
+  now: Moment,
+) -> List<Trip> {
+  proved require has_free_trips(db, start, now, open)
+  claim is_due(db, start, wished, now, result)
+
+  prove every other: List<Trip> {
+    if is_free_chain(db, start, now, other) {
+      every i in 0..other.size { open.has(other[i]) }
+    }
+  } by {
+    prove every i in 0..other.size { open.has(other[i]) } by {
+      chain.can_be_ridden(other, start, db.changing(), i)
+    }
+  }
+
+  rides = chain.build(open, start, db.changing(), wishes: wished)
+  prove every i in 0..rides.size { start.ready <= rides[i].departs } by {
+    chain.can_be_ridden(rides, start, db.changing(), i)
+  }
+
+  rides
+}
+
+fn open_trips(db: State, start: Availability, now: Moment) -> List<Trip> {
+  claim has_free_trips(db, start, now, result)
 
   timetable.leaving_between(db, start.ready, start.finish_by + overtime)
     .filter(trip => db.is_open(trip, now))
