@@ -23,11 +23,22 @@ pub fn Wishes.leave_room(self, rides: [Trip], changing: Duration) -> Bool {
 
 // Whether the rides make a day that keeps both wishes. No rides make no day.
 pub fn Wishes.are_kept_by(self, rides: [Trip], changing: Duration) -> Bool {
+  claim result
+    == (rides.size > 0
+      and (if @finish_at is some(terminal) { rides[rides.size - 1].destination == terminal })
+      and (if @break_wish is some(wish) {
+        any taken: Break { wish.allows(taken, rides, changing) }
+      }))
+
   rides.last() is some(last) and @may_end_with(last) and @leave_room(rides, changing)
 }
 
 // The break as an itinerary shows it, which is only if it falls between two rides.
 pub fn Wishes.break_between(self, rides: [Trip], changing: Duration) -> Break? {
+  spec earliest = if @break_wish is some(wish) { wish.place(rides, changing) } else { none }
+  claim result
+    == if earliest?.position == 0 or earliest?.position == rides.size { none } else { earliest }
+
   placed = try (try @break_wish).place(rides, changing)
   if 0 < placed.position < rides.size { placed } else { none }
 }
@@ -122,9 +133,10 @@ pub proof fn survives_a_cut(
   require chain.connects(rides, start, changing) and changing >= 0s and 0 <= kept <= rides.size
   require wished.leave_room(rides, changing)
   claim wished.leave_room(rides[..kept], changing)
-  claim if wished.break_between(rides[..kept], changing) is some(shown) {
-    wished.break_between(rides, changing) == shown
-  }
+
+  spec shown = wished.break_between(rides, changing)
+  claim wished.break_between(rides[..kept], changing)
+    == if (shown?.position else kept) < kept { shown } else { none }
 
   prove every later in 0..rides.size {
     every earlier in 0..later { rides[earlier].arrives <= rides[later].departs }
