@@ -1,13 +1,13 @@
 # Notes
 
 ## Open questions
-- **Should a second chain's break keep clear of the first chain's rides?** A break is judged by its own chain alone, since wishes belong to one. So if a surveyor gives hours that begin while they're still on an earlier chain, a break "before the first ride" can fall while they're on that bus.
+- **May a planner hand over rides with a change that's shorter than they now ask for?** That comes up if the changing time was raised after the rides were claimed. For now it's refused, since the rides would make a new day, which nobody could claim either.
 
 ## Rules that always hold
 Who may see and do what:
 - A visitor sees only the sign-in page. Surveyors join by invitation only.
 - A surveyor sees unclaimed trips, and their own days and reports. They never see who holds another trip, or what anyone else wished for or reported.
-- A planner sees every trip, day and report, and may ride too. Only a planner lists trips, names terminals or sets the changing time.
+- A planner sees every trip, day and report, and may ride too. Only a planner lists trips, names terminals, sets the changing time or hands rides over.
 - Only planners are told how many claimed rides use a terminal.
 - An admin is a planner who also gives out roles.
 
@@ -19,10 +19,12 @@ Days:
 - A day that's offered or claimed ends at the terminal that was asked for, and has room for the break. Only losing rides can change where it ends, and the break always fits.
 - If any chain of unclaimed trips fits the surveyor's start, hours and wishes, a day is offered. A wish is never dropped quietly.
 - A day is claimed whole and just as it was shown, break included, or not at all. It keeps its wishes, which don't restrict a second chain.
+- A day isn't claimed if its break falls before its first ride, and overlaps a ride that the surveyor holds and hasn't missed.
 - Two surveyors never hold the same trip.
 - Nobody is due on two buses at once.
-- A second chain starts where the first ends, if it's on the same date or begins less than 3 hours after the last ride that was made. It can only be claimed once the first one's last bus has left, so two chains on one date can't be booked in advance.
-- Nobody claims a day for someone else, or claims a trip that has left.
+- A second chain starts where the first ends, if it's on the same date or begins less than 3 hours after the last ride that was made. It can only be claimed or handed over once the first one's last bus has left, so two chains on one date can't be booked in advance.
+- Nobody claims a day for someone else, or claims a trip that has left. A hand-over is the only way to get a day without claiming it.
+- Rides are handed over before they leave, all together or not at all, and are never unclaimed in between. They go to someone else, who isn't disabled.
 - A claimed trip can't be changed or removed.
 - Every claimed ride is on the Roster of each date during which it's on the road.
 - A claimed day only changes by losing rides from its end, before they leave. Only its surveyor or a planner can do that.
@@ -41,6 +43,7 @@ Reports:
 - The first ride needs no changing time. Of trips that leave together, the one that arrives first is taken, and then the one that was listed first.
 - A surveyor may wish for a finishing terminal, which may be their start, and for a break of 15 to 360 minutes that lies wholly between two times. Both times have to be within their hours and leave room for it, and one that's earlier on the clock than their start is after midnight. Otherwise, or if the break is only partly filled in, the offer is refused with the reason.
 - A break is one stretch off the buses, at the earliest time that fits around the day's rides. It can begin as a ride arrives. Between two rides the changing time comes after it, and the itinerary shows it. Before the first ride or after the last it needs no changing time, and isn't drawn.
+- If a break before the first ride would be spent on an earlier one, the day is shown, and the surveyor is told to set "Ready from" to that ride's arrival. If it overlaps several, that's the last of them, and its date is given if it isn't the one that they chose. The break isn't moved to make it fit, and any other refusal comes first.
 - If no day keeps their wishes, the surveyor is told so, and how many rides there'd be without them. "Where you could start" uses the same wishes.
 - With no wishes, a finish of up to 2 hours later is suggested if it would add the next ride and leave the others as they are. With a wish, it's the earliest finish in those 2 hours that would add any rides and leave the others, and all that it adds are named.
 - The changing time is 0 to 180 minutes, and starts at 10.
@@ -49,10 +52,13 @@ Reports:
 - Between two chains, the changing time is the longer of those that they were claimed with.
 - A missed ride doesn't count toward where a surveyor is or when they're busy, so one who is stranded can give back the rest and plan again.
 - A surveyor is warned about a ride if they missed the one that would have brought them to it, even if that's in an earlier chain.
-- A late count doesn't beat a later chain, so a missed ride stays missed while its surveyor holds a chain that they planned from somewhere else. If they miss that too, the count is accepted, and they're warned about any third chain that it strands.
+- A late count doesn't beat a later chain, so a missed ride stays missed while its surveyor holds a chain that starts somewhere else. If they miss that too, the count is accepted, and they're warned about any third chain that it strands.
 - A planner who takes rides back has to say why. The surveyor sees that under My rides, and gets no mail.
+- A hand-over covers a ride and the rest of its day, and is a take-back for the old holder. The new one gets no mail, and finds the rides under My rides as a day of their own, marked "Handed to you by a planner".
+- A handed day's hours are just those of its rides, and its changing time is the planner's when it's handed over. It has no wishes, and doesn't say whose it was or why it was handed over. It has to fit with the new holder's other days as a claimed one would, or else the planner is told why not.
+- Rides can be handed to a planner, or to someone who hasn't yet accepted their invitation. An invitation can't be deleted while its invitee holds a ride, but they can be disabled.
 - A day moves to "earlier days" once each ride has a report, and the date on which the surveyor had to finish is over.
-- Disabling a surveyor doesn't free their rides. The planner takes those back on the Roster.
+- Disabling a surveyor doesn't free their rides. The planner takes those back or hands them over on the Roster.
 - A claimed ride with no report is "Count overdue" from 24 hours after its listed arrival, even if its surveyor is disabled. That's neither a report nor a miss, so the ride stays theirs, and a report replaces the status however late it comes.
 - A gap is a trip that's unclaimed or lost. A lost one left with no surveyor, was missed or is overdue, and can be listed again. The date that's suggested is the first after theirs on which none of the lost trips has left. The copy stays listed even if a count comes after all.
 - A route leaves a terminal only once in any minute, and a trip that has left can't be listed. An import or a copy skips such trips, and says how many. One bad line stops a whole import. A heading is skipped if it has no digits, and its first cell is "Route", "Route no." or the like.
