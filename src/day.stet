@@ -3,7 +3,7 @@ import server/private_rows { Private }
 import server/store
 import ../share/chain { Availability, Trip }
 import ../share/delhi
-import ../share/wishes { Wishes }
+import ../share/wishes { Break, Wishes }
 
 // This is the longest changing time that a planner can set, and enough to get across Delhi.
 const shortest_rest = 3h
@@ -22,6 +22,12 @@ pub data Day {
 pub fn Day.begins(self) -> Moment { @rides.first()?.departs else @start.ready }
 
 pub fn Day.ends(self) -> Moment { @rides.last()?.arrives else @start.ready }
+
+// The break, if it falls before the first ride.
+pub fn Day.opening_break(self) -> Break? {
+  placed = try (try @wishes.break_wish).place(@rides, @changing)
+  if placed.position == 0 and not @rides.is_empty() { placed } else { none }
+}
 
 // Whether `ride`, which is in this chain, is part of the same day's work as `other`. Midnight alone
 // doesn't separate them. This goes by the ride, since the chain's later ones may have been missed.

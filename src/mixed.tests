@@ -15,7 +15,7 @@ import ./account { joined, signed_in }
 import ./asked_break { AskedBreak }
 import ./board { Board }
 import ./main { play }
-import ./model { Bus, Hours, Model, Pause, Verdict }
+import ./model { Bus, Chain, Hours, Model, Pause, Verdict }
 import ./planning { Offer, claiming }
 import ./rides { Ride, ShownDay, counted, missed, onward, reporting }
 import ./schedule { set_changing }
@@ -40,6 +40,7 @@ table Action   | weight: Int {
   report       | 8
   replan       | 3
   lose_finish  | 3
+  early_break  | 3
   pass_time    | 7
 }
 
@@ -67,7 +68,7 @@ test "a long mix reaches every way for a request to end" with scenarios {
   play(() => {
     reached = run_mix(1, steps: 600)
     for (kind, verdicts) in [
-      ("claim", "accepted stale no_rides overlaps unfinished elsewhere"),
+      ("claim", "accepted stale no_rides overlaps unfinished elsewhere break_on_bus"),
       ("give back", "accepted not_theirs too_late"),
       ("take back", "accepted too_late"),
       ("report", "accepted not_theirs too_early"),
@@ -148,6 +149,7 @@ fn Run.act(edit self, action: Action) {
     }
     :replan => @replan()
     :lose_finish => @lose_finish(name)
+    :early_break => @early_break()
     :pass_time => @pass(tick * @pick([1, 2, 3, 6, 12]))
   }
 }
@@ -205,13 +207,17 @@ fn Run.look(edit self, name: Str, has_finish: Bool = false) {
     hours.pause = Pause { minutes, from, until: min(hours.finish, from + tick * @pick([3, 6, 12])) }
   }
 
+  @look_at(name, hours)
+}
+
+fn Run.look_at(edit self, name: Str, hours: Hours) {
   ids = Map.of(@clients[name].send(Server.terminals.list()), it => (Text(it.name), it.id))
   id = ids.get(hours.terminal) else return
   offered = @clients[name].send(
     Server.planning.offer(
       id,
-      date(begin),
-      clock(begin),
+      date(hours.begin),
+      clock(hours.begin),
       clock(hours.finish),
       finish_at: hours.finish_at.map(place => Text(ids.get(place) else "not listed")),
       asked_break: hours.pause.map(it => AskedBreak {
@@ -225,7 +231,14 @@ fn Run.look(edit self, name: Str, has_finish: Bool = false) {
   rides = @model.offer(hours)
   expect offered.rides.map(bus_of) == rides
   expect minutes_of(offered.shown_break) == model.drawn_break(hours, rides, @model.changing)
-  expect (offered.refusal is none) == (@model.room_for(name, hours, rides) is :accepted | :no_rides)
+  room = @model.room_for(name, hours, rides)
+  expect (offered.refusal is none) == (room is :accepted | :no_rides)
+  wanted = Chain { surveyor: name, hours, changing: @model.changing, rides }
+  if room is :break_on_bus and @model.free_for_break(wanted) is some(free) {
+    expect offered.refusal is some(reason)
+      and reason.contains("Set “Ready from” to {delhi.clock(moment(free))}")
+  }
+
   plain = Hours { ..hours, finish_at: none, pause: none }
   is_thwarted = hours != plain and rides.is_empty()
   expect offered.without_wishes
@@ -280,11 +293,24 @@ fn Run.cut_to(edit self, position: Int, count: Int, is_planner: Bool) {
 // A surveyor claims a day with a finishing terminal, and the planner takes back its last ride.
 fn Run.lose_finish(edit self, name: Str) {
   count = @model.chains.size
-  @look(name, has_finish: true)
-  @claim_seen(name)
-  if @model.chains.size > count {
-    @cut_to(count, @model.chains[count].rides.size - 1, is_planner: true)
+  @list(5)
+  for _ in 0..3 {
+    @look(name, has_finish: true)
+    @claim_seen(name)
+    if @model.chains.size > count {
+      return @cut_to(count, @model.chains[count].rides.size - 1, is_planner: true)
+    }
   }
+}
+
+// A surveyor plans their next day with a break that begins around the end of a ride.
+fn Run.early_break(edit self) {
+  bus = @recent_ride(2) else return
+  name = @model.holder(bus) else panic("it's in a chain")
+  begin = bus.arrives + tick * @pick([-3, -2, -1, 0])
+  pause = Pause { minutes: @pick([20, 30, 40]), from: begin, until: begin + 60 }
+  @look_at(name, Hours { terminal: bus.destination, begin, finish: begin + 180, pause })
+  @claim_seen(name)
 }
 
 // One of the last few rides that have left, or are about to.
@@ -335,6 +361,7 @@ fn verdict_on<T: Owned>(client: TestClient, call: ExportCall<T>) -> Verdict {
     ("once its last bus has left", :unfinished),
     ("so start from there", :elsewhere),
     ("wouldn't connect", :elsewhere),
+    ("break would fall while", :break_on_bus),
     ("isn't one of yours", :not_theirs),
     ("hasn't left yet", :too_early),
     ("has already left", :too_late),

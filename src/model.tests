@@ -24,6 +24,7 @@ pub type Verdict =
   | overlaps
   | unfinished
   | elsewhere
+  | break_on_bus
   | not_theirs
   | too_early
   | too_late
@@ -155,7 +156,24 @@ pub fn Model.room_for(self, surveyor: Str, hours: Hours, rides: List<Bus>) -> Ve
   made = @rides_beside(wanted).filter(bus => not @is_missed(bus))
   if made.any(bus => bus.departs > @now) { return :unfinished }
   if made.last() is some(last) and last.destination != rides[0].origin { return :elsewhere }
+  if @free_for_break(wanted) is not none { return :break_on_bus }
   :accepted
+}
+
+// When the surveyor gets off the last bus that they'd be on during a break before a chain's first
+// ride.
+pub fn Model.free_for_break(self, wanted: Chain) -> Int? {
+  starts = try break_start(wanted.hours, wanted.rides, wanted.changing)
+  if starts > wanted.rides[0].departs { return none }
+  made = @chains.filter(it => it.surveyor == wanted.surveyor).flat_map(it => @made(it))
+  var free: Int? = none
+  for minute in starts..starts + (try wanted.hours.pause).minutes {
+    for bus in made {
+      if bus.departs <= minute < bus.arrives { free = bus.arrives }
+    }
+  }
+
+  free
 }
 
 pub fn Model.claim_day(

@@ -212,6 +212,24 @@ test "a break that's unfinished or can't be read is refused, until it's switched
   })
 }
 
+test "a day whose break is on an earlier bus is shown, with the time to be ready from"
+    with scenarios, test_tabs {
+  play(() => {
+    (planner, ann) = (planner_with_eight_trips(), joined("ann"))
+    ann.send(claiming(offer_from(ann, "Anand Vihar", finish: "08:30")))
+    wait_until("08:00")
+    tab = planning_from(ann, "Mehrauli")
+    ask_for_break(tab, "30", "08:00", "09:00")
+    expect lines(tab, ".route-sign") == ["502", "131"] and not tab.is_visible("Claim this day")
+    expect tab.has_text(css(".alert"), "Set “Ready from” to 08:30")
+
+    tab.type("Ready from", "08:30")
+    ask_for_break(tab, "30", "08:30", "09:00")
+    tab.click("Claim this day")
+    expect holders(planner) == "ann - - - ann - ann -"
+  })
+}
+
 test "a day whose break has moved isn't claimed unread" with scenarios, test_tabs {
   play(() => {
     (planner, ann) = (signed_in("admin"), joined("ann"))

@@ -291,6 +291,10 @@ fn refusal(db: State, viewer: Viewer, wanted: Day, now: Moment) -> Text? {
     state.bookings_leave_room(db, viewer.id, held, wanted, wanted.rides, none)
   }
 
+  if found is none and schedule.ride_in_break(held, wanted) is some(ride) {
+    return break_on_bus(db, ride, wanted.start)
+  }
+
   match try found {
     :riding(taken) => {
       hours = "{delhi.clock(taken.starts)} until {delhi.clock(taken.ends)}"
@@ -302,6 +306,13 @@ fn refusal(db: State, viewer: Viewer, wanted: Day, now: Moment) -> Text? {
     }
     :elsewhere(id) => "Your last ride ends at {terminals.name_of(db, id)}, so start from there."
   }
+}
+
+fn break_on_bus(db: State, ride: Trip, start: Availability) -> Text {
+  date = delhi.date(ride.arrives)
+  on_date = if date == delhi.date(start.ready) { "" } else { " on {delhi.date_label(date)}" }
+  problem = "Your break would fall while you're on {timetable.shown(db, ride).label()}."
+  "{problem} Set “Ready from” to {delhi.clock(ride.arrives)}{on_date}, when it arrives."
 }
 
 fn latest_finish(start: Availability) -> Moment {

@@ -131,6 +131,16 @@ fn last_ride(held: [Booking], wanted: Day) -> Trip? {
   ridden.max_by(ride => ride.departs)
 }
 
+// Of the rides that the surveyor is making, the last to arrive that overlaps a break before the
+// first ride of `wanted`.
+pub fn ride_in_break(held: [Booking], wanted: Day) -> Trip? {
+  taken = try wanted.opening_break()
+  ridden = held.flat_map(it => it.ridden)
+  ridden
+    .filter(ride => ride.departs < taken.ends and taken.starts < ride.arrives)
+    .max_by(ride => ride.arrives)
+}
+
 pub type Conflict = same_time | other_place
 
 // Why a ride that was marked missed can't count after all. `held` already has it as ridden.

@@ -8,9 +8,9 @@ import ../share/shown_trip { ShownTrip }
 import ./account { joined }
 import ./asked_break { AskedBreak }
 import ./main { play }
-import ./planning { Offer, claiming, departures, holders, offer_from }
-import ./rides
-import ./schedule { set_changing }
+import ./planning { Offer, claiming, departures, holders, offer_from, wait_until }
+import ./rides { counted, missed, send_report }
+import ./schedule { claim_night, planner_with_night_trips, set_changing }
 import ./trips { planner_with_eight_trips, tuesdays }
 
 pub const home = "Anand Vihar"
@@ -161,5 +161,82 @@ test "a night shift's break is after midnight, and one that can't be is refused"
     for asked in [off(15, "22:00", "22:15"), off(360, "22:00", "04:00")] {
       expect offer_from(cy, "Noida", "22:00", "04:00", asked: asked).refusal is none
     }
+  })
+}
+
+// Ann claims the rides from Anand Vihar that end by `finish`.
+fn riding_until(finish: Str) -> TestClient {
+  ann = joined("ann")
+  ann.send(claiming(offer_from(ann, home, finish: finish)))
+  ann
+}
+
+test "a day isn't claimed if its break would be spent on an earlier ride" with scenarios {
+  play(() => {
+    (planner, ann) = (planner_with_eight_trips(), riding_until("08:30"))
+    wait_until("08:00")
+    early = offer_from(ann, "Mehrauli", "07:00", "16:00", asked: off(30, "08:00", "09:00"))
+    reason = "Your break would fall while you're on the 07:00 on route 534. Set “Ready from” to 08:30, when it arrives."
+    expect letters(early.rides) == "BC" and early.refusal == reason
+    expect ann.send(claiming(early)) fails e and e.message == reason
+
+    later = offer_from(ann, "Mehrauli", "08:30", "16:00", asked: off(30, "08:30", "09:00"))
+    expect letters(later.rides) == "EG"
+    ann.send(claiming(later))
+    expect holders(planner) == "ann - - - ann - ann -"
+  })
+}
+
+test "a break may touch an earlier ride, but the last one that it overlaps is named"
+    with scenarios {
+  play(() => {
+    (_, ann) = (planner_with_eight_trips(), riding_until("10:00"))
+    wait_until("09:00")
+    cases: [(AskedBreak, Str?)] = [
+      (off(30, "06:30", "07:00"), none),
+      (off(30, "06:31", "07:01"), some("08:30")),
+      (off(15, "08:25", "08:40"), some("08:30")),
+      (off(15, "08:26", "08:41"), some("10:00")),
+      (off(15, "09:59", "11:00"), some("10:00")),
+      (off(15, "10:00", "11:00"), none),
+    ]
+
+    for (asked, ready) in cases {
+      offered = offer_from(ann, "Mori Gate", "06:00", "16:00", asked: asked)
+      expect not offered.rides.is_empty() and (offered.refusal is none) == (ready is none)
+      if (offered.refusal, ready) is (some(reason), some(clock)) {
+        expect reason.ends_with("to {clock}, when it arrives.")
+      }
+    }
+  })
+}
+
+test "a break's refusal comes last, and a missed ride doesn't bring it" with scenarios {
+  play(() => {
+    (_, ann) = (planner_with_eight_trips(), riding_until("08:30"))
+    asked = off(30, "08:00", "09:00")
+    expect ann.send(claiming(offer_from(ann, "Mehrauli", asked: asked))) fails e
+      and e.message.contains("once its last bus has left")
+    wait_until("08:00")
+    expect ann.send(claiming(offer_from(ann, "Mori Gate", asked: asked))) fails e
+      and e.message.contains("so start from there")
+    expect offer_from(ann, "Narela", asked: asked).refusal is none
+
+    send_report(ann, 0, missed)
+    ann.send(claiming(offer_from(ann, "Mehrauli", asked: asked)))
+    send_report(ann, 0, counted(5))
+  })
+}
+
+test "the time to be ready from has its date, if that's after midnight" with scenarios {
+  play(() => {
+    (_, ann) = (planner_with_night_trips(), joined("ann"))
+    claim_night(ann)
+
+    // This starts 3 hours after the night shift, so only its break is in the way.
+    offered = offer_from(ann, "Kapashera", "23:00", "06:00", asked: off(225, "01:00", "04:45"))
+    expect departures(offered.rides) == "04:45"
+    expect offered.refusal is some(reason)
+      and reason.ends_with("to 01:45 on Wed 3 Mar, when it arrives.")
   })
 }
