@@ -2,6 +2,7 @@
 // where a person is and when, so they're private, and can only be read through this file.
 import calls
 import server/backend { Staff, User }
+import server/members { Member }
 import server/private_rows { Private }
 import ../share/chain { Trip }
 import ../share/report { Report }
@@ -79,4 +80,22 @@ pub fn bookings(db: State, asking: Viewer) -> List<Booking> {
   claim db.has_bookings(asking.id, result)
 
   db.bookings(private_rows.read_as(asking.id))
+}
+
+// The same of anyone, for a planner.
+pub fn bookings_of(db: State, asking: Viewer, surveyor_id: Str) -> List<Booking> {
+  claim before private_rows.read_as(_) { asking.is_planner }
+  claim if succeeds { db.has_bookings(surveyor_id, result) }
+
+  if not asking.is_planner { fail calls.not_found() }
+  db.bookings(private_rows.read_as(surveyor_id))
+}
+
+pub fn check_can_be_handed(colleague: Member?, held: HeldDay) {
+  chosen = colleague else fail calls.invalid("Choose who gets these rides.")
+  if chosen.disabled {
+    fail calls.invalid("That person's account has been disabled.")
+  }
+
+  if chosen.id == held.surveyor_id { fail calls.invalid("They already hold these rides.") }
 }

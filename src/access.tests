@@ -13,6 +13,7 @@ import ./people { invited }
 import ./terminals
 import ./board
 import ./wished_days { lunch }
+import ./handover
 
 // This fails if a user can see or change what's another's, or use what's only for staff. It finds
 // each export by itself. If the app is meant to share
@@ -115,6 +116,7 @@ fn pry(outsider: TestClient, planner: TestClient) {
   day_id = planner.send(Server.board.roster(tuesday)).days.first()?.id else "none"
   _ = outsider.post_call(Server.rides.give_back(day_id, Seen.of([first.trip])))
   _ = outsider.post_call(Server.rides.take_back(day_id, Seen.of([first.trip]), "Mine"))
+  _ = outsider.post_call(Server.handover.hand_over(day_id, Seen.of([first.trip]), "me", "Mine"))
   _ = outsider.post_call(Server.trips.add(first.listed))
   _ = outsider.post_call(Server.trips.add_all([first.listed]))
   _ = outsider.post_call(Server.trips.update(first.trip.id, Edit.of(first.listed, first.listed)))
@@ -123,6 +125,7 @@ fn pry(outsider: TestClient, planner: TestClient) {
 // List what a lower role may use after `except`, so that a route that's added later is refused too.
 const only_for_planners = """
   /_calls/people/* /_calls/trips/* /_calls/board/* /_calls/terminals/* /_calls/rides/take_back
+  /_calls/handover/*
   except /_calls/terminals/list /_calls/terminals/changing_minutes
   """
 

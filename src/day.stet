@@ -1,4 +1,4 @@
-// A chain of rides that a surveyor has claimed. Its row's owner is that surveyor.
+// A chain of rides that a surveyor holds. Its row's owner is that surveyor.
 import server/private_rows { Private }
 import server/store
 import ../share/chain { Availability, Trip }
@@ -9,14 +9,16 @@ import ../share/wishes { Break, Wishes }
 const shortest_rest = 3h
 
 // `changing` is the planner's minimum when the day was claimed. `planner_note` says why a planner
-// took rides back. The `where` means that a day that's broken, or has no room for its break,
-// can't be made, saved or loaded.
+// took rides back. `is_handed` says that a planner handed it over, and that nobody claimed it. The
+// `where` means that a day that's broken, or has no room for its break, can't be made, saved or
+// loaded.
 pub data Day {
   start: Availability,
   changing: Duration,
   rides: List<Trip>,
   planner_note: Text? = none,
   wishes: Wishes = Wishes {},
+  is_handed: Bool = false,
 } where chain.connects(rides, start, changing) and wishes.leave_room(rides, changing)
 
 pub fn Day.begins(self) -> Moment { @rides.first()?.departs else @start.ready }

@@ -17,9 +17,20 @@ pub fn is_claimable(db: State, claimed: Day, now: Moment) -> Bool {
 pub fn is_cut_short(held: Day, kept: Day, now: Moment) -> Bool {
   count = kept.rides.size
   (kept.start, kept.changing, kept.wishes) == (held.start, held.changing, held.wishes)
+    and kept.is_handed == held.is_handed
     and count <= held.rides.size
     and kept.rides == held.rides[..count]
     and are_to_come(held.rides[count..], now)
+}
+
+// Whether `handed` has just the rides that a day lost, and nothing else of its old holder's, who is
+// told why.
+pub fn is_handed_on(whole: Day, kept: Day, handed: Day) -> Bool {
+  whole.rides == kept.rides + handed.rides
+    and kept.planner_note is not none
+    and (handed.start.ready, handed.start.finish_by) == (handed.begins(), handed.ends())
+    and handed.wishes.is_empty()
+    and handed.planner_note is none
 }
 
 // Whether the day that has this trip is clear of the surveyor's others, and joins up with them.

@@ -35,6 +35,7 @@ pub data ShownDay {
   date: Date,
   rides: List<Ride>,
   planner_note: Text?,
+  is_handed: Bool,
   finish_at: Text?,  // The name of the terminal that was asked for, unless it has been removed.
   break_wish: ShownBreakWish?,
   shown_break: Break?,
@@ -98,7 +99,7 @@ export mutation save_report(
   was_missed = saved?.outcome is some(:missed(_))
   if was_missed and schedule.conflict(access.bookings(db, viewer), trip_id) is some(found) {
     fail calls.invalid(match found {
-      :same_time => "You've claimed another ride at that time, so this one has to stay missed."
+      :same_time => "You hold another ride at that time, so this one has to stay missed."
       :other_place => "Your rides that day wouldn't connect, so this one has to stay missed."
     })
   }
@@ -141,7 +142,8 @@ export mutation take_back(
   proof state.shorter_day_keeps_clear(old db, db, day_id)
 }
 
-fn without(db: State, whole: Day, seen: Seen<List<ShownTrip>>, now: Moment) -> Day {
+// The day without the rides that were seen, which have to be its last ones and still to come.
+pub fn without(db: State, whole: Day, seen: Seen<List<ShownTrip>>, now: Moment) -> Day {
   if seen.value.is_empty() { fail calls.invalid("Choose a ride to give back.") }
   kept = max(0, whole.rides.size - seen.value.size)
   seen.check_unchanged(timetable.all_shown(db, whole.rides[kept..]))
@@ -185,6 +187,7 @@ pub fn describe(db: State, viewer: Viewer, held: HeldDay, now: Moment) -> ShownD
     date: delhi.date(held.day.begins()),
     rides,
     planner_note: held.day.planner_note,
+    is_handed: held.day.is_handed,
     finish_at: if wished.finish_at is some(id) { db.terminals.get(id) } else { none },
     break_wish: wished.break_wish.map(it => {
       ShownBreakWish { minutes: it.length / 1m, from: it.from, until: it.until }

@@ -3,6 +3,7 @@ import server/backend
 import server/http
 import ./timetable
 import ./rides
+import ./handover
 import ./planning
 import ./board
 import ./trips
@@ -28,6 +29,7 @@ pub fn add(edit router: backend.Router) {
   board.add_routes(edit router)
   planning.add_routes(edit router)
   rides.add_routes(edit router)
+  handover.add_routes(edit router)
   timetable.add_routes(edit router)
   people.add_routes(edit router)
   reset.add_routes(edit router)

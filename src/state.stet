@@ -161,13 +161,32 @@ pub State is saved_state.Stored {
     kept_only_unclaimed = tx.keeps_rule("a claimed trip isn't changed or removed", only_unclaimed)
     proved require kept_only_unclaimed
 
-    only_own_days = days.all_new_values(before.days, row => row.owner, id => id == tx.user_id)
-      and days.all_old_rows(before.days, row => row.owner == tx.user_id or is_planner)
-    kept_only_own_days = tx.keeps_rule(
-      "only its surveyor claims a day, and only they or a planner change it",
-      only_own_days,
-    )
+    only_own_days = days.all_old_rows(before.days, row => row.owner == tx.user_id or is_planner)
+    kept_only_own_days =
+      tx.keeps_rule("only its surveyor or a planner changes a day", only_own_days)
     proved require kept_only_own_days
+
+    claimed_or_handed = days.all_changes(before.days, (_, old_row, new_row) => {
+      (none, some(row)) = (old_row, new_row) else return true
+      added = row.read(private_rows.read_as(row.owner)) else return false
+      if not added.is_handed { return row.owner == tx.user_id }
+
+      first = added.rides.first() else return false
+      (source_id, source) = before.days.find(it => it.trip, first.id) else return false
+      left = days.get(source_id) else return false
+      old_holder = private_rows.read_as(source.owner)
+      is_planner
+        and source.owner != row.owner
+        and source.read(old_holder) is some(whole)
+        and left.read(old_holder) is some(kept)
+        and day_rules.is_handed_on(whole, kept, added)
+    })
+
+    kept_claimed_or_handed = tx.keeps_rule(
+      "a day is claimed by its surveyor, or is the rest of another's that a planner hands over",
+      claimed_or_handed,
+    )
+    proved require kept_claimed_or_handed
 
     from_timetable = days.all_changes(before.days, (_, old_row, new_row) => {
       (none, some(row)) = (old_row, new_row) else return true

@@ -119,6 +119,47 @@ test "a day is claimed for oneself, from listed trips that haven't left" {
   }
 }
 
+test "only a planner hands over, to someone else, just the rides that a day loses" {
+  rank = each(Role.surveyor, Role.planner).rank()
+  start = free_at("B", "08:10", "09:00")
+  handed = Day { start, changing: 10m, rides: [back], is_handed: true }
+  whole = Day { start: free_at("A", "05:00", "20:00"), changing: 10m, rides: [outward, back] }
+  kept = Day { ..whole, rides: [outward], planner_note: "Ill" }
+  unheld = Day { ..handed, start: free_at("B", "17:00", "18:00"), rides: [from_b] }
+  cases: [(Day, Str, Day, Bool)] = [
+    (kept, "bo", handed, true),
+    (kept, "ann", handed, false),
+    (kept, "bo", unheld, false),
+    (Day { ..kept, planner_note: none }, "bo", handed, false),
+    (kept, "bo", Day { ..handed, is_handed: false }, false),
+    (kept, "bo", Day { ..handed, planner_note: "Ill" }, false),
+    (kept, "bo", Day { ..handed, wishes: Wishes { finish_at: "A" } }, false),
+    (kept, "bo", Day { ..handed, start: free_at("B", "08:10", "20:00") }, false),
+  ]
+
+  for (left, colleague, given, is_fair) in cases {
+    allowed = is_allowed("ann", rank, current => {
+      current.days.put("anns", Private("ann", left))
+      current.days.put("new", Private(colleague, given))
+    })
+
+    expect allowed == (is_fair and rank > 0)
+  }
+
+  // Here the first ride is handed over, and the second is dropped.
+  first = Day { ..handed, start: free_at("A", "07:00", "08:00"), rides: [outward] }
+  expect not is_allowed("pia", rank, "06:00", current => {
+    current.days.put("anns", Private("ann", Day { ..kept, rides: [] }))
+    current.days.put("new", Private("bo", first))
+  })
+}
+
+test "a day doesn't change hands, or come to be marked as handed over" {
+  whole = Day { start: free_at("A", "05:00", "20:00"), changing: 10m, rides: [outward, back] }
+  changed = each(Private("bo", whole), Private("ann", Day { ..whole, is_handed: true }))
+  expect not is_allowed("bo", Role.planner.rank(), current => current.days.put("anns", changed))
+}
+
 test "a new day ends where its surveyor wished" {
   terminal = each("A", "B")
   wanted = day_of("bo", [evening], wished: Wishes { finish_at: terminal })

@@ -1,0 +1,183 @@
+// Unless a test says otherwise, Ann has claimed A, B and C of `planner_with_eight_trips`.
+import calls { ExportCall }
+import tasks
+import server/scenarios { TestClient, checkpoint, kill, start }
+import ./main { play }
+import ./people
+import ./people { id_of, invited }
+import ./planning { claiming, departures, holders, offer_from, riding_from, wait_until }
+import ./rides { ShownDay, counted, first_day, missed, onward, reporting, send_report }
+import ./schedule { set_changing }
+import ./trips { planner_with_eight_trips }
+import ./wished_days { home }
+
+pub const all_with_ann = "ann ann ann - - - - -"
+
+pub fn handing(held: ShownDay, position: Int, colleague_id: Str) -> ExportCall<()> {
+  Server.handover.hand_over(held.id, onward(held, position), colleague_id, "Off sick")
+}
+
+pub fn planner_and_ann() -> (TestClient, TestClient) {
+  (planner_with_eight_trips(), riding_from("ann", home))
+}
+
+fn own_rides(surveyor: TestClient) -> List<Text> {
+  days = surveyor.send(Server.rides.mine()).current
+  days.map(held => departures(held.rides.map(ride => ride.trip)))
+}
+
+test "the rest of a day becomes a colleague's own, with no mail, and lasts through a restart"
+    with scenarios {
+  play(() => {
+    ((planner, ann), (bo, bo_id)) = (planner_and_ann(), invited("bo"))
+    since = checkpoint()
+    planner.send(handing(first_day(ann), 1, bo_id))
+    kill()
+    start([])
+    expect holders(planner) == "ann bo bo - - - - -"
+    expect (own_rides(ann), own_rides(bo)) == (["07:00"], ["08:40 10:10"])
+    expect (first_day(ann).is_handed, first_day(ann).planner_note) == (false, some("Off sick"))
+    expect (first_day(bo).is_handed, first_day(bo).planner_note) == (true, none)
+    wait_until("07:00")
+    expect since.outgoing_calls("MAIL ann@example.com").is_empty()
+    expect since.outgoing_calls("MAIL bo@example.com").is_empty()
+  })
+}
+
+test "only rides that haven't left are handed over, and each holder reports on their own"
+    with scenarios {
+  play(() => {
+    ((planner, ann), (bo, bo_id)) = (planner_and_ann(), invited("bo"))
+    held = first_day(ann)
+    wait_until("07:00")
+    expect planner.send(handing(held, 0, bo_id)) fails e and e.message.contains("already left")
+    planner.send(handing(held, 1, bo_id))
+    wait_until("09:00")
+    send_report(ann, 0, counted(42))
+    send_report(bo, 0, counted(55))
+    expect ann.send(reporting(held.rides[1], counted(9))) fails e and e.kind is :not_found
+  })
+}
+
+test "only a planner hands over, with a reason, to someone else who isn't disabled" with scenarios {
+  play(() => {
+    ((planner, ann), (bo, bo_id), (_, cy_id)) = (planner_and_ann(), invited("bo"), invited("cy"))
+    planner.send(Server.people.set_disabled(cy_id, true))
+    held = first_day(ann)
+    for (colleague_id, reason) in [
+      (cy_id, "has been disabled"),
+      (id_of(planner, "ann"), "already hold"),
+      (Text("nobody"), "Choose who gets"),
+      (Text(""), "Choose who gets"),
+    ] {
+      expect planner.send(handing(held, 0, colleague_id)) fails e and e.message.contains(reason)
+    }
+
+    for surveyor in [ann, bo] {
+      expect surveyor.send(handing(held, 0, bo_id)) fails e and e.kind is :forbidden
+    }
+
+    expect planner.send(handing(held, 3, bo_id)) fails e and e.kind is :invalid
+    middle = Server.handover.hand_over(held.id, Seen.of([held.rides[1].trip]), bo_id, "Off sick")
+    expect planner.send(middle) fails e and e.code == "changed_elsewhere"
+    expect holders(planner) == all_with_ann and first_day(ann) == held
+  })
+}
+
+test "a planner can take over the rides of someone who has been disabled" with scenarios {
+  play(() => {
+    (planner, ann) = planner_and_ann()
+    held = first_day(ann)
+    planner.send(Server.people.set_disabled(id_of(planner, "ann"), true))
+    planner.send(handing(held, 0, id_of(planner, "admin")))
+    expect own_rides(planner) == ["07:00 08:40 10:10"] and first_day(planner).is_handed
+  })
+}
+
+test "handed rides can be given back, or handed on" with scenarios {
+  play(() => {
+    ((planner, ann), (bo, bo_id), (di, di_id)) = (planner_and_ann(), invited("bo"), invited("di"))
+    planner.send(handing(first_day(ann), 1, bo_id))
+    bo.send(Server.rides.give_back(first_day(bo).id, onward(first_day(bo), 1)))
+    expect first_day(bo).is_handed
+    expect departures(offer_from(di, "Mori Gate", "10:00", "12:00").rides) == "10:10"
+    planner.send(handing(first_day(bo), 0, di_id))
+    expect holders(planner) == "ann di - - - - - -"
+  })
+}
+
+test "of two planners who hand over the same rides at once, just one succeeds" with scenarios {
+  play(() => {
+    ((planner, ann), (other, _)) = (planner_and_ann(), invited("pia", :planner))
+    (to_bo, to_di) =
+      (handing(first_day(ann), 0, invited("bo").1), handing(first_day(ann), 0, invited("di").1))
+    statuses = simulate(only: [], () => {
+      tasks.all(() => planner.post_call(to_bo).status(), () => other.post_call(to_di).status())
+    })
+
+    expect (statuses, holders(planner)) is ((200, 400), "bo bo bo - - - - -")
+      | ((400, 200), "di di di - - - - -")
+  })
+}
+
+test "a colleague isn't handed rides while they claim others at the same time" with scenarios {
+  play(() => {
+    ((planner, ann), (bo, bo_id)) = (planner_and_ann(), invited("bo"))
+    (to_bo, own) =
+      (handing(first_day(ann), 0, bo_id), claiming(offer_from(bo, "Mori Gate", finish: "12:00")))
+    statuses = simulate(only: [], () => {
+      tasks.all(() => planner.post_call(to_bo).status(), () => bo.post_call(own).status())
+    })
+
+    expect (statuses, holders(planner)) is ((200, 400), "bo bo bo - - - - -")
+      | ((400, 200), "ann ann ann bo - - - -")
+  })
+}
+
+test "a crash or a failing disk leaves the rides with one holder, and a retry moves them once"
+    with scenarios {
+  set_time_limit(3m)
+  play(() => {
+    ((planner, ann), (bo, bo_id)) = (planner_and_ann(), invited("bo"))
+    (call, same_call) =
+      (handing(first_day(ann), 1, bo_id), planner.with_header("idempotency-key", "1"))
+    _ = simulate(() => same_call.post_call(call))
+    expect holders(planner) is "ann ann ann - - - - -" | "ann bo bo - - - - -"
+    same_call.send(call)
+    expect (own_rides(ann), own_rides(bo)) == (["07:00"], ["08:40 10:10"])
+  })
+}
+
+test "handed rides have to fit with the colleague's other days" with scenarios {
+  play(() => {
+    (planner, ann, (bo, bo_id)) = (planner_with_eight_trips(), invited("ann").0, invited("bo"))
+    ann.send(claiming(offer_from(ann, "Mori Gate", "10:15", "17:00")))  // D, E, G and H
+    bo.send(claiming(offer_from(bo, home, finish: "12:00")))            // A, B and C
+    held = first_day(ann)
+    expect planner.send(handing(held, 0, bo_id)) fails e
+      and e.message == "bo is already riding from 07:00 until 11:40, including the time to change."
+    expect planner.send(handing(held, 1, bo_id)) fails e
+      and e.message.contains("once its last bus has left")
+    wait_until("10:10")
+    expect planner.send(handing(held, 1, bo_id)) fails e
+      and e.message == "bo's last ride ends at Narela, and these rides don't start there."
+    expect first_day(ann) == held
+
+    // Having missed C, Bo is still at Mori Gate.
+    send_report(bo, 2, missed)
+    planner.send(handing(held, 0, bo_id))
+    expect own_rides(bo) == ["07:00 08:40 10:10", "10:20 11:50 14:10 15:30"]
+    expect send_report(bo, 2, counted(5)) fails e and e.message.contains("has to stay missed")
+  })
+}
+
+test "handed rides have to leave the changing time that the planner now asks for" with scenarios {
+  play(() => {
+    ((planner, ann), (_, bo_id)) = (planner_and_ann(), invited("bo"))
+    set_changing(planner, 11)
+    expect planner.send(handing(first_day(ann), 1, bo_id)) fails e
+      and e.message == "These rides don't leave the 11 min to change that a new day now needs."
+    planner.send(handing(first_day(ann), 2, bo_id))
+    expect holders(planner) == "ann ann bo - - - - -"
+  })
+}
