@@ -1,7 +1,8 @@
 // Unless a test says otherwise, Ann has claimed A, B and C of `planner_with_eight_trips`.
 import calls { ExportCall }
 import tasks
-import server/scenarios { TestClient, checkpoint, kill, start }
+import server/scenarios { TestClient, anonymous, checkpoint, kill, start }
+import ./account { mailed_code, signed_in }
 import ./main { play }
 import ./people
 import ./people { id_of, invited }
@@ -10,6 +11,8 @@ import ./rides { ShownDay, counted, first_day, missed, onward, reporting, send_r
 import ./schedule { set_changing }
 import ./trips { planner_with_eight_trips }
 import ./wished_days { home }
+import ./reset
+import ./board
 
 pub const all_with_ann = "ann ann ann - - - - -"
 
@@ -179,5 +182,30 @@ test "handed rides have to leave the changing time that the planner now asks for
       and e.message == "These rides don't leave the 11 min to change that a new day now needs."
     planner.send(handing(first_day(ann), 2, bo_id))
     expect holders(planner) == "ann ann bo - - - - -"
+  })
+}
+
+test "someone who is only invited can be handed rides, and isn't deleted while they hold any"
+    with scenarios {
+  accepts = each(false, true)
+  play(() => {
+    ((planner, ann), since) = (planner_and_ann(), checkpoint())
+    planner.send(Server.people.invite("eve", "eve@example.com", :surveyor))
+    eve_id = id_of(planner, "eve")
+    planner.send(handing(first_day(ann), 1, eve_id))
+    expect planner.send(Server.people.withdraw(eve_id)) fails e
+      and e.message.starts_with("eve holds rides")
+    expect holders(planner) == "ann eve eve - - - - -"
+
+    if accepts {
+      anonymous().send(Server.reset.set_password(mailed_code("eve", since), "a-password"))
+      expect own_rides(signed_in("eve")) == ["08:40 10:10"]
+    } else {
+      handed = copy planner.send(Server.board.roster(delhi.tuesday)).days[1]
+      planner.send(Server.rides.take_back(handed.id, onward(handed, 0), "Never joined"))
+      planner.send(Server.people.withdraw(eve_id))
+      expect planner.send(handing(first_day(ann), 0, eve_id)) fails e and e.kind is :invalid
+      expect holders(planner) == "ann - - - - - - -"
+    }
   })
 }

@@ -4,9 +4,11 @@
 //
 // Nothing here sets a password or an address, since whoever can do that can sign in as anyone, and
 // read what's private to them. People choose their own passwords, by a link that's mailed to them.
+import calls
 import server/backend { After, Staff, Tx }
 import server/members
 import server/password_reset
+import ./access
 import ./account
 import ./account { UserName }
 import ./account_mail
@@ -71,6 +73,13 @@ Invitation is backend.Change {
 // Removes someone who hasn't accepted, which ends their link and frees their address.
 export mutation withdraw(staff: Staff, edit db: State, edit tx: Tx, id: Text) {
   members.withdraw_invitation(edit tx, id, members.as_staff(staff), database)
+
+  // Otherwise, rides that were handed to them would be left with nobody, and not show as gaps.
+  if access.bookings_of(db, access.planner(staff), id).any(it => not it.day.rides.is_empty()) {
+    problem = "{account.name_of(db, id)} holds rides, so their invitation can't be deleted."
+    fail calls.invalid("{problem} Take those back on the Roster, or disable the account.")
+  }
+
   db.names.remove(id)
 }
 
