@@ -31,6 +31,7 @@ pub data ShownBreakWish { minutes: Int, from: Moment, until: Moment }
 
 pub data ShownDay {
   key id: Text,
+  surveyor_id: Text,
   surveyor: Text,
   date: Date,
   rides: List<Ride>,
@@ -183,6 +184,7 @@ pub fn describe(db: State, viewer: Viewer, held: HeldDay, now: Moment) -> ShownD
 
   ShownDay {
     id: held.id,
+    surveyor_id: held.surveyor_id,
     surveyor: account.name_of(db, held.surveyor_id),
     date: delhi.date(held.day.begins()),
     rides,

@@ -35,7 +35,13 @@ view OwnDay(day: ShownDay) {
   live trips = trips_of(day.rides)
 
   <article class="card stack">
-    <hgroup><h2>{delhi.date_label(day.date)}</h2><p>{day_summary(day.date, @trips)}</p></hgroup>
+    <hgroup>
+      <h2>{delhi.date_label(day.date)}</h2>
+      <p>{day_summary(day.date, @trips)}</p>
+      if day.is_handed {
+        <p><span class="badge primary">"Handed to you by a planner"</span></p>
+      }
+    </hgroup>
     if day.planner_note is some(note) {
       <p class="alert warning">"A planner took rides back from this day: “{note}”"</p>
     }

@@ -1,11 +1,14 @@
-// Who is riding what on a date. The planner can take rides back here.
+// Who is riding what on a date. The planner can take rides back here, or hand them over.
 import avatar { Avatar }
 import calls
 import time { Date }
+import unicode
 import widgets/dialog
 import ../../share/delhi
 import ../../share/shown_trip { ShownTrip }
 import ../../src/board
+import ../../src/handover
+import ../../src/people
 import ../../src/rides { ShownDay }
 import ./day_parts { RideNotes, WishNotes, onward_label, stranding_warning, trips_of }
 import ./itinerary { Itinerary, day_summary }
@@ -49,7 +52,10 @@ view RosterDay(day: ShownDay, date: Date) {
       view details(i) {
         ride = day.rides.get(i) else return
         if ride.status is :claimed {
-          <TakeBackButton day={day} trips={trips_of(day.rides[i..])}/>
+          <div class="row">
+            <TakeBackButton day={day} trips={trips_of(day.rides[i..])}/>
+            <HandOverButton day={day} trips={trips_of(day.rides[i..])}/>
+          </div>
         } else {
           <StatusBadge status={ride.status}/>
         }
@@ -69,15 +75,60 @@ view TakeBackButton(day: ShownDay, trips: List<ShownTrip>) {
     <dialog.Dialog aria-label="Say why" on.close={@is_asking = false}>
       <h2>"{@label}?"</h2>
       <form on.submit={await Server.rides.take_back(day.id, @decision.seen, form)}>
-        if stranding_warning(day, day.rides.size - trips.size) is some(warning) {
-          <p class="alert warning wish-note">{warning}</p>
-        }
-        <p class="muted">
-          "{day.surveyor} will see your reason under My rides, but gets no mail. Call them if it's soon."
-        </p>
+        <TakeBackNotes day={day} lost={trips.size}/>
         <Field label="Reason" name="why" required autofocus/>
         <FormButtons label="Take rides back" on.cancel={@is_asking = false}/>
       </form>
     </dialog.Dialog>
   }
+}
+
+view HandOverButton(day: ShownDay, trips: List<ShownTrip>) {
+  live decision = calls.deciding_on(trips)
+  live label = "Hand over {onward_label(trips)}"
+  var is_asking = false
+
+  <button class="small" aria-label={@label} on.click={@is_asking = true}>"Hand over"</button>
+  if @is_asking {
+    <dialog.Dialog aria-label="Say who and why" on.close={@is_asking = false}>
+      <h2>"{@label}?"</h2>
+      <form on.submit={await Server.handover.hand_over(day.id, @decision.seen, form)}>
+        <TakeBackNotes day={day} lost={trips.size}/>
+        <ColleagueField holder_id={day.surveyor_id}/>
+        <Field label="Reason" name="why" required/>
+        <FormButtons label="Hand rides over" on.cancel={@is_asking = false}/>
+      </form>
+    </dialog.Dialog>
+  }
+}
+
+// What it means for a day's holder to lose its last rides.
+view TakeBackNotes(day: ShownDay, lost: Int) {
+  if stranding_warning(day, day.rides.size - lost) is some(warning) {
+    <p class="alert warning wish-note">{warning}</p>
+  }
+  <p class="muted">
+    "{day.surveyor} will see your reason under My rides, but gets no mail. Call them if it's soon."
+  </p>
+}
+
+// Two people may have the same name, so each has their address too.
+view ColleagueField(holder_id: Text) {
+  live everyone = Server.people.list()
+  live choices = (@everyone else [])
+    .filter(it => not it.is_disabled and it.id != holder_id)
+    .sorted_by(it => unicode.name_key(it.name))
+
+  <label>
+    "Who gets them"
+    <select name="colleague_id" required autofocus>
+      <option value="">"Choose someone"</option>
+      for person in @choices {
+        <option value={person.id}>
+          "{person.name} ({person.email}){if person.is_invited { ", invited" } else { "" }}"
+        </option>
+      }
+    </select>
+  </label>
+  <p class="muted">"They'll find the rides under My rides, and get no mail either."</p>
 }
