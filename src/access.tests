@@ -1,11 +1,11 @@
 import calls { Edit, Seen }
 import server/access_test { Customer }
-import server/scenarios { TestClient, anonymous, wait }
+import server/scenarios { Reply, TestClient, anonymous, wait }
 import server/two_worlds
 import ../share/delhi { monday, oclock, tuesday }
 import ../share/listing { Listing, TerminalName }
-import ./planning { claiming, offer_from, riding_from, wait_until }
-import ./rides { counted, first_day, missed, onward, reporting }
+import ./planning { Offer, claiming, offer_from, riding_from, wait_until }
+import ./rides { Explanation, counted, first_day, missed, onward, reporting }
 import ./trips { entries, planner_with_trips, tuesdays }
 import ./account { joined, signed_in }
 import ./main { play }
@@ -77,6 +77,37 @@ test "a surveyor can't tell what another wished for" with scenarios {
     )
     pry(bo, planner)
   })
+}
+
+test "someone who is handed rides can't tell whose they were, what was wished, or why"
+    with scenarios {
+  set_time_limit(5m)
+  two_worlds.run(play, worlds => {
+    (planner, ann, bo, (cy, cy_id)) =
+      (planner_with_trips(), joined("ann"), joined("bo"), invited("cy"))
+    plain = offer_from(ann, "Noida")
+    wished = offer_from(bo, "Noida", "06:00", "20:00", finish_at: "Kapashera", asked: lunch)
+    expect wished.rides == plain.rides
+    _ = worlds.secretly_either(
+      owner: planner,
+      outsiders: [cy],
+      () => claim_and_hand_over(ann, plain, planner, cy_id, "Off sick"),
+      () => claim_and_hand_over(bo, wished, planner, cy_id, "Dismissed"),
+    )
+    pry(cy, planner)
+  })
+}
+
+fn claim_and_hand_over(
+  holder: TestClient,
+  offered: Offer,
+  planner: TestClient,
+  colleague_id: Str,
+  why: Explanation,
+) -> Reply {
+  holder.send(claiming(offered))
+  held = first_day(holder)
+  planner.post_call(Server.handover.hand_over(held.id, onward(held, 1), colleague_id, why))
 }
 
 test "a surveyor can't tell what another has reported" with scenarios {

@@ -14,8 +14,10 @@ import ../share/wishes { Break }
 import ./account { joined, signed_in }
 import ./asked_break { AskedBreak }
 import ./board { Board }
+import ./handover { handing }
 import ./main { play }
 import ./model { Bus, Chain, Hours, Model, Pause, Verdict }
+import ./people { id_of }
 import ./planning { Offer, claiming }
 import ./rides { Ride, ShownDay, counted, missed, onward, reporting }
 import ./schedule { set_changing }
@@ -37,6 +39,8 @@ table Action   | weight: Int {
   claim_seen   | 2
   give_back    | 3
   take_back    | 2
+  hand_over    | 5
+  hand_fresh   | 3
   report       | 8
   replan       | 3
   lose_finish  | 3
@@ -63,23 +67,28 @@ test "the server agrees with a plain model on a mix of requests" (seed: u64) wit
 }
 
 // Without this, a change to the weights could leave the test above with nothing hard to try.
-test "a long mix reaches every way for a request to end" with scenarios {
-  set_time_limit(3m)
-  play(() => {
-    reached = run_mix(1, steps: 600)
-    for (kind, verdicts) in [
-      ("claim", "accepted stale no_rides overlaps unfinished elsewhere break_on_bus"),
-      ("give back", "accepted not_theirs too_late"),
-      ("take back", "accepted too_late"),
-      ("report", "accepted not_theirs too_early"),
-      ("correct", "accepted not_theirs overlaps elsewhere"),
-      ("edit", "accepted held"),
-      ("remove", "accepted held"),
-      ("wishes", "thwarted extended break_drawn ends_away"),
-    ] {
-      for verdict in verdicts.words() { expect reached.has("{kind} {verdict}") }
-    }
-  })
+test "two long mixes reach every way for a request to end" with scenarios {
+  set_time_limit(5m)
+  var reached = Set<Text>()
+  for seed in 1..=2 {
+    play(() => {
+      for ending in run_mix(u64(seed), steps: 600) { reached.add(ending) }
+    })
+  }
+
+  for (kind, verdicts) in [
+    ("claim", "accepted stale no_rides overlaps unfinished elsewhere break_on_bus"),
+    ("give back", "accepted not_theirs too_late"),
+    ("take back", "accepted too_late"),
+    ("hand over", "accepted too_late same_holder too_tight overlaps unfinished elsewhere"),
+    ("report", "accepted not_theirs too_early"),
+    ("correct", "accepted not_theirs overlaps elsewhere"),
+    ("edit", "accepted held"),
+    ("remove", "accepted held"),
+    ("wishes", "thwarted extended break_drawn ends_away"),
+  ] {
+    for verdict in verdicts.words() { expect reached.has("{kind} {verdict}") }
+  }
 }
 
 fn run_mix(seed: u64, steps: Int) -> Set<Text> {
@@ -144,6 +153,8 @@ fn Run.act(edit self, action: Action) {
     :claim_seen => @claim_seen(name)
     :give_back => @cut(is_planner: false)
     :take_back => @cut(is_planner: true)
+    :hand_over => @hand_over()
+    :hand_fresh => @hand_fresh(name)
     :report => if @recent_ride(5) is some(bus) {
       @report(@usually(@model.holder(bus) else name), bus, is_missed: @rng.below(2) == 0)
     }
@@ -178,15 +189,24 @@ fn Run.list(edit self, count: Int) {
   for bus in buses { @model.list(bus) }
 }
 
+// The position of a recent trip. Few of those are held, so now and then it's one that is.
+fn Run.recent_trip(edit self) -> Int? {
+  if @rng.below(4) == 0 {
+    return @model.buses.find_last_where(bus => @model.holder(bus) is not none)
+  }
+
+  @recent(@model.buses.size, 30)
+}
+
 fn Run.edit_trip(edit self) {
-  position = @recent(@model.buses.size, 30) else return
+  position = @recent_trip() else return
   (shown, bus) = (@entry(@model.buses[position]), @draw_bus(copy @model.buses[position].route))
   call = Server.trips.update(shown.trip.id, Edit.of(shown.listed, listing_of(bus)))
   @check("edit", verdict_on(@planner, call), @model.replace(position, bus))
 }
 
 fn Run.remove_trip(edit self) {
-  position = @recent(@model.buses.size, 30) else return
+  position = @recent_trip() else return
   call = Server.trips.remove(Seen.of([@entry(@model.buses[position]).trip]))
   @check("remove", verdict_on(@planner, call), @model.remove(position))
 }
@@ -272,7 +292,7 @@ fn Run.cut(edit self, is_planner: Bool) {
 
 fn Run.cut_to(edit self, position: Int, count: Int, is_planner: Bool) {
   chain = copy @model.chains[position]
-  held = copy @days(chain.surveyor).filter(it => bus_of(it.rides[0].trip) == chain.rides[0])[0]
+  held = @day(chain)
   seen = onward(held, count)
   asking = if is_planner { none } else { some(@usually(chain.surveyor)) }
   verdict = @model.cut(asking, position, count)
@@ -290,12 +310,39 @@ fn Run.cut_to(edit self, position: Int, count: Int, is_planner: Bool) {
   }
 }
 
+fn Run.hand_over(edit self) {
+  position = @recent(@model.chains.size, 3) else return
+  count = @recent(@model.chains[position].rides.size, 3) else return
+  @hand_from(position, count)
+}
+
+fn Run.hand_from(edit self, position: Int, count: Int) {
+  colleague = @pick(crew)
+  call = handing(@day(@model.chains[position]), count, id_of(@planner, colleague))
+  @check("hand over", verdict_on(@planner, call), @model.hand_over(position, count, colleague))
+}
+
+// A surveyor claims a day, and the planner hands it all over, perhaps with a new changing time.
+fn Run.hand_fresh(edit self, name: Str) {
+  count = @model.chains.size
+  @list(5)
+  for _ in 0..3 {
+    @look(name)
+    @claim_seen(name)
+    if @model.chains.size > count {
+      @act(:set_changing)
+      return @hand_from(count, 0)
+    }
+  }
+}
+
 // A surveyor claims a day with a finishing terminal, and the planner takes back its last ride.
 fn Run.lose_finish(edit self, name: Str) {
   count = @model.chains.size
   @list(5)
-  for _ in 0..3 {
+  for _ in 0..9 {
     @look(name, has_finish: true)
+    if @screens.get(name)?.offered.rides.size == 1 { continue }  // That would leave no day.
     @claim_seen(name)
     if @model.chains.size > count {
       return @cut_to(count, @model.chains[count].rides.size - 1, is_planner: true)
@@ -303,10 +350,12 @@ fn Run.lose_finish(edit self, name: Str) {
   }
 }
 
-// A surveyor plans their next day with a break that begins around the end of a ride.
+// A surveyor plans their next day with a break that begins around the end of their last.
 fn Run.early_break(edit self) {
-  bus = @recent_ride(2) else return
+  last_rides = @model.chains.filter_map(chain => chain.rides.last())
+  bus = copy last_rides.last_where(it => it.departs <= @model.now) else return
   name = @model.holder(bus) else panic("it's in a chain")
+  @list(5)
   begin = bus.arrives + tick * @pick([-3, -2, -1, 0])
   pause = Pause { minutes: @pick([20, 30, 40]), from: begin, until: begin + 60 }
   @look_at(name, Hours { terminal: bus.destination, begin, finish: begin + 180, pause })
@@ -361,6 +410,9 @@ fn verdict_on<T: Owned>(client: TestClient, call: ExportCall<T>) -> Verdict {
     ("once its last bus has left", :unfinished),
     ("so start from there", :elsewhere),
     ("wouldn't connect", :elsewhere),
+    ("don't start there", :elsewhere),
+    ("already hold these rides", :same_holder),
+    ("that a new day now needs", :too_tight),
     ("break would fall while", :break_on_bus),
     ("isn't one of yours", :not_theirs),
     ("hasn't left yet", :too_early),
@@ -388,6 +440,10 @@ fn Run.days(self, name: Str) -> List<ShownDay> {
   (own.past + own.current)
     .filter(it => not it.rides.is_empty())
     .sorted_by(it => it.rides[0].trip.departs)
+}
+
+fn Run.day(self, chain: Chain) -> ShownDay {
+  copy @days(chain.surveyor).filter(it => bus_of(it.rides[0].trip) == chain.rides[0])[0]
 }
 
 fn Run.compare(edit self) {
@@ -426,7 +482,7 @@ fn Run.compare(edit self) {
       drawn = model.drawn_break(chain.hours, chain.rides, chain.changing)
       ends_away = chain.hours.finish_at is some(place) and place != chain.rides.last()?.destination
       expect (minutes_of(held[i].shown_break), held[i].finish_at) == (drawn, chain.hours.finish_at)
-      expect held[i].rides.last()?.ends_away == ends_away
+      expect held[i].rides.last()?.ends_away == ends_away and held[i].is_handed == chain.is_handed
       if drawn is not none { @reached.add("wishes break_drawn") }
       if ends_away { @reached.add("wishes ends_away") }
       for position, ride in held[i].rides {

@@ -15,7 +15,13 @@ pub data Hours {
 }
 
 // A chain that has no rides left is dropped.
-pub data Chain { surveyor: Text, hours: Hours, changing: Int, rides: List<Bus> }
+pub data Chain {
+  surveyor: Text,
+  hours: Hours,
+  changing: Int,
+  rides: List<Bus>,
+  is_handed: Bool = false,
+}
 
 pub type Verdict =
   | accepted
@@ -28,6 +34,8 @@ pub type Verdict =
   | not_theirs
   | too_early
   | too_late
+  | same_holder
+  | too_tight
   | held
 
 pub data Model {
@@ -199,6 +207,27 @@ pub fn Model.cut(edit self, asking: Text?, position: Int, count: Int) -> Verdict
   @chains[position].rides.truncate(count)
   @chains.retain(chain => not chain.rides.is_empty())
   :accepted
+}
+
+// Gives all but the first `count` rides of a chain to a colleague, who has no wishes for them.
+pub fn Model.hand_over(edit self, position: Int, count: Int, colleague: Str) -> Verdict {
+  rides: List<Bus> = @chains[position].rides[count..]
+  if rides[0].departs <= @now { return :too_late }
+  if colleague == @chains[position].surveyor { return :same_holder }
+  for i in 1..rides.size {
+    if rides[i].departs - rides[i - 1].arrives < @changing { return :too_tight }
+  }
+
+  hours = Hours {
+    terminal: rides[0].origin,
+    begin: rides[0].departs,
+    finish: rides[rides.size - 1].arrives,
+  }
+
+  verdict = @room_for(colleague, hours, rides)
+  if verdict is not :accepted { return verdict }
+  @chains.push(Chain { surveyor: colleague, hours, changing: @changing, rides, is_handed: true })
+  @cut(none, position, count)
 }
 
 // ## Reporting
