@@ -31,6 +31,16 @@ pub fn Day.opening_break(self) -> Break? {
   if placed.position == 0 and not @rides.is_empty() { placed } else { none }
 }
 
+// Whether any moment of a break that's over by the first ride would be spent on `other`. This
+// shares no code with `opening_break`, apart from placing the break.
+pub spec fn Day.has_break_on(self, other: Trip) -> Bool {
+  @wishes.break_wish is some(wish)
+    and wish.place(@rides, @changing) is some(taken)
+    and @rides.first() is some(first)
+    and taken.ends <= first.departs
+    and max(taken.starts, other.departs) < min(taken.ends, other.arrives)
+}
+
 // Whether `ride`, which is in this chain, is part of the same day's work as `other`. Midnight alone
 // doesn't separate them. This goes by the ride, since the chain's later ones may have been missed.
 pub fn Day.adjoins(self, ride: Trip, other: Day) -> Bool {

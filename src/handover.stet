@@ -7,11 +7,13 @@ import ../share/delhi
 import ../share/shown_trip { ShownTrip }
 import ./access { Viewer }
 import ./account
-import ./day { Day }
+import ./day { Day, inside }
+import ./day_rules
 import ./rides { Explanation }
 import ./schedule
 import ./state { State }
 import ./terminals
+import ./timetable
 
 // Both days are saved in one change, so the rides are never unclaimed.
 export mutation hand_over(
@@ -23,6 +25,22 @@ export mutation hand_over(
   colleague_id: Text,
   why: Explanation,
 ) {
+  claim if succeeds {
+    any new_id: Text {
+      has_moved(old db, db, day_id, new_id, colleague_id, seen.value, why, tx.now)
+    }
+  }
+
+  claim if succeeds { (old tx).members.get(colleague_id)?.disabled == false }
+
+  // The harm: a ride is dropped on the way, or one that was open is taken with the rest.
+  claim if succeeds {
+    every trip_id: Text { db.is_held(trip_id) == (old db).is_held(trip_id) }
+  }
+
+  claim if succeeds and (old db).holds_no_trip_twice() { db.holds_no_trip_twice() }
+  claim if succeeds and (old db).has_nobody_on_two_buses() { db.has_nobody_on_two_buses() }
+
   planner = access.planner(staff)
   held = access.held_day(db, planner, day_id)
   shorter = rides.without(db, held.day, seen, tx.now)
@@ -30,13 +48,73 @@ export mutation hand_over(
   handed = day_from(held.day.rides[shorter.rides.size..], db.changing())
   check_fits(db, planner, colleague_id, handed, tx.now)
 
-  db.days.put(day_id, Private(held.surveyor_id, Day { ..shorter, planner_note: why }))
-  db.days.insert(tx.new_id(), Private(colleague_id, handed))
+  kept = Day { ..shorter, planner_note: why }
+  prove day_rules.is_cut_short(held.day, kept, tx.now)
+  prove day_rules.is_handed_on(held.day, kept, handed)
+  prove timetable.shows(db, seen.value, handed.rides)
+  replace_day(edit db, day_id, held.surveyor_id, kept)
+  spec halfway = db
+  proof state.shorter_day_keeps_clear(old db, db, day_id)
+  if not handed.rides.all(ride => db.trips.get(ride.id) == ride and db.is_open(ride, tx.now)) {
+    panic("a held ride is just as it's listed, and is in no other day")
+  }
+
+  id = tx.new_id()
+  add_day(edit db, id, colleague_id, handed)
+  prove day_rules.is_claimable(db, handed, tx.now)
+  prove has_moved(old db, db, day_id, id, colleague_id, seen.value, why, tx.now)
+  prove halfway.has_room_for(colleague_id, handed, none)
+  proof state.new_day_keeps_clear(halfway, db, id, colleague_id)
+}
+
+fn replace_day(edit db: State, id: Text, owner: Str, held: Day) {
+  claim db.days.differs_only_at((old db).days, id) and identical(db.day_of(owner, id), some(held))
+
+  db.days.put(id, Private(owner, held))
+}
+
+fn add_day(edit db: State, id: Text, owner: Str, held: Day) {
+  claim identical(db.added_day(old db, id, owner), some(held))
+
+  db.days.insert(id, Private(owner, held))
+}
+
+// Whether just the rides that were seen have gone from the end of one day to a new one of the
+// colleague's, the old holder has the reason, and no other day has changed.
+spec fn has_moved(
+  before: State,
+  after: State,
+  day_id: Text,
+  new_id: Text,
+  colleague_id: Str,
+  seen: [ShownTrip],
+  why: Str,
+  now: Moment,
+) -> Bool {
+  before.days.row(day_id) is some(source)
+    and before.days.row(new_id) is none
+    and source.owner != colleague_id
+    and after.day_of(source.owner, day_id) is some(kept)
+    and after.day_of(colleague_id, new_id) is some(handed)
+    and day_rules.is_cut_short(inside(source), kept, now)
+    and day_rules.is_handed_on(inside(source), kept, handed)
+    and day_rules.is_claimable(after, handed, now)
+    and before.goes_on_to(colleague_id, handed, now)
+    and timetable.shows(before, seen, handed.rides)
+    and handed.is_handed
+    and kept.planner_note == why
+    and every id: Text {
+      id == day_id or id == new_id or identical(after.days.row(id), before.days.row(id))
+    }
 }
 
 // The old holder's hours and wishes are private, so only the rides go into the new day.
 fn day_from(moved: [Trip], changing: Duration) -> Day {
   require not moved.is_empty()
+  claim if succeeds {
+    identical(result, Day { start: result.start, changing, rides: moved, is_handed: true })
+      and (result.start.ready, result.start.finish_by) == (result.begins(), result.ends())
+  }
 
   (first, last) = (moved[0], moved[moved.size - 1])
   start = Availability { terminal: first.origin, ready: first.departs, finish_by: last.arrives }
@@ -49,8 +127,17 @@ fn day_from(moved: [Trip], changing: Duration) -> Day {
 }
 
 fn check_fits(db: State, planner: Viewer, colleague_id: Str, handed: Day, now: Moment) {
+  claim if succeeds and not handed.rides.is_empty() {
+    db.has_room_for(colleague_id, handed, none) and db.goes_on_to(colleague_id, handed, now)
+  }
+
   held = access.bookings_of(db, planner, colleague_id)
-  found = schedule.clash(held, handed, now) else return
+  proof state.bookings_go_on(db, colleague_id, held, handed, now)
+  found = schedule.clash(held, handed, now) else {
+    proof state.bookings_leave_room(db, colleague_id, held, handed, handed.rides, none)
+    return
+  }
+
   name = account.name_of(db, colleague_id)
   fail calls.invalid(match found {
     :riding(taken) => {

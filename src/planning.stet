@@ -277,7 +277,9 @@ fn still_open(db: State, ride: ShownTrip, now: Moment) -> Trip {
 }
 
 spec fn fits_in(db: State, surveyor: Str, wanted: Day, now: Moment) -> Bool {
-  db.has_room_for(surveyor, wanted, none) and db.goes_on_to(surveyor, wanted, now)
+  db.has_room_for(surveyor, wanted, none)
+    and db.goes_on_to(surveyor, wanted, now)
+    and db.has_break_off(surveyor, wanted)
 }
 
 // Why this day doesn't fit with the ones that the surveyor already holds.

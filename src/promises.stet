@@ -22,7 +22,7 @@ pub spec fn State.is_held(self, trip_id: Str) -> Bool {
   any day_id: Text { @day_has(day_id, trip_id) }
 }
 
-spec fn State.holds_no_trip_twice(self) -> Bool {
+pub spec fn State.holds_no_trip_twice(self) -> Bool {
   every trip_id: Text {
     every one: Text {
       every other: Text {
@@ -34,7 +34,7 @@ spec fn State.holds_no_trip_twice(self) -> Bool {
 
 // ## Nobody is due on two buses at once
 
-spec fn State.day_of(self, surveyor: Str, id: Str) -> Day? {
+pub spec fn State.day_of(self, surveyor: Str, id: Str) -> Day? {
   if @days.row(id) is some(stored) and stored.owner == surveyor { inside(stored) } else { none }
 }
 
@@ -99,6 +99,18 @@ pub spec fn State.goes_on_to(self, surveyor: Str, wanted: Day, now: Moment) -> B
         @is_made_beside(surveyor, wanted, last)
           and last.departs >= ride.departs
           and last.destination == wanted.start.terminal
+      }
+    }
+  }
+}
+
+// ## A break before the first ride isn't spent on a bus
+
+pub spec fn State.has_break_off(self, surveyor: Str, wanted: Day) -> Bool {
+  every id: Text {
+    if @day_of(surveyor, id) is some(held) {
+      every ride in held.rides {
+        @has_missed(surveyor, ride.id) or not wanted.has_break_on(ride)
       }
     }
   }

@@ -11,6 +11,7 @@ import ../share/wishes { Break }
 import ./access { HeldDay, Viewer }
 import ./account
 import ./day { Day, inside }
+import ./day_rules
 import ./schedule
 import ./state { State }
 import ./timetable
@@ -145,6 +146,12 @@ export mutation take_back(
 
 // The day without the rides that were seen, which have to be its last ones and still to come.
 pub fn without(db: State, whole: Day, seen: Seen<List<ShownTrip>>, now: Moment) -> Day {
+  claim if succeeds {
+    day_rules.is_cut_short(whole, result, now)
+      and result.rides.size < whole.rides.size
+      and timetable.shows(db, seen.value, whole.rides[result.rides.size..])
+  }
+
   if seen.value.is_empty() { fail calls.invalid("Choose a ride to give back.") }
   kept = max(0, whole.rides.size - seen.value.size)
   seen.check_unchanged(timetable.all_shown(db, whole.rides[kept..]))

@@ -134,6 +134,16 @@ fn last_ride(held: [Booking], wanted: Day) -> Trip? {
 // Of the rides that the surveyor is making, the last to arrive that overlaps a break before the
 // first ride of `wanted`.
 pub fn ride_in_break(held: [Booking], wanted: Day) -> Trip? {
+  claim if result is some(last) {
+    wanted.has_break_on(last) and any booking in held { booking.ridden.has(last) }
+  }
+
+  claim every booking in held {
+    every ride in booking.ridden {
+      if wanted.has_break_on(ride) { result is some(last) and ride.arrives <= last.arrives }
+    }
+  }
+
   taken = try wanted.opening_break()
   ridden = held.flat_map(it => it.ridden)
   ridden
