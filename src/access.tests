@@ -174,6 +174,7 @@ fn set_up_users(name: Str) -> Customer {
     (invited("clerk-{name}", :planner), invited("left-{name}", :planner))
   set_up_work(admin, user)
   set_up_work(admin, leaver)
+  admin.send(Server.trips.add(tuesdays("2", "Noida {name}", "11:00", "Okhla {name}", "12:00")))
   Customer {
     people: [user],
     staff: [copy admin, copy clerk],  // They may see every user's data.
@@ -196,7 +197,6 @@ fn set_up_work(planner: TestClient, surveyor: TestClient) {
     arrives: delhi.time_of_day(soon + 1h * lap + 30m),
   })
 
-  planner.send(Server.trips.add(laps[0]))
   _ = planner.send(Server.trips.add_all(laps + [tuesdays("1", depot, "09:00", depot, "10:00")]))
   spare = copy entries(planner)[0]
   _ = planner.send(Server.trips.update(spare.trip.id, Edit.of(spare.listed, spare.listed)))
