@@ -1,5 +1,6 @@
 #!/bin/sh
-# Runs the built server with far more trips on one date than a survey would have, and claims a day.
+# Runs the built server with far more trips on one date than a survey would have, and claims a day,
+# which is then handed over.
 exec node --input-type=module <<'END'
 import assert from "node:assert/strict";
 import { spawn } from "node:child_process";
@@ -18,7 +19,9 @@ const site = `http://127.0.0.1:${port}`;
 const folder = mkdtempSync(`${tmpdir()}/busy-day-`);
 const admin = { email: "admin@example.com", password: "a-password" };
 const settings = { PORT: port, DATA: `${folder}/data`, ADMIN_EMAIL: admin.email, ADMIN_PASSWORD: admin.password };
-const server = spawn(process.env.PROGRAM, { env: { ...process.env, ...settings }, stdio: "ignore", timeout: 120_000 });
+// Nothing listens on the relay's port, so an invitation is saved and its mail goes nowhere.
+const mail = { SMTP: "127.0.0.1:1", MAIL_FROM: "app@example.com", SITE_URL: site };
+const server = spawn(process.env.PROGRAM, { env: { ...process.env, ...settings, ...mail }, stdio: "ignore", timeout: 120_000 });
 const stopped = once(server, "exit");
 let cookie = "";
 
@@ -75,6 +78,13 @@ try {
   assert.equal(entries.filter(entry => entry.status === "claimed").length, 17);
   assert.equal((await call("board/roster", { date })).days[0].rides.length, 17);
   assert.equal(await call("terminals/rides_to_come", { id: first.id }), 1);
+
+  await call("people/invite", { name: "Bo", email: "bo@example.com", role: "surveyor" });
+  const bo = (await call("people/list", {})).find(person => person.name === "Bo");
+  const [held] = (await call("board/roster", { date })).days;
+  await call("handover/hand_over", { day_id: held.id, seen: offer.rides.slice(1), colleague_id: bo.id, why: "Off sick" });
+  const { days } = await call("board/roster", { date });
+  assert.deepEqual(days.map(day => [day.surveyor, day.rides.length]), [["Admin", 1], ["Bo", 16]]);
 } finally {
   server.kill();
   await stopped;
