@@ -43,7 +43,7 @@ Reports:
 - The first ride needs no changing time. Of trips that leave together, the one that arrives first is taken, and then the one that was listed first.
 - A surveyor may wish for a finishing terminal, which may be their start, and for a break of 15 to 360 minutes that lies wholly between two times. Both times have to be within their hours and leave room for it, and one that's earlier on the clock than their start is after midnight. Otherwise, or if the break is only partly filled in, the offer is refused with the reason.
 - A break is one stretch off the buses, at the earliest time that fits around the day's rides. It can begin as a ride arrives. Between two rides the changing time comes after it, and the itinerary shows it. Before the first ride or after the last it needs no changing time, and isn't drawn.
-- If a break before the first ride would be spent on an earlier one, the day is shown, and the surveyor is told to set "Ready from" to that ride's arrival. If it overlaps several, that's the last of them, and its date is given if it isn't the one that they chose. The break isn't moved to make it fit, and any other refusal comes first.
+- If a break before the first ride would be spent on an earlier one, the day is shown, and the surveyor is told to set "Ready from" to that ride's arrival. If it overlaps several, that's the last of them, and its date is given if it isn't the one that they chose. The break isn't moved to make it fit, and any other refusal comes first. This is only asked when the day is claimed, so a missed ride that overlaps the break can still be counted afterward.
 - If no day keeps their wishes, the surveyor is told so, and how many rides there'd be without them. "Where you could start" uses the same wishes.
 - With no wishes, a finish of up to 2 hours later is suggested if it would add the next ride and leave the others as they are. With a wish, it's the earliest finish in those 2 hours that would add any rides and leave the others, and all that it adds are named.
 - The changing time is 0 to 180 minutes, and starts at 10.

@@ -1,6 +1,6 @@
 # Survey Rides That Connect
 
-A board for counting passengers on Delhi's buses. A route planner lists the trips that need counts, and sees the gaps by route. A surveyor says where and when they can start and when they must finish, and is offered a day in which each ride leaves from where the last one ends. They may also wish for a terminal to finish at, and for a break. They claim the day whole, tally passengers on their phone, and mark any ride that they miss.
+A board for counting passengers on Delhi's buses. A route planner lists the trips that need counts, and sees the gaps by route. A surveyor says where and when they can start and when they must finish, and is offered a day in which each ride leaves from where the last one ends. They may also wish for a terminal to finish at, and for a break. They claim the day whole, tally passengers on their phone, and mark any ride that they miss. If they can't make it, the planner can hand their rides to a colleague.
 
 NOTES.md has the rules and the open questions.
 
@@ -25,8 +25,11 @@ Admins give out roles, and can demote or disable each other.
 - A break is accepted just when it's 15 to 360 minutes long, and its two times are within their hours and leave room for it. Otherwise no day is offered, and a reason is given.
 - The break is at the earliest time that fits, and overlaps none of the day's rides. The offer has it just when it's between two rides.
 - A claim that succeeds adds one day, with all of the rides that were shown and no others, the break that was shown and the wishes that were sent. It changes no other day.
+- If a claimed day's break is before its first ride, it overlaps no ride that the surveyor then holds and hasn't missed.
 
-That a lower id means "listed first" is only tested. So are the rest of an offer (its default date, the wording of a refusal, the number of rides without the wishes, the other starts and the later finish), and that Delhi is 5½ hours ahead of UTC.
+That a lower id means "listed first" is only tested. So are the rest of an offer (its default date, the wording and order of its refusals, the number of rides without the wishes, the other starts and the later finish), and that Delhi is 5½ hours ahead of UTC.
+
+**Proved of a hand-over that succeeds:** just the rides that the planner saw go from the end of one day to a new one, which is marked as handed over. That belongs to the person who was chosen, who is someone else and isn't disabled. The old holder's day has the reason, no other day changes, and the same trips are held afterward as before. That those rides are still as they're listed, and in no other day, is checked on every call.
 
 **Proved of a report that's accepted:** it's saved as it was sent, and no other report changes. It's also proved that a surveyor's first report on a ride that has left is accepted, however late it is.
 
@@ -34,11 +37,12 @@ That a lower id means "listed first" is only tested. So are the rest of an offer
 
 **Proved of every mutation,** including any that's added later:
 - No trip is ever in two days, so two surveyors never hold the same one.
-- A new day is made of listed trips that haven't left, with the planner's changing time, and it keeps its wishes. Nobody claims one for someone else.
+- A new day is made of listed trips that haven't left, with the planner's changing time, and it keeps its wishes.
+- Nobody gets a day that they didn't claim, unless a planner hands it over. It then has just the rides that someone else's day loses in the same change, and none of that day's wishes or its reason.
 - Nobody is due on two buses at once. Between any two rides in different days of theirs, there's at least the changing time that each day was claimed with. Missed rides don't count.
 - A second chain is only added once the rides in the first have left, and it starts where the last of them ends, again leaving out missed ones.
 - A missed ride can only be counted after all if that day's chains are still apart and still connect. A gap that another miss explains is allowed.
-- Only its surveyor or a planner cuts a day short, and it only loses rides from its end, before they leave. Its wishes and its changing time stay as they were. That leaves room for its break, and doesn't move one that's still between two rides.
+- Only its surveyor or a planner cuts a day short, and it only loses rides from its end, before they leave. Its holder, its wishes and its changing time stay as they were. That leaves room for its break, and doesn't move one that's still between two rides.
 - Only a ride's surveyor reports on it, once it has left, and no report is removed.
 - Only a planner changes trips, terminals or the changing time, and nobody changes or removes a claimed trip.
 
@@ -50,16 +54,16 @@ That a lower id means "listed first" is only tested. So are the rest of an offer
 
 **Checked on every save, and tested, but not proved:** a trip's terminals exist, a terminal is only added with a trip, terminals' names differ, a route leaves a terminal once in any minute, and a new day doesn't fit in between the rides of another.
 
-**Tested against a plain model.** src/mixed.tests draws long mixes of claims, give-backs, take-backs, reports, corrections, timetable changes and waits, across midnight and a restart. The server has to accept just what src/model.tests does, and show the same offers, holders, breaks, statuses, counts, Rosters and warnings. Each mix runs on until no count can still be due. src/drawn_days.tests compares days with wishes, and their later finishes, with that model, which tries every chain.
+**Tested against a plain model.** src/mixed.tests draws long mixes of claims, give-backs, take-backs, hand-overs, reports, corrections, timetable changes and waits, across midnight and a restart. The server has to accept just what src/model.tests does, and show the same offers, holders, breaks, statuses, counts, Rosters and warnings. Each mix runs on until no count can still be due. src/drawn_days.tests compares days with wishes, and their later finishes, with that model, which tries every chain.
 
 **Privacy.** The compiler checks that only src/access.stet and the store's rules can open a saved day or report, and it's proved that the former only does so for its owner or a planner. It's also proved that a surveyor's role never counts as a planner's there. Signing in and the planners' own calls are only tested, as is that no reply gives one away by other means.
 
-**Only tested:** the screens and their figures, the wishes, break and warnings that they show of a claimed day, which dates' Rosters a chain is on, the number in the rename warning, the import and the download, and what happens with simultaneous claims and corrections, stale screens, lost replies, crashes and restarts. test/busy_day.sh runs the built server with 5,000 trips on one date, and checks that an offer with wishes comes within a second.
+**Only tested:** the screens and their figures, the wishes, break and warnings that they show of a claimed day, which dates' Rosters a chain is on, the choice of colleagues, that a hand-over sends no mail, that an invitee who holds rides isn't deleted, the number in the rename warning, the import and the download, and what happens with simultaneous claims, hand-overs and corrections, stale screens, lost replies, crashes and restarts. test/busy_day.sh runs the built server with 5,000 trips on one date, and checks that an offer with wishes comes within a second.
 
 ## Reading the code
 Start with share/chain.stet, which says what a day is. share/wishes.stet places its break, and share/ways.stet finds its rides. src/state.stet and src/day.stet have what's saved and its rules, and src/access.stet says who may see it. src/schedule.stet fits one surveyor's chains together, and src/promises.stet says what's proved of all the days. The other files in src/ export what the screens in site/src/ call.
 
-The page uses Stet's look, data table, dialogs, menus, toasts, tooltips, combobox, file button and icons. It leaves out `widgets/tabs`, since each screen has its own address and the row of dates pages through weeks. Each terminal on the Plan screen is a plain select and not a `SearchableSelect`, which suits a phone. The timeline and the itinerary are drawn by hand, since Stet has no chart.
+The page uses Stet's look, data table, dialogs, menus, toasts, tooltips, combobox, file button and icons. It leaves out `widgets/tabs`, since each screen has its own address and the row of dates pages through weeks. Each terminal on the Plan screen is a plain select and not a `SearchableSelect`, which suits a phone. So is the colleague in a hand-over, since a crew is few enough to see at once. The timeline and the itinerary are drawn by hand, since Stet has no chart.
 
 ## Putting it online
 Stet's pages are experimental, and `stet doc KNOWN.pages` lists their known bugs.
