@@ -20,43 +20,51 @@ Admins give out roles, and can demote or disable each other.
 
 **Proved of the day that's offered, and of the one that's claimed,** against every trip in the store:
 - It's made of listed trips that nobody holds and that haven't left. It starts at the surveyor's terminal and stays within their hours. Each later ride leaves from where the last one ends, after the planner's changing time, so no two overlap.
-- With no wishes, each ride is the earliest such trip that they can catch, and the day only ends when there's none left. A tie goes to the first to arrive, and then to the lower id.
+- With no wishes, each ride is the earliest such trip that they can catch, and the day only ends when there's none left. A tie goes to the first to arrive, and then to the trip with the lower id.
 - It ends at the terminal that was asked for, and has room for the break. If any chain of such trips keeps the wishes, a day is offered. Each ride is the earliest that leaves a way to keep them, and the day only ends when there's none.
 - A break is accepted just when it's 15 to 360 minutes long, and its two times are within their hours and leave room for it. Otherwise no day is offered, and a reason is given.
-- The break is at the earliest time that fits, and overlaps none of the day's rides. The offer has it just when it's between two rides.
+- The break is at the earliest time that fits, and overlaps none of the day's rides. The offer shows it only if it's between two rides, and always does then.
 - A claim that succeeds adds one day, with all of the rides that were shown and no others, the break that was shown and the wishes that were sent. It changes no other day.
-- If a claimed day's break is before its first ride, it overlaps no ride that the surveyor then holds and hasn't missed.
+- If a claimed day's break is before its first ride, it overlaps no ride that the surveyor already holds and hasn't missed. Nothing keeps a break after the last ride off their other days' buses, or any break off rides that they get later.
 
-That a lower id means "listed first" is only tested. So are the rest of an offer (its default date, the wording and order of its refusals, the number of rides without the wishes, the other starts and the later finish), and that Delhi is 5½ hours ahead of UTC.
+All of this is about the hours and wishes that the page sends. On a slow network, it can send the ones from before the surveyor's last change to the form (REVIEWS.md, bug 1).
 
-**Proved of a hand-over that succeeds:** just the rides that the planner saw go from the end of one day to a new one, which is marked as handed over. That belongs to the person who was chosen, who is someone else and isn't disabled. The old holder's day has the reason, no other day changes, and the same trips are held afterward as before. That those rides are still as they're listed, and in no other day, is checked on every call.
+That the trip with the lower id was listed first is only tested. So are the rest of an offer (its default date, the wording and order of its refusals, the number of rides without the wishes, the other starts and the later finish), and that Delhi is 5½ hours ahead of UTC.
+
+**Proved of a hand-over that succeeds:**
+- The rides that the planner saw, and no others, move from the end of one day to a new day, which is marked as handed over.
+- The new day belongs to the person who was chosen, who isn't the old holder and isn't disabled.
+- The old holder's day has the reason, in place of any earlier one.
+- No other day changes, and the same trips are held afterward as before.
+
+That those rides still match the timetable, and are in no other day, is checked on every call.
 
 **Proved of a report that's accepted:** it's saved as it was sent, and no other report changes. It's also proved that a surveyor's first report on a ride that has left is accepted, however late it is.
 
-**Proved of the trips that a planner is sent for a date:** none is left out, and each has the report that was saved. From 24 hours after a trip's arrival, it either has a count or is marked as a gap, and never both. From then on, and no sooner, a held ride with no report is overdue. Grouping those gaps by route, the totals, the date to list them again on, the surveyor's name and the statuses on the Roster and under My rides are only tested.
+**Proved of the trips that a planner is sent for a date:** none is left out, and each has the report that was saved. From 24 hours after a trip's arrival, it either has a count or is marked as a gap, and never both. From then on, and no sooner, a held ride with no report is overdue. Which trips are gaps before then is only tested, and that includes the unclaimed ones that haven't left. So are the times, terminals and surveyor's name that are shown, grouping the gaps by route, the totals, the date to list them again on, and the statuses on the Roster and under My rides.
 
-**Proved of every mutation,** including any that's added later:
+**Proved of every change that the server saves,** even by code that's added later:
 - No trip is ever in two days, so two surveyors never hold the same one.
 - A new day is made of listed trips that haven't left, with the planner's changing time, and it keeps its wishes.
 - Nobody gets a day that they didn't claim, unless a planner hands it over. It then has just the rides that someone else's day loses in the same change, and none of that day's wishes or its reason.
 - Nobody is due on two buses at once. Between any two rides in different days of theirs, there's at least the changing time that each day was claimed with. Missed rides don't count.
-- A second chain is only added once the rides in the first have left, and it starts where the last of them ends, again leaving out missed ones.
-- A missed ride can only be counted after all if that day's chains are still apart and still connect. A gap that another miss explains is allowed.
+- Two chains are one day's work if they're on the same date, or less than 3 hours apart. The second is only added once the rides in the first have left, and it starts where the last of them ends, again leaving out missed ones.
+- A ride that was marked missed can only be changed to counted if its surveyor's chains then don't overlap, and that day's work still connects. It needn't connect where another missed ride would have made the link.
 - Only its surveyor or a planner cuts a day short, and it only loses rides from its end, before they leave. Its holder, its wishes and its changing time stay as they were. That leaves room for its break, and doesn't move one that's still between two rides.
 - Only a ride's surveyor reports on it, once it has left, and no report is removed.
 - Only a planner changes trips, terminals or the changing time, and nobody changes or removes a claimed trip.
 
 **Where those proofs stop:**
-- They say what can't be saved. It's proved that the checks between a surveyor's chains refuse nothing without cause, but that a whole fair request is accepted is only tested.
-- The code and most claims share `Day.adjoins` and `Day.precedes`, which say which rides make one day's work and in what order. For a new chain, the rule of one date or under 3 hours' rest is also proved without them. For a correction it's only tested.
+- They say what can't be saved. That a fair claim, hand-over, give-back or correction is accepted is only tested, though it's proved that the checks between a surveyor's chains refuse nothing without cause.
+- The rule of one date, or less than 3 hours apart, is proved for a chain that comes after one that's held. It's only tested that someone who holds an afternoon can't add that morning, and that correcting a miss follows the same rule. For those, the claims trust the code's own `Day.adjoins` and `Day.precedes`.
 - Chains are proved to connect when one is added and when a miss is undone. That they stay connected through any series of changes is only tested.
 - They trust Stet's store, and its word for who is calling and when. They don't cover rows that an earlier release saved, though the store won't start if a trip is in two days.
 
-**Checked on every save, and tested, but not proved:** a trip's terminals exist, a terminal is only added with a trip, terminals' names differ, a route leaves a terminal once in any minute, and a new day doesn't fit in between the rides of another.
+**Checked on every save, and tested, but not proved:** a trip's terminals exist, a terminal is only added with a trip, terminals' names differ, a route leaves a terminal once in any minute, and a new day isn't slipped in between two rides of another that its surveyor holds.
 
 **Tested against a plain model.** src/mixed.tests draws long mixes of claims, give-backs, take-backs, hand-overs, reports, corrections, timetable changes and waits, across midnight and a restart. The server has to accept just what src/model.tests does, and show the same offers, holders, breaks, statuses, counts, Rosters and warnings. Each mix runs on until no count can still be due. src/drawn_days.tests compares days with wishes, and their later finishes, with that model, which tries every chain.
 
-**Privacy.** The compiler checks that only src/access.stet and the store's rules can open a saved day or report, and it's proved that the former only does so for its owner or a planner. It's also proved that a surveyor's role never counts as a planner's there. Signing in and the planners' own calls are only tested, as is that no reply gives one away by other means.
+**Privacy.** The compiler checks that only src/access.stet and the store's rules can open a saved day or report. It's proved that src/access.stet only opens one for its owner or a planner, and never takes a surveyor for a planner. That a surveyor can't learn who holds a trip is only tested. So are signing in, keeping surveyors out of the planners' calls, and that no reply gives away a day or a report by other means.
 
 **Only tested:** the screens and their figures, the wishes, break and warnings that they show of a claimed day, which dates' Rosters a chain is on, the choice of colleagues, that a hand-over sends no mail, that an invitee who holds rides isn't deleted, the number in the rename warning, the import and the download, and what happens with simultaneous claims, hand-overs and corrections, stale screens, lost replies, crashes and restarts. test/busy_day.sh runs the built server with 5,000 trips on one date, and checks that an offer with wishes comes within a second.
 
