@@ -47,3 +47,46 @@ I saw each of these. They're within the written rules, or the rules don't say, b
 I checked each sentence of that part of README.md against its claims, and corrected it. In a copy, `stet prove` still passed with both of these slips:
 - `Day.adjoins` overlooks a held chain on the same date that begins 3 hours or more after the new one ends. README.md called that rule proved without `Day.adjoins`.
 - An unclaimed trip that hasn't left isn't a gap. README.md didn't say that gaps are only proved from 24 hours after a trip arrives.
+
+## 2027-01-09, of 0a574ec
+The program is the same as in the review above, so I looked where that one didn't, by scenes and by the built server with Chromium. I tried:
+- invitations repeated, odd names and addresses, double clicks on People, and a new ADMIN_EMAIL
+- the table's selection, search and download, more kinds of paste, and importing, copying and removing 5,000 trips from the page
+- dialogs left open as a bus leaves, as a ride is given back and at midnight, night shifts in a row, and listing lost trips twice
+- the Plan form typed key by key, and the planner's screens at a phone's width
+- a tally through an ended session, a killed server and a new build, over plain HTTP by a local name
+- data from the first version that was recorded in saved/, going back to that version, a journal cut short, and two servers on one folder
+
+I saw no trip held twice, no broken chain, no lost count and no panic. The four bugs below are all small. I couldn't try `stet deploy docker`, out/backup or the `--verify` step of a release, since this copy of Stet lacks their tools. The cases start as those above do.
+
+### Bugs, worst first
+**1. A night shift that's taken back moves to the wrong date under My rides.**
+- Input: Ann holds Tuesday's A, B and C. Route N1 leaves Noida on Wednesday at 00:15, and reaches Okhla at 01:30. She claims it by planning Tuesday from Noida, 22:00 to 06:00, and My rides shows it as "Wed 3 Mar". On Wednesday's Roster, the planner takes it back, saying "Not needed, stay at home".
+- Right: she reads that under "Wed 3 Mar". NOTES.md says that a chain belongs to its first ride's date, and the date is all that tells her which rides went.
+- Seen: a second card headed "Tue 2 Mar", with "No rides" and "A planner took rides back from this day: “Not needed, stay at home”". It's just below the Tuesday that she still has to ride, and nothing mentions Wednesday.
+
+**2. Ditto marks in an import turn two lines into one wrong trip.**
+- Input: paste these three lines, with a tab for each `|`. They are `534|Noida|07:00|Okhla|08:00`, `534|"|07:30|Okhla|08:30` and `534|"|08:00|Okhla|09:00`.
+- Right: the import is refused at line 2, which names no terminal. NOTES.md says that one bad line stops a whole import.
+- Seen: "2 trips to import", and then "Added 2 trips". The 07:30 is gone, and the 08:00 leaves from a new terminal called "07:30 Okhla 08:30 534". The only signs are that count, and that name among the preview's new terminals.
+
+**3. At midnight, "List lost trips again" changes which trips it copies.**
+- Input: nobody claims A to H, and Wednesday has a trip at 00:00. On Tuesday at 23:59, the planner opens Gaps from the menu, presses "List 8 lost trips again" and enters Friday. At 00:01 they press "Copy trips".
+- Right: Tuesday's 8 trips are listed on Friday, or else the press is stopped with a reason.
+- Seen: the open dialog's heading changes to "List 1 trip on another date", and the press succeeds. Friday gets Wednesday's 00:00, and none of the 8. Without that trip, the answer is "Added 0 trips".
+
+**4. A good paste from a spreadsheet is refused if its first row has five commas.**
+- Input: with no heading, and a tab for each `|`, paste `534|Gate 2, Block A, Sector 18, Noida|07:00|Okhla, Phase 2, Delhi|08:00` and `535|Okhla, Phase 2, Delhi|09:00|Mehrauli|10:00`.
+- Right: two trips to import. Each row has the five columns that the dialog asks for, and the first is accepted under a heading.
+- Seen: "Line 1: It needs 5 columns, but has 6." and "Line 2: It needs 5 columns, but has 3."
+
+### For the owner to decide
+I saw each of these. They're within the written rules, or the rules don't say, but they could hurt someone.
+- **The tally can't be opened while passengers board at the terminal, or without a signal.** A ride has no "Report" until its departure minute. Ann opens My rides at 06:55 and then loses her signal. At 07:15, A still has only "Give back", until the network returns.
+- **Two night shifts in a row can count as one day's work.** Ann plans Tuesday from 22:00 to 06:00, and claims just Wednesday's 00:15 to 01:30, from Noida to Okhla. She then can't book Wednesday's 22:30 from Noida in advance. At noon on Wednesday she's told to start from Okhla, though she'd have had 21 hours off.
+- **Lost trips can be listed again twice, with no warning.** On Tuesday at 18:00, the planner lists D to H again on Wednesday. By Wednesday noon, Ann's A, B and C are overdue, and the only button is "List 8 lost trips again". That puts all 8 on Thursday, so D to H are due to be counted twice.
+- **Importing a corrected timetable keeps the old trip.** With A listed, `534,Anand Vihar,07:00,Okhla,09:15` is previewed as "1 trip to import", and then "Skipped 1 already listed". A still goes to Mehrauli at 08:30, and nothing says that the two differ.
+- **Whoever loses a race for a trip is refused twice.** Bo claims C just before Ann presses "Claim this day", and she's told that it has been taken. She reads the new offer, and five minutes later presses again. That's refused too, as "changed since you opened it", and only her third press works.
+- **The advice for adding a morning can't be followed.** Ann holds G and H, and plans A. She's told "You can add to it once its last bus has left", which is 8½ hours after A leaves.
+- **People with the same name can't be told apart** on the Roster, in the take-back's "Call them if it's soon" or in the download. No screen changes a name once its invitation is accepted, and each admin who comes from ADMIN_EMAIL is called "Admin".
+- **An import of 16,000 lines is previewed as ready, and then refused** with "the request is too large". Nothing gives the limit, or says to split the file. One of 5,000 took about a second.
