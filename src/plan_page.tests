@@ -245,3 +245,51 @@ test "a day whose break has moved isn't claimed unread" with scenarios, test_tab
     expect holders(planner) == "ann ann"
   })
 }
+
+// A press on a button that's missing or disabled does nothing.
+fn try_to_claim(tab: BrowserTab) {
+  if tab.is_visible("Claim this day") and tab.is_enabled("Claim this day") {
+    tab.click("Claim this day")
+  }
+}
+
+const waiting = "Waiting for the day that you asked for…"
+
+test "on a slow network, nothing is claimed until the day for a new wish is shown"
+    with scenarios, test_tabs {
+  play(() => {
+    planner = planner_with_eight_trips()
+    tab = planning_from(joined("ann"), "Anand Vihar")
+    tab.set_network(:late_reply(2s), only: "planning/offer")
+    tab.type("Where to finish", "Anand Vihar")
+    wait(1s)
+    try_to_claim(tab)
+    expect holders(planner) == "- - - - - - - -" and tab.is_visible(waiting)
+
+    wait(2s)
+    expect lines(tab, "article h2") == ["4 rides, ending at Anand Vihar at 13:20"]
+    expect holders(planner) == "- - - - - - - -" and not tab.is_visible(waiting)
+    tab.click("Claim this day")
+    expect holders(planner) == "ann ann - ann ann - - -"
+  })
+}
+
+test "a press that's made offline, after a change of hours, doesn't claim the old day later"
+    with scenarios, test_tabs {
+  outage = each(1s, 20s, 2m)
+  play(() => {
+    planner = planner_with_eight_trips()
+    tab = planning_from(joined("ann"), "Anand Vihar")
+    tab.set_network(:offline)
+    tab.type("Must finish by", "10:00")
+    try_to_claim(tab)
+    wait(outage)
+    was_waiting = tab.is_visible(waiting)
+    tab.set_network(:ok)
+    wait(10s)
+    expect holders(planner) == "- - - - - - - -" and was_waiting
+    expect lines(tab, "article h2") == ["2 rides, ending at Mori Gate at 10:00"]
+    tab.click("Claim this day")
+    expect holders(planner) == "ann ann - - - - - -"
+  })
+}
