@@ -13,7 +13,7 @@ import ./trips_page { lines }
 
 const only_trip = tuesdays("34", "Noida", "07:10", "Mehrauli", "08:28")
 
-fn planning_from(surveyor: TestClient, terminal: Str) -> BrowserTab {
+pub fn planning_from(surveyor: TestClient, terminal: Str) -> BrowserTab {
   tab = surveyor.open_tab("/plan")
   tab.type("I can start at", terminal)
   tab
@@ -122,7 +122,7 @@ test "the page says why there's nothing to claim" with scenarios, test_tabs {
   })
 }
 
-fn ask_for_break(tab: BrowserTab, minutes: Str, from: Str, until: Str) {
+pub fn ask_for_break(tab: BrowserTab, minutes: Str, from: Str, until: Str) {
   if not tab.is_checked("I want a break") { tab.click("I want a break") }
   tab.type("Break length, in minutes", minutes)
   tab.type("Break starts from", from)
@@ -247,7 +247,7 @@ test "a day whose break has moved isn't claimed unread" with scenarios, test_tab
 }
 
 // A press on a button that's missing or disabled does nothing.
-fn try_to_claim(tab: BrowserTab) {
+pub fn try_to_claim(tab: BrowserTab) {
   if tab.is_visible("Claim this day") and tab.is_enabled("Claim this day") {
     tab.click("Claim this day")
   }
