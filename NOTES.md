@@ -19,6 +19,7 @@ Days:
 - A day that's offered or claimed ends at the terminal that was asked for, and has room for the break. Only losing rides can change where it ends, and the break always fits.
 - If any chain of unclaimed trips fits the surveyor's start, hours and wishes, a day is offered. A wish is never dropped quietly.
 - A day is claimed whole and just as it was shown, break included, or not at all. It keeps its wishes, which don't restrict a second chain.
+- The day that's claimed is the one that was shown for what the surveyor last entered.
 - A day isn't claimed if its break falls before its first ride, and overlaps a ride that the surveyor holds and hasn't missed.
 - Two surveyors never hold the same trip.
 - Nobody is due on two buses at once.
@@ -44,6 +45,7 @@ Reports:
 - A surveyor may wish for a finishing terminal, which may be their start, and for a break of 15 to 360 minutes that lies wholly between two times. Both times have to be within their hours and leave room for it, and one that's earlier on the clock than their start is after midnight. Otherwise, or if the break is only partly filled in, the offer is refused with the reason.
 - A break is one stretch off the buses, at the earliest time that fits around the day's rides. It can begin as a ride arrives. Between two rides the changing time comes after it, and the itinerary shows it. Before the first ride or after the last it needs no changing time, and isn't drawn.
 - If a break before the first ride would be spent on an earlier one, the day is shown, and the surveyor is told to set "Ready from" to that ride's arrival. If it overlaps several, that's the last of them, and its date is given if it isn't the one that they chose. The break isn't moved to make it fit, and any other refusal comes first. This is only asked when the day is claimed, so a missed ride that overlaps the break can still be counted afterward.
+- After any change on the Plan screen, the old day is dimmed and the page says that it's waiting, until the day for that change is shown. A press meanwhile claims nothing, then or later. Nothing can be changed there while a claim is on its way.
 - If no day keeps their wishes, the surveyor is told so, and how many rides there'd be without them. "Where you could start" uses the same wishes.
 - With no wishes, a finish of up to 2 hours later is suggested if it would add the next ride and leave the others as they are. With a wish, it's the earliest finish in those 2 hours that would add any rides and leave the others, and all that it adds are named.
 - The changing time is 0 to 180 minutes, and starts at 10.

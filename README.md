@@ -27,7 +27,7 @@ Admins give out roles, and can demote or disable each other.
 - A claim that succeeds adds one day, with all of the rides that were shown and no others, the break that was shown and the wishes that were sent. It changes no other day.
 - If a claimed day's break is before its first ride, it overlaps no ride that the surveyor already holds and hasn't missed. Nothing keeps a break after the last ride off their other days' buses, or any break off rides that they get later.
 
-All of this is about the hours and wishes that the page sends. On a slow network, it can send the ones from before the surveyor's last change to the form (REVIEWS.md, bug 1).
+All of this is about the hours and wishes that the page sends. That those are the ones that the surveyor last entered is only tested, for every control on the Plan screen, on a slow network and offline.
 
 That the trip with the lower id was listed first is only tested. So are the rest of an offer (its default date, the wording and order of its refusals, the number of rides without the wishes, the other starts and the later finish), and that Delhi is 5½ hours ahead of UTC.
 

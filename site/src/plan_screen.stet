@@ -33,21 +33,32 @@ view PlanScreen(
     @date,
     @begin,
     @finish,
-    finish_at: if @finish_at == "" { none } else { some(@finish_at) },
-    asked_break: if @wants_break {
-      some(AskedBreak { minutes: @break_minutes, from: @break_from, until: @break_until })
-    } else {
-      none
-    },
+    finish_at: chosen_terminal(@finish_at),
+    asked_break: entered_break(@wants_break, @break_minutes, @break_from, @break_until),
   )
+
+  // The last offer stays on the screen until the one for new entries has come.
+  live is_waiting = @offer.shift != Shift {
+    terminal: @terminal,
+    date: @date else @offer.shift.date,
+    begin: @begin,
+    finish: @finish,
+    finish_at: chosen_terminal(@finish_at),
+    asked_break: entered_break(@wants_break, @break_minutes, @break_from, @break_until),
+  }
+
+  // A claim that's on its way can't be called back, so nothing can be entered until it's answered.
+  live is_claiming = not Server.planning.claim_day.pending.is_empty()
 
   <title>"Plan a day"</title>
   <hgroup>
     <h1>"Plan a day"</h1>
     <p>"Each ride leaves from where the last one ends, with at least {@minutes} min to change."</p>
   </hgroup>
-  <WeekStrip date={@offer.shift.date} on.choose={@date = value}/>
-  <div class="shift">
+  <fieldset class="entries" disabled={@is_claiming}>
+    <WeekStrip date={@offer.shift.date} on.choose={@date = value}/>
+  </fieldset>
+  <fieldset class="entries shift" disabled={@is_claiming}>
     <label>
       "I can start at"
       <select value={edit @terminal}>
@@ -77,9 +88,14 @@ view PlanScreen(
       <Field label="Break starts from" type="time" value={edit @break_from}/>
       <Field label="Break ends by" type="time" value={edit @break_until}/>
     }
-  </div>
+  </fieldset>
   <div class="plan">
     <article class="card stack" aria-label="Your day">
+      if @is_waiting {
+        <div class="waiting">
+          <p class="alert" role="status">"Waiting for the day that you asked for…"</p>
+        </div>
+      }
       if @offer.rides.is_empty() {
         <p class="empty">{why_no_rides(@offer)}</p>
       } else {
@@ -90,6 +106,7 @@ view PlanScreen(
         <OfferedDay
           key="{shift.terminal} {chosen_date} {shift.begin} {shift.finish} {wishes_key(shift)}"
           offer={@offer}
+          is_waiting={@is_waiting}
         />
       }
       if @offer.too_late.last() is some(last) {
@@ -97,17 +114,17 @@ view PlanScreen(
           <p>
             "If you can stay until {delhi.clock(last.arrives)}, there's {listed(@offer.too_late)}."
           </p>
-          <button class="small" on.click={@finish = delhi.time_of_day(last.arrives)}>
+          <button class="small" disabled={@is_claiming} on.click={@finish = delhi.time_of_day(last.arrives)}>
             "Stay longer"
           </button>
         </div>
       }
     </article>
-    if not @offer.starts.is_empty() { <Starts offer={@offer} on.choose={@terminal = value}/> }
+    if not @offer.starts.is_empty() { <Starts offer={@offer} is_claiming={@is_claiming} on.choose={@terminal = value}/> }
   </div>
 }
 
-view OfferedDay(offer: Offer) {
+view OfferedDay(offer: Offer, is_waiting: Bool) {
   live decision = calls.deciding_on(Plan { rides: offer.rides, shown_break: offer.shown_break })
 
   <hgroup>
@@ -120,6 +137,7 @@ view OfferedDay(offer: Offer) {
   } else {
     <button
       class="primary claim"
+      disabled={is_waiting}
       on.click={
         await Server.planning.claim_day(offer.shift, @decision.seen)
         toasts.show("The day is yours.", kind: :success)
@@ -131,12 +149,13 @@ view OfferedDay(offer: Offer) {
   }
 }
 
-view Starts(offer: Offer, on.choose: Text) {
+view Starts(offer: Offer, is_claiming: Bool, on.choose: Text) {
   <aside class="starts">
     <h2>"Where you could start"</h2>
     for start in offer.starts {
       <button
         class="plain"
+        disabled={is_claiming}
         aria-pressed={start.id == offer.shift.terminal}
         on.click={on.choose(start.id)}
       >
@@ -145,6 +164,14 @@ view Starts(offer: Offer, on.choose: Text) {
       </button>
     }
   </aside>
+}
+
+fn chosen_terminal(id: Text) -> Text? {
+  if id == "" { none } else { id }
+}
+
+fn entered_break(is_wanted: Bool, minutes: Int?, from: TimeOfDay?, until: TimeOfDay?) -> AskedBreak? {
+  if is_wanted { AskedBreak { minutes, from, until } } else { none }
 }
 
 fn wishes_key(shift: Shift) -> Text {
