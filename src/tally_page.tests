@@ -1,7 +1,8 @@
 // Tallying a ride before its bus leaves, with a signal and without. Ann holds A, B and C of
 // `planner_with_eight_trips`.
 import test_tabs { BrowserTab, css, wait }
-import server/scenarios { TestClient }
+import server/scenarios { TestClient, move_clock }
+import ../share/delhi { tuesday_at }
 import ../share/report { Status }
 import ./handover { handing, planner_and_ann }
 import ./main { play }
@@ -9,6 +10,7 @@ import ./people { invited }
 import ./planning { wait_until }
 import ./rides { counted, first_day, reporting }
 import ./trips { entry_at }
+import ./trips_page { lines }
 
 const report_a = "Report the 07:00 on route 534"
 const boarded = "Passengers who boarded"
@@ -89,5 +91,91 @@ test "a ride that's being tallied can be handed over, and its tally doesn't go w
     expect not anns.is_visible(report_a) and anns.count(css("dialog")) == 0
     expect ann.send(reporting(held.rides[0], counted(12))) fails e and e.kind is :not_found
     expect standing(planner) == (:awaited, none)
+  })
+}
+
+type Phone = online | offline | offline_in_pocket
+
+test "each ride's tally opens 15 minutes before it leaves, and stays open, whatever the signal"
+    with scenarios, test_tabs {
+  set_time_limit(2m)
+  phone = each(Phone.all)
+  play(() => {
+    (_, ann) = planner_and_ann()
+    wait_until("06:29")
+    wait(17s)
+    tab = ann.open_tab("/rides")
+    if phone is not :online { tab.set_network(:offline) }
+    departures = ["07:00", "08:40", "10:10"].map(clock => tuesday_at(clock))
+    for departs in departures {
+      for early in [15m + 1s, 15m, 1s, 0s, -1m] {
+        if phone is :offline_in_pocket { tab.hide() }
+        wait(departs - early - Clock.now())
+        if phone is :offline_in_pocket { tab.show() }
+        expect lines(tab, ".leg button").count(label => label == "Report")
+          == departures.count(it => it - Clock.now() <= 15m)
+      }
+    }
+  })
+}
+
+test "a report that's tried early is never saved, and stays in its dialog as the bus leaves"
+    with scenarios, test_tabs {
+  (is_offline, is_missed, early) = (each(false, true), each(false, true), each(15m, 5s))
+  play(() => {
+    (planner, ann) = planner_and_ann()
+    wait(tuesday_at("07:00") - early - Clock.now())
+    tab = ann.open_tab("/rides")
+    if is_offline { tab.set_network(:offline) }
+    tally_twelve(tab)
+    if is_missed {
+      tab.click("I missed it")
+      tab.type("Why", "The bus didn't run")
+    }
+
+    tab.click("Send report")
+    expect tab.has_text(css("dialog"), "hasn't left")
+    wait_until("07:00")
+    tab.set_network(:ok)
+    wait(1m)
+    expect standing(planner) == (:awaited, none)
+    tab.click("Send report")
+    expect standing(planner) == if is_missed { (:missed, none) } else { (:counted, some(12)) }
+  })
+}
+
+test "with a signal, a phone whose clock is slow can still tally and report on time"
+    with scenarios, test_tabs {
+  play(() => {
+    (planner, ann) = planner_and_ann()
+    wait_until("05:45")
+    move_clock(1h)
+    tab = ann.open_tab("/rides")
+    tally_twelve(tab)
+    wait(16m)
+    tab.click("Send report")
+    expect standing(planner) == (:counted, some(12))
+  })
+}
+
+test "a ride that's being tallied can be given back or taken back" with scenarios, test_tabs {
+  is_given = each(false, true)
+  play(() => {
+    (planner, ann) = planner_and_ann()
+    wait_until("06:59")
+    tab = if is_given { ann.open_tab("/rides") } else { planner.open_tab("/roster") }
+    anns = if is_given { tab } else { ann.open_tab("/rides") }
+    tally_twelve(anns)
+    anns.click("Finish later")
+    if is_given {
+      tab.click("Give back the 07:00 on route 534 and the 2 rides after it")
+      tab.click(css("dialog .danger"))
+    } else {
+      tab.click("Take back the 07:00 on route 534 and the 2 rides after it")
+      tab.type("Reason", "Not needed")
+      tab.click("Take rides back")
+    }
+
+    expect standing(planner) == (:unclaimed, none)
   })
 }
