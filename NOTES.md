@@ -32,6 +32,7 @@ Days:
 
 Reports:
 - Only the surveyor who holds a ride reports on it, and only once it has left.
+- A tally is no report. It stays on the surveyor's device until they send it, and nobody else sees it.
 - From 24 hours after a trip's arrival, it either has a count or is one of its route's gaps, and never both.
 - Time passing never changes who holds a ride or what they reported, and never stops its surveyor from reporting.
 - A report can be corrected, but never removed. The one correction that's refused is counting a missed ride, if the surveyor's chains would then overlap, or have a break that no other miss explains.
@@ -52,6 +53,7 @@ Reports:
 - A claimed day keeps the changing time that it was claimed with, so its break doesn't move. A change that's shorter than the planner now asks for is flagged to the surveyor and the planner. After a break, the change is counted from the break's end.
 - My rides and the Roster show a day's wishes. If giving or taking rides back would leave it ending away from its finishing terminal, the confirmation says where, and both screens then say that it no longer ends where they asked. Neither is said if no ride is left, or because of a miss. A wish doesn't stop a terminal from being removed, and it then goes unnamed.
 - Between two chains, the changing time is the longer of those that they were claimed with.
+- A ride's tally can be opened from 15 minutes before its departure, by the server's clock or the device's, whichever gets there first. So if My rides is already open, that needs no signal. Sending it before the bus has left is refused with the reason, and loses nothing. Until then, the ride can still be given back, taken back or handed over, and its tally doesn't go with it.
 - A missed ride doesn't count toward where a surveyor is or when they're busy, so one who is stranded can give back the rest and plan again.
 - A surveyor is warned about a ride if they missed the one that would have brought them to it, even if that's in an earlier chain.
 - A late count doesn't beat a later chain, so a missed ride stays missed while its surveyor holds a chain that starts somewhere else. If they miss that too, the count is accepted, and they're warned about any third chain that it strands.

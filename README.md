@@ -66,7 +66,7 @@ That those rides still match the timetable, and are in no other day, is checked 
 
 **Privacy.** The compiler checks that only src/access.stet and the store's rules can open a saved day or report. It's proved that src/access.stet only opens one for its owner or a planner, and never takes a surveyor for a planner. That a surveyor can't learn who holds a trip is only tested. So are signing in, keeping surveyors out of the planners' calls, and that no reply gives away a day or a report by other means.
 
-**Only tested:** the screens and their figures, the wishes, break and warnings that they show of a claimed day, which dates' Rosters a chain is on, the choice of colleagues, that a hand-over sends no mail, that an invitee who holds rides isn't deleted, the number in the rename warning, the import and the download, and what happens with simultaneous claims, hand-overs and corrections, stale screens, lost replies, crashes and restarts. test/busy_day.sh runs the built server with 5,000 trips on one date, and checks that an offer with wishes comes within a second.
+**Only tested:** the screens and their figures, when a tally opens and that it stays on the phone, the wishes, break and warnings that they show of a claimed day, which dates' Rosters a chain is on, the choice of colleagues, that a hand-over sends no mail, that an invitee who holds rides isn't deleted, the number in the rename warning, the import and the download, and what happens with simultaneous claims, hand-overs and corrections, stale screens, lost replies, crashes and restarts. test/busy_day.sh runs the built server with 5,000 trips on one date, and checks that an offer with wishes comes within a second.
 
 ## Reading the code
 Start with share/chain.stet, which says what a day is. share/wishes.stet places its break, and share/ways.stet finds its rides. src/state.stet and src/day.stet have what's saved and its rules, and src/access.stet says who may see it. src/schedule.stet fits one surveyor's chains together, and src/promises.stet says what's proved of all the days. The other files in src/ export what the screens in site/src/ call.

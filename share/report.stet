@@ -2,7 +2,13 @@
 import json { Json }
 import ./chain { Trip }
 
+const time_to_board = 15m
 const time_to_report = 24h
+
+pub const too_early = "That bus hasn't left yet. If you can't make it, give the ride back."
+
+// Passengers board at the terminal, so a tally begins before its report can be sent.
+pub fn is_tally_open(departs: Moment, now: Moment) -> Bool { departs - time_to_board <= now }
 
 pub type Passengers = Int where 0 <= it <= 9_999, "Enter a number from 0 to 9,999."
 pub type Note = Text where it.char_count() <= 500, "Keep the note to 500 characters."

@@ -20,7 +20,14 @@ pub type Explanation = Text
   where not it.is_blank() and it.char_count() <= 300, "Say why, in up to 300 characters."
 
 // `ends_away` says that it doesn't go to the terminal where the surveyor asked to finish.
-pub data Ride { trip: ShownTrip, status: Status, report: Report?, change: Change, ends_away: Bool }
+pub data Ride {
+  trip: ShownTrip,
+  status: Status,
+  is_tally_open: Bool,
+  report: Report?,
+  change: Change,
+  ends_away: Bool,
+}
 
 // What may be wrong with the change before a ride.
 pub data Change {
@@ -90,7 +97,7 @@ export mutation save_report(
 
   viewer = access.viewer(user)
   if not access.own_ride(db, viewer, trip_id).has_left(tx.now) {
-    fail calls.invalid("That bus hasn't left yet. If you can't make it, give the ride back.")
+    fail calls.invalid(report.too_early)
   }
 
   saved = access.report_on(db, viewer, trip_id)
@@ -183,6 +190,7 @@ pub fn describe(db: State, viewer: Viewer, held: HeldDay, now: Moment) -> ShownD
     rides.push(Ride {
       trip: timetable.shown(db, trip),
       status: report.status(trip, written?.outcome, is_claimed: true, now: now),
+      is_tally_open: report.is_tally_open(trip.departs, now),
       report: written,
       change,
       ends_away: not wished.may_end_with(trip),

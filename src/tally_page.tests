@@ -149,8 +149,9 @@ test "with a signal, a phone whose clock is slow can still tally and report on t
   play(() => {
     (planner, ann) = planner_and_ann()
     wait_until("05:45")
-    move_clock(1h)
     tab = ann.open_tab("/rides")
+    move_clock(1h)  // This moves only the server's.
+    wait(5s)
     tally_twelve(tab)
     wait(16m)
     tab.click("Send report")

@@ -1,4 +1,5 @@
 // Where a surveyor counts a ride's passengers, or says why they missed it.
+import calls
 import drafts
 import editing { Draft }
 import widgets/dialog
@@ -21,6 +22,11 @@ pub view ReportDialog(ride: Ride, on.close) {
       edits={edit @draft}
       key={ride.trip.id}
       on.submit={
+        // With no signal, the server couldn't say so, and might get this after the bus has left.
+        if ride.status is :claimed and Clock.now() < ride.trip.departs {
+          fail calls.invalid(report.too_early, field: "outcome")
+        }
+
         await Server.rides.save_report(ride.trip.id, form)
         on.close()
       }

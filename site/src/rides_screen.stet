@@ -1,7 +1,9 @@
 // A surveyor's own days, where they report on rides and give them back.
 import calls
+import tab
 import widgets/dialog
 import ../../share/delhi
+import ../../share/report
 import ../../share/shown_trip { ShownTrip }
 import ../../src/rides { Ride, ShownDay }
 import ./day_parts { RideNotes, WishNotes, onward_label, stranding_warning, trips_of }
@@ -13,6 +15,17 @@ import ./trip_parts { StatusBadge }
 view RidesScreen() at "/rides" in Shell {
   live own = await Server.rides.mine()
   var past_shown = 0
+  var now = Clock.now()
+
+  // A tally opens on the minute, even with no signal. A phone that's asleep stops its timers.
+  task follow_clock {
+    run while tab.visible
+
+    loop {
+      @now = Clock.now()
+      await sleep(1m - Duration.from_ms(@now.ms().floor_mod(60_000)))
+    }
+  }
 
   <title>"My rides"</title>
   <div class="stack reading-width">
@@ -23,15 +36,16 @@ view RidesScreen() at "/rides" in Shell {
         <a class="button primary" href="/plan">"Find a day's work"</a>
       </div>
     }
-    for day in @own.current { <OwnDay day={day}/> }
-    for day in @own.past[..min(@past_shown, @own.past.size)] { <OwnDay day={day}/> }
+    for day in @own.current { <OwnDay day={day} now={@now}/> }
+    for day in @own.past[..min(@past_shown, @own.past.size)] { <OwnDay day={day} now={@now}/> }
     if @past_shown < @own.past.size {
       <button on.click={@past_shown += 5}>"Show earlier days"</button>
     }
   </div>
 }
 
-view OwnDay(day: ShownDay) {
+// `now` is by the phone's clock. That may be slow, so the server's word opens a tally too.
+view OwnDay(day: ShownDay, now: Moment) {
   live trips = trips_of(day.rides)
 
   <article class="card stack">
@@ -57,6 +71,8 @@ view OwnDay(day: ShownDay) {
           />
         } else {
           <StatusBadge status={ride.status}/>
+        }
+        if ride.is_tally_open or report.is_tally_open(ride.trip.departs, now) {
           <ReportButton ride={ride}/>
         }
         <RideNotes ride={ride}/>
