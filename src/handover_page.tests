@@ -1,12 +1,14 @@
 // Handing rides over on the Roster, and what each screen then shows.
 import test_tabs { BrowserTab, css, wait }
 import server/scenarios { TestClient, kill, start }
+import ../share/listing { Listing }
 import ./account { joined }
 import ./handover { all_with_ann, handing, planner_and_ann }
 import ./main { play }
 import ./people { invited }
-import ./planning { claiming, holders, riding_from, wait_until }
+import ./planning { claiming, holders, offer_from, riding_from, wait_until }
 import ./rides { first_day, onward }
+import ./schedule { wednesdays }
 import ./trips { planner_with_eight_trips }
 import ./trips_page { lines }
 import ./wished_days { home, lunch, wishing }
@@ -135,5 +137,34 @@ test "the old holder's wishes bring the take-back's warning, and stay with them"
     bos = bo.open_tab("/rides")
     expect lines(bos, ".stop time") == ["10:20", "12:30", "14:00"]
     expect lines(bos, ".wish-note") == [] and lines(bos, ".day-break") == []
+  })
+}
+
+test "a night shift that loses its only ride stays under that ride's date"
+    with scenarios, test_tabs {
+  is_handed = each(false, true)
+  play(() => {
+    ((planner, ann), (_, bo_id)) = (planner_and_ann(), invited("bo"))
+    night_bus = Listing { ..wednesdays("Noida", "00:15", "Okhla", "01:30"), route: "N1" }
+    planner.send(Server.trips.add(night_bus))
+    ann.send(claiming(offer_from(ann, "Noida", begin: "22:00", finish: "06:00")))
+    night = copy ann.send(Server.rides.mine()).current[1]
+    why = "Not needed, stay at home"
+    if is_handed {
+      planner.send(Server.handover.hand_over(night.id, onward(night, 0), bo_id, why))
+    } else {
+      planner.send(Server.rides.take_back(night.id, onward(night, 0), why))
+    }
+
+    for _ in 0..2 {
+      tab = ann.open_tab("/rides")
+      expect lines(tab, "article hgroup, article .alert") == [
+        "Tue 2 Mar 3 rides, ending at Narela at 11:30",
+        "Wed 3 Mar No rides",
+        "A planner took rides back from this day: “Not needed, stay at home”",
+      ]
+      kill()
+      start([])
+    }
   })
 }
