@@ -114,13 +114,19 @@ view PlanScreen(
           <p>
             "If you can stay until {delhi.clock(last.arrives)}, there's {listed(@offer.too_late)}."
           </p>
-          <button class="small" disabled={@is_claiming} on.click={@finish = delhi.time_of_day(last.arrives)}>
+          <button
+            class="small"
+            disabled={@is_claiming}
+            on.click={@finish = delhi.time_of_day(last.arrives)}
+          >
             "Stay longer"
           </button>
         </div>
       }
     </article>
-    if not @offer.starts.is_empty() { <Starts offer={@offer} is_claiming={@is_claiming} on.choose={@terminal = value}/> }
+    if not @offer.starts.is_empty() {
+      <Starts offer={@offer} is_claiming={@is_claiming} on.choose={@terminal = value}/>
+    }
   </div>
 }
 
@@ -170,7 +176,12 @@ fn chosen_terminal(id: Text) -> Text? {
   if id == "" { none } else { id }
 }
 
-fn entered_break(is_wanted: Bool, minutes: Int?, from: TimeOfDay?, until: TimeOfDay?) -> AskedBreak? {
+fn entered_break(
+  is_wanted: Bool,
+  minutes: Int?,
+  from: TimeOfDay?,
+  until: TimeOfDay?,
+) -> AskedBreak? {
   if is_wanted { AskedBreak { minutes, from, until } } else { none }
 }
 
