@@ -18,6 +18,7 @@ pub fn is_cut_short(held: Day, kept: Day, now: Moment) -> Bool {
   count = kept.rides.size
   (kept.start, kept.changing, kept.wishes) == (held.start, held.changing, held.wishes)
     and kept.is_handed == held.is_handed
+    and kept.begins() == held.begins()
     and count <= held.rides.size
     and kept.rides == held.rides[..count]
     and are_to_come(held.rides[count..], now)

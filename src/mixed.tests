@@ -442,6 +442,12 @@ fn Run.days(self, name: Str) -> List<ShownDay> {
     .sorted_by(it => it.rides[0].trip.departs)
 }
 
+// The rest of the surveyor's days.
+fn Run.empty_days(self, name: Str) -> List<ShownDay> {
+  own = @clients[name].send(Server.rides.mine())
+  (own.past + own.current).filter(it => it.rides.is_empty())
+}
+
 fn Run.day(self, chain: Chain) -> ShownDay {
   copy @days(chain.surveyor).filter(it => bus_of(it.rides[0].trip) == chain.rides[0])[0]
 }
@@ -490,6 +496,10 @@ fn Run.compare(edit self) {
         expect (ride.change.is_tight, ride.change.follows_miss) == @model.warnings(chain, position)
       }
     }
+
+    emptied = @model.emptied.filter(it => it.surveyor == name)
+    expect @empty_days(name).map(it => it.date).sorted()
+      == emptied.map(it => date(it.departed)).sorted()
 
     rides = held.flat_map(day => day.rides)
     for ride in rides {

@@ -23,6 +23,9 @@ pub data Chain {
   is_handed: Bool = false,
 }
 
+// What its surveyor still sees of a chain whose rides a planner has all taken.
+pub data Emptied { surveyor: Text, departed: Int }
+
 pub type Verdict =
   | accepted
   | stale
@@ -43,6 +46,7 @@ pub data Model {
   changing: Int = 10,
   buses: List<Bus> = [],  // in the order that they were listed
   chains: List<Chain> = [],
+  emptied: List<Emptied> = [],
   boarded: Map<Text, Int?> = Map(),  // by route, with none for a missed ride
 }
 
@@ -204,6 +208,11 @@ pub fn Model.claim_day(
 pub fn Model.cut(edit self, asking: Text?, position: Int, count: Int) -> Verdict {
   if asking is some(name) and name != @chains[position].surveyor { return :not_theirs }
   if @chains[position].rides[count].departs <= @now { return :too_late }
+  if asking is none and count == 0 {
+    chain = @chains[position]
+    @emptied.push(Emptied { surveyor: chain.surveyor, departed: chain.rides[0].departs })
+  }
+
   @chains[position].rides.truncate(count)
   @chains.retain(chain => not chain.rides.is_empty())
   :accepted
