@@ -28,7 +28,7 @@ Days:
 - Rides are handed over before they leave, all together or not at all, and are never unclaimed in between. They go to someone else, who isn't disabled.
 - A claimed trip can't be changed or removed.
 - Every claimed ride is on the Roster of each date during which it's on the road.
-- A claimed day only changes by losing rides from its end, before they leave. Only its surveyor or a planner can do that.
+- A claimed day only changes by losing rides from its end, before they leave. Only its surveyor or a planner can do that, and its date never changes.
 
 Reports:
 - Only the surveyor who holds a ride reports on it, and only once it has left.
@@ -39,7 +39,7 @@ Reports:
 - Marking a ride missed is never refused for stranding a later one. In one day's work, a surveyor's rides only fail to connect where one that they missed would have led to the next.
 
 ## Other rules
-- Every time is Delhi's, whatever the device's zone. A trip belongs to the date on which it leaves, and has left from its departure minute on. A chain belongs to its first ride's date, even if that ride is missed.
+- Every time is Delhi's, whatever the device's zone. A trip belongs to the date on which it leaves, and has left from its departure minute on. A chain belongs to its first ride's date, even if that ride is missed. A day that a planner empties keeps that date, unless it was emptied by a release that didn't save it, when it has the date that was planned.
 - A chain whose last ride arrives after midnight, and not at 00:00 exactly, is on the next date's Roster too. It's shown there whole and once, ahead of that date's own chains, with the date on which it began. Rides can be taken back from either Roster.
 - An arrival or a finish that's earlier on the clock than its start is after midnight. A trip takes at most 6 hours and a day at most 18, which catches swapped times.
 - The first ride needs no changing time. Of trips that leave together, the one that arrives first is taken, and then the one that was listed first.

@@ -50,7 +50,7 @@ That those rides still match the timetable, and are in no other day, is checked 
 - Nobody is due on two buses at once. Between any two rides in different days of theirs, there's at least the changing time that each day was claimed with. Missed rides don't count.
 - Two chains are one day's work if they're on the same date, or less than 3 hours apart. The second is only added once the rides in the first have left, and it starts where the last of them ends, again leaving out missed ones.
 - A ride that was marked missed can only be changed to counted if its surveyor's chains then don't overlap, and that day's work still connects. It needn't connect where another missed ride would have made the link.
-- Only its surveyor or a planner cuts a day short, and it only loses rides from its end, before they leave. Its holder, its wishes and its changing time stay as they were. That leaves room for its break, and doesn't move one that's still between two rides.
+- Only its surveyor or a planner cuts a day short, and it only loses rides from its end, before they leave. Its holder, its date, its wishes and its changing time stay as they were, even if no ride is left. That leaves room for its break, and doesn't move one that's still between two rides.
 - Only a ride's surveyor reports on it, once it has left, and no report is removed.
 - Only a planner changes trips, terminals or the changing time, and nobody changes or removes a claimed trip.
 

@@ -9,9 +9,9 @@ import ../share/wishes { Break, Wishes }
 const shortest_rest = 3h
 
 // `changing` is the planner's minimum when the day was claimed. `planner_note` says why a planner
-// took rides back. `is_handed` says that a planner handed it over, and that nobody claimed it. The
-// `where` means that a day that's broken, or has no room for its break, can't be made, saved or
-// loaded.
+// took rides back. `is_handed` says that a planner handed it over, and that nobody claimed it.
+// `began` is set when it's cut short, and dates it if no ride is left. The `where` means that a day
+// that's broken, or has no room for its break, can't be made, saved or loaded.
 pub data Day {
   start: Availability,
   changing: Duration,
@@ -19,11 +19,12 @@ pub data Day {
   planner_note: Text? = none,
   wishes: Wishes = Wishes {},
   is_handed: Bool = false,
+  began: Moment? = none,
 } where chain.connects(rides, start, changing) and wishes.leave_room(rides, changing)
 
-pub fn Day.begins(self) -> Moment { @rides.first()?.departs else @start.ready }
+pub fn Day.begins(self) -> Moment { @rides.first()?.departs else @began else @start.ready }
 
-pub fn Day.ends(self) -> Moment { @rides.last()?.arrives else @start.ready }
+pub fn Day.ends(self) -> Moment { @rides.last()?.arrives else @begins() }
 
 // The break, if it falls before the first ride.
 pub fn Day.opening_break(self) -> Break? {

@@ -168,7 +168,7 @@ pub fn without(db: State, whole: Day, seen: Seen<List<ShownTrip>>, now: Moment) 
     )
   }
 
-  Day { ..whole, rides: whole.rides[..kept] }
+  Day { ..whole, rides: whole.rides[..kept], began: whole.begins() }
 }
 
 pub fn describe(db: State, viewer: Viewer, held: HeldDay, now: Moment) -> ShownDay {

@@ -149,7 +149,7 @@ test "only a planner hands over, to someone else, just the rides that a day lose
   // Here the first ride is handed over, and the second is dropped.
   first = Day { ..handed, start: free_at("A", "07:00", "08:00"), rides: [outward] }
   expect not is_allowed("pia", rank, "06:00", current => {
-    current.days.put("anns", Private("ann", Day { ..kept, rides: [] }))
+    current.days.put("anns", Private("ann", Day { ..kept, rides: [], began: outward.departs }))
     current.days.put("new", Private("bo", first))
   })
 }
@@ -168,12 +168,14 @@ test "a new day ends where its surveyor wished" {
 
 test "only its surveyor or a planner cuts a day short, and only of rides that haven't left" {
   shorter = day_of("ann", [outward])
+  rideless = Day { start: free_at("A", "05:00", "20:00"), changing: 10m, rides: [] }
   expect is_allowed("ann", current => current.days.put("anns", shorter))
   expect is_allowed("pia", Role.planner.rank(), current => current.days.put("anns", shorter))
   expect not is_allowed("bo", current => current.days.put("anns", shorter))
   expect not is_allowed("ann", current => current.days.remove("anns"))
   for bad in [
     day_of("ann", []),
+    Private("ann", Day { ..rideless, began: outward.departs }),
     day_of("ann", [dawn]),
     day_of("ann", [outward, back, evening]),
     day_of("ann", [outward], changing: 0m),
@@ -181,6 +183,18 @@ test "only its surveyor or a planner cuts a day short, and only of rides that ha
   ] {
     expect not is_allowed("ann", current => current.days.put("anns", bad))
   }
+}
+
+test "a day that loses all of its rides keeps its date" {
+  began = each(none, some(outward.departs), some(back.departs))
+  emptied = Day { start: free_at("A", "05:00", "20:00"), changing: 10m, rides: [], began }
+  var before = anns_morning()
+  before.reports.remove(outward.id)
+  allowed = allows(before, "pia", Role.planner.rank(), "06:00", current => {
+    current.days.put("anns", Private("ann", emptied))
+  })
+
+  expect allowed == (began == outward.departs)
 }
 
 test "a second chain waits for the first one's last bus, and connects with it" {
