@@ -4,7 +4,8 @@ import ./account { joined, signed_in }
 import ./main { play }
 import ./planning { riding_from, wait_until }
 import ./rides { counted, send_report }
-import ./trips { planner_with_trips }
+import ./terminals
+import ./trips { entries, planner_with_trips }
 
 pub fn lines(tab: BrowserTab, selector: Str) -> List<Text> {
   tab.texts(css(selector)).map(text => text.words().list().join(" "))
@@ -80,5 +81,33 @@ test "an import names new terminals, and waits for a bad line to be mended"
     tab.click("Import trips")
     expect tab.is_visible("Added 1 trip. Skipped 1 already listed.")
     expect tab.count(css("tbody tr")) == 7
+  })
+}
+
+test "ditto marks refuse an import, but a wrapped heading and a quoted comma don't"
+    with scenarios, test_tabs {
+  play(() => {
+    planner = signed_in("admin")
+    tab = planner.open_tab("/trips?date=2027-03-02")
+    tab.click("Import")
+    dittoed = """
+      534|Noida|07:00|Okhla|08:00
+      534|"|07:30|Okhla|08:30
+      534|"|08:00|Okhla|09:00
+      """
+    tab.paste("Timetable", dittoed.replace("|", "\t"))
+    tab.click("Import trips")
+    expect entries(planner) == [] and planner.send(Server.terminals.list()) == []
+    expect lines(tab, "dialog [role=status] p") == ["Line 2: Check its quotation marks."]
+
+    wrapped = """
+      Route,"First
+      terminal",Leaves,Final,Arrives
+      534,"Okhla, Phase 2",07:00,Noida,08:00
+      """
+    tab.type("Timetable", "")
+    tab.paste("Timetable", wrapped)
+    tab.click("Import trips")
+    expect entries(planner).map(it => it.trip.origin) == ["Okhla, Phase 2"]
   })
 }
