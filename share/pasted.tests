@@ -38,3 +38,59 @@ test "any text can be pasted" (text: Text) {
 }
 
 expect parse(sample.timetable(), tuesday).problems == []
+
+type Spelling = plain | quoted | ditto | wrapped
+type Column = Int where 0 <= it < 5
+
+// A trip whose cells are plain, apart from these.
+data Row { spelled: List<(Column, Spelling)>, follows_blank: Bool }
+
+table Heading | cell: Str {
+  absent      | ""
+  plain       | "First terminal"
+  wrapped     | "\"First\nterminal\""
+}
+
+test "every line is imported as it's written, or the first bad one is named" (rows: List<Row>) {
+  (separator, ending, heading) = (each(",", "\t", ";"), each("\n", "\r\n"), each(Heading.all))
+  var text = "", origins = List<Text>(), first_bad: (Int, Bool)? = none
+  if heading is not :absent { text = "Route|{heading.cell}|Leaves|Final|Arrives\n" }
+
+  for i, row in rows {
+    if row.follows_blank { text += "\n" }
+    var spellings = List.filled(5, Spelling.plain)
+    for (column, spelling) in row.spelled { spellings[column] = spelling }
+    origin = if spellings[1] is :quoted { "Gate {i}, Okhla" } else { "Gate {i}" }
+    origins.push(origin)
+
+    // Two ditto marks on one line close each other, and just leave it short of columns.
+    dittos = spellings.count(it => it is :ditto)
+    if first_bad is none and (dittos > 0 or spellings.has(:wrapped)) {
+      first_bad =
+        (text.bytes.count(byte => byte == '\n') + 1, dittos % 2 == 1 or spellings.has(:wrapped))
+    }
+
+    cells: List<Text> = ["534", origin, "07:00", "Noida", "08:00"]
+    text += "{List.filled_by(5, column => spell(cells[column], spellings[column])).join("|")}\n"
+  }
+
+  found = parse(text.replace("|", separator).replace("\n", ending), tuesday)
+  (line, runs_over) = first_bad else {
+    expect found.problems == [] and found.listings.map(it => Text(it.origin)) == origins
+    return
+  }
+
+  expect found.problems.first() is some(problem) and problem.starts_with("Line {line}: ")
+  if runs_over {
+    expect found.problems[0] == "Line {line}: Check its quotation marks."
+  }
+}
+
+fn spell(cell: Str, spelling: Spelling) -> Text {
+  match spelling {
+    :plain => cell
+    :quoted => "\"{cell}\""
+    :ditto => "\""
+    :wrapped => "\"{cell[..1]}\n{cell[1..]}\""
+  }
+}
