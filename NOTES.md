@@ -2,6 +2,7 @@
 
 ## Open questions
 - **May a planner hand over rides with a change that's shorter than they now ask for?** That comes up if the changing time was raised after the rides were claimed. For now it's refused, since the rides would make a new day, which nobody could claim either.
+- **Should a terminal or a route that's only a ditto mark be refused?** A curly one (”), or one that a spreadsheet has escaped (`""""`), opens no quotation and loses no line. For now it's a name like any other, and the import's preview lists it among the new terminals.
 
 ## Rules that always hold
 Who may see and do what:
@@ -37,6 +38,9 @@ Reports:
 - Time passing never changes who holds a ride or what they reported, and never stops its surveyor from reporting.
 - A report can be corrected, but never removed. The one correction that's refused is counting a missed ride, if the surveyor's chains would then overlap, or have a break that no other miss explains.
 - Marking a ride missed is never refused for stranding a later one. In one day's work, a surveyor's rides only fail to connect where one that they missed would have led to the next.
+
+Imports:
+- No imported line is lost inside another, and nothing is guessed from a ditto mark.
 
 ## Other rules
 - Every time is Delhi's, whatever the device's zone. A trip belongs to the date on which it leaves, and has left from its departure minute on. A chain belongs to its first ride's date, even if that ride is missed. A day that a planner empties keeps that date, unless it was emptied by a release that didn't save it, when it has the date that was planned.

@@ -13,6 +13,8 @@ This needs Stet, and Node 22.15 or later.
 2. Under Trips, choose tomorrow, then Import, and paste a timetable or press "Fill in a sample". The changing time is under Terminals.
 3. Invite surveyors from the Roster. Nobody can join without an invitation, and `stet run` prints the mail. To try a day yourself, choose "Plan a day" in the menu under your name.
 
+In an import, each trip has to be on one line. One that runs over a line's end refuses the whole import, which names the line where it begins. That includes a quoted name with a line break in it, and a ditto mark ("), which opens a quotation. A heading may have a wrapped cell, and a quoted name may have commas.
+
 Admins give out roles, and can demote or disable each other.
 
 ## What's proved, and what's tested

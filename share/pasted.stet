@@ -8,17 +8,28 @@ pub data Pasted { listings: List<Listing> = [], problems: List<Text> = [] }
 
 type BadLine { why: Text }
 
+const bad_quotes = "Check its quotation marks."
+
 pub fn parse(text: Str, date: Date) -> Pasted {
-  var found = Pasted {}, rows = csv.reader(text, csv.guess_separator(text))
+  var found = Pasted {}, rows = csv.reader(text, separator_of(text))
   loop {
-    has_row = rows.next() catch error {
-      found.problems.push("Line {error.line}: Check its quotation marks.")
+    has_row = rows.next() catch _ {
+      found.problems.push("Line {rows.line}: {bad_quotes}")
       false
     }
 
     if not has_row { return found }
     cells = rows.row.map(cell => listing.tidy(cell))
-    if cells.all(cell => cell.is_empty()) or is_heading(cells) { continue }
+    if is_heading(cells) { continue }
+
+    // A ditto mark opens a quotation, which swallows the lines up to the next. Those may even
+    // tidy away to nothing.
+    if rows.row.any(cell => cell.has('\n') or cell.has('\r')) {
+      found.problems.push("Line {rows.line}: {bad_quotes}")
+      continue
+    }
+
+    if cells.all(cell => cell.is_empty()) { continue }
     listed = parse_line(cells, date) catch bad {
       found.problems.push("Line {rows.line}: {bad.why}")
       continue
@@ -26,6 +37,18 @@ pub fn parse(text: Str, date: Date) -> Pasted {
 
     found.listings.push(listed)
   }
+}
+
+// A stray quotation mark can mislead the guess, which would put the blame on the good lines above
+// it. So where there are any, a separator that gives the first row its 5 columns comes first.
+fn separator_of(text: Str) -> csv.Separator {
+  guessed = csv.guess_separator(text)
+  if not text.has('"') { return guessed }
+  choices: [csv.Separator] = [guessed, ',', '\t', ';', '|']
+  choices.first_where(separator => {
+    var rows = csv.reader(text, separator)
+    (rows.next() catch _ { false }) and rows.row.size == 5
+  }) else guessed
 }
 
 // "Route no." begins a heading, but "Route OMS" begins a trip.

@@ -39,6 +39,22 @@ test "any text can be pasted" (text: Text) {
 
 expect parse(sample.timetable(), tuesday).problems == []
 
+test "a ditto mark is blamed on its own line, whatever comes below it" {
+  below = each(
+    "",
+    "534|\"Okhla, Phase 2\"|09:00|Noida|10:00\n".repeat(3),
+    "534|Noida|09:00|Okhla|10:00\n",
+  )
+  text = "534|Noida|07:00|Okhla|08:00\n534|\"|07:30|Okhla|08:30\n{below}".replace("|", "\t")
+  expect parse(text, tuesday).problems == ["Line 2: Check its quotation marks."]
+}
+
+test "two lines of nothing but ditto marks aren't taken for a blank one" {
+  dittos = "\"\t\"\t\"\t\"\t\"\n".repeat(2)
+  expect parse("534\tNoida\t07:00\tOkhla\t08:00\n{dittos}", tuesday).problems
+    == ["Line 2: Check its quotation marks."]
+}
+
 type Spelling = plain | quoted | ditto | wrapped
 type Column = Int where 0 <= it < 5
 
