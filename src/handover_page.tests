@@ -168,3 +168,26 @@ test "a night shift that loses its only ride stays under that ride's date"
     }
   })
 }
+
+test "a day shows each reason for losing rides, oldest first, and the colleague sees none"
+    with scenarios, test_tabs {
+  play(() => {
+    ((planner, ann), bo) = (planner_and_ann(), joined("bo"))
+    held = first_day(ann)
+    planner.send(Server.rides.take_back(held.id, onward(held, 2), "Narela is closed"))
+    asking(planner, "Hand over the 08:40 on route 502", "bo", why: "Bo needs the hours")
+      .click("Hand rides over")
+
+    for _ in 0..2 {
+      (anns, bos) = (ann.open_tab("/rides"), bo.open_tab("/rides"))
+      expect lines(anns, ".route-sign") == ["534"]
+        and lines(anns, "article .alert") == [
+          "A planner took rides back from this day: “Narela is closed”",
+          "A planner took rides back from this day: “Bo needs the hours”",
+        ]
+      expect lines(bos, ".route-sign") == ["502"] and lines(bos, "article .alert") == []
+      kill()
+      start([])
+    }
+  })
+}
