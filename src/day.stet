@@ -22,6 +22,10 @@ pub data Day {
   began: Moment? = none,
 } where chain.connects(rides, start, changing) and wishes.leave_room(rides, changing)
 
+pub fn Day.reasons(self) -> List<Text> {
+  if @planner_note is some(why) { [why] } else { [] }
+}
+
 pub fn Day.begins(self) -> Moment { @rides.first()?.departs else @began else @start.ready }
 
 pub fn Day.ends(self) -> Moment { @rides.last()?.arrives else @begins() }

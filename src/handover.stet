@@ -80,7 +80,7 @@ fn add_day(edit db: State, id: Text, owner: Str, held: Day) {
 }
 
 // Whether just the rides that were seen have gone from the end of one day to a new one of the
-// colleague's, the old holder has the reason, and no other day has changed.
+// colleague's, the old holder has the reason after any earlier ones, and no other day has changed.
 spec fn has_moved(
   before: State,
   after: State,
@@ -102,7 +102,7 @@ spec fn has_moved(
     and before.goes_on_to(colleague_id, handed, now)
     and timetable.shows(before, seen, handed.rides)
     and handed.is_handed
-    and kept.planner_note == why
+    and kept.reasons() == inside(source).reasons() + [why]
     and every id: Text {
       id == day_id or id == new_id or identical(after.days.row(id), before.days.row(id))
     }

@@ -145,6 +145,12 @@ export mutation take_back(
   seen: Seen<List<ShownTrip>>,
   why: Explanation,
 ) {
+  claim if succeeds {
+    (old db).days.row(day_id) is some(source)
+      and db.day_of(source.owner, day_id) is some(kept)
+      and kept.reasons() == inside(source).reasons() + [why]
+  }
+
   held = access.held_day(db, access.planner(staff), day_id)
   shorter = without(db, held.day, seen, tx.now)
   db.days.put(day_id, Private(held.surveyor_id, Day { ..shorter, planner_note: why }))
