@@ -164,7 +164,9 @@ test "handed rides have to fit with the colleague's other days" with scenarios {
     wait_until("10:10")
     expect planner.send(handing(held, 1, bo_id)) fails e
       and e.message == "bo's last ride ends at Narela, and these rides don't start there."
-    expect first_day(ann) == held
+    var as_before = copy held
+    as_before.rides[0].is_tally_open = true  // D leaves in 10 minutes.
+    expect first_day(ann) == as_before
 
     // Having missed C, Bo is still at Mori Gate.
     send_report(bo, 2, missed)
