@@ -1,7 +1,6 @@
 # Notes
 
 ## Open questions
-- **May a planner hand over rides with a change that's shorter than they now ask for?** That comes up if the changing time was raised after the rides were claimed. For now it's refused, since the rides would make a new day, which nobody could claim either.
 - **Should a terminal or a route that's only a ditto mark be refused?** A curly one (”), or one that a spreadsheet has escaped (`""""`), opens no quotation and loses no line. For now it's a name like any other, and the import's preview lists it among the new terminals.
 
 ## Rules that always hold
@@ -30,6 +29,7 @@ Days:
 - A claimed trip can't be changed or removed.
 - Every claimed ride is on the Roster of each date during which it's on the road.
 - A claimed day only changes by losing rides from its end, before they leave. Only its surveyor or a planner can do that, and its date never changes.
+- No reason that a planner gives for taking or handing rides from a day replaces another, and the colleague who gets the rides sees none of them.
 
 Reports:
 - Only the surveyor who holds a ride reports on it, and only once it has left.
@@ -61,9 +61,9 @@ Imports:
 - A missed ride doesn't count toward where a surveyor is or when they're busy, so one who is stranded can give back the rest and plan again.
 - A surveyor is warned about a ride if they missed the one that would have brought them to it, even if that's in an earlier chain.
 - A late count doesn't beat a later chain, so a missed ride stays missed while its surveyor holds a chain that starts somewhere else. If they miss that too, the count is accepted, and they're warned about any third chain that it strands.
-- A planner who takes rides back has to say why. The surveyor sees that under My rides, and gets no mail.
+- A planner who takes rides back has to say why. The surveyor sees each of a day's reasons under My rides, oldest first, and gets no mail. If they give back all that's left of the day, its reasons go with it.
 - A hand-over covers a ride and the rest of its day, and is a take-back for the old holder. The new one gets no mail, and finds the rides under My rides as a day of their own, marked "Handed to you by a planner".
-- A handed day's hours are just those of its rides, and its changing time is the planner's when it's handed over. It has no wishes, and doesn't say whose it was or why it was handed over. It has to fit with the new holder's other days as a claimed one would, or else the planner is told why not.
+- A handed day's hours are just those of its rides, and its changing time is the planner's when it's handed over. It has no wishes, and doesn't say whose it was or why it was handed over. It has to fit with the new holder's other days as a claimed one would, or else the planner is told why not. So rides whose change is shorter than the planner now asks for can't be handed over.
 - Rides can be handed to a planner, or to someone who hasn't yet accepted their invitation. An invitation can't be deleted while its invitee holds a ride, but they can be disabled.
 - A day moves to "earlier days" once each ride has a report, and the date on which the surveyor had to finish is over.
 - Disabling a surveyor doesn't free their rides. The planner takes those back or hands them over on the Roster.

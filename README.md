@@ -36,7 +36,7 @@ That the trip with the lower id was listed first is only tested. So are the rest
 **Proved of a hand-over that succeeds:**
 - The rides that the planner saw, and no others, move from the end of one day to a new day, which is marked as handed over.
 - The new day belongs to the person who was chosen, who isn't the old holder and isn't disabled.
-- The old holder's day has the reason, in place of any earlier one.
+- The old holder's day has the reason, after all of its earlier ones. That's proved of a take-back too.
 - No other day changes, and the same trips are held afterward as before.
 
 That those rides still match the timetable, and are in no other day, is checked on every call.
@@ -48,11 +48,12 @@ That those rides still match the timetable, and are in no other day, is checked 
 **Proved of every change that the server saves,** even by code that's added later:
 - No trip is ever in two days, so two surveyors never hold the same one.
 - A new day is made of listed trips that haven't left, with the planner's changing time, and it keeps its wishes.
-- Nobody gets a day that they didn't claim, unless a planner hands it over. It then has just the rides that someone else's day loses in the same change, and none of that day's wishes or its reason.
+- Nobody gets a day that they didn't claim, unless a planner hands it over. It then has just the rides that someone else's day loses in the same change, and none of that day's wishes or reasons.
 - Nobody is due on two buses at once. Between any two rides in different days of theirs, there's at least the changing time that each day was claimed with. Missed rides don't count.
 - Two chains are one day's work if they're on the same date, or less than 3 hours apart. The second is only added once the rides in the first have left, and it starts where the last of them ends, again leaving out missed ones.
 - A ride that was marked missed can only be changed to counted if its surveyor's chains then don't overlap, and that day's work still connects. It needn't connect where another missed ride would have made the link.
 - Only its surveyor or a planner cuts a day short, and it only loses rides from its end, before they leave. Its holder, its date, its wishes and its changing time stay as they were, even if no ride is left. That leaves room for its break, and doesn't move one that's still between two rides.
+- For as long as a day is saved, it keeps every reason that it has been given, in order.
 - Only a ride's surveyor reports on it, once it has left, and no report is removed.
 - Only a planner changes trips, terminals or the changing time, and nobody changes or removes a claimed trip.
 
@@ -64,11 +65,11 @@ That those rides still match the timetable, and are in no other day, is checked 
 
 **Checked on every save, and tested, but not proved:** a trip's terminals exist, a terminal is only added with a trip, terminals' names differ, a route leaves a terminal once in any minute, and a new day isn't slipped in between two rides of another that its surveyor holds.
 
-**Tested against a plain model.** src/mixed.tests draws long mixes of claims, give-backs, take-backs, hand-overs, reports, corrections, timetable changes and waits, across midnight and a restart. The server has to accept just what src/model.tests does, and show the same offers, holders, breaks, statuses, counts, Rosters and warnings. Each mix runs on until no count can still be due. src/drawn_days.tests compares days with wishes, and their later finishes, with that model, which tries every chain.
+**Tested against a plain model.** src/mixed.tests draws long mixes of claims, give-backs, take-backs, hand-overs, reports, corrections, timetable changes and waits, across midnight and a restart. The server has to accept just what src/model.tests does, and show the same offers, holders, dates, reasons, breaks, statuses, counts, Rosters and warnings. Each mix runs on until no count can still be due. src/drawn_days.tests compares days with wishes, and their later finishes, with that model, which tries every chain.
 
 **Privacy.** The compiler checks that only src/access.stet and the store's rules can open a saved day or report. It's proved that src/access.stet only opens one for its owner or a planner, and never takes a surveyor for a planner. That a surveyor can't learn who holds a trip is only tested. So are signing in, keeping surveyors out of the planners' calls, and that no reply gives away a day or a report by other means.
 
-**Only tested:** the screens and their figures, when a tally opens and that it stays on the phone, the wishes, break and warnings that they show of a claimed day, which dates' Rosters a chain is on, the choice of colleagues, that a hand-over sends no mail, that an invitee who holds rides isn't deleted, the number in the rename warning, the import and the download, and what happens with simultaneous claims, hand-overs and corrections, stale screens, lost replies, crashes and restarts. test/busy_day.sh runs the built server with 5,000 trips on one date, and checks that an offer with wishes comes within a second.
+**Only tested:** the screens and their figures, when a tally opens and that it stays on the phone, the date, reasons, wishes, break and warnings that they show of a claimed day, that a reason from an earlier release is kept, which dates' Rosters a chain is on, the choice of colleagues, that a hand-over sends no mail, that an invitee who holds rides isn't deleted, the number in the rename warning, the import and the download, and what happens with simultaneous claims, hand-overs and corrections, stale screens, lost replies, crashes and restarts. test/busy_day.sh runs the built server with 5,000 trips on one date, and checks that an offer with wishes comes within a second.
 
 ## Reading the code
 Start with share/chain.stet, which says what a day is. share/wishes.stet places its break, and share/ways.stet finds its rides. src/state.stet and src/day.stet have what's saved and its rules, and src/access.stet says who may see it. src/schedule.stet fits one surveyor's chains together, and src/promises.stet says what's proved of all the days. The other files in src/ export what the screens in site/src/ call.

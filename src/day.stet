@@ -8,23 +8,46 @@ import ../share/wishes { Break, Wishes }
 // This is the longest changing time that a planner can set, and enough to get across Delhi.
 const shortest_rest = 3h
 
-// `changing` is the planner's minimum when the day was claimed. `planner_note` says why a planner
-// took rides back. `is_handed` says that a planner handed it over, and that nobody claimed it.
-// `began` is set when it's cut short, and dates it if no ride is left. The `where` means that a day
-// that's broken, or has no room for its break, can't be made, saved or loaded.
+// `changing` is the planner's minimum when the day was claimed. `reasons` says why planners took or
+// handed rides from it, oldest first. `is_handed` says that a planner handed it over, and that
+// nobody claimed it. `began` is set when it's cut short, and dates it if no ride is left. The
+// `where` means that a day that's broken, or has no room for its break, can't be made, saved or
+// loaded.
 pub data Day {
+  start: Availability,
+  changing: Duration,
+  rides: List<Trip>,
+  reasons: List<Text> = [],
+  wishes: Wishes = Wishes {},
+  is_handed: Bool = false,
+  began: Moment? = none,
+} where chain.connects(rides, start, changing) and wishes.leave_room(rides, changing)
+
+pub Day is store.Row {
+  version = 2
+  fn upgrade(take old: DayV1) -> Day {
+    Day {
+      start: old.start,
+      changing: old.changing,
+      rides: old.rides,
+      reasons: if old.planner_note is some(why) { [why] } else { [] },
+      wishes: old.wishes,
+      is_handed: old.is_handed,
+    }
+  }
+}
+
+// A day as it was saved when it had room for one reason.
+data DayV1 {
   start: Availability,
   changing: Duration,
   rides: List<Trip>,
   planner_note: Text? = none,
   wishes: Wishes = Wishes {},
   is_handed: Bool = false,
-  began: Moment? = none,
 } where chain.connects(rides, start, changing) and wishes.leave_room(rides, changing)
 
-pub fn Day.reasons(self) -> List<Text> {
-  if @planner_note is some(why) { [why] } else { [] }
-}
+pub DayV1 is store.Row
 
 pub fn Day.begins(self) -> Moment { @rides.first()?.departs else @began else @start.ready }
 

@@ -19,7 +19,7 @@ pub fn is_cut_short(held: Day, kept: Day, now: Moment) -> Bool {
   (kept.start, kept.changing, kept.wishes) == (held.start, held.changing, held.wishes)
     and kept.is_handed == held.is_handed
     and kept.begins() == held.begins()
-    and kept.reasons().starts_with(held.reasons())
+    and kept.reasons.starts_with(held.reasons)
     and count <= held.rides.size
     and kept.rides == held.rides[..count]
     and are_to_come(held.rides[count..], now)
@@ -29,10 +29,10 @@ pub fn is_cut_short(held: Day, kept: Day, now: Moment) -> Bool {
 // told why.
 pub fn is_handed_on(whole: Day, kept: Day, handed: Day) -> Bool {
   whole.rides == kept.rides + handed.rides
-    and kept.reasons().size > whole.reasons().size
+    and kept.reasons.size > whole.reasons.size
     and (handed.start.ready, handed.start.finish_by) == (handed.begins(), handed.ends())
     and handed.wishes.is_empty()
-    and handed.reasons().is_empty()
+    and handed.reasons.is_empty()
 }
 
 // Whether the day that has this trip is clear of the surveyor's others, and joins up with them.

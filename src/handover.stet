@@ -48,7 +48,7 @@ export mutation hand_over(
   handed = day_from(held.day.rides[shorter.rides.size..], db.changing())
   check_fits(db, planner, colleague_id, handed, tx.now)
 
-  kept = Day { ..shorter, planner_note: why }
+  kept = Day { ..shorter, reasons: shorter.reasons + [why] }
   prove day_rules.is_cut_short(held.day, kept, tx.now)
   prove day_rules.is_handed_on(held.day, kept, handed)
   prove timetable.shows(db, seen.value, handed.rides)
@@ -102,7 +102,7 @@ spec fn has_moved(
     and before.goes_on_to(colleague_id, handed, now)
     and timetable.shows(before, seen, handed.rides)
     and handed.is_handed
-    and kept.reasons() == inside(source).reasons() + [why]
+    and kept.reasons == inside(source).reasons + [why]
     and every id: Text {
       id == day_id or id == new_id or identical(after.days.row(id), before.days.row(id))
     }

@@ -39,8 +39,8 @@ test "the rest of a day becomes a colleague's own, with no mail, and lasts throu
     start([])
     expect holders(planner) == "ann bo bo - - - - -"
     expect (own_rides(ann), own_rides(bo)) == (["07:00"], ["08:40 10:10"])
-    expect (first_day(ann).is_handed, first_day(ann).planner_note) == (false, some("Off sick"))
-    expect (first_day(bo).is_handed, first_day(bo).planner_note) == (true, none)
+    expect (first_day(ann).is_handed, first_day(ann).reasons) == (false, ["Off sick"])
+    expect (first_day(bo).is_handed, first_day(bo).reasons) == (true, [])
     wait_until("07:00")
     expect since.outgoing_calls("MAIL ann@example.com").is_empty()
     expect since.outgoing_calls("MAIL bo@example.com").is_empty()

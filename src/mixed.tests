@@ -14,12 +14,12 @@ import ../share/wishes { Break }
 import ./account { joined, signed_in }
 import ./asked_break { AskedBreak }
 import ./board { Board }
-import ./handover { handing }
+import ./handover
 import ./main { play }
 import ./model { Bus, Chain, Hours, Model, Pause, Verdict }
 import ./people { id_of }
 import ./planning { Offer, claiming }
-import ./rides { Ride, ShownDay, counted, missed, onward, reporting }
+import ./rides { Explanation, Ride, ShownDay, counted, missed, onward, reporting }
 import ./schedule { set_changing }
 import ./terminals
 import ./trips
@@ -27,6 +27,7 @@ import ./trips
 // With so few people, places and times, requests often get in each other's way.
 const crew: [Str] = ["ann", "bo", "cy"]
 const places: [Str] = ["Noida", "Narela", "Okhla"]
+const excuses: List<Explanation> = ["Ill", "Road closed", "Not needed"]
 const tick = 10
 
 table Action   | weight: Int {
@@ -86,6 +87,7 @@ test "two long mixes reach every way for a request to end" with scenarios {
     ("edit", "accepted held"),
     ("remove", "accepted held"),
     ("wishes", "thwarted extended break_drawn ends_away"),
+    ("reasons", "several"),
   ] {
     for verdict in verdicts.words() { expect reached.has("{kind} {verdict}") }
   }
@@ -295,18 +297,16 @@ fn Run.cut_to(edit self, position: Int, count: Int, is_planner: Bool) {
   held = @day(chain)
   seen = onward(held, count)
   asking = if is_planner { none } else { some(@usually(chain.surveyor)) }
-  verdict = @model.cut(asking, position, count)
+  why = @pick(excuses)
+  verdict = @model.cut(asking, position, count, why)
   match asking {
     some(name) => @check(
       "give back",
       verdict_on(@clients[name], Server.rides.give_back(held.id, seen)),
       verdict,
     )
-    none => @check(
-      "take back",
-      verdict_on(@planner, Server.rides.take_back(held.id, seen, "Ill")),
-      verdict,
-    )
+    none =>
+      @check("take back", verdict_on(@planner, Server.rides.take_back(held.id, seen, why)), verdict)
   }
 }
 
@@ -317,9 +317,10 @@ fn Run.hand_over(edit self) {
 }
 
 fn Run.hand_from(edit self, position: Int, count: Int) {
-  colleague = @pick(crew)
-  call = handing(@day(@model.chains[position]), count, id_of(@planner, colleague))
-  @check("hand over", verdict_on(@planner, call), @model.hand_over(position, count, colleague))
+  (colleague, why, held) = (@pick(crew), @pick(excuses), @day(@model.chains[position]))
+  call = Server.handover.hand_over(held.id, onward(held, count), id_of(@planner, colleague), why)
+  verdict = @model.hand_over(position, count, colleague, why)
+  @check("hand over", verdict_on(@planner, call), verdict)
 }
 
 // A surveyor claims a day, and the planner hands it all over, perhaps with a new changing time.
@@ -489,6 +490,7 @@ fn Run.compare(edit self) {
       ends_away = chain.hours.finish_at is some(place) and place != chain.rides.last()?.destination
       expect (minutes_of(held[i].shown_break), held[i].finish_at) == (drawn, chain.hours.finish_at)
       expect held[i].rides.last()?.ends_away == ends_away and held[i].is_handed == chain.is_handed
+      expect held[i].reasons == chain.reasons
       if drawn is not none { @reached.add("wishes break_drawn") }
       if ends_away { @reached.add("wishes ends_away") }
       for position, ride in held[i].rides {
@@ -498,8 +500,10 @@ fn Run.compare(edit self) {
     }
 
     emptied = @model.emptied.filter(it => it.surveyor == name)
-    expect @empty_days(name).map(it => it.date).sorted()
-      == emptied.map(it => date(it.departed)).sorted()
+    expect @empty_days(name).map(it => (it.date, it.reasons)).sorted()
+      == emptied.map(it => (date(it.departed), it.reasons)).sorted()
+
+    if emptied.any(it => it.reasons.size > 1) { @reached.add("reasons several") }
 
     rides = held.flat_map(day => day.rides)
     for ride in rides {

@@ -21,10 +21,11 @@ pub data Chain {
   changing: Int,
   rides: List<Bus>,
   is_handed: Bool = false,
+  reasons: List<Text> = [],
 }
 
 // What its surveyor still sees of a chain whose rides a planner has all taken.
-pub data Emptied { surveyor: Text, departed: Int }
+pub data Emptied { surveyor: Text, departed: Int, reasons: List<Text> }
 
 pub type Verdict =
   | accepted
@@ -204,13 +205,14 @@ pub fn Model.claim_day(
   verdict
 }
 
-// Keeps the first `count` rides of a chain. `asking` is none for a planner.
-pub fn Model.cut(edit self, asking: Text?, position: Int, count: Int) -> Verdict {
+// Keeps the first `count` rides of a chain. `asking` is none for a planner, who says `why`.
+pub fn Model.cut(edit self, asking: Text?, position: Int, count: Int, why: Str) -> Verdict {
   if asking is some(name) and name != @chains[position].surveyor { return :not_theirs }
   if @chains[position].rides[count].departs <= @now { return :too_late }
+  if asking is none { @chains[position].reasons.push(why) }
   if asking is none and count == 0 {
-    chain = @chains[position]
-    @emptied.push(Emptied { surveyor: chain.surveyor, departed: chain.rides[0].departs })
+    Chain { surveyor, rides, reasons, .. } = @chains[position]
+    @emptied.push(Emptied { surveyor, departed: rides[0].departs, reasons })
   }
 
   @chains[position].rides.truncate(count)
@@ -219,7 +221,7 @@ pub fn Model.cut(edit self, asking: Text?, position: Int, count: Int) -> Verdict
 }
 
 // Gives all but the first `count` rides of a chain to a colleague, who has no wishes for them.
-pub fn Model.hand_over(edit self, position: Int, count: Int, colleague: Str) -> Verdict {
+pub fn Model.hand_over(edit self, position: Int, count: Int, colleague: Str, why: Str) -> Verdict {
   rides: List<Bus> = @chains[position].rides[count..]
   if rides[0].departs <= @now { return :too_late }
   if colleague == @chains[position].surveyor { return :same_holder }
@@ -236,7 +238,7 @@ pub fn Model.hand_over(edit self, position: Int, count: Int, colleague: Str) -> 
   verdict = @room_for(colleague, hours, rides)
   if verdict is not :accepted { return verdict }
   @chains.push(Chain { surveyor: colleague, hours, changing: @changing, rides, is_handed: true })
-  @cut(none, position, count)
+  @cut(none, position, count, why)
 }
 
 // ## Reporting

@@ -43,7 +43,7 @@ pub data ShownDay {
   surveyor: Text,
   date: Date,
   rides: List<Ride>,
-  planner_note: Text?,
+  reasons: List<Text>,  // Why planners took or handed rides from it, oldest first.
   is_handed: Bool,
   finish_at: Text?,  // The name of the terminal that was asked for, unless it has been removed.
   break_wish: ShownBreakWish?,
@@ -148,12 +148,15 @@ export mutation take_back(
   claim if succeeds {
     (old db).days.row(day_id) is some(source)
       and db.day_of(source.owner, day_id) is some(kept)
-      and kept.reasons() == inside(source).reasons() + [why]
+      and db.days.differs_only_at((old db).days, day_id)
+      and day_rules.is_cut_short(inside(source), kept, tx.now)
+      and kept.reasons == inside(source).reasons + [why]
   }
 
   held = access.held_day(db, access.planner(staff), day_id)
   shorter = without(db, held.day, seen, tx.now)
-  db.days.put(day_id, Private(held.surveyor_id, Day { ..shorter, planner_note: why }))
+  kept = Day { ..shorter, reasons: shorter.reasons + [why] }
+  db.days.put(day_id, Private(held.surveyor_id, kept))
   proof state.shorter_day_keeps_clear(old db, db, day_id)
 }
 
@@ -209,7 +212,7 @@ pub fn describe(db: State, viewer: Viewer, held: HeldDay, now: Moment) -> ShownD
     surveyor: account.name_of(db, held.surveyor_id),
     date: delhi.date(held.day.begins()),
     rides,
-    planner_note: held.day.planner_note,
+    reasons: held.day.reasons,
     is_handed: held.day.is_handed,
     finish_at: if wished.finish_at is some(id) { db.terminals.get(id) } else { none },
     break_wish: wished.break_wish.map(it => {

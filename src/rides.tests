@@ -82,7 +82,7 @@ test "a planner's reason stays when the surveyor gives back more" with scenarios
     id = first_day(ann).id
     planner.send(Server.rides.take_back(id, onward(first_day(ann), 2), "Road closed"))
     ann.send(Server.rides.give_back(id, onward(first_day(ann), 1)))
-    expect first_day(ann).planner_note == "Road closed"
+    expect first_day(ann).reasons == ["Road closed"]
   })
 }
 

@@ -124,15 +124,15 @@ test "only a planner hands over, to someone else, just the rides that a day lose
   start = free_at("B", "08:10", "09:00")
   handed = Day { start, changing: 10m, rides: [back], is_handed: true }
   whole = Day { start: free_at("A", "05:00", "20:00"), changing: 10m, rides: [outward, back] }
-  kept = Day { ..whole, rides: [outward], planner_note: "Ill" }
+  kept = Day { ..whole, rides: [outward], reasons: ["Ill"] }
   unheld = Day { ..handed, start: free_at("B", "17:00", "18:00"), rides: [from_b] }
   cases: [(Day, Str, Day, Bool)] = [
     (kept, "bo", handed, true),
     (kept, "ann", handed, false),
     (kept, "bo", unheld, false),
-    (Day { ..kept, planner_note: none }, "bo", handed, false),
+    (Day { ..kept, reasons: [] }, "bo", handed, false),
     (kept, "bo", Day { ..handed, is_handed: false }, false),
-    (kept, "bo", Day { ..handed, planner_note: "Ill" }, false),
+    (kept, "bo", Day { ..handed, reasons: ["Ill"] }, false),
     (kept, "bo", Day { ..handed, wishes: Wishes { finish_at: "A" } }, false),
     (kept, "bo", Day { ..handed, start: free_at("B", "08:10", "20:00") }, false),
   ]
@@ -195,6 +195,25 @@ test "a day that loses all of its rides keeps its date" {
   })
 
   expect allowed == (began == outward.departs)
+}
+
+test "a day's reasons are only added to" {
+  whole = Day { start: free_at("A", "05:00", "20:00"), changing: 10m, rides: [outward, back] }
+  var before = anns_morning()
+  before.days.put("anns", Private("ann", Day { ..whole, reasons: ["Closed"] }))
+  cases: [(List<Text>, Bool)] = [
+    (["Closed", "Ill"], true),
+    (["Ill", "Closed"], false),
+    (["Ill"], false),
+    ([], false),
+  ]
+  for (reasons, is_fair) in cases {
+    allowed = allows(before, "pia", Role.planner.rank(), "07:30", current => {
+      current.days.put("anns", Private("ann", Day { ..whole, rides: [outward], reasons }))
+    })
+
+    expect allowed == is_fair
+  }
 }
 
 test "a second chain waits for the first one's last bus, and connects with it" {

@@ -56,8 +56,8 @@ view OwnDay(day: ShownDay, now: Moment) {
         <p><span class="badge primary">"Handed to you by a planner"</span></p>
       }
     </hgroup>
-    if day.planner_note is some(note) {
-      <p class="alert warning">"A planner took rides back from this day: “{note}”"</p>
+    for i, why in day.reasons key i {
+      <p class="alert warning">"A planner took rides back from this day: “{why}”"</p>
     }
     <WishNotes day={day}/>
     <Itinerary trips={@trips} shown_break={day.shown_break}>
