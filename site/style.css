@@ -29,7 +29,7 @@
 .import { width: 42rem }
 .import textarea { min-height: 9rem; max-height: 35vh; white-space: pre }
 .ride-note { margin: 0; flex-basis: 100%; overflow-wrap: anywhere }
-.wish-note { max-width: none; margin: 0 }
+.wish-note, .reason { max-width: none; margin: 0 }
 .rename-warning { max-width: none; margin: 0; flex-basis: 100% }
 .reading-width { width: 100%; max-width: 44rem; margin-inline: auto }
 .short-form { max-width: 32rem }

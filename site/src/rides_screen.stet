@@ -57,7 +57,7 @@ view OwnDay(day: ShownDay, now: Moment) {
       }
     </hgroup>
     for i, why in day.reasons key i {
-      <p class="alert warning">"A planner took rides back from this day: “{why}”"</p>
+      <p class="alert warning reason">"A planner took rides back from this day: “{why}”"</p>
     }
     <WishNotes day={day}/>
     <Itinerary trips={@trips} shown_break={day.shown_break}>
