@@ -43,7 +43,7 @@ Imports:
 - No imported line is lost inside another, and nothing is guessed from a ditto mark.
 
 ## Other rules
-- Every time is Delhi's, whatever the device's zone. A trip belongs to the date on which it leaves, and has left from its departure minute on. A chain belongs to its first ride's date, even if that ride is missed. A day that a planner empties keeps that date, unless it was emptied by a release that didn't save it, when it has the date that was planned.
+- Every time is Delhi's, whatever the device's zone. A trip belongs to the date on which it leaves, and has left from its departure minute on. A chain belongs to its first ride's date, even if that ride is missed. It keeps that date if a planner takes all of its rides. An empty day that was saved without its date is under the one that was planned.
 - A chain whose last ride arrives after midnight, and not at 00:00 exactly, is on the next date's Roster too. It's shown there whole and once, ahead of that date's own chains, with the date on which it began. Rides can be taken back from either Roster.
 - An arrival or a finish that's earlier on the clock than its start is after midnight. A trip takes at most 6 hours and a day at most 18, which catches swapped times.
 - The first ride needs no changing time. Of trips that leave together, the one that arrives first is taken, and then the one that was listed first.
