@@ -1,5 +1,5 @@
 import ./delhi { tuesday_at }
-import ./wishes { off }
+import ./wishes { wished_break }
 
 pub fn trip(id: Str, origin: Str, leaves: Str, destination: Str, ends: Str) -> Trip {
   Trip {
@@ -70,8 +70,8 @@ test "a wish passes over a dead end, and the day may go through its finish and c
 
 test "the changing time follows a break between two rides, but not one before the first" {
   open = [trip("1", "A", "07:30", "B", "08:00"), trip("2", "B", "08:40", "C", "09:00")]
-  expect taken(open, wished: Wishes { break_wish: off(30, "08:00", "09:00") }) == "1 2"
-  expect taken(open, wished: Wishes { break_wish: off(31, "08:00", "09:00") }) == "1"
-  expect taken(open, wished: Wishes { break_wish: off(30, "07:00", "07:30") }) == "1 2"
-  expect taken(open, wished: Wishes { break_wish: off(30, "07:01", "07:31") }) == ""
+  expect taken(open, wished: Wishes { break_wish: wished_break(30, "08:00", "09:00") }) == "1 2"
+  expect taken(open, wished: Wishes { break_wish: wished_break(31, "08:00", "09:00") }) == "1"
+  expect taken(open, wished: Wishes { break_wish: wished_break(30, "07:00", "07:30") }) == "1 2"
+  expect taken(open, wished: Wishes { break_wish: wished_break(30, "07:01", "07:31") }) == ""
 }

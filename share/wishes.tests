@@ -1,7 +1,7 @@
 import ./chain { trip }
 import ./delhi { tuesday_at }
 
-pub fn off(minutes: Int, from: Str, until: Str) -> BreakWish {
+pub fn wished_break(minutes: Int, from: Str, until: Str) -> BreakWish {
   BreakWish { length: 1m * minutes, from: tuesday_at(from), until: tuesday_at(until) }
 }
 
@@ -12,7 +12,7 @@ const rides = [
 ]
 
 fn placed(minutes: Int, from: Str, until: Str) -> Text {
-  found = off(minutes, from, until).place(rides, 10m) else return "nowhere"
+  found = wished_break(minutes, from, until).place(rides, 10m) else return "nowhere"
   "{delhi.clock(found.starts)} to {delhi.clock(found.ends)}, after {found.position}"
 }
 
@@ -29,14 +29,14 @@ test placed {
 
 test "only a break between two rides is shown" {
   shown = [("07:30", "08:00"), ("09:00", "09:30"), ("13:00", "13:30")].map(((from, until)) => {
-    Wishes { break_wish: off(30, from, until) }.break_between(rides, 10m)?.position
+    Wishes { break_wish: wished_break(30, from, until) }.break_between(rides, 10m)?.position
   })
 
   expect shown == [none, some(1), none]
 }
 
 test "a day has to keep both wishes, and have a ride" {
-  both = Wishes { finish_at: "A", break_wish: off(30, "09:00", "09:30") }
+  both = Wishes { finish_at: "A", break_wish: wished_break(30, "09:00", "09:30") }
   expect both.are_kept_by(rides, 10m)
   expect not both.are_kept_by(rides, 11m)
   expect not both.are_kept_by(rides[..2], 10m)

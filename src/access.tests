@@ -4,16 +4,18 @@ import server/scenarios { Reply, TestClient, anonymous, wait }
 import server/two_worlds
 import ../share/delhi { monday, oclock, tuesday }
 import ../share/listing { Listing, TerminalName }
-import ./planning { Offer, claiming, offer_from, riding_from, wait_until }
-import ./rides { Explanation, counted, first_day, missed, onward, reporting }
-import ./trips { entries, planner_with_trips, tuesdays }
-import ./account { joined, signed_in }
-import ./main { play }
-import ./people { invited }
-import ./terminals
 import ./board
-import ./wished_days { lunch }
 import ./handover
+import ./helpers {
+  claiming, counted, entries, first_day, invited, joined, lunch, missed, offer_from, onward,
+  planner_with_trips, reporting, riding_from, signed_in, tuesdays, wait_until,
+}
+import ./main { play }
+import ./people
+import ./planning { Offer }
+import ./rides { Explanation }
+import ./terminals
+import ./trips
 
 // This fails if a user can see or change what's another's, or use what's only for staff. It finds
 // each export by itself. If the app is meant to share

@@ -1,11 +1,8 @@
 import server/scenarios
 import ../share/delhi { monday, thursday, tuesday, tuesday_at, wednesday }
 import ../share/listing { Listing }
-import ./account { joined, signed_in }
+import ./helpers { claiming, first_day, joined, offer_from, onward, signed_in, tuesdays }
 import ./main { play }
-import ./planning { claiming, offer_from }
-import ./rides { first_day, onward }
-import ./trips { tuesdays }
 
 type Hour = Int where 0 <= it < 24
 type RideHours = Int where 1 <= it <= 6

@@ -1,16 +1,15 @@
 import test_tabs { BrowserTab, css, wait }
 import server/scenarios
 import ../share/delhi { friday, oclock, thursday, tuesday, wednesday }
-import ./account { joined }
-import ./main { play }
-import ./people { invited }
-import ./planning { claiming, offer_from, riding_from, wait_until }
-import ./rides { counted, missed, send_report }
-import ./trips {
-  entries, planner_with_eight_trips, planner_with_trips, planner_with_two_trips, tuesdays,
-}
-import ./trips_page { lines }
 import ./board
+import ./helpers {
+  claiming, counted, entries, invited, joined, lines, missed, offer_from, planner_with_eight_trips,
+  planner_with_trips, planner_with_two_trips, riding_from, send_report, tuesdays, wait_until,
+}
+import ./main { play }
+import ./people
+import ./planning
+import ./trips
 
 test "the planner sees each route's gaps, and lists the lost trips again"
     with scenarios, test_tabs {

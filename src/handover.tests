@@ -1,28 +1,15 @@
 // Unless a test says otherwise, Ann has claimed A, B and C of `planner_with_eight_trips`.
-import calls { ExportCall }
 import tasks
 import server/scenarios { TestClient, anonymous, checkpoint, kill, start }
-import ./account { mailed_code, signed_in }
+import ./board
+import ./helpers {
+  all_with_ann, claiming, counted, departures, first_day, handing, holders, home, id_of, invited,
+  mailed_code, missed, offer_from, onward, planner_and_ann, planner_with_eight_trips, reporting,
+  send_report, set_changing, signed_in, wait_until,
+}
 import ./main { play }
 import ./people
-import ./people { id_of, invited }
-import ./planning { claiming, departures, holders, offer_from, riding_from, wait_until }
-import ./rides { ShownDay, counted, first_day, missed, onward, reporting, send_report }
-import ./schedule { set_changing }
-import ./trips { planner_with_eight_trips }
-import ./wished_days { home }
 import ./reset
-import ./board
-
-pub const all_with_ann = "ann ann ann - - - - -"
-
-pub fn handing(held: ShownDay, position: Int, colleague_id: Str) -> ExportCall<()> {
-  Server.handover.hand_over(held.id, onward(held, position), colleague_id, "Off sick")
-}
-
-pub fn planner_and_ann() -> (TestClient, TestClient) {
-  (planner_with_eight_trips(), riding_from("ann", home))
-}
 
 fn own_rides(surveyor: TestClient) -> List<Text> {
   days = surveyor.send(Server.rides.mine()).current

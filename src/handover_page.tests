@@ -2,16 +2,16 @@
 import test_tabs { BrowserTab, css, wait }
 import server/scenarios { TestClient, kill, start }
 import ../share/listing { Listing }
-import ./account { joined }
-import ./handover { all_with_ann, handing, planner_and_ann }
+import ./handover
+import ./helpers {
+  all_with_ann, claiming, first_day, handing, holders, home, invited, joined, lines, lunch,
+  offer_from, onward, planner_and_ann, planner_with_eight_trips, riding_from, wait_until,
+  wednesdays, wishing,
+}
 import ./main { play }
-import ./people { invited }
-import ./planning { claiming, holders, offer_from, riding_from, wait_until }
-import ./rides { first_day, onward }
-import ./schedule { wednesdays }
-import ./trips { planner_with_eight_trips }
-import ./trips_page { lines }
-import ./wished_days { home, lunch, wishing }
+import ./people
+import ./rides
+import ./trips
 
 const from_a = "Hand over the 07:00 on route 534 and the 2 rides after it"
 const from_b = "Hand over the 08:40 on route 502 and the ride after it"

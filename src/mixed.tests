@@ -7,20 +7,18 @@ import server/scenarios { TestClient, kill, start, wait }
 import ../share/delhi { monday }
 import ../share/entry { Entry }
 import ../share/gaps
-import ../share/listing { Listing, RouteName, TerminalName }
+import ../share/listing { Listing }
 import ../share/report { Passengers }
 import ../share/shown_trip { ShownTrip }
 import ../share/wishes { Break }
-import ./account { joined, signed_in }
 import ./asked_break { AskedBreak }
 import ./board { Board }
 import ./handover
+import ./helpers { claiming, counted, id_of, joined, missed, onward, set_changing, signed_in }
 import ./main { play }
 import ./model { Bus, Chain, Hours, Model, Pause, Verdict }
-import ./people { id_of }
-import ./planning { Offer, claiming }
-import ./rides { Explanation, Ride, ShownDay, counted, missed, onward, reporting }
-import ./schedule { set_changing }
+import ./planning { Offer }
+import ./rides { Explanation, Ride, ShownDay }
 import ./terminals
 import ./trips
 

@@ -3,13 +3,13 @@ import test_tabs { BrowserTab, css, wait }
 import server/scenarios { TestClient }
 import ../share/delhi { monday, wednesday }
 import ../share/listing { Listing }
-import ./account { joined, signed_in }
+import ./helpers {
+  claiming, entry_at, holders, joined, lines, offer_from, planner_with_eight_trips,
+  planner_with_trips, riding_from, set_changing, signed_in, tuesdays, wait_until,
+}
 import ./main { play }
-import ./planning { claiming, holders, offer_from, riding_from, wait_until }
 import ./rides
-import ./schedule { set_changing }
-import ./trips { entry_at, planner_with_eight_trips, planner_with_trips, tuesdays }
-import ./trips_page { lines }
+import ./trips
 
 const only_trip = tuesdays("34", "Noida", "07:10", "Mehrauli", "08:28")
 

@@ -1,58 +1,17 @@
-import calls { Edit, ExportCall }
+import calls { Edit }
 import random
 import tasks
-import server/scenarios { TestClient, kill, start, wait }
+import server/scenarios { kill, start }
 import ../share/delhi { oclock, tuesday, tuesday_at, wednesday }
 import ../share/listing { Listing }
-import ./account { joined, signed_in }
-import ./main { play }
-import ./trips { entries, entry_at, planner_with_trips, tuesdays }
-import ./rides
 import ./board
-
-pub fn offer_from(
-  surveyor: TestClient,
-  name: Str,
-  begin: Str = "07:00",
-  finish: Str = "15:00",
-  finish_at: Str? = none,
-  asked: AskedBreak? = none,
-) -> Offer {
-  ids = Map.of(surveyor.send(Server.terminals.list()), it => (Text(it.name), it.id))
-  surveyor.send(
-    Server.planning.offer(
-      ids[name],
-      tuesday,
-      oclock(begin),
-      oclock(finish),
-      finish_at: finish_at.map(it => copy ids[it]),
-      asked_break: asked,
-    )
-  )
+import ./helpers {
+  claiming, departures, entries, entry_at, holders, joined, offer_from, planner_with_trips,
+  riding_from, signed_in, tuesdays, wait_until,
 }
-
-pub fn claiming(offered: Offer) -> ExportCall<()> {
-  seen = Plan { rides: offered.rides, shown_break: offered.shown_break }
-  Server.planning.claim_day(offered.shift, Seen.of(seen))
-}
-
-// Returns a new surveyor, who has claimed Tuesday's day from that terminal.
-pub fn riding_from(name: Str, terminal: Str) -> TestClient {
-  surveyor = joined(name)
-  surveyor.send(claiming(offer_from(surveyor, terminal)))
-  surveyor
-}
-
-pub fn departures(rides: [ShownTrip]) -> Text { rides.map(it => delhi.clock(it.departs)).join(" ") }
-
-pub fn wait_until(clock: Str, date: Date = tuesday) {
-  wait(delhi.at(date, oclock(clock)) - Clock.now())
-}
-
-// Who holds each of Tuesday's trips, in the order 07:00, 07:10, 07:30, 08:35, 08:40 and 10:30.
-pub fn holders(planner: TestClient) -> Text {
-  entries(planner).map(entry => entry.surveyor else "-").join(" ")
-}
+import ./main { play }
+import ./rides
+import ./trips
 
 test "a claimed day lasts through a restart, and isn't offered again" with scenarios {
   play(() => {

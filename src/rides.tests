@@ -1,33 +1,13 @@
-import calls { ExportCall }
-import server/scenarios { TestClient, wait }
+import server/scenarios { wait }
 import ../share/delhi { tuesday_at }
 import ../share/listing { Listing }
-import ../share/report { Count, Passengers }
-import ./account { joined }
+import ./helpers {
+  claiming, counted, departures, first_day, holders, joined, missed, offer_from, onward,
+  planner_with_trips, reporting, riding_from, send_report, tuesdays, wait_until,
+}
 import ./main { play }
-import ./planning { claiming, departures, holders, offer_from, riding_from, wait_until }
-import ./trips { planner_with_trips, tuesdays }
 import ./terminals
-
-pub const missed = Report { outcome: :missed(:could_not_board) }
-
-pub fn counted(boarded: Passengers) -> Report { Report { outcome: :counted(Count { boarded }) } }
-
-pub fn first_day(surveyor: TestClient) -> ShownDay {
-  copy surveyor.send(Server.rides.mine()).current[0]
-}
-
-pub fn reporting(ride: Ride, written: Report?) -> ExportCall<Report?> {
-  Server.rides.save_report(ride.trip.id, Edit.of(ride.report, written))
-}
-
-pub fn send_report(surveyor: TestClient, position: Int, written: Report) {
-  _ = surveyor.send(reporting(first_day(surveyor).rides[position], written))
-}
-
-pub fn onward(held: ShownDay, position: Int) -> Seen<List<ShownTrip>> {
-  Seen.of(held.rides[position..].map(ride => ride.trip))
-}
+import ./trips
 
 test "a ride is reported once it has left, and can be corrected but not cleared" with scenarios {
   play(() => {

@@ -1,12 +1,13 @@
 import test_tabs { BrowserTab, css, wait }
 import server/scenarios
-import ./account { joined }
+import ./helpers {
+  claim_night, claiming, counted, first_day, holders, joined, lines, missed, offer_from, onward,
+  planner_with_night_trips, planner_with_trips, riding_from, send_report, set_changing, tuesdays,
+  wait_until,
+}
 import ./main { play }
-import ./planning { claiming, holders, offer_from, riding_from, wait_until }
-import ./rides { counted, first_day, missed, onward, send_report }
-import ./schedule { claim_night, planner_with_night_trips, set_changing }
-import ./trips { planner_with_trips, tuesdays }
-import ./trips_page { lines }
+import ./rides
+import ./trips
 
 test "a surveyor tallies a ride through a reload, and corrects the count"
     with scenarios, test_tabs {

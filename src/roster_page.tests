@@ -2,14 +2,14 @@ import calls
 import test_tabs { BrowserTab, wait }
 import server/scenarios
 import ../share/delhi { wednesday }
-import ./account { joined, signed_in }
+import ./helpers {
+  claim_night, claim_wednesday, confirm_take_back, entry_at, first_day, holders, joined, lines,
+  offer_from, planner_with_night_trips, planner_with_trips, planner_with_two_trips, riding_from,
+  signed_in, tuesdays, wait_until, wednesdays,
+}
 import ./main { play }
-import ./planning { holders, offer_from, riding_from, wait_until }
-import ./rides { first_day }
-import ./schedule { claim_night, claim_wednesday, planner_with_night_trips, wednesdays }
-import ./trips { entry_at, planner_with_trips, planner_with_two_trips, tuesdays }
-import ./trips_page { lines }
 import ./terminals
+import ./trips
 
 test "a planner takes a day back, and its surveyor is told why" with scenarios, test_tabs {
   play(() => {
@@ -22,8 +22,7 @@ test "a planner takes a day back, and its surveyor is told why" with scenarios, 
     expect lines(tab, ".who p")
       == ["3 rides, ending at Kapashera at 12:00", "1 ride, ending at Mehrauli at 08:28"]
     tab.click("Take back the 07:00 on route 534 and the 2 rides after it")
-    tab.type("Reason", "Road closed")
-    tab.click("Take rides back")
+    confirm_take_back(tab, "Road closed")
     wait(2s)
     expect lines(tab, ".who h2") == ["bo"] and holders(planner) == "- bo - - - -"
     expect phone.is_visible("A planner took rides back from this day: “Road closed”")
@@ -49,8 +48,7 @@ test "a night shift is on the next date's roster too, and can be cut short there
       .is_visible("Nobody holds a day on this date.")
 
     today.click("Take back the 00:45 on route 034")
-    today.type("Reason", "Road closed")
-    today.click("Take rides back")
+    confirm_take_back(today, "Road closed")
     wait(2s)
     expect lines(today, ".who hgroup")[0]
       == "ann 1 ride, ending at Mehrauli at 00:30 Began on Tue 2 Mar"

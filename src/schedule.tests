@@ -1,48 +1,15 @@
-import calls { Edit }
 import tasks
 import server/scenarios { TestClient, wait }
-import ../share/delhi { oclock, tuesday_at, wednesday }
-import ../share/listing { Listing }
+import ../share/delhi { tuesday_at, wednesday }
 import ../share/report { Report }
-import ./account { joined }
+import ./helpers {
+  claim_night, claim_wednesday, claiming, counted, departures, entries, first_day, joined, missed,
+  offer_from, planner_with_night_trips, planner_with_trips, reporting, riding_from, send_report,
+  set_changing, tuesdays, wait_until, wednesdays,
+}
 import ./main { play }
-import ./planning { claiming, departures, offer_from, riding_from, wait_until }
-import ./rides { counted, first_day, missed, reporting, send_report }
-import ./terminals { ChangingMinutes }
-import ./trips { entries, planner_with_trips, tuesdays }
-
-pub fn set_changing(planner: TestClient, minutes: ChangingMinutes) {
-  saved = planner.send(Server.terminals.changing_minutes())
-  _ = planner.send(Server.terminals.set_changing_minutes(Edit.of(saved, minutes)))
-}
-
-pub fn wednesdays(origin: Str, departs: Str, destination: Str, arrives: Str) -> Listing {
-  Listing { ..tuesdays("034", origin, departs, destination, arrives), date: wednesday }
-}
-
-// Tuesday's night shift goes from Noida at 23:30 to Mehrauli, and on to Mori Gate by 01:45.
-pub fn planner_with_night_trips() -> TestClient {
-  planner = planner_with_trips()
-  _ = planner.send(Server.trips.add_all([
-    tuesdays("034", "Noida", "23:30", "Mehrauli", "00:30"),
-    wednesdays("Mehrauli", "00:45", "Mori Gate", "01:45"),
-    wednesdays("Mori Gate", "02:30", "Noida", "03:30"),
-    wednesdays("Kapashera", "04:44", "Narela", "05:30"),
-    wednesdays("Kapashera", "04:45", "Narela", "05:30"),
-  ]))
-
-  planner
-}
-
-pub fn claim_night(surveyor: TestClient) {
-  surveyor.send(claiming(offer_from(surveyor, "Noida", begin: "22:00", finish: "02:00")))
-}
-
-pub fn claim_wednesday(surveyor: TestClient, terminal: Str, begin: Str) {
-  id = offer_from(surveyor, terminal).shift.terminal
-  offered = surveyor.send(Server.planning.offer(id, wednesday, oclock(begin), oclock("12:00")))
-  surveyor.send(claiming(offered))
-}
+import ./rides
+import ./trips
 
 // Reports on the surveyor's ride that leaves at that time, whichever chain it's in.
 fn report_at(surveyor: TestClient, departs: Str, written: Report) {

@@ -1,13 +1,11 @@
 // The day that's claimed is the one for what was last entered, however slow the network is.
 import test_tabs { BrowserTab, css, wait }
 import server/scenarios { TestClient }
-import ./account { joined }
+import ./helpers { home, joined, onward, planner_with_eight_trips, wednesdays }
 import ./main { play }
 import ./plan_page { ask_for_break, planning_from, try_to_claim }
-import ./rides { ShownDay, onward }
-import ./schedule { wednesdays }
-import ./trips { planner_with_eight_trips }
-import ./wished_days { home }
+import ./rides { ShownDay }
+import ./trips
 
 // Every control on the Plan screen that changes what's asked for. One with no text is clicked.
 const entries: List<(Text, Text?)> = [

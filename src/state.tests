@@ -1,9 +1,9 @@
 // These tests break each rule in `State.rules` on purpose. The mutations never do, so nothing else
 // would notice if a rule were weakened or removed.
-import ./rides { counted, missed }
 import ../share/chain { free_at, trip }
 import ../share/delhi { tuesday_at }
-import ../share/wishes { Wishes, off }
+import ../share/wishes { Wishes, wished_break }
+import ./helpers { counted, missed }
 
 const outward = trip("1", "A", "07:00", "B", "08:00")
 const back = trip("2", "B", "08:10", "A", "09:00")
@@ -179,7 +179,7 @@ test "only its surveyor or a planner cuts a day short, and only of rides that ha
     day_of("ann", [dawn]),
     day_of("ann", [outward, back, evening]),
     day_of("ann", [outward], changing: 0m),
-    day_of("ann", [outward], wished: Wishes { break_wish: off(30, "12:00", "13:00") }),
+    day_of("ann", [outward], wished: Wishes { break_wish: wished_break(30, "12:00", "13:00") }),
   ] {
     expect not is_allowed("ann", current => current.days.put("anns", bad))
   }

@@ -4,13 +4,11 @@ import test_tabs { BrowserTab, css, wait }
 import server/scenarios { TestClient, move_clock }
 import ../share/delhi { tuesday_at }
 import ../share/report { Status }
-import ./handover { handing, planner_and_ann }
+import ./helpers {
+  confirm_take_back, counted, entry_at, first_day, handing, invited, lines, planner_and_ann,
+  reporting, wait_until,
+}
 import ./main { play }
-import ./people { invited }
-import ./planning { wait_until }
-import ./rides { counted, first_day, reporting }
-import ./trips { entry_at }
-import ./trips_page { lines }
 
 const report_a = "Report the 07:00 on route 534"
 const boarded = "Passengers who boarded"
@@ -173,8 +171,7 @@ test "a ride that's being tallied can be given back or taken back" with scenario
       tab.click(css("dialog .danger"))
     } else {
       tab.click("Take back the 07:00 on route 534 and the 2 rides after it")
-      tab.type("Reason", "Not needed")
-      tab.click("Take rides back")
+      confirm_take_back(tab, "Not needed")
     }
 
     expect standing(planner) == (:unclaimed, none)

@@ -1,73 +1,8 @@
-// A scene starts on Monday 1 March 2027, just after 14:30 in Delhi.
 import random
-import server/scenarios { TestClient }
-import ../share/delhi { monday, oclock, tuesday, tuesday_at, wednesday }
-import ./account { signed_in }
-import ../share/entry { Entry }
-import ./board
+import server/scenarios
+import ../share/delhi { monday, tuesday, wednesday }
+import ./helpers { entries, entry_at, planner_with_trips, signed_in, tuesdays }
 import ./main { play }
-
-pub fn tuesdays(route: Str, origin: Str, departs: Str, destination: Str, arrives: Str) -> Listing {
-  Listing {
-    route,
-    date: tuesday,
-    origin,
-    departs: oclock(departs),
-    destination,
-    arrives: oclock(arrives),
-  }
-}
-
-// From Anand Vihar at 07:00, the day is the 07:00, the 08:40 and the 10:30. The 08:35 leaves too
-// soon after the first ride.
-pub fn planner_with_trips() -> TestClient {
-  planner = signed_in("admin")
-  _ = planner.send(Server.trips.add_all([
-    tuesdays("729", "Mori Gate", "10:30", "Kapashera", "12:00"),
-    tuesdays("534", "Anand Vihar", "07:00", "Mehrauli", "08:30"),
-    tuesdays("534", "Anand Vihar", "07:30", "Mehrauli", "09:00"),
-    tuesdays("534", "Mehrauli", "08:35", "Anand Vihar", "10:05"),
-    tuesdays("502", "Mehrauli", "08:40", "Mori Gate", "10:00"),
-    tuesdays("34", "Noida", "07:10", "Mehrauli", "08:28"),
-  ]))
-
-  planner
-}
-
-// From Anand Vihar, the day is both of these.
-pub fn planner_with_two_trips() -> TestClient {
-  planner = signed_in("admin")
-  planner.send(Server.trips.add(tuesdays("534", "Anand Vihar", "07:00", "Mehrauli", "08:30")))
-  planner.send(Server.trips.add(tuesdays("502", "Mehrauli", "08:40", "Mori Gate", "10:00")))
-  planner
-}
-
-// From Anand Vihar, the earliest trips lead to a dead end at Narela. The tests of wishes name these
-// by their letters.
-pub fn planner_with_eight_trips() -> TestClient {
-  planner = signed_in("admin")
-  _ = planner.send(Server.trips.add_all([
-    tuesdays("534", "Anand Vihar", "07:00", "Mehrauli", "08:30"),  // A
-    tuesdays("502", "Mehrauli", "08:40", "Mori Gate", "10:00"),    // B
-    tuesdays("131", "Mori Gate", "10:10", "Narela", "11:30"),      // C
-    tuesdays("502", "Mori Gate", "10:20", "Mehrauli", "11:40"),    // D
-    tuesdays("534", "Mehrauli", "11:50", "Anand Vihar", "13:20"),  // E
-    tuesdays("534", "Mehrauli", "12:30", "Anand Vihar", "14:00"),  // F
-    tuesdays("473", "Anand Vihar", "14:10", "Badarpur", "15:20"),  // G
-    tuesdays("473", "Badarpur", "15:30", "Anand Vihar", "16:40"),  // H
-  ]))
-
-  planner
-}
-
-pub fn entries(planner: TestClient) -> List<Entry> {
-  planner.send(Server.board.trips_on(tuesday)).entries
-}
-
-pub fn entry_at(planner: TestClient, departs: Str) -> Entry {
-  found = entries(planner).filter(entry => entry.trip.departs == tuesday_at(departs))
-  copy found[0]
-}
 
 test "a terminal or a route is the same however it's typed" with scenarios {
   play(() => {

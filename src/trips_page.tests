@@ -1,15 +1,10 @@
-import test_tabs { BrowserTab, css }
+import test_tabs { css }
 import server/scenarios
-import ./account { joined, signed_in }
-import ./main { play }
-import ./planning { riding_from, wait_until }
-import ./rides { counted, send_report }
-import ./terminals
-import ./trips { entries, planner_with_trips }
-
-pub fn lines(tab: BrowserTab, selector: Str) -> List<Text> {
-  tab.texts(css(selector)).map(text => text.words().list().join(" "))
+import ./helpers {
+  counted, entries, lines, planner_with_trips, riding_from, send_report, signed_in, wait_until,
 }
+import ./main { play }
+import ./terminals
 
 test "a planner adds a trip, mends a mistake, and edits it" with scenarios, test_tabs {
   play(() => {

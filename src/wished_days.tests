@@ -2,27 +2,19 @@
 // Anand Vihar between 07:00 and 16:00.
 import tasks
 import server/scenarios { TestClient }
-import ../share/delhi { oclock, wednesday }
+import ../share/delhi { wednesday }
 import ../share/listing { Listing }
 import ../share/shown_trip { ShownTrip }
-import ./account { joined }
 import ./asked_break { AskedBreak }
+import ./helpers {
+  claim_night, claiming, counted, departures, entered_break, holders, home, joined, lunch, missed,
+  offer_from, planner_with_eight_trips, planner_with_night_trips, send_report, set_changing,
+  tuesdays, wait_until, wishing,
+}
 import ./main { play }
-import ./planning { Offer, claiming, departures, holders, offer_from, wait_until }
-import ./rides { counted, missed, send_report }
-import ./schedule { claim_night, planner_with_night_trips, set_changing }
-import ./trips { planner_with_eight_trips, tuesdays }
-
-pub const home = "Anand Vihar"
-pub const lunch = off(40, "11:30", "13:00")
-
-pub fn off(minutes: Int, from: Str, until: Str) -> AskedBreak {
-  AskedBreak { minutes, from: oclock(from), until: oclock(until) }
-}
-
-pub fn wishing(surveyor: TestClient, finish_at: Str?, asked: AskedBreak?) -> Offer {
-  offer_from(surveyor, home, finish: "16:00", finish_at: finish_at, asked: asked)
-}
+import ./planning { Offer }
+import ./rides
+import ./trips
 
 // Names the trips of `planner_with_eight_trips`.
 fn letters(trips: [ShownTrip]) -> Text {
@@ -68,12 +60,13 @@ test "a later finish is suggested if it's within 2 hours, and the day within 18"
 test "a day leaves room for the break, which is shown if it's between two rides" with scenarios {
   play(() => {
     (_, ann) = (planner_with_eight_trips(), joined("ann"))
-    expect summary(wishing(ann, none, off(30, "09:00", "10:10"))) == "AEG, 09:00 to 09:30"
-    expect summary(wishing(ann, none, off(30, "09:00", "10:30"))) == "AB, no break"
-    expect summary(offer_from(ann, "Mehrauli", finish: "16:00", asked: off(30, "08:10", "08:40")))
-      == "BC, no break"
+    expect summary(wishing(ann, none, entered_break(30, "09:00", "10:10"))) == "AEG, 09:00 to 09:30"
+    expect summary(wishing(ann, none, entered_break(30, "09:00", "10:30"))) == "AB, no break"
+    expect summary(
+      offer_from(ann, "Mehrauli", finish: "16:00", asked: entered_break(30, "08:10", "08:40"))
+    ) == "BC, no break"
     expect summary(wishing(ann, home, lunch)) == "ABDF, 11:40 to 12:20"
-    expect summary(wishing(ann, home, off(41, "11:30", "13:00"))) == "AF, 11:30 to 12:11"
+    expect summary(wishing(ann, home, entered_break(41, "11:30", "13:00"))) == "AF, 11:30 to 12:11"
   })
 }
 
@@ -108,9 +101,9 @@ test "a day is refused if its rides are as they were shown, but its break has mo
     (planner, ann) = (planner_with_eight_trips(), joined("ann"))
     planner.send(Server.trips.add(tuesdays("1", "Okhla", "07:00", "Noida", "08:00")))
     planner.send(Server.trips.add(tuesdays("2", "Noida", "08:40", "Saket", "09:00")))
-    stale = offer_from(ann, "Okhla", asked: off(30, "08:00", "10:00"))
+    stale = offer_from(ann, "Okhla", asked: entered_break(30, "08:00", "10:00"))
     set_changing(planner, 11)
-    fresh = offer_from(ann, "Okhla", asked: off(30, "08:00", "10:00"))
+    fresh = offer_from(ann, "Okhla", asked: entered_break(30, "08:00", "10:00"))
     expect fresh.rides == stale.rides
     expect (break_times(stale), break_times(fresh)) == ("08:00 to 08:30", "no break")
     expect ann.send(claiming(stale)) fails e and e.message.contains("nothing was claimed")
@@ -122,7 +115,10 @@ test "a caller can't claim rides that don't keep the wishes that they send" with
   play(() => {
     (_, ann) = (planner_with_eight_trips(), joined("ann"))
     plain = wishing(ann, none, none)
-    for wished in [wishing(ann, home, none), wishing(ann, none, off(30, "09:00", "10:10"))] {
+    for wished in [
+      wishing(ann, home, none),
+      wishing(ann, none, entered_break(30, "09:00", "10:10")),
+    ] {
       expect ann.send(claiming(Offer { ..plain, shift: wished.shift })) fails e
         and e.message.contains("nothing was claimed")
     }
@@ -140,16 +136,19 @@ test "a night shift's break is after midnight, and one that can't be is refused"
       Listing { ..tuesdays("8", "Okhla", "00:50", "Noida", "02:00"), date: wednesday },
     ]))
 
-    offered = offer_from(cy, "Noida", "22:00", "03:00", asked: off(30, "00:00", "01:00"))
+    offered = offer_from(cy, "Noida", "22:00", "03:00", asked: entered_break(30, "00:00", "01:00"))
     expect departures(offered.rides) == "22:30 00:50" and break_times(offered) == "00:00 to 00:30"
     for (asked, reason) in [
-      (off(14, "00:00", "01:00"), "from 15 to 360 minutes"),
-      (off(361, "00:00", "01:00"), "from 15 to 360 minutes"),
-      (off(30, "00:00", "00:29"), "don't leave room for 30 minutes"),
-      (off(30, "01:00", "23:00"), "don't leave room for 30 minutes"),
-      (off(30, "21:59", "23:00"), "within your hours"),
-      (off(30, "02:00", "03:01"), "within your hours"),
-      (AskedBreak { ..off(30, "00:00", "01:00"), until: none }, "Enter the break's length, and"),
+      (entered_break(14, "00:00", "01:00"), "from 15 to 360 minutes"),
+      (entered_break(361, "00:00", "01:00"), "from 15 to 360 minutes"),
+      (entered_break(30, "00:00", "00:29"), "don't leave room for 30 minutes"),
+      (entered_break(30, "01:00", "23:00"), "don't leave room for 30 minutes"),
+      (entered_break(30, "21:59", "23:00"), "within your hours"),
+      (entered_break(30, "02:00", "03:01"), "within your hours"),
+      (
+        AskedBreak { ..entered_break(30, "00:00", "01:00"), until: none },
+        "Enter the break's length, and",
+      ),
     ] {
       refused = offer_from(cy, "Noida", "22:00", "03:00", asked: asked)
       expect refused.refusal is some(given) and given.contains(reason)
@@ -158,7 +157,7 @@ test "a night shift's break is after midnight, and one that can't be is refused"
         and e.message.contains(reason)
     }
 
-    for asked in [off(15, "22:00", "22:15"), off(360, "22:00", "04:00")] {
+    for asked in [entered_break(15, "22:00", "22:15"), entered_break(360, "22:00", "04:00")] {
       expect offer_from(cy, "Noida", "22:00", "04:00", asked: asked).refusal is none
     }
   })
@@ -175,12 +174,14 @@ test "a day isn't claimed if its break would be spent on an earlier ride" with s
   play(() => {
     (planner, ann) = (planner_with_eight_trips(), riding_until("08:30"))
     wait_until("08:00")
-    early = offer_from(ann, "Mehrauli", "07:00", "16:00", asked: off(30, "08:00", "09:00"))
+    early =
+      offer_from(ann, "Mehrauli", "07:00", "16:00", asked: entered_break(30, "08:00", "09:00"))
     reason = "Your break would fall while you're on the 07:00 on route 534. Set “Ready from” to 08:30, when it arrives."
     expect letters(early.rides) == "BC" and early.refusal == reason
     expect ann.send(claiming(early)) fails e and e.message == reason
 
-    later = offer_from(ann, "Mehrauli", "08:30", "16:00", asked: off(30, "08:30", "09:00"))
+    later =
+      offer_from(ann, "Mehrauli", "08:30", "16:00", asked: entered_break(30, "08:30", "09:00"))
     expect letters(later.rides) == "EG"
     ann.send(claiming(later))
     expect holders(planner) == "ann - - - ann - ann -"
@@ -193,12 +194,12 @@ test "a break may touch an earlier ride, but the last one that it overlaps is na
     (_, ann) = (planner_with_eight_trips(), riding_until("10:00"))
     wait_until("09:00")
     cases: [(AskedBreak, Str?)] = [
-      (off(30, "06:30", "07:00"), none),
-      (off(30, "06:31", "07:01"), some("08:30")),
-      (off(15, "08:25", "08:40"), some("08:30")),
-      (off(15, "08:26", "08:41"), some("10:00")),
-      (off(15, "09:59", "11:00"), some("10:00")),
-      (off(15, "10:00", "11:00"), none),
+      (entered_break(30, "06:30", "07:00"), none),
+      (entered_break(30, "06:31", "07:01"), some("08:30")),
+      (entered_break(15, "08:25", "08:40"), some("08:30")),
+      (entered_break(15, "08:26", "08:41"), some("10:00")),
+      (entered_break(15, "09:59", "11:00"), some("10:00")),
+      (entered_break(15, "10:00", "11:00"), none),
     ]
 
     for (asked, ready) in cases {
@@ -214,7 +215,7 @@ test "a break may touch an earlier ride, but the last one that it overlaps is na
 test "a break's refusal comes last, and a missed ride doesn't bring it" with scenarios {
   play(() => {
     (_, ann) = (planner_with_eight_trips(), riding_until("08:30"))
-    asked = off(30, "08:00", "09:00")
+    asked = entered_break(30, "08:00", "09:00")
     expect ann.send(claiming(offer_from(ann, "Mehrauli", asked: asked))) fails e
       and e.message.contains("once its last bus has left")
     wait_until("08:00")
@@ -234,7 +235,8 @@ test "the time to be ready from has its date, if that's after midnight" with sce
     claim_night(ann)
 
     // This starts 3 hours after the night shift, so only its break is in the way.
-    offered = offer_from(ann, "Kapashera", "23:00", "06:00", asked: off(225, "01:00", "04:45"))
+    offered =
+      offer_from(ann, "Kapashera", "23:00", "06:00", asked: entered_break(225, "01:00", "04:45"))
     expect departures(offered.rides) == "04:45"
     expect offered.refusal is some(reason)
       and reason.ends_with("to 01:45 on Wed 3 Mar, when it arrives.")

@@ -2,15 +2,14 @@
 import calls { Seen }
 import test_tabs { BrowserTab, css, wait }
 import server/scenarios { TestClient, kill, start }
-import ./account { joined }
+import ./helpers {
+  claiming, confirm_take_back, entered_break, first_day, home, joined, lines, lunch, offer_from,
+  onward, planner_with_eight_trips, set_changing, wait_until, wishing,
+}
 import ./main { play }
-import ./planning { claiming, offer_from, wait_until }
-import ./rides { first_day, missed, onward, send_report }
-import ./schedule { set_changing }
+import ./rides
 import ./terminals
-import ./trips { entries, planner_with_eight_trips }
-import ./trips_page { lines }
-import ./wished_days { home, lunch, off, wishing }
+import ./trips
 
 // The surveyor's own screen, and then the planner's.
 fn screens(surveyor: TestClient, planner: TestClient) -> List<BrowserTab> {
@@ -45,8 +44,7 @@ test "a day keeps its wishes, and says when losing rides takes it away from its 
 
     tabs[1].click("Take back the 10:20 on route 502")
     expect tabs[1].has_text(css("dialog"), "would then finish at Mori Gate, and not at Anand Vihar")
-    tabs[1].type("Reason", "Not needed")
-    tabs[1].click("Take rides back")
+    confirm_take_back(tabs[1], "Not needed")
 
     // The Roster was open while Ann gave a ride back, so the first press is stopped.
     expect tabs[1].has_text(css("body"), "has changed since")
@@ -104,7 +102,7 @@ test "a finishing terminal can be removed once the day has lost its ride there"
 test "the change after a break is counted from the break's end" with scenarios {
   play(() => {
     (planner, ann) = (planner_with_eight_trips(), joined("ann"))
-    ann.send(claiming(wishing(ann, home, off(41, "11:30", "13:00"))))
+    ann.send(claiming(wishing(ann, home, entered_break(41, "11:30", "13:00"))))
     for (minutes, is_tight) in [(19, false), (20, true)] {
       set_changing(planner, terminals.ChangingMinutes.of(minutes) else panic("it's valid"))
       expect first_day(ann).rides.map(it => it.change.is_tight) == [false, is_tight]
@@ -115,7 +113,7 @@ test "the change after a break is counted from the break's end" with scenarios {
 test "a second chain may take the first one's break, and end somewhere else" with scenarios {
   play(() => {
     (_, ann) = (planner_with_eight_trips(), joined("ann"))
-    ann.send(claiming(wishing(ann, "Mori Gate", off(30, "10:00", "10:30"))))
+    ann.send(claiming(wishing(ann, "Mori Gate", entered_break(30, "10:00", "10:30"))))
     wait_until("09:00")
     ann.send(claiming(offer_from(ann, "Mori Gate", begin: "10:10")))
     days = ann.send(Server.rides.mine()).current
