@@ -2,8 +2,9 @@ import server/scenarios { wait }
 import ../share/delhi { tuesday_at }
 import ../share/listing { Listing }
 import ./helpers {
-  claiming, counted, departures, first_day, holders, joined, missed, offer_from, onward,
-  planner_with_trips, reporting, riding_from, send_report, tuesdays, wait_until,
+  claiming, counted, departures, entered_break, first_day, holders, home, joined, missed,
+  offer_from, onward, planner_with_eight_trips, planner_with_trips, reporting, riding_from,
+  send_report, set_changing, tuesdays, wait_until, wishing,
 }
 import ./main { play }
 import ./terminals
@@ -135,5 +136,16 @@ test "earlier days are listed with the newest first" with scenarios {
     for _ in 0..2 { send_report(ann, 0, counted(9)) }
     past = ann.send(Server.rides.mine()).past
     expect departures(past.map(held => held.rides[0].trip)) == "08:40 07:10"
+  })
+}
+
+test "the change after a break is counted from the break's end" with scenarios {
+  play(() => {
+    (planner, ann) = (planner_with_eight_trips(), joined("ann"))
+    ann.send(claiming(wishing(ann, home, entered_break(41, "11:30", "13:00"))))
+    for (minutes, is_tight) in [(19, false), (20, true)] {
+      set_changing(planner, terminals.ChangingMinutes.of(minutes) else panic("it's valid"))
+      expect first_day(ann).rides.map(it => it.change.is_tight) == [false, is_tight]
+    }
   })
 }

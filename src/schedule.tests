@@ -3,9 +3,10 @@ import server/scenarios { TestClient, wait }
 import ../share/delhi { tuesday_at, wednesday }
 import ../share/report { Report }
 import ./helpers {
-  claim_night, claim_wednesday, claiming, counted, departures, entries, first_day, joined, missed,
-  offer_from, planner_with_night_trips, planner_with_trips, reporting, riding_from, send_report,
-  set_changing, tuesdays, wait_until, wednesdays,
+  claim_night, claim_wednesday, claiming, counted, departures, entered_break, entries, first_day,
+  joined, missed, offer_from, planner_with_eight_trips, planner_with_night_trips,
+  planner_with_trips, reporting, riding_from, send_report, set_changing, tuesdays, wait_until,
+  wednesdays, wishing,
 }
 import ./main { play }
 import ./rides
@@ -148,5 +149,17 @@ test "a correction and a claim that rule each other out aren't both saved" with 
     expect (corrected, claimed) is (200, 400) | (400, 200)
     expect (first_day(ann).rides[0].status is :counted) == (corrected == 200)
     expect ann.send(Server.rides.mine()).current.size == if claimed == 200 { 2 } else { 1 }
+  })
+}
+
+test "a second chain may take the first one's break, and end somewhere else" with scenarios {
+  play(() => {
+    (_, ann) = (planner_with_eight_trips(), joined("ann"))
+    ann.send(claiming(wishing(ann, "Mori Gate", entered_break(30, "10:00", "10:30"))))
+    wait_until("09:00")
+    ann.send(claiming(offer_from(ann, "Mori Gate", begin: "10:10")))
+    days = ann.send(Server.rides.mine()).current
+    expect days.map(it => (it.rides.size, it.finish_at)) == [(2, some("Mori Gate")), (1, none)]
+    expect days.all(day => day.rides.last()?.ends_away == false)
   })
 }

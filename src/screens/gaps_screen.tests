@@ -1,15 +1,15 @@
 import test_tabs { BrowserTab, css, wait }
 import server/scenarios
-import ../share/delhi { friday, oclock, thursday, tuesday, wednesday }
-import ./board
-import ./helpers {
+import ../../share/delhi { friday, oclock, thursday, tuesday, wednesday }
+import ../board
+import ../helpers {
   claiming, counted, entries, invited, joined, lines, missed, offer_from, planner_with_eight_trips,
   planner_with_trips, planner_with_two_trips, riding_from, send_report, tuesdays, wait_until,
 }
-import ./main { play }
-import ./people
-import ./planning
-import ./trips
+import ../main { play }
+import ../people
+import ../planning
+import ../trips
 
 test "the planner sees each route's gaps, and lists the lost trips again"
     with scenarios, test_tabs {

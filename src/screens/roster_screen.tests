@@ -1,17 +1,80 @@
-// Handing rides over on the Roster, and what each screen then shows.
 import test_tabs { BrowserTab, css, wait }
 import server/scenarios { TestClient, kill, start }
-import ../share/listing { Listing }
-import ./handover
-import ./helpers {
-  all_with_ann, claiming, first_day, handing, holders, home, invited, joined, lines, lunch,
-  offer_from, onward, planner_and_ann, planner_with_eight_trips, riding_from, wait_until,
+import ../../share/delhi { wednesday }
+import ../helpers {
+  all_with_ann, claim_night, claim_wednesday, claiming, confirm_take_back, first_day, handing,
+  holders, home, invited, joined, lines, lunch, onward, planner_and_ann, planner_with_eight_trips,
+  planner_with_night_trips, planner_with_trips, riding_from, signed_in, tuesdays, wait_until,
   wednesdays, wishing,
 }
-import ./main { play }
-import ./people
-import ./rides
-import ./trips
+import ../main { play }
+import ../people
+import ../rides
+import ../trips
+
+// ## Who is riding, and taking rides back
+
+test "a planner takes a day back, and its surveyor is told why" with scenarios, test_tabs {
+  play(() => {
+    planner = planner_with_trips()
+    (ann, _) = (riding_from("ann", "Anand Vihar"), riding_from("bo", "Noida"))
+    (phone, tab) = (ann.open_tab("/rides"), planner.open_tab("/roster"))
+    expect tab.is_visible("Nobody holds a day on this date.")
+    tab.visit("/roster?date=2027-03-02")
+    expect lines(tab, ".who h2") == ["ann", "bo"]
+    expect lines(tab, ".who p")
+      == ["3 rides, ending at Kapashera at 12:00", "1 ride, ending at Mehrauli at 08:28"]
+    tab.click("Take back the 07:00 on route 534 and the 2 rides after it")
+    confirm_take_back(tab, "Road closed")
+    wait(2s)
+    expect lines(tab, ".who h2") == ["bo"] and holders(planner) == "- bo - - - -"
+    expect phone.is_visible("A planner took rides back from this day: “Road closed”")
+  })
+}
+
+test "a night shift is on the next date's roster too, and can be cut short there"
+    with scenarios, test_tabs {
+  play(() => {
+    (planner, ann, bo) = (planner_with_night_trips(), joined("ann"), joined("bo"))
+    planner.send(Server.trips.add(wednesdays("Okhla", "07:00", "Narela", "08:00")))
+    claim_wednesday(bo, "Okhla", "07:00")
+    claim_night(ann)
+    wait_until("00:09", date: wednesday)
+    (today, yesterday) = (planner.open_tab("/roster"), planner.open_tab("/roster?date=2027-03-02"))
+    expect lines(today, ".who hgroup") == [
+      "ann 2 rides, ending at Mori Gate at 01:45 Began on Tue 2 Mar",
+      "bo 1 ride, ending at Narela at 08:00",
+    ]
+    expect lines(today, ".stop time") == ["23:30", "00:45", "01:45", "07:00", "08:00"]
+    expect lines(yesterday, ".who hgroup") == ["ann 2 rides, ending at Mori Gate at 01:45 next day"]
+    expect planner.open_tab("/roster?date=2027-03-04")
+      .is_visible("Nobody holds a day on this date.")
+
+    today.click("Take back the 00:45 on route 034")
+    confirm_take_back(today, "Road closed")
+    wait(2s)
+    expect lines(today, ".who hgroup")[0]
+      == "ann 1 ride, ending at Mehrauli at 00:30 Began on Tue 2 Mar"
+    expect lines(yesterday, ".who hgroup") == ["ann 1 ride, ending at Mehrauli at 00:30 next day"]
+    expect ann.open_tab("/rides")
+      .is_visible("A planner took rides back from this day: “Road closed”")
+  })
+}
+
+test "a chain that ends at midnight exactly isn't carried over" with scenarios, test_tabs {
+  play(() => {
+    planner = signed_in("admin")
+    for (name, route, arrives) in [("cy", "1", "00:00"), ("di", "2", "00:01")] {
+      planner.send(Server.trips.add(tuesdays(route, "Noida", "23:00", "Okhla", arrives)))
+      claim_night(joined(name))
+    }
+
+    expect lines(planner.open_tab("/roster?date=2027-03-02"), ".who h2") == ["cy", "di"]
+    expect lines(planner.open_tab("/roster?date=2027-03-03"), ".who h2") == ["di"]
+  })
+}
+
+// ## Handing rides over
 
 const from_a = "Hand over the 07:00 on route 534 and the 2 rides after it"
 const from_b = "Hand over the 08:40 on route 502 and the ride after it"
@@ -137,35 +200,6 @@ test "the old holder's wishes bring the take-back's warning, and stay with them"
     bos = bo.open_tab("/rides")
     expect lines(bos, ".stop time") == ["10:20", "12:30", "14:00"]
     expect lines(bos, ".wish-note") == [] and lines(bos, ".day-break") == []
-  })
-}
-
-test "a night shift that loses its only ride stays under that ride's date"
-    with scenarios, test_tabs {
-  is_handed = each(false, true)
-  play(() => {
-    ((planner, ann), (_, bo_id)) = (planner_and_ann(), invited("bo"))
-    night_bus = Listing { ..wednesdays("Noida", "00:15", "Okhla", "01:30"), route: "N1" }
-    planner.send(Server.trips.add(night_bus))
-    ann.send(claiming(offer_from(ann, "Noida", begin: "22:00", finish: "06:00")))
-    night = copy ann.send(Server.rides.mine()).current[1]
-    why = "Not needed, stay at home"
-    if is_handed {
-      planner.send(Server.handover.hand_over(night.id, onward(night, 0), bo_id, why))
-    } else {
-      planner.send(Server.rides.take_back(night.id, onward(night, 0), why))
-    }
-
-    for _ in 0..2 {
-      tab = ann.open_tab("/rides")
-      expect lines(tab, "article hgroup, article .alert") == [
-        "Tue 2 Mar 3 rides, ending at Narela at 11:30",
-        "Wed 3 Mar No rides",
-        "A planner took rides back from this day: “Not needed, stay at home”",
-      ]
-      kill()
-      start([])
-    }
   })
 }
 

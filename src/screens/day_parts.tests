@@ -2,14 +2,14 @@
 import calls { Seen }
 import test_tabs { BrowserTab, css, wait }
 import server/scenarios { TestClient, kill, start }
-import ./helpers {
-  claiming, confirm_take_back, entered_break, first_day, home, joined, lines, lunch, offer_from,
-  onward, planner_with_eight_trips, set_changing, wait_until, wishing,
+import ../helpers {
+  claiming, confirm_take_back, first_day, home, joined, lines, lunch, offer_from, onward,
+  planner_with_eight_trips, set_changing, wishing,
 }
-import ./main { play }
-import ./rides
-import ./terminals
-import ./trips
+import ../main { play }
+import ../rides
+import ../terminals
+import ../trips
 
 // The surveyor's own screen, and then the planner's.
 fn screens(surveyor: TestClient, planner: TestClient) -> List<BrowserTab> {
@@ -96,28 +96,5 @@ test "a finishing terminal can be removed once the day has lost its ride there"
 
     expect ann.open_tab("/plan?terminal={offered.shift.terminal}&finish_at={narela.id}")
       .has_text(css(".empty"), "No day keeps your wishes")
-  })
-}
-
-test "the change after a break is counted from the break's end" with scenarios {
-  play(() => {
-    (planner, ann) = (planner_with_eight_trips(), joined("ann"))
-    ann.send(claiming(wishing(ann, home, entered_break(41, "11:30", "13:00"))))
-    for (minutes, is_tight) in [(19, false), (20, true)] {
-      set_changing(planner, terminals.ChangingMinutes.of(minutes) else panic("it's valid"))
-      expect first_day(ann).rides.map(it => it.change.is_tight) == [false, is_tight]
-    }
-  })
-}
-
-test "a second chain may take the first one's break, and end somewhere else" with scenarios {
-  play(() => {
-    (_, ann) = (planner_with_eight_trips(), joined("ann"))
-    ann.send(claiming(wishing(ann, "Mori Gate", entered_break(30, "10:00", "10:30"))))
-    wait_until("09:00")
-    ann.send(claiming(offer_from(ann, "Mori Gate", begin: "10:10")))
-    days = ann.send(Server.rides.mine()).current
-    expect days.map(it => (it.rides.size, it.finish_at)) == [(2, some("Mori Gate")), (1, none)]
-    expect days.all(day => day.rides.last()?.ends_away == false)
   })
 }

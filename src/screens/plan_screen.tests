@@ -1,23 +1,40 @@
 import calls { Seen }
 import test_tabs { BrowserTab, css, wait }
 import server/scenarios { TestClient }
-import ../share/delhi { monday, wednesday }
-import ../share/listing { Listing }
-import ./helpers {
-  claiming, entry_at, holders, joined, lines, offer_from, planner_with_eight_trips,
-  planner_with_trips, riding_from, set_changing, signed_in, tuesdays, wait_until,
+import ../../share/delhi { monday, wednesday }
+import ../../share/listing { Listing }
+import ../helpers {
+  claiming, entry_at, holders, home, joined, lines, offer_from, onward, planner_with_eight_trips,
+  planner_with_trips, riding_from, set_changing, signed_in, tuesdays, wait_until, wednesdays,
 }
-import ./main { play }
-import ./rides
-import ./trips
+import ../main { play }
+import ../rides { ShownDay }
+import ../trips
 
 const only_trip = tuesdays("34", "Noida", "07:10", "Mehrauli", "08:28")
 
-pub fn planning_from(surveyor: TestClient, terminal: Str) -> BrowserTab {
+fn planning_from(surveyor: TestClient, terminal: Str) -> BrowserTab {
   tab = surveyor.open_tab("/plan")
   tab.type("I can start at", terminal)
   tab
 }
+
+fn ask_for_break(tab: BrowserTab, minutes: Str, from: Str, until: Str) {
+  if not tab.is_checked("I want a break") { tab.click("I want a break") }
+  tab.type("Break length, in minutes", minutes)
+  tab.type("Break starts from", from)
+  tab.type("Break ends by", until)
+  wait(1s)
+}
+
+// A press on a button that's missing or disabled does nothing.
+fn try_to_claim(tab: BrowserTab) {
+  if tab.is_visible("Claim this day") and tab.is_enabled("Claim this day") {
+    tab.click("Claim this day")
+  }
+}
+
+// ## Offering and claiming
 
 test "a surveyor is shown their day, where it ends, and the other starts"
     with scenarios, test_tabs {
@@ -122,13 +139,7 @@ test "the page says why there's nothing to claim" with scenarios, test_tabs {
   })
 }
 
-pub fn ask_for_break(tab: BrowserTab, minutes: Str, from: Str, until: Str) {
-  if not tab.is_checked("I want a break") { tab.click("I want a break") }
-  tab.type("Break length, in minutes", minutes)
-  tab.type("Break starts from", from)
-  tab.type("Break ends by", until)
-  wait(1s)
-}
+// ## Wishes
 
 test "a surveyor chooses where to finish, and stays longer to get back there"
     with scenarios, test_tabs {
@@ -246,12 +257,7 @@ test "a day whose break has moved isn't claimed unread" with scenarios, test_tab
   })
 }
 
-// A press on a button that's missing or disabled does nothing.
-pub fn try_to_claim(tab: BrowserTab) {
-  if tab.is_visible("Claim this day") and tab.is_enabled("Claim this day") {
-    tab.click("Claim this day")
-  }
-}
+// ## However slow the network is, the day that's claimed is the one for what was last entered
 
 const waiting = "Waiting for the day that you asked for…"
 
@@ -291,5 +297,78 @@ test "a press that's made offline, after a change of hours, doesn't claim the ol
     expect lines(tab, "article h2") == ["2 rides, ending at Mori Gate at 10:00"]
     tab.click("Claim this day")
     expect holders(planner) == "ann ann - - - - - -"
+  })
+}
+
+// Every control on the Plan screen that changes what's asked for. One with no text is clicked.
+const controls: List<(Text, Text?)> = [
+  (css(".dates button:nth-child(4)"), none),  // Wednesday
+  ("I can start at", "Mehrauli"),
+  ("Ready from", "08:00"),
+  ("Must finish by", "13:30"),
+  ("Where to finish", "Narela"),
+  ("I want a break", none),
+  ("Break length, in minutes", "41"),
+  ("Break starts from", "11:20"),
+  ("Break ends by", "12:50"),
+  ("Stay longer", none),
+  (css(".starts button:last-child"), none),
+]
+
+// The day is A, B, D and F, with the break after D.
+fn planning_with_wishes(surveyor: TestClient) -> BrowserTab {
+  tab = planning_from(surveyor, home)
+  tab.type("Where to finish", home)
+  ask_for_break(tab, "40", "11:30", "13:00")
+  tab
+}
+
+// Returns false if the page doesn't take the entry.
+fn enter(tab: BrowserTab, entry: (Text, Text?)) -> Bool {
+  (target, typed) = entry
+  if not tab.is_enabled(target) { return false }
+  if typed is some(text) { tab.type(target, text) } else { tab.click(target) }
+  true
+}
+
+// Returns the days that a surveyor held, without what sets them apart from another's.
+fn give_all_back(surveyor: TestClient) -> List<ShownDay> {
+  held = surveyor.send(Server.rides.mine()).current
+  for day in held {
+    surveyor.send(Server.rides.give_back(day.id, onward(day, 0)))
+  }
+
+  held.map(day => ShownDay { ..day, id: "", surveyor_id: "", surveyor: "" })
+}
+
+test "a bad network gets a surveyor the same day as a good one" with scenarios, test_tabs {
+  set_time_limit(3m)
+  (entry, is_offline, presses_first) = (each(controls), each(false, true), each(false, true))
+  play(() => {
+    (planner, ann, bo) = (planner_with_eight_trips(), joined("ann"), joined("bo"))
+    planner.send(Server.trips.add(wednesdays(home, "07:00", home, "08:00")))
+
+    anns = planning_with_wishes(ann)
+    if is_offline {
+      anns.set_network(:offline)
+    } else {
+      anns.set_network(:late_request(2s), only: "/_calls/planning/")
+    }
+
+    if presses_first { try_to_claim(anns) }
+    is_entered = enter(anns, entry)
+    expect is_entered or presses_first
+    wait(1s)
+    try_to_claim(anns)
+    anns.set_network(:ok)
+    wait(10s)
+    try_to_claim(anns)
+    held = give_all_back(ann)
+
+    bos = planning_with_wishes(bo)
+    if is_entered { expect enter(bos, entry) }
+    wait(1s)
+    try_to_claim(bos)
+    expect held == give_all_back(bo)
   })
 }

@@ -1,14 +1,14 @@
-// Tallying a ride before its bus leaves, with a signal and without. Ann holds A, B and C of
-// `planner_with_eight_trips`.
 import test_tabs { BrowserTab, css, wait }
 import server/scenarios { TestClient, move_clock }
-import ../share/delhi { tuesday_at }
-import ../share/report { Status }
-import ./helpers {
+import ../../share/delhi { tuesday_at }
+import ../../share/report { Status }
+import ../helpers {
   confirm_take_back, counted, entry_at, first_day, handing, invited, lines, planner_and_ann,
-  reporting, wait_until,
+  planner_with_trips, reporting, riding_from, wait_until,
 }
-import ./main { play }
+import ../main { play }
+
+// ## Tallying before the bus leaves, with a signal and without
 
 const report_a = "Report the 07:00 on route 534"
 const boarded = "Passengers who boarded"
@@ -175,5 +175,75 @@ test "a ride that's being tallied can be given back or taken back" with scenario
     }
 
     expect standing(planner) == (:unclaimed, none)
+  })
+}
+
+// ## Counting on the bus
+
+test "a surveyor tallies a ride through a reload, and corrects the count"
+    with scenarios, test_tabs {
+  play(() => {
+    (_, ann) = (planner_with_trips(), riding_from("ann", "Anand Vihar"))
+    wait_until("07:05")
+    tab = ann.open_tab("/")
+    expect not tab.is_visible("Report the 08:40 on route 502")
+    tab.click("Report the 07:00 on route 534")
+    tab.click("I rode it")
+    for step in ["−1", "+5", "+5", "−1"] { tab.click(step) }
+    tab.double_click("+1")
+    wait(2s)
+    tab.reload()
+    tab.click("Report the 07:00 on route 534")
+    expect tab.value("Passengers who boarded") == "11"
+
+    tab.type("Most on board at once (optional)", "12")
+    tab.click("Send report")
+    expect tab.has_text(css("dialog"), "can't be more than the number who boarded")
+    tab.type("Most on board at once (optional)", "9")
+    tab.click("Send report")
+    tab.click("Edit the 07:00 on route 534")
+    tab.click("+5")
+    tab.click("Send report")
+    expect lines(tab, ".ride-note") == ["16 boarded, at most 9 on board"]
+  })
+}
+
+// Ann is on her first bus, and has typed this as its count.
+fn counting(typed: Str) -> BrowserTab {
+  (_, ann) = (planner_with_trips(), riding_from("ann", "Anand Vihar"))
+  wait_until("07:05")
+  tab = ann.open_tab("/rides")
+  tab.click("Report the 07:00 on route 534")
+  tab.click("I rode it")
+  tab.type("Passengers who boarded", typed)
+  tab
+}
+
+test "a stray key doesn't start the tally again" with scenarios, test_tabs {
+  play(() => {
+    tab = counting("84-")
+    tab.click("+1")
+    expect tab.value("Passengers who boarded").starts_with("84")
+  })
+}
+
+test "a tally button adds to the count, or leaves it and says why" with scenarios, test_tabs {
+  play(() => {
+    tab = counting("")
+    for (button, step) in [("−1", -1), ("+1", 1), ("+5", 5)] {
+      for typed in ["84.", "8 4x", "-84", "8.4", "84000"] {
+        tab.type("Passengers who boarded", typed)
+        tab.click(button)
+        expect tab.value("Passengers who boarded") == typed
+        expect tab.has_text(css("dialog"), "Mend the number")
+      }
+
+      for typed in ["84", " 84 ", "८४"] {
+        tab.type("Passengers who boarded", typed)
+        tab.click(button)
+        expect tab.value("Passengers who boarded") == "{84 + step}"
+        expect not tab.has_text(css("dialog"), "Mend the number")
+      }
+    }
   })
 }
