@@ -197,6 +197,13 @@ pub fn wishing(surveyor: TestClient, finish_at: Str?, asked: AskedBreak?) -> Off
 
 pub fn departures(rides: [ShownTrip]) -> Text { rides.map(it => delhi.clock(it.departs)).join(" ") }
 
+// Names the trips of `planner_with_eight_trips`.
+pub fn letters(trips: [ShownTrip]) -> Text {
+  clocks: [Str] = ["07:00", "08:40", "10:10", "10:20", "11:50", "12:30", "14:10", "15:30"]
+  positions = trips.map(it => clocks.find(delhi.clock(it.departs)) else panic("it's one of those"))
+  positions.map(i => Text("ABCDEFGH"[i..i + 1])).join("")
+}
+
 pub fn claiming(offered: Offer) -> ExportCall<()> {
   seen = Plan { rides: offered.rides, shown_break: offered.shown_break }
   Server.planning.claim_day(offered.shift, Seen.of(seen))

@@ -6,8 +6,9 @@ import ../share/delhi { oclock, tuesday, tuesday_at, wednesday }
 import ../share/listing { Listing }
 import ./board
 import ./helpers {
-  claiming, departures, entries, entry_at, holders, joined, offer_from, planner_with_trips,
-  riding_from, signed_in, tuesdays, wait_until,
+  claiming, departures, entered_break, entries, entry_at, holders, home, joined, letters, lunch,
+  offer_from, planner_with_eight_trips, planner_with_trips, riding_from, set_changing, signed_in,
+  tuesdays, wait_until, wishing,
 }
 import ./main { play }
 import ./rides
@@ -103,26 +104,6 @@ test "a day is refused if the planner has changed a ride or the changing time" w
   })
 }
 
-test "a second chain on one date has to connect with the first" with scenarios {
-  play(() => {
-    (planner, ann) = (planner_with_trips(), riding_from("ann", "Anand Vihar"))
-    planner.send(Server.trips.add(tuesdays("729", "Kapashera", "12:09", "Mori Gate", "13:30")))
-    planner.send(Server.trips.add(tuesdays("729", "Kapashera", "12:10", "Mori Gate", "13:30")))
-    for terminal in ["Noida", "Kapashera"] {
-      expect ann.send(claiming(offer_from(ann, terminal))) fails e
-        and e.message.contains("already riding from 07:00 until 12:10")
-    }
-
-    onward = claiming(offer_from(ann, "Kapashera", begin: "12:10"))
-    expect ann.send(onward) fails e and e.message.contains("once its last bus has left")
-    wait_until("10:30")
-    planner.send(Server.trips.add(tuesdays("34", "Noida", "13:00", "Mehrauli", "14:00")))
-    expect ann.send(claiming(offer_from(ann, "Noida"))) fails e
-      and e.message == "Your last ride ends at Kapashera, so start from there."
-    ann.send(onward)
-  })
-}
-
 test "a day goes on through a terminal whose name was pasted with an invisible mark"
     with scenarios {
   play(() => {
@@ -212,17 +193,144 @@ test "a night shift can be claimed and read on the calendar's last date" with sc
   })
 }
 
-test "a claimed trip can't be edited or removed" with scenarios {
+// ## Wishes
+
+fn break_times(offered: Offer) -> Text {
+  shown = offered.shown_break else return "no break"
+  "{delhi.clock(shown.starts)} to {delhi.clock(shown.ends)}"
+}
+
+fn summary(offered: Offer) -> Text { "{letters(offered.rides)}, {break_times(offered)}" }
+
+test "a day ends at the terminal that was asked for, from every start" with scenarios {
   play(() => {
-    (planner, _) = (planner_with_trips(), riding_from("ann", "Anand Vihar"))
-    held = entry_at(planner, "08:40")
-    change = Edit.of(held.listed, Listing { ..held.listed, origin: "Noida" })
-    expect planner.send(Server.trips.update(held.trip.id, change)) fails e
-      and e.message.contains("A surveyor holds the 08:40")
-    expect planner.send(Server.trips.remove(Seen.of([
-      entry_at(planner, "07:30").trip,
-      held.trip,
-    ]))) fails e and e.message.contains("A surveyor holds the 08:40")
-    expect entries(planner).size == 6
+    (_, ann) = (planner_with_eight_trips(), joined("ann"))
+    expect letters(wishing(ann, none, none).rides) == "ABC"
+    expect letters(wishing(ann, "Mehrauli", none).rides) == "ABD"
+    expect letters(wishing(ann, "Badarpur", none).rides) == "ABDEG"
+
+    offered = wishing(ann, home, none)
+    expect letters(offered.rides) == "ABDE" and offered.without_wishes is none
+    expect offered.starts.map(it => "{it.name} {letters(it.rides)}")
+      == ["Anand Vihar ABDE", "Mehrauli BDE", "Mori Gate DE"]
+  })
+}
+
+test "a later finish is suggested if it's within 2 hours, and the day within 18" with scenarios {
+  play(() => {
+    (planner, ann) = (planner_with_eight_trips(), joined("ann"))
+    for (finish, added) in [("16:39", "GH"), ("16:00", "GH"), ("14:40", "GH"), ("14:39", "")] {
+      expect letters(offer_from(ann, home, finish: finish, finish_at: home).too_late) == added
+    }
+
+    planner.send(Server.trips.add(tuesdays("729", "Saket", "22:00", "Noida", "23:00")))
+    expect offer_from(ann, "Saket", "05:00", "22:30", finish_at: "Noida").too_late.size == 1
+    expect offer_from(ann, "Saket", "04:59", "22:30", finish_at: "Noida").too_late == []
+  })
+}
+
+test "a day leaves room for the break, which is shown if it's between two rides" with scenarios {
+  play(() => {
+    (_, ann) = (planner_with_eight_trips(), joined("ann"))
+    expect summary(wishing(ann, none, entered_break(30, "09:00", "10:10"))) == "AEG, 09:00 to 09:30"
+    expect summary(wishing(ann, none, entered_break(30, "09:00", "10:30"))) == "AB, no break"
+    expect summary(
+      offer_from(ann, "Mehrauli", finish: "16:00", asked: entered_break(30, "08:10", "08:40"))
+    ) == "BC, no break"
+    expect summary(wishing(ann, home, lunch)) == "ABDF, 11:40 to 12:20"
+    expect summary(wishing(ann, home, entered_break(41, "11:30", "13:00"))) == "AF, 11:30 to 12:11"
+  })
+}
+
+test "a day whose way home has been taken is refused, and no other is offered" with scenarios {
+  play(() => {
+    (planner, ann, bo) = (planner_with_eight_trips(), joined("ann"), joined("bo"))
+    stale = wishing(ann, home, lunch)
+    bo.send(claiming(offer_from(bo, "Mehrauli", begin: "12:00", finish: "14:00")))
+    expect ann.send(claiming(stale)) fails e and e.message.contains("has just been taken")
+    expect holders(planner) == "- - - - - bo - -"
+
+    offered = wishing(ann, home, lunch)
+    expect offered.rides == [] and offered.without_wishes == 3 and letters(offered.too_late) == "GH"
+    expect ann.send(claiming(offered)) fails e and e.message.contains("no rides to claim")
+  })
+}
+
+test "of two surveyors who claim the same way home at once, just one gets a day" with scenarios {
+  play(() => {
+    (planner, crew) = (planner_with_eight_trips(), [joined("ann"), joined("bo")])
+    offers = [wishing(crew[0], home, lunch), offer_from(crew[1], "Mehrauli", "12:00", "14:00")]
+    replies = tasks.map_index(2, i => crew[i].post_call(claiming(offers[i])))
+    expect replies.count(reply => reply.status() == 200) == 1
+    expect holders(planner)
+      == if replies[0].status() == 200 { "ann ann - ann - ann - -" } else { "- - - - - bo - -" }
+  })
+}
+
+test "a day is refused if its rides are as they were shown, but its break has moved"
+    with scenarios {
+  play(() => {
+    (planner, ann) = (planner_with_eight_trips(), joined("ann"))
+    planner.send(Server.trips.add(tuesdays("1", "Okhla", "07:00", "Noida", "08:00")))
+    planner.send(Server.trips.add(tuesdays("2", "Noida", "08:40", "Saket", "09:00")))
+    stale = offer_from(ann, "Okhla", asked: entered_break(30, "08:00", "10:00"))
+    set_changing(planner, 11)
+    fresh = offer_from(ann, "Okhla", asked: entered_break(30, "08:00", "10:00"))
+    expect fresh.rides == stale.rides
+    expect (break_times(stale), break_times(fresh)) == ("08:00 to 08:30", "no break")
+    expect ann.send(claiming(stale)) fails e and e.message.contains("nothing was claimed")
+    ann.send(claiming(fresh))
+  })
+}
+
+test "a caller can't claim rides that don't keep the wishes that they send" with scenarios {
+  play(() => {
+    (_, ann) = (planner_with_eight_trips(), joined("ann"))
+    plain = wishing(ann, none, none)
+    for wished in [
+      wishing(ann, home, none),
+      wishing(ann, none, entered_break(30, "09:00", "10:10")),
+    ] {
+      expect ann.send(claiming(Offer { ..plain, shift: wished.shift })) fails e
+        and e.message.contains("nothing was claimed")
+    }
+
+    expect ann.send(Server.rides.mine()).current == []
+  })
+}
+
+test "a night shift's break is after midnight, and one that can't be is refused" with scenarios {
+  play(() => {
+    (planner, cy) = (planner_with_eight_trips(), joined("cy"))
+    _ = planner.send(Server.trips.add_all([
+      tuesdays("8", "Noida", "22:30", "Okhla", "23:50"),
+      Listing { ..tuesdays("8", "Okhla", "00:10", "Noida", "01:20"), date: wednesday },
+      Listing { ..tuesdays("8", "Okhla", "00:50", "Noida", "02:00"), date: wednesday },
+    ]))
+
+    offered = offer_from(cy, "Noida", "22:00", "03:00", asked: entered_break(30, "00:00", "01:00"))
+    expect departures(offered.rides) == "22:30 00:50" and break_times(offered) == "00:00 to 00:30"
+    for (asked, reason) in [
+      (entered_break(14, "00:00", "01:00"), "from 15 to 360 minutes"),
+      (entered_break(361, "00:00", "01:00"), "from 15 to 360 minutes"),
+      (entered_break(30, "00:00", "00:29"), "don't leave room for 30 minutes"),
+      (entered_break(30, "01:00", "23:00"), "don't leave room for 30 minutes"),
+      (entered_break(30, "21:59", "23:00"), "within your hours"),
+      (entered_break(30, "02:00", "03:01"), "within your hours"),
+      (
+        AskedBreak { ..entered_break(30, "00:00", "01:00"), until: none },
+        "Enter the break's length, and",
+      ),
+    ] {
+      refused = offer_from(cy, "Noida", "22:00", "03:00", asked: asked)
+      expect refused.refusal is some(given) and given.contains(reason)
+      expect refused.rides == [] and refused.starts == []
+      expect cy.send(claiming(Offer { ..offered, shift: refused.shift })) fails e
+        and e.message.contains(reason)
+    }
+
+    for asked in [entered_break(15, "22:00", "22:15"), entered_break(360, "22:00", "04:00")] {
+      expect offer_from(cy, "Noida", "22:00", "04:00", asked: asked).refusal is none
+    }
   })
 }

@@ -2,11 +2,12 @@ import tasks
 import server/scenarios { TestClient, wait }
 import ../share/delhi { tuesday_at, wednesday }
 import ../share/report { Report }
+import ./asked_break { AskedBreak }
 import ./helpers {
   claim_night, claim_wednesday, claiming, counted, departures, entered_break, entries, first_day,
-  joined, missed, offer_from, planner_with_eight_trips, planner_with_night_trips,
-  planner_with_trips, reporting, riding_from, send_report, set_changing, tuesdays, wait_until,
-  wednesdays, wishing,
+  holders, home, joined, letters, missed, offer_from, planner_with_eight_trips,
+  planner_with_night_trips, planner_with_trips, reporting, riding_from, send_report, set_changing,
+  tuesdays, wait_until, wednesdays, wishing,
 }
 import ./main { play }
 import ./rides
@@ -17,6 +18,26 @@ fn report_at(surveyor: TestClient, departs: Str, written: Report) {
   held = surveyor.send(Server.rides.mine()).current.flat_map(it => it.rides)
   ride = copy held.filter(it => it.trip.departs == tuesday_at(departs))[0]
   _ = surveyor.send(reporting(ride, written))
+}
+
+test "a second chain on one date has to connect with the first" with scenarios {
+  play(() => {
+    (planner, ann) = (planner_with_trips(), riding_from("ann", "Anand Vihar"))
+    planner.send(Server.trips.add(tuesdays("729", "Kapashera", "12:09", "Mori Gate", "13:30")))
+    planner.send(Server.trips.add(tuesdays("729", "Kapashera", "12:10", "Mori Gate", "13:30")))
+    for terminal in ["Noida", "Kapashera"] {
+      expect ann.send(claiming(offer_from(ann, terminal))) fails e
+        and e.message.contains("already riding from 07:00 until 12:10")
+    }
+
+    onward = claiming(offer_from(ann, "Kapashera", begin: "12:10"))
+    expect ann.send(onward) fails e and e.message.contains("once its last bus has left")
+    wait_until("10:30")
+    planner.send(Server.trips.add(tuesdays("34", "Noida", "13:00", "Mehrauli", "14:00")))
+    expect ann.send(claiming(offer_from(ann, "Noida"))) fails e
+      and e.message == "Your last ride ends at Kapashera, so start from there."
+    ann.send(onward)
+  })
 }
 
 test "a second chain leaves the longer of the two changing times after the first" with scenarios {
@@ -161,5 +182,87 @@ test "a second chain may take the first one's break, and end somewhere else" wit
     days = ann.send(Server.rides.mine()).current
     expect days.map(it => (it.rides.size, it.finish_at)) == [(2, some("Mori Gate")), (1, none)]
     expect days.all(day => day.rides.last()?.ends_away == false)
+  })
+}
+
+// ## A break before the first ride
+
+// Ann claims the rides from Anand Vihar that end by `finish`.
+fn riding_until(finish: Str) -> TestClient {
+  ann = joined("ann")
+  ann.send(claiming(offer_from(ann, home, finish: finish)))
+  ann
+}
+
+test "a day isn't claimed if its break would be spent on an earlier ride" with scenarios {
+  play(() => {
+    (planner, ann) = (planner_with_eight_trips(), riding_until("08:30"))
+    wait_until("08:00")
+    early =
+      offer_from(ann, "Mehrauli", "07:00", "16:00", asked: entered_break(30, "08:00", "09:00"))
+    reason = "Your break would fall while you're on the 07:00 on route 534. Set “Ready from” to 08:30, when it arrives."
+    expect letters(early.rides) == "BC" and early.refusal == reason
+    expect ann.send(claiming(early)) fails e and e.message == reason
+
+    later =
+      offer_from(ann, "Mehrauli", "08:30", "16:00", asked: entered_break(30, "08:30", "09:00"))
+    expect letters(later.rides) == "EG"
+    ann.send(claiming(later))
+    expect holders(planner) == "ann - - - ann - ann -"
+  })
+}
+
+test "a break may touch an earlier ride, but the last one that it overlaps is named"
+    with scenarios {
+  play(() => {
+    (_, ann) = (planner_with_eight_trips(), riding_until("10:00"))
+    wait_until("09:00")
+    cases: [(AskedBreak, Str?)] = [
+      (entered_break(30, "06:30", "07:00"), none),
+      (entered_break(30, "06:31", "07:01"), some("08:30")),
+      (entered_break(15, "08:25", "08:40"), some("08:30")),
+      (entered_break(15, "08:26", "08:41"), some("10:00")),
+      (entered_break(15, "09:59", "11:00"), some("10:00")),
+      (entered_break(15, "10:00", "11:00"), none),
+    ]
+
+    for (asked, ready) in cases {
+      offered = offer_from(ann, "Mori Gate", "06:00", "16:00", asked: asked)
+      expect not offered.rides.is_empty() and (offered.refusal is none) == (ready is none)
+      if (offered.refusal, ready) is (some(reason), some(clock)) {
+        expect reason.ends_with("to {clock}, when it arrives.")
+      }
+    }
+  })
+}
+
+test "a break's refusal comes last, and a missed ride doesn't bring it" with scenarios {
+  play(() => {
+    (_, ann) = (planner_with_eight_trips(), riding_until("08:30"))
+    asked = entered_break(30, "08:00", "09:00")
+    expect ann.send(claiming(offer_from(ann, "Mehrauli", asked: asked))) fails e
+      and e.message.contains("once its last bus has left")
+    wait_until("08:00")
+    expect ann.send(claiming(offer_from(ann, "Mori Gate", asked: asked))) fails e
+      and e.message.contains("so start from there")
+    expect offer_from(ann, "Narela", asked: asked).refusal is none
+
+    send_report(ann, 0, missed)
+    ann.send(claiming(offer_from(ann, "Mehrauli", asked: asked)))
+    send_report(ann, 0, counted(5))
+  })
+}
+
+test "the time to be ready from has its date, if that's after midnight" with scenarios {
+  play(() => {
+    (_, ann) = (planner_with_night_trips(), joined("ann"))
+    claim_night(ann)
+
+    // This starts 3 hours after the night shift, so only its break is in the way.
+    offered =
+      offer_from(ann, "Kapashera", "23:00", "06:00", asked: entered_break(225, "01:00", "04:45"))
+    expect departures(offered.rides) == "04:45"
+    expect offered.refusal is some(reason)
+      and reason.ends_with("to 01:45 on Wed 3 Mar, when it arrives.")
   })
 }

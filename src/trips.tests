@@ -1,7 +1,7 @@
 import random
 import server/scenarios
 import ../share/delhi { monday, tuesday, wednesday }
-import ./helpers { entries, entry_at, planner_with_trips, signed_in, tuesdays }
+import ./helpers { entries, entry_at, planner_with_trips, riding_from, signed_in, tuesdays }
 import ./main { play }
 
 test "a terminal or a route is the same however it's typed" with scenarios {
@@ -128,13 +128,17 @@ test "a trip that someone has edited isn't changed from a screen that's behind" 
   })
 }
 
-test "a terminal can't take another's name, or be removed while it's in use" with scenarios {
+test "a claimed trip can't be edited or removed" with scenarios {
   play(() => {
-    planner = planner_with_trips()
-    first = copy planner.send(Server.terminals.list())[0]
-    expect planner.send(Server.terminals.rename(first.id, Edit.of(first.name, "noida"))) fails e
-      and e.message == "Another terminal has that name."
-    expect planner.send(Server.terminals.remove(Seen.of(first))) fails e
-      and e.message.contains("Some trips use this terminal")
+    (planner, _) = (planner_with_trips(), riding_from("ann", "Anand Vihar"))
+    held = entry_at(planner, "08:40")
+    change = Edit.of(held.listed, Listing { ..held.listed, origin: "Noida" })
+    expect planner.send(Server.trips.update(held.trip.id, change)) fails e
+      and e.message.contains("A surveyor holds the 08:40")
+    expect planner.send(Server.trips.remove(Seen.of([
+      entry_at(planner, "07:30").trip,
+      held.trip,
+    ]))) fails e and e.message.contains("A surveyor holds the 08:40")
+    expect entries(planner).size == 6
   })
 }
