@@ -4,8 +4,9 @@ import server/scenarios { TestClient, anonymous, checkpoint, kill, start }
 import ./board
 import ./helpers {
   all_with_ann, claiming, counted, departures, first_day, handing, holders, home, id_of, invited,
-  mailed_code, missed, offer_from, onward, planner_and_ann, planner_with_eight_trips, reporting,
-  send_report, set_changing, signed_in, wait_until,
+  joined, letters, mailed_code, missed, offer_from, onward, planner_and_ann,
+  planner_with_eight_trips, reporting, riding_from, send_report, set_changing, signed_in,
+  wait_until,
 }
 import ./main { play }
 import ./people
@@ -196,5 +197,22 @@ test "someone who is only invited can be handed rides, and isn't deleted while t
       expect planner.send(handing(first_day(ann), 0, eve_id)) fails e and e.kind is :invalid
       expect holders(planner) == "ann - - - - - - -"
     }
+  })
+}
+
+test "a planner and a surveyor are each told in their own words that a day isn't over yet"
+    with scenarios {
+  play(() => {
+    (planner, ann, bo) = (planner_with_eight_trips(), joined("ann"), riding_from("bo", home))
+    ann.send(claiming(offer_from(ann, "Mehrauli", "11:45", "13:20")))
+    expect holders(planner) == "bo bo bo - ann - - -"
+    expect planner.send(handing(first_day(ann), 0, id_of(planner, "bo"))) fails e
+      and e.message
+        == "bo already holds a day on this date, or within 3 hours of these rides. It can only be added to once its last bus has left."
+
+    offered = offer_from(bo, home, "14:00", "17:00")
+    expect letters(offered.rides) == "GH"
+    expect offered.refusal
+      == "You already hold a day on this date, or within 3 hours of this one. You can add to it once its last bus has left."
   })
 }

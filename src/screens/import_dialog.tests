@@ -1,6 +1,6 @@
-import test_tabs { css }
-import server/scenarios
-import ../helpers { entries, lines, planner_with_trips, signed_in }
+import test_tabs { BrowserTab, css }
+import server/scenarios { TestClient }
+import ../helpers { entries, entry_at, lines, planner_with_trips, signed_in }
 import ../main { play }
 import ../terminals
 
@@ -47,5 +47,31 @@ test "ditto marks refuse an import, but a wrapped heading and a quoted comma don
     tab.paste("Timetable", wrapped)
     tab.click("Import trips")
     expect entries(planner).map(it => it.trip.origin) == ["Okhla, Phase 2"]
+  })
+}
+
+// The Import dialog for Tuesday, with this pasted into it.
+fn pasting(planner: TestClient, text: Str) -> BrowserTab {
+  tab = planner.open_tab("/trips?date=2027-03-02")
+  tab.click("Import")
+  tab.paste("Timetable", text)
+  tab
+}
+
+test "only the first five problems are shown" with scenarios, test_tabs {
+  play(() => {
+    tab = pasting(signed_in("admin"), "534,Noida\n".repeat(7))
+    expect lines(tab, "dialog [role=status] p")
+      == [1, 2, 3, 4, 5].map(line => "Line {line}: It needs 5 columns, but has 2.")
+  })
+}
+
+test "a curly ditto mark is a name like any other" with scenarios, test_tabs {
+  play(() => {
+    planner = signed_in("admin")
+    tab = pasting(planner, "534,Noida,07:00,Okhla,08:00\n534,”,07:30,Okhla,08:30")
+    expect tab.is_visible("2 trips to import. New terminals: Noida, Okhla, ”.")
+    tab.click("Import trips")
+    expect entries(planner).size == 2 and entry_at(planner, "07:30").trip.origin == "”"
   })
 }

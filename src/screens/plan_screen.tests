@@ -161,6 +161,25 @@ test "a surveyor chooses where to finish, and stays longer to get back there"
   })
 }
 
+test "with no wishes, a later finish is missed that a break would have found"
+    with scenarios, test_tabs {
+  play(() => {
+    _ = signed_in("admin").send(Server.trips.add_all([
+      tuesdays("1", "Noida", "14:50", "Narela", "17:00"),
+      tuesdays("2", "Noida", "15:00", "Okhla", "15:30"),
+      tuesdays("3", "Okhla", "15:40", "Narela", "17:30"),
+      tuesdays("4", "Okhla", "15:45", "Noida", "16:15"),
+    ]))
+
+    tab = planning_from(joined("ann"), "Noida")
+    expect lines(tab, ".stop time") == ["15:00", "15:30"] and lines(tab, ".overtime") == []
+    ask_for_break(tab, "15", "07:00", "08:00")
+    expect lines(tab, ".stop time") == ["15:00", "15:30"]
+    expect lines(tab, ".overtime p")
+      == ["If you can stay until 16:15, there's the 15:45 on route 4."]
+  })
+}
+
 test "the offer draws a break between two rides, and is claimed with one press"
     with scenarios, test_tabs {
   play(() => {
@@ -297,6 +316,28 @@ test "a press that's made offline, after a change of hours, doesn't claim the ol
     expect lines(tab, "article h2") == ["2 rides, ending at Mori Gate at 10:00"]
     tab.click("Claim this day")
     expect holders(planner) == "ann ann - - - - - -"
+  })
+}
+
+test "entries are locked while a claim is on its way, and freed when it's refused"
+    with scenarios, test_tabs {
+  play(() => {
+    (planner, ann, bo) = (planner_with_eight_trips(), joined("ann"), joined("bo"))
+    tab = planning_from(ann, home)
+    expect lines(tab, ".route-sign") == ["534", "502", "131"]
+    tab.set_network(:late_request(2s), only: "planning/claim_day")
+    tab.click("Claim this day")
+    start_and_hours: [Str] = ["I can start at", "Ready from", "Must finish by"]
+    expect start_and_hours.all(field => tab.is_disabled(field))
+    bo.send(claiming(offer_from(bo, "Mori Gate", finish: "11:30")))
+
+    wait(4s)
+    expect tab.is_visible(
+      "Nothing was claimed, because the 10:10 on route 131 has just been taken."
+    )
+    expect holders(planner) == "- - bo - - - - -" and ann.send(Server.rides.mine()).current == []
+    expect start_and_hours.all(field => tab.is_enabled(field))
+    expect lines(tab, "article h2") == ["5 rides, ending at Badarpur at 15:20"]
   })
 }
 

@@ -3,9 +3,9 @@ import server/scenarios { kill, start }
 import ../../share/listing { Listing }
 import ../handover
 import ../helpers {
-  claim_night, claiming, counted, first_day, holders, invited, joined, lines, missed, offer_from,
-  onward, planner_and_ann, planner_with_night_trips, planner_with_trips, riding_from, send_report,
-  set_changing, tuesdays, wait_until, wednesdays,
+  claim_night, claiming, counted, entries, first_day, holders, invited, joined, lines, missed,
+  offer_from, onward, planner_and_ann, planner_with_night_trips, planner_with_trips, riding_from,
+  send_report, set_changing, tuesdays, wait_until, wednesdays,
 }
 import ../main { play }
 import ../rides
@@ -103,5 +103,21 @@ test "a night shift that loses its only ride stays under that ride's date"
       kill()
       start([])
     }
+  })
+}
+
+test "giving back all that's left of a day takes its reasons with it" with scenarios, test_tabs {
+  play(() => {
+    (planner, ann) = planner_and_ann()
+    held = first_day(ann)
+    planner.send(Server.rides.take_back(held.id, onward(held, 2), "Narela is closed"))
+    tab = ann.open_tab("/rides")
+    expect tab.has_text(css("article"), "Narela is closed")
+    tab.click("Give back the 07:00 on route 534 and the ride after it")
+    tab.click(css("dialog .danger"))
+    expect tab.is_visible("You have no rides coming up.") and lines(tab, "article") == []
+    expect not tab.has_text(css("body"), "Narela is closed")
+      and not tab.is_visible("Show earlier days")
+    expect entries(planner).map(it => it.status.label) == List.filled(8, "Unclaimed")
   })
 }

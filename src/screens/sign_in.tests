@@ -1,6 +1,6 @@
 import test_tabs { open_tab }
 import server/scenarios
-import ../helpers { joined, sign_in_by_form }
+import ../helpers { joined, lines, sign_in_by_form }
 import ../main { play }
 
 test "signing in takes the right password, which its owner can change" with scenarios, test_tabs {
@@ -14,5 +14,13 @@ test "signing in takes the right password, which its owner can change" with scen
     tab.type("New password", "another-password")
     tab.click("Change password")
     expect tab.is_visible("Your password has been changed.")
+  })
+}
+
+test "a visitor has no way to create an account" with scenarios, test_tabs {
+  play(() => {
+    tab = open_tab("/")
+    expect lines(tab, "button, a") == ["Sign in", "Forgot your password?"]
+    expect lines(tab, "label") == ["Email", "Password"]
   })
 }

@@ -2,8 +2,8 @@ import calls
 import test_tabs { BrowserTab, wait }
 import server/scenarios
 import ../helpers {
-  entry_at, first_day, lines, offer_from, planner_with_trips, planner_with_two_trips, riding_from,
-  wait_until,
+  entry_at, first_day, joined, lines, offer_from, planner_with_eight_trips, planner_with_trips,
+  planner_with_two_trips, riding_from, wait_until,
 }
 import ../main { play }
 import ../terminals
@@ -85,5 +85,15 @@ test "a name can't be saved ahead of its warning, which follows new claims"
     wait(2s)
     expect lines(tab, ".warning") == [two_rides] and tab.value("Name") == "Dwarka"
     expect first_day(ann).rides[0].trip.destination == "Mehrauli"
+  })
+}
+
+test "a surveyor sees the terminals, and nothing to change them with" with scenarios, test_tabs {
+  play(() => {
+    _ = planner_with_eight_trips()
+    tab = joined("ann").open_tab("/terminals")
+    expect lines(tab, "li strong") == ["Anand Vihar", "Badarpur", "Mehrauli", "Mori Gate", "Narela"]
+    expect lines(tab, "li small")[0] == "5 trips"
+    expect lines(tab, "main button, main form") == []
   })
 }

@@ -1,7 +1,9 @@
 import test_tabs { css }
 import server/scenarios
+import ../../share/report { Count, Report }
 import ../helpers {
-  counted, lines, planner_with_trips, riding_from, send_report, signed_in, wait_until,
+  counted, lines, planner_and_ann, planner_with_trips, riding_from, send_report, signed_in,
+  wait_until,
 }
 import ../main { play }
 
@@ -57,5 +59,19 @@ test "the table and its spreadsheet have each trip's surveyor and count" with sc
     sheet = tab.downloads()[0].text()
     expect sheet.lines().size == 7
     expect sheet.contains("2027-03-02,534,Anand Vihar,07:00,Mehrauli,08:30,Counted,ann,84,,,")
+  })
+}
+
+test "the spreadsheet has a count's peak, and a miss's reason and note" with scenarios, test_tabs {
+  play(() => {
+    (planner, ann) = planner_and_ann()
+    wait_until("09:00")
+    send_report(ann, 0, Report { outcome: :counted(Count { boarded: 84, peak: 40 }) })
+    send_report(ann, 1, Report { outcome: :missed(:bus_did_not_run), note: "Flat tyre" })
+    tab = planner.open_tab("/trips")
+    tab.click("Download")
+    sheet = tab.downloads()[0].text()
+    expect sheet.lines()[1].ends_with("08:30,Counted,ann,84,40,,")
+    expect sheet.lines()[2].ends_with("10:00,Missed,ann,,,The bus didn't run,Flat tyre")
   })
 }
