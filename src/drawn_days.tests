@@ -4,8 +4,8 @@ import random
 import ../share/chain { Availability, Trip }
 import ../share/delhi { tuesday_at }
 import ../share/wishes { BreakWish, Wishes }
+import ./later_finish { added_by_staying }
 import ./model { Bus, Hours, Model, Pause }
-import ./planning
 
 const places: [Str] = ["A", "B", "C"]
 
@@ -79,7 +79,7 @@ test "with a wish, staying longer adds what trying each later finish would" (see
     (open, rides, wished) =
       (world.buses.map(trip_of), world.offer(hours).map(trip_of), wishes_of(hours))
     if wished.is_empty() { continue }
-    added = planning.added_by_staying(open, rides, start_of(hours), 1m * world.changing, wished)
+    added = added_by_staying(open, rides, start_of(hours), 1m * world.changing, wished)
     expect added == world.added_by_staying(hours).map(trip_of)
   }
 }

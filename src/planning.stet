@@ -11,26 +11,12 @@ import ../share/wishes { Break, Wishes }
 import ./access { Viewer }
 import ./asked_break { AskedBreak }
 import ./day { Day }
+import ./later_finish { added_by_staying }
 import ./schedule
+import ./shifts { Shift, accepted_wishes, availability, bad_hours, wishes_in }
 import ./state { State }
 import ./terminals
 import ./timetable
-
-const longest_shift = 18h
-const bad_hours = "Choose a finish that's after your start, and within 18 hours of it."
-
-// How much later than their finish a trip may end, and still be worth mentioning.
-const overtime = 2h
-
-// What a surveyor enters. `terminal` and `finish_at` are ids.
-pub data Shift {
-  terminal: Text,
-  date: Date,
-  begin: TimeOfDay,
-  finish: TimeOfDay,
-  finish_at: Text? = none,
-  asked_break: AskedBreak? = none,
-}
 
 // The day that the same hours and wishes would give from one terminal.
 pub data Start { key id: Text, name: Text, rides: List<ShownTrip> }
@@ -186,42 +172,6 @@ spec fn is_as_seen(db: State, shift: Shift, seen: Plan, now: Moment, claimed: Da
     and every ride in claimed.rides { db.trips.row(ride.id) == ride }
 }
 
-fn availability(shift: Shift) -> Availability? {
-  spec begin = shift.begin
-  spec finish = shift.finish
-  spec minutes = ((finish.hour - begin.hour) * 60 + finish.minute - begin.minute).floor_mod(24 * 60)
-  claim (result is none) == (minutes == 0 or minutes > 18 * 60)
-  claim if result is some(start) {
-    (start.terminal, start.ready) == (shift.terminal, delhi.at(shift.date, begin))
-      and start.finish_by.ms() == start.ready.ms() + minutes * 60_000
-  }
-
-  (ready, finish_by) = delhi.span(shift.date, shift.begin, shift.finish)
-  if finish_by == ready or finish_by > ready + longest_shift { return none }
-  Availability { terminal: shift.terminal, ready, finish_by }
-}
-
-// Both of the wishes that were entered, or none if the break is refused.
-spec fn accepted_wishes(shift: Shift, start: Availability) -> Wishes? {
-  asked = shift.asked_break else return Wishes { finish_at: shift.finish_at }
-  break_wish = asked.within(shift.date, shift.begin, start.finish_by) catch _ { return none }
-  Wishes { finish_at: shift.finish_at, break_wish }
-}
-
-fn wishes_in(shift: Shift, start: Availability) -> Wishes {
-  claim if succeeds {
-    accepted_wishes(shift, start) == result
-  } else {
-    accepted_wishes(shift, start) is none
-  }
-
-  asked = shift.asked_break else return Wishes { finish_at: shift.finish_at }
-  Wishes {
-    finish_at: shift.finish_at,
-    break_wish: asked.within(shift.date, shift.begin, start.finish_by),
-  }
-}
-
 // Whether `open` has just free trips, and all of those that leave in these hours.
 spec fn has_free_trips(db: State, start: Availability, now: Moment, open: [Trip]) -> Bool {
   (every trip in open { db.is_listed(trip) and is_free(db, trip, now) }) and every id: Text {
@@ -262,7 +212,7 @@ fn due_day(
 fn open_trips(db: State, start: Availability, now: Moment) -> List<Trip> {
   claim has_free_trips(db, start, now, result)
 
-  timetable.leaving_between(db, start.ready, start.finish_by + overtime)
+  timetable.leaving_between(db, start.ready, start.finish_by + later_finish.overtime)
     .filter(trip => db.is_open(trip, now))
 }
 
@@ -315,42 +265,6 @@ fn break_on_bus(db: State, ride: Trip, start: Availability) -> Text {
   on_date = if date == delhi.date(start.ready) { "" } else { " on {delhi.date_label(date)}" }
   problem = "Your break would fall while you're on {timetable.shown(db, ride).label()}."
   "{problem} Set “Ready from” to {delhi.clock(ride.arrives)}{on_date}, when it arrives."
-}
-
-fn latest_finish(start: Availability) -> Moment {
-  min(start.finish_by + overtime, start.ready + longest_shift)
-}
-
-// With a wish, it may take several rides to get back to the finishing terminal, or past the break.
-pub fn added_by_staying(
-  open: [Trip],
-  rides: [Trip],
-  start: Availability,
-  changing: Duration,
-  wished: Wishes,
-) -> List<Trip> {
-  if wished.is_empty() {
-    return if too_late(open, rides, start, changing) is some(next) { [next] } else { [] }
-  }
-
-  // A later finish only opens more ways. So once the day has changed it never changes back, and a
-  // ride that has been displaced stays so. Only the first minute at which it changes can do.
-  spare_minutes = (latest_finish(start) - start.finish_by) / 1m
-  minutes = spare_minutes.partition_point(later => {
-    chain.build(open, start.extended_by(1m * later), changing, wishes: wished) == rides
-  })
-
-  longer = chain.build(open, start.extended_by(1m * minutes), changing, wishes: wished)
-  if longer.starts_with(rides) { longer[rides.size..] } else { [] }
-}
-
-fn too_late(open: [Trip], rides: [Trip], start: Availability, changing: Duration) -> Trip? {
-  free = if rides.last() is some(last) { start.after(last, changing) } else { start }
-  next = try chain.earliest(open, Availability { ..free, finish_by: latest_finish(start) })
-
-  // A later finish may also let in a long trip that leaves earlier, which gives a different day.
-  longer = chain.build(open, Availability { ..start, finish_by: next.arrives }, changing)
-  if longer == rides + [next] { next } else { none }
 }
 
 fn starts(db: State, open: [Trip], hours: Availability, wished: Wishes) -> List<Start> {

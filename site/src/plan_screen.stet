@@ -6,7 +6,8 @@ import widgets/toasts
 import ../../share/delhi
 import ../../share/shown_trip { ShownTrip }
 import ../../src/asked_break { AskedBreak }
-import ../../src/planning { Offer, Plan, Shift, Start }
+import ../../src/planning { Offer, Plan }
+import ../../src/shifts { Shift }
 import ../../src/terminals
 import ./itinerary { Itinerary, day_summary }
 import ./layout { Field, Shell }
