@@ -74,20 +74,13 @@ pub fn days_before(db: State, asking: Viewer, later: HeldDay) -> List<Day> {
   nearby.keys().map(id => held_day(db, asking, id).day)
 }
 
-// The viewer's own days, and which of their rides they haven't missed.
-pub fn bookings(db: State, asking: Viewer) -> List<Booking> {
-  claim before private_rows.read_as(owner) { owner == asking.id }
-  claim db.has_bookings(asking.id, result)
-
-  db.bookings(private_rows.read_as(asking.id))
-}
-
-// The same of anyone, for a planner.
-pub fn bookings_of(db: State, asking: Viewer, surveyor_id: Str) -> List<Booking> {
-  claim before private_rows.read_as(_) { asking.is_planner }
+// A surveyor's days, and which of their rides they haven't missed. Only they or a planner may ask.
+pub fn bookings(db: State, asking: Viewer, surveyor_id: Str) -> List<Booking> {
+  claim before private_rows.read_as(owner) { asking.is_planner or owner == asking.id }
+  claim succeeds == (asking.is_planner or surveyor_id == asking.id)
   claim if succeeds { db.has_bookings(surveyor_id, result) }
 
-  if not asking.is_planner { fail calls.not_found() }
+  if not asking.is_planner and surveyor_id != asking.id { fail calls.not_found() }
   db.bookings(private_rows.read_as(surveyor_id))
 }
 

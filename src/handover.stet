@@ -5,14 +5,12 @@ import server/private_rows { Private }
 import ../share/chain { Availability, Trip }
 import ../share/delhi
 import ../share/shown_trip { ShownTrip }
-import ./access { Viewer }
-import ./account
+import ./access
 import ./day { Day, inside }
 import ./day_rules
+import ./refusals
 import ./rides { Explanation }
-import ./schedule
 import ./state { State }
-import ./terminals
 import ./timetable
 
 // Both days are saved in one change, so the rides are never unclaimed.
@@ -46,7 +44,9 @@ export mutation hand_over(
   shorter = rides.without(db, held.day, seen, tx.now)
   access.check_can_be_handed(tx.members.get(colleague_id), held)
   handed = day_from(held.day.rides[shorter.rides.size..], db.changing())
-  check_fits(db, planner, colleague_id, handed, tx.now)
+  if refusals.why_not(db, planner, colleague_id, handed, tx.now) is some(reason) {
+    fail calls.invalid(reason)
+  }
 
   kept = Day { ..shorter, reasons: shorter.reasons + [why] }
   prove day_rules.is_cut_short(held.day, kept, tx.now)
@@ -124,32 +124,4 @@ fn day_from(moved: [Trip], changing: Duration) -> Day {
   }
 
   Day { start, changing, rides: moved, is_handed: true }
-}
-
-fn check_fits(db: State, planner: Viewer, colleague_id: Str, handed: Day, now: Moment) {
-  claim if succeeds and not handed.rides.is_empty() {
-    db.has_room_for(colleague_id, handed, none) and db.goes_on_to(colleague_id, handed, now)
-  }
-
-  held = access.bookings_of(db, planner, colleague_id)
-  proof state.bookings_go_on(db, colleague_id, held, handed, now)
-  found = schedule.clash(held, handed, now) else {
-    proof state.bookings_leave_room(db, colleague_id, held, handed, handed.rides, none)
-    return
-  }
-
-  name = account.name_of(db, colleague_id)
-  fail calls.invalid(match found {
-    :riding(taken) => {
-      hours = "{delhi.clock(taken.starts)} until {delhi.clock(taken.ends)}"
-      "{name} is already riding from {hours}, including the time to change."
-    }
-    :unfinished => {
-      clash = "{name} already holds a day on this date, or within 3 hours of these rides."
-      "{clash} It can only be added to once its last bus has left."
-    }
-    :elsewhere(id) => {
-      "{name}'s last ride ends at {terminals.name_of(db, id)}, and these rides don't start there."
-    }
-  })
 }

@@ -18,12 +18,7 @@ import ./routes
 import ./state { database }
 
 // Only these can look inside a private row. This doesn't cover a copy of what they return.
-claim never uses private_rows.read_as except [
-  access.open,
-  access.bookings,
-  access.bookings_of,
-  state.State.rules,
-]
+claim never uses private_rows.read_as except [access.open, access.bookings, state.State.rules]
 
 fn main() {
   system.private_file_modes()  // so that this machine's other users can't read what it saves

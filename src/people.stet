@@ -75,7 +75,7 @@ export mutation withdraw(staff: Staff, edit db: State, edit tx: Tx, id: Text) {
   members.withdraw_invitation(edit tx, id, members.as_staff(staff), database)
 
   // Otherwise, rides that were handed to them would be left with nobody, and not show as gaps.
-  if access.bookings_of(db, access.planner(staff), id).any(it => not it.day.rides.is_empty()) {
+  if access.bookings(db, access.planner(staff), id).any(it => not it.day.rides.is_empty()) {
     problem = "{account.name_of(db, id)} holds rides, so their invitation can't be deleted."
     fail calls.invalid("{problem} Take those back on the Roster, or disable the account.")
   }

@@ -5,14 +5,13 @@ import server/backend { Now, Tx, User }
 import server/private_rows { Private }
 import ../share/shown_trip { ShownTrip }
 import ../share/chain { Availability, Trip }
-import ../share/delhi
 import ../share/ways { Ways }
 import ../share/wishes { Break, Wishes }
-import ./access { Viewer }
+import ./access
 import ./asked_break { AskedBreak }
 import ./day { Day }
 import ./later_finish { added_by_staying }
-import ./schedule
+import ./refusals
 import ./shifts { Shift, accepted_wishes, availability, bad_hours, wishes_in }
 import ./state { State }
 import ./terminals
@@ -101,6 +100,7 @@ export query offer(
   wished = wishes_in(shift, start) catch e { return Offer { shift, refusal: e.message } }
   (open, changing) = (open_trips(db, start, now), db.changing())
   rides = due_day(db, open, start, wished, now)
+  offered = Day { start, changing, rides, wishes: wished }
   is_thwarted = rides.is_empty() and not wished.is_empty()
   Offer {
     shift,
@@ -108,7 +108,7 @@ export query offer(
     shown_break: wished.break_between(rides, changing),
     without_wishes: if is_thwarted { chain.build(open, start, changing).size } else { none },
     too_late: timetable.all_shown(db, added_by_staying(open, rides, start, changing, wished)),
-    refusal: refusal(db, access.viewer(user), Day { start, changing, rides, wishes: wished }, now),
+    refusal: refusals.why_not(db, access.viewer(user), user.id, offered, now),
     starts: starts(db, open, start, wished),
   }
 }
@@ -120,7 +120,7 @@ export mutation claim_day(user: User, edit db: State, edit tx: Tx, shift: Shift,
     any id: Text {
       db.added_day(old db, id, tx.user_id) is some(saved)
         and is_as_seen(old db, shift, seen.value, tx.now, saved)
-        and fits_in(old db, user.id, saved, tx.now)
+        and refusals.fits_in(old db, user.id, saved, tx.now)
     }
   }
 
@@ -148,7 +148,7 @@ export mutation claim_day(user: User, edit db: State, edit tx: Tx, shift: Shift,
   prove every i in 0..rides.size { seen.value.rides[i].id == rides[i].id }
   prove is_due(db, start, wished, tx.now, rides)
   claimed = Day { start, changing: db.changing(), rides, wishes: wished }
-  if refusal(db, access.viewer(user), claimed, tx.now) is some(reason) {
+  if refusals.why_not(db, access.viewer(user), user.id, claimed, tx.now) is some(reason) {
     fail calls.invalid(reason)
   }
 
@@ -224,47 +224,6 @@ fn still_open(db: State, ride: ShownTrip, now: Moment) -> Trip {
   if db.is_claimed(trip.id) { fail calls.invalid("{refused} has just been taken.") }
   if trip.has_left(now) { fail calls.invalid("{refused} has already left.") }
   trip
-}
-
-spec fn fits_in(db: State, surveyor: Str, wanted: Day, now: Moment) -> Bool {
-  db.has_room_for(surveyor, wanted, none)
-    and db.goes_on_to(surveyor, wanted, now)
-    and db.has_break_off(surveyor, wanted)
-}
-
-// Why this day doesn't fit with the ones that the surveyor already holds.
-fn refusal(db: State, viewer: Viewer, wanted: Day, now: Moment) -> Text? {
-  claim if result is none and not wanted.rides.is_empty() { fits_in(db, viewer.id, wanted, now) }
-
-  held = access.bookings(db, viewer)
-  proof state.bookings_go_on(db, viewer.id, held, wanted, now)
-  found = schedule.clash(held, wanted, now)
-  prove if found is none { db.has_room_for(viewer.id, wanted, none) } by {
-    state.bookings_leave_room(db, viewer.id, held, wanted, wanted.rides, none)
-  }
-
-  if found is none and schedule.ride_in_break(held, wanted) is some(ride) {
-    return break_on_bus(db, ride, wanted.start)
-  }
-
-  match try found {
-    :riding(taken) => {
-      hours = "{delhi.clock(taken.starts)} until {delhi.clock(taken.ends)}"
-      "You're already riding from {hours}, including the time to change."
-    }
-    :unfinished => {
-      clash = "You already hold a day on this date, or within 3 hours of this one."
-      "{clash} You can add to it once its last bus has left."
-    }
-    :elsewhere(id) => "Your last ride ends at {terminals.name_of(db, id)}, so start from there."
-  }
-}
-
-fn break_on_bus(db: State, ride: Trip, start: Availability) -> Text {
-  date = delhi.date(ride.arrives)
-  on_date = if date == delhi.date(start.ready) { "" } else { " on {delhi.date_label(date)}" }
-  problem = "Your break would fall while you're on {timetable.shown(db, ride).label()}."
-  "{problem} Set “Ready from” to {delhi.clock(ride.arrives)}{on_date}, when it arrives."
 }
 
 fn starts(db: State, open: [Trip], hours: Availability, wished: Wishes) -> List<Start> {

@@ -104,16 +104,18 @@ export mutation save_report(
   written = change.over(saved) else fail calls.invalid("Enter a count, or mark the ride missed.")
   db.reports.put(trip_id, Private(tx.user_id, written))
 
-  // A missed ride frees its time and its place, which another day may have taken since.
+  // A missed ride frees its time and its place, which another day may have taken since. No other
+  // report can conflict, so the rest needn't read the surveyor's days.
   was_missed = saved?.outcome is some(:missed(_))
-  if was_missed and schedule.conflict(access.bookings(db, viewer), trip_id) is some(found) {
+  held = if was_missed { access.bookings(db, viewer, user.id) } else { [] }
+  if schedule.conflict(held, trip_id) is some(found) {
     fail calls.invalid(match found {
       :same_time => "You hold another ride at that time, so this one has to stay missed."
       :other_place => "Your rides that day wouldn't connect, so this one has to stay missed."
     })
   }
 
-  proof state.report_keeps_clear(old db, db, user.id, trip_id, access.bookings(db, viewer))
+  proof state.report_keeps_clear(old db, db, user.id, trip_id, held)
   written
 }
 
