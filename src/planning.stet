@@ -1,4 +1,4 @@
-// Offering a surveyor a day, and claiming it.
+// The two calls behind the Plan screen: offering a surveyor a day, and claiming it.
 import calls { Seen }
 import time { Date, TimeOfDay }
 import server/backend { Now, Tx, User }
@@ -11,6 +11,7 @@ import ./access
 import ./asked_break { AskedBreak }
 import ./day { Day }
 import ./later_finish { added_by_staying }
+import ./offered_day { due_day, is_due, is_free, open_trips }
 import ./refusals
 import ./shifts { Shift, accepted_wishes, availability, bad_hours, wishes_in }
 import ./state { State }
@@ -32,31 +33,6 @@ pub data Offer {
 
 // What a surveyor decides on. A new changing time can move the break, and leave the rides alone.
 pub data Plan { rides: List<ShownTrip>, shown_break: Break? }
-
-// The day that the brief describes, judged against every trip in the store.
-spec fn is_due(db: State, start: Availability, wished: Wishes, now: Moment, rides: [Trip]) -> Bool {
-  is_free_chain(db, start, now, rides)
-    and (rides.is_empty() or wished.are_kept_by(rides, db.changing()))
-    and (every other: List<Trip> {
-      if is_free_chain(db, start, now, other) and wished.are_kept_by(other, db.changing()) {
-        not rides.is_empty() and chain.is_no_worse(rides, other)
-      }
-    })
-    and every id: Text {
-      if wished.is_empty() and db.trips.row(id) is some(trip) and is_free(db, trip, now) {
-        chain.considers(rides, trip, start, db.changing())
-      }
-    }
-}
-
-spec fn is_free_chain(db: State, start: Availability, now: Moment, rides: [Trip]) -> Bool {
-  chain.connects(rides, start, db.changing())
-    and every ride in rides { db.is_listed(ride) and is_free(db, ride, now) }
-}
-
-spec fn is_free(db: State, trip: Trip, now: Moment) -> Bool {
-  now < trip.departs and not db.is_held(trip.id)
-}
 
 // With no date, it's for the next date that has an unclaimed trip.
 export query offer(
@@ -111,6 +87,18 @@ export query offer(
     refusal: refusals.why_not(db, access.viewer(user), user.id, offered, now),
     starts: starts(db, open, start, wished),
   }
+}
+
+fn starts(db: State, open: [Trip], hours: Availability, wished: Wishes) -> List<Start> {
+  search = Ways(open, hours.finish_by, db.changing(), wished)
+  var found = List<Start>()
+  for id in Set.of(open.map(trip => trip.origin)) {
+    rides = search.day_from(id, hours.ready)
+    if rides.is_empty() { continue }
+    found.push(Start { id, name: terminals.name_of(db, id), rides: timetable.all_shown(db, rides) })
+  }
+
+  found.sorted_by(start => (-start.rides.size, start.name[..]))
 }
 
 // The server builds the day again, and only compares it with the one that was shown. The day is a
@@ -172,50 +160,6 @@ spec fn is_as_seen(db: State, shift: Shift, seen: Plan, now: Moment, claimed: Da
     and every ride in claimed.rides { db.trips.row(ride.id) == ride }
 }
 
-// Whether `open` has just free trips, and all of those that leave in these hours.
-spec fn has_free_trips(db: State, start: Availability, now: Moment, open: [Trip]) -> Bool {
-  (every trip in open { db.is_listed(trip) and is_free(db, trip, now) }) and every id: Text {
-    if db.trips.row(id) is some(trip) and is_free(db, trip, now) {
-      if start.ready <= trip.departs <= start.finish_by { open.has(trip) }
-    }
-  }
-}
-
-fn due_day(
-  db: State,
-  open: [Trip],
-  start: Availability,
-  wished: Wishes,
-  now: Moment,
-) -> List<Trip> {
-  proved require has_free_trips(db, start, now, open)
-  claim is_due(db, start, wished, now, result)
-
-  prove every other: List<Trip> {
-    if is_free_chain(db, start, now, other) {
-      every i in 0..other.size { open.has(other[i]) }
-    }
-  } by {
-    prove every i in 0..other.size { open.has(other[i]) } by {
-      chain.can_be_ridden(other, start, db.changing(), i)
-    }
-  }
-
-  rides = chain.build(open, start, db.changing(), wishes: wished)
-  prove every i in 0..rides.size { start.ready <= rides[i].departs } by {
-    chain.can_be_ridden(rides, start, db.changing(), i)
-  }
-
-  rides
-}
-
-fn open_trips(db: State, start: Availability, now: Moment) -> List<Trip> {
-  claim has_free_trips(db, start, now, result)
-
-  timetable.leaving_between(db, start.ready, start.finish_by + later_finish.overtime)
-    .filter(trip => db.is_open(trip, now))
-}
-
 fn still_open(db: State, ride: ShownTrip, now: Moment) -> Trip {
   claim if succeeds { db.trips.row(ride.id) == result and is_free(db, result, now) }
 
@@ -224,16 +168,4 @@ fn still_open(db: State, ride: ShownTrip, now: Moment) -> Trip {
   if db.is_claimed(trip.id) { fail calls.invalid("{refused} has just been taken.") }
   if trip.has_left(now) { fail calls.invalid("{refused} has already left.") }
   trip
-}
-
-fn starts(db: State, open: [Trip], hours: Availability, wished: Wishes) -> List<Start> {
-  search = Ways(open, hours.finish_by, db.changing(), wished)
-  var found = List<Start>()
-  for id in Set.of(open.map(trip => trip.origin)) {
-    rides = search.day_from(id, hours.ready)
-    if rides.is_empty() { continue }
-    found.push(Start { id, name: terminals.name_of(db, id), rides: timetable.all_shown(db, rides) })
-  }
-
-  found.sorted_by(start => (-start.rides.size, start.name[..]))
 }
