@@ -2,6 +2,7 @@
 // synced to a log on disk before the reply is sent.
 part promises
 part promise_lemmas
+part state_rules
 
 import unicode
 import server/members
@@ -99,14 +100,6 @@ pub fn State.bookings(self, surveyor: Reader) -> List<Booking> {
   })
 }
 
-fn State.leads_on_to(self, surveyor: Reader, claimed: Day, now: Moment) -> Bool {
-  claim result == @goes_on_to(surveyor.owner, claimed, now)
-
-  held = @bookings(surveyor)
-  proof bookings_go_on(self, surveyor.owner, held, claimed, now)
-  day_rules.follows_on(held, claimed, now)
-}
-
 fn is_missed(stored: Private<Report>?, surveyor: Reader) -> Bool {
   stored is some(row) and row.read(surveyor)?.outcome is some(:missed(_))
 }
@@ -129,135 +122,31 @@ pub State is saved_state.Stored {
   keeps_jobs = true
   staff_role = Role.planner.rank()  // The lowest rank for an export that takes `Staff`.
 
-  // This runs after every change, whichever mutation, job or sign-up made it. If a rule is broken,
-  // nothing is saved. state.tests breaks each one on purpose.
+  // This runs after every change, and nothing is saved if a rule is broken. Each rule is a function
+  // in state_rules.stet, and state.tests breaks each one on purpose.
+  //
+  // All of them are checked at every save. One that calls `keeps_rule` is proved as well, so `stet
+  // prove` fails if any mutation could break it. One that calls `guard_rule` has no proof yet, so a
+  // mutation that broke it would only be stopped as it ran. Those are marked "not proved" here.
   fn rules(before: State, after: State, edit tx: saved_state.Tx) {
-    // A new table won't compile until it's listed here. Give it a rule, or write `name: _`.
-    State { names, terminals, trips, days, reports, changing_minutes } = after
-    is_planner = tx.role >= Role.planner.rank()
+    // A new table won't compile until it's listed here, as a reminder to give it a rule.
+    State { names: _, terminals: _, trips: _, days: _, reports: _, changing_minutes: _ } = after
 
-    only_own_name = names.all_changes(before.names, (member_id, _, _) => member_id == tx.user_id)
-    kept_names =
-      tx.keeps_rule("only a planner can set someone else's name", only_own_name or is_planner)
-    proved require kept_names
+    only_planner_names_others(before, after, edit tx)
+    only_planner_changes_timetable(before, after, edit tx)
+    new_terminal_has_a_trip(before, after, edit tx)  // not proved
+    claimed_trip_is_fixed(before, after, edit tx)
 
-    same_timetable = terminals.all_changes(before.terminals, (_, _, _) => false)
-      and trips.all_changes(before.trips, (_, _, _) => false)
-      and changing_minutes == before.changing_minutes
-    kept_timetable =
-      tx.keeps_rule("only a planner can change the timetable", same_timetable or is_planner)
-    proved require kept_timetable
+    only_holder_or_planner_changes_day(before, after, edit tx)
+    new_day_is_claimed_or_handed(before, after, edit tx)
+    new_day_is_from_timetable(before, after, edit tx)
+    new_day_keeps_wishes(before, after, edit tx)
+    day_is_only_cut_short(before, after, edit tx)
+    new_day_overlaps_no_other(before, after, edit tx)  // not proved
+    second_chain_follows_on(before, after, edit tx)
 
-    only_with_trip = terminals.all_changes(before.terminals, (id, old_name, _) => {
-      old_name is not none or trips.count_by(it => it.terminal, id) > 0
-    })
-
-    tx.guard_rule("a terminal is only added with a trip that names it", only_with_trip)
-
-    only_unclaimed = trips.all_changes(before.trips, (id, old_trip, _) => {
-      old_trip is none or not after.is_claimed(id)
-    })
-
-    kept_only_unclaimed = tx.keeps_rule("a claimed trip isn't changed or removed", only_unclaimed)
-    proved require kept_only_unclaimed
-
-    only_own_days = days.all_old_rows(before.days, row => row.owner == tx.user_id or is_planner)
-    kept_only_own_days =
-      tx.keeps_rule("only its surveyor or a planner changes a day", only_own_days)
-    proved require kept_only_own_days
-
-    claimed_or_handed = days.all_changes(before.days, (_, old_row, new_row) => {
-      (none, some(row)) = (old_row, new_row) else return true
-      added = row.read(private_rows.read_as(row.owner)) else return false
-      if not added.is_handed { return row.owner == tx.user_id }
-
-      first = added.rides.first() else return false
-      (source_id, source) = before.days.find(it => it.trip, first.id) else return false
-      left = days.get(source_id) else return false
-      old_holder = private_rows.read_as(source.owner)
-      is_planner
-        and source.owner != row.owner
-        and source.read(old_holder) is some(whole)
-        and left.read(old_holder) is some(kept)
-        and day_rules.is_handed_on(whole, kept, added)
-    })
-
-    kept_claimed_or_handed = tx.keeps_rule(
-      "a day is claimed by its surveyor, or is the rest of another's that a planner hands over",
-      claimed_or_handed,
-    )
-    proved require kept_claimed_or_handed
-
-    from_timetable = days.all_changes(before.days, (_, old_row, new_row) => {
-      (none, some(row)) = (old_row, new_row) else return true
-      row.read(private_rows.read_as(row.owner)) is some(claimed)
-        and day_rules.is_claimable(after, claimed, tx.now)
-    })
-
-    kept_from_timetable =
-      tx.keeps_rule("a day is made of listed trips that haven't left", from_timetable)
-    proved require kept_from_timetable
-
-    as_wished = days.all_changes(before.days, (_, old_row, new_row) => {
-      (none, some(row)) = (old_row, new_row) else return true
-      row.read(private_rows.read_as(row.owner)) is some(claimed)
-        and claimed.wishes.are_kept_by(claimed.rides, claimed.changing)
-    })
-
-    kept_as_wished = tx.keeps_rule("a new day keeps its wishes", as_wished)
-    proved require kept_as_wished
-
-    only_cut_short = days.all_changes(before.days, (_, old_row, new_row) => {
-      row = old_row else return true
-      surveyor = private_rows.read_as(row.owner)
-      held = row.read(surveyor) else return false
-      changed = new_row else return day_rules.are_to_come(held.rides, tx.now)
-      changed.read(surveyor) is some(kept) and day_rules.is_cut_short(held, kept, tx.now)
-    })
-
-    kept_only_cut_short =
-      tx.keeps_rule("a day only loses rides from its end, before they leave", only_cut_short)
-    proved require kept_only_cut_short
-
-    one_bus_at_a_time = days.all_changes(before.days, (id, old_row, new_row) => {
-      (none, some(row)) = (old_row, new_row) else return true
-      held = after.bookings(private_rows.read_as(row.owner))
-      held.all(own => own.id != id or day_rules.is_apart(held, own))
-    })
-
-    tx.guard_rule("a new day doesn't overlap another of its surveyor's", one_bus_at_a_time)
-
-    chains_join = days.all_changes(before.days, (_, old_row, new_row) => {
-      (none, some(row)) = (old_row, new_row) else return true
-      surveyor = private_rows.read_as(row.owner)
-      row.read(surveyor) is some(claimed) and before.leads_on_to(surveyor, claimed, tx.now)
-    })
-
-    kept_chains_join = tx.keeps_rule("a second chain starts where the first ends", chains_join)
-    proved require kept_chains_join
-
-    // Apart from a new day, only this can add to where and when a surveyor is riding.
-    still_fits = reports.all_changes(before.reports, (trip_id, old_row, new_row) => {
-      row = new_row else return true
-      surveyor = private_rows.read_as(row.owner)
-      not is_missed(old_row, surveyor)
-        or day_rules.can_be_counted(after.bookings(surveyor), trip_id)
-    })
-
-    kept_still_fits =
-      tx.keeps_rule("a missed ride is only counted if its surveyor's days still fit", still_fits)
-    proved require kept_still_fits
-
-    only_own_reports = reports.all_changes(before.reports, (trip_id, _, new_row) => {
-      new_row?.owner == tx.user_id
-        and after.holder_of(trip_id) == tx.user_id
-        and trips.get(trip_id) is some(trip)
-        and trip.departs <= tx.now
-    })
-
-    kept_only_own_reports =
-      tx.keeps_rule("only its surveyor reports on a ride, once it has left", only_own_reports)
-    proved require kept_only_own_reports
+    undone_miss_still_fits(before, after, edit tx)
+    only_holder_reports_once_left(before, after, edit tx)
 
     // These are about all of the days together. The unique index also guards the first at each
     // save.
