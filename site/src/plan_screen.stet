@@ -29,6 +29,18 @@ view PlanScreen(
 ) at "/plan" in Shell {
   live known = await Server.terminals.list()
   live minutes = await Server.terminals.changing_minutes()
+
+  // All that was entered, which the rest of the screen only handles whole. The query has to name
+  // the same entries, since Stet runs it before the view is drawn, when `entered` doesn't exist.
+  live entered = Shift {
+    terminal: @terminal,
+    date: @date else @offer.shift.date,
+    begin: @begin,
+    finish: @finish,
+    finish_at: chosen_terminal(@finish_at),
+    asked_break: entered_break(@wants_break, @break_minutes, @break_from, @break_until),
+  }
+
   live offer = await Server.planning.offer(
     @terminal,
     @date,
@@ -39,14 +51,7 @@ view PlanScreen(
   )
 
   // The last offer stays on the screen until the one for new entries has come.
-  live is_waiting = @offer.shift != Shift {
-    terminal: @terminal,
-    date: @date else @offer.shift.date,
-    begin: @begin,
-    finish: @finish,
-    finish_at: chosen_terminal(@finish_at),
-    asked_break: entered_break(@wants_break, @break_minutes, @break_from, @break_until),
-  }
+  live is_waiting = @offer.shift != @entered
 
   // A claim that's on its way can't be called back, so nothing can be entered until it's answered.
   live is_claiming = not Server.planning.claim_day.pending.is_empty()
@@ -102,10 +107,8 @@ view PlanScreen(
       } else {
         // The key has only what the surveyor chose, so that any other change stops their next
         // press.
-        shift = @offer.shift
-        chosen_date = if @date is none { "" } else { "{shift.date}" }
         <OfferedDay
-          key="{shift.terminal} {chosen_date} {shift.begin} {shift.finish} {wishes_key(shift)}"
+          key={own_choices(@offer.shift, has_date: @date is not none)}
           offer={@offer}
           is_waiting={@is_waiting}
         />
@@ -186,11 +189,9 @@ fn entered_break(
   if is_wanted { AskedBreak { minutes, from, until } } else { none }
 }
 
-fn wishes_key(shift: Shift) -> Text {
-  terminal = shift.finish_at else ""
-  some(AskedBreak { minutes: some(minutes), from: some(from), until: some(until) }) =
-    shift.asked_break else return terminal
-  "{terminal} {minutes} {from} {until}"
+// If the surveyor chose no date, the server did, so one that's always the same stands in for it.
+fn own_choices(shift: Shift, has_date: Bool) -> Shift {
+  if has_date { shift } else { Shift { ..shift, date: Date { year: 1, month: 1, day: 1 } } }
 }
 
 fn listed(trips: [ShownTrip]) -> Text {
