@@ -5,6 +5,7 @@ import server/two_worlds
 import ../share/delhi { monday, oclock, tuesday }
 import ../share/listing { Listing, TerminalName }
 import ./board
+import ./cutting { Explanation }
 import ./handover
 import ./helpers {
   claiming, counted, entries, first_day, invited, joined, lunch, missed, offer_from, onward,
@@ -13,7 +14,7 @@ import ./helpers {
 import ./main { play }
 import ./people
 import ./planning { Offer }
-import ./rides { Explanation }
+import ./rides
 import ./terminals
 import ./trips
 

@@ -6,14 +6,14 @@ import ../share/chain { Availability, Trip }
 import ../share/delhi
 import ../share/shown_trip { ShownTrip }
 import ./access
+import ./cutting { Explanation }
 import ./day { Day, inside }
 import ./day_rules
 import ./refusals
-import ./rides { Explanation }
 import ./state { State }
 import ./timetable
 
-// Both days are saved in one change, so the rides are never unclaimed.
+// Both days are saved in one change, so the rides are never unclaimed, and a refusal saves neither.
 export mutation hand_over(
   staff: Staff,
   edit db: State,
@@ -41,20 +41,21 @@ export mutation hand_over(
 
   planner = access.planner(staff)
   held = access.held_day(db, planner, day_id)
-  shorter = rides.without(db, held.day, seen, tx.now)
+  moved = cutting.take_rides(edit db, held, seen, why, tx.now)
+  spec halfway = db
+  proof state.shorter_day_keeps_clear(old db, db, day_id)
+  prove if (old db).holds_no_trip_twice() { db.holds_no_trip_twice() }
+
   access.check_can_be_handed(tx.members.get(colleague_id), held)
-  handed = day_from(held.day.rides[shorter.rides.size..], db.changing())
+  handed = day_from(moved, db.changing())
   if refusals.why_not(db, planner, colleague_id, handed, tx.now) is some(reason) {
     fail calls.invalid(reason)
   }
 
-  kept = Day { ..shorter, reasons: shorter.reasons + [why] }
-  prove day_rules.is_cut_short(held.day, kept, tx.now)
-  prove day_rules.is_handed_on(held.day, kept, handed)
-  prove timetable.shows(db, seen.value, handed.rides)
-  replace_day(edit db, day_id, held.surveyor_id, kept)
-  spec halfway = db
-  proof state.shorter_day_keeps_clear(old db, db, day_id)
+  proof state.goes_on_as_before(old db, db, day_id, colleague_id, handed, tx.now)
+
+  // The store's rules and its unique index keep this from happening, whatever is sent. But a
+  // proof starts from any rows at all, so it only knows what has been tested here.
   if not handed.rides.all(ride => db.trips.get(ride.id) == ride and db.is_open(ride, tx.now)) {
     panic("a held ride is just as it's listed, and is in no other day")
   }
@@ -67,12 +68,8 @@ export mutation hand_over(
   proof state.new_day_keeps_clear(halfway, db, id, colleague_id)
 }
 
-fn replace_day(edit db: State, id: Text, owner: Str, held: Day) {
-  claim db.days.differs_only_at((old db).days, id) and identical(db.day_of(owner, id), some(held))
-
-  db.days.put(id, Private(owner, held))
-}
-
+// This is only here for its claim. That's quick to prove by itself, but takes a long search in the
+// middle of `hand_over`.
 fn add_day(edit db: State, id: Text, owner: Str, held: Day) {
   claim identical(db.added_day(old db, id, owner), some(held))
 

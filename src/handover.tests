@@ -11,6 +11,7 @@ import ./helpers {
 import ./main { play }
 import ./people
 import ./reset
+import ./rides
 
 fn own_rides(surveyor: TestClient) -> List<Text> {
   days = surveyor.send(Server.rides.mine()).current

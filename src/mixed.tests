@@ -13,12 +13,13 @@ import ../share/shown_trip { ShownTrip }
 import ../share/wishes { Break }
 import ./asked_break { AskedBreak }
 import ./board { Board }
+import ./cutting { Explanation }
 import ./handover
 import ./helpers { claiming, counted, id_of, joined, missed, onward, set_changing, signed_in }
 import ./main { play }
 import ./model { Bus, Chain, Hours, Model, Pause, Verdict }
 import ./planning { Offer }
-import ./rides { Explanation, Ride, ShownDay }
+import ./rides { Ride, ShownDay }
 import ./terminals
 import ./trips
 

@@ -69,6 +69,24 @@ pub proof fn shorter_day_keeps_clear(before: State, after: State, id: Text) {
   claim if before.has_nobody_on_two_buses() { after.has_nobody_on_two_buses() }
 }
 
+// A change to someone else's day makes no difference to where a surveyor can go on from.
+pub proof fn goes_on_as_before(
+  before: State,
+  after: State,
+  id: Text,
+  surveyor: Str,
+  wanted: Day,
+  now: Moment,
+) {
+  require identical(after.reports, before.reports) and after.days.differs_only_at(before.days, id)
+  require before.day_of(surveyor, id) is none and after.day_of(surveyor, id) is none
+  claim after.goes_on_to(surveyor, wanted, now) == before.goes_on_to(surveyor, wanted, now)
+
+  prove every ride: Trip {
+    after.is_made_beside(surveyor, wanted, ride) == before.is_made_beside(surveyor, wanted, ride)
+  }
+}
+
 pub proof fn report_keeps_clear(
   before: State,
   after: State,

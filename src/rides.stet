@@ -10,14 +10,12 @@ import ../share/shown_trip { ShownTrip }
 import ../share/wishes { Break }
 import ./access { HeldDay, Viewer }
 import ./account
-import ./day { Day, inside }
+import ./cutting { Explanation }
+import ./day { inside }
 import ./day_rules
 import ./schedule
 import ./state { State }
 import ./timetable
-
-pub type Explanation = Text
-  where not it.is_blank() and it.char_count() <= 300, "Say why, in up to 300 characters."
 
 // `ends_away` says that it doesn't go to the terminal where the surveyor asked to finish.
 pub data Ride {
@@ -128,7 +126,7 @@ export mutation give_back(
   seen: Seen<List<ShownTrip>>,
 ) {
   held = access.own_day(db, access.viewer(user), day_id)
-  shorter = without(db, held.day, seen, tx.now)
+  shorter = cutting.cut_short(db, held.day, seen, tx.now)
   if shorter.rides.is_empty() {
     db.days.remove(day_id)
   } else {
@@ -138,7 +136,6 @@ export mutation give_back(
   proof state.shorter_day_keeps_clear(old db, db, day_id)
 }
 
-// The day stays even if it has no rides left, so that its surveyor can read why.
 export mutation take_back(
   staff: Staff,
   edit db: State,
@@ -156,30 +153,8 @@ export mutation take_back(
   }
 
   held = access.held_day(db, access.planner(staff), day_id)
-  shorter = without(db, held.day, seen, tx.now)
-  kept = Day { ..shorter, reasons: shorter.reasons + [why] }
-  db.days.put(day_id, Private(held.surveyor_id, kept))
+  _ = cutting.take_rides(edit db, held, seen, why, tx.now)
   proof state.shorter_day_keeps_clear(old db, db, day_id)
-}
-
-// The day without the rides that were seen, which have to be its last ones and still to come.
-pub fn without(db: State, whole: Day, seen: Seen<List<ShownTrip>>, now: Moment) -> Day {
-  claim if succeeds {
-    day_rules.is_cut_short(whole, result, now)
-      and result.rides.size < whole.rides.size
-      and timetable.shows(db, seen.value, whole.rides[result.rides.size..])
-  }
-
-  if seen.value.is_empty() { fail calls.invalid("Choose a ride to give back.") }
-  kept = max(0, whole.rides.size - seen.value.size)
-  seen.check_unchanged(timetable.all_shown(db, whole.rides[kept..]))
-  if whole.rides[kept..].any(ride => ride.has_left(now)) {
-    fail calls.invalid(
-      "That bus has already left, so its ride needs a count or to be marked missed."
-    )
-  }
-
-  Day { ..whole, rides: whole.rides[..kept], began: whole.begins() }
 }
 
 pub fn describe(db: State, viewer: Viewer, held: HeldDay, now: Moment) -> ShownDay {
