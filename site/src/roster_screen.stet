@@ -53,8 +53,9 @@ view RosterDay(day: ShownDay, date: Date) {
         ride = day.rides.get(i) else return
         if ride.status is :claimed {
           <div class="row">
-            <TakeBackButton day={day} trips={trips_of(day.rides[i..])}/>
-            <HandOverButton day={day} trips={trips_of(day.rides[i..])}/>
+            for cut in Cut.all {
+              <CutButton cut={cut} day={day} trips={trips_of(day.rides[i..])}/>
+            }
           </div>
         } else {
           <StatusBadge status={ride.status}/>
@@ -65,51 +66,40 @@ view RosterDay(day: ShownDay, date: Date) {
   </article>
 }
 
-view TakeBackButton(day: ShownDay, trips: List<ShownTrip>) {
+// The ways for a planner to cut a day short.
+table Cut   | verb: Str   | dialog_label: Str | submit_label: Str {
+  take_back | "Take back" | "Say why"         | "Take rides back"
+  hand_over | "Hand over" | "Say who and why" | "Hand rides over"
+}
+
+// `trips` is the rides that the day would lose.
+view CutButton(cut: Cut, day: ShownDay, trips: List<ShownTrip>) {
   live decision = calls.deciding_on(trips)
-  live label = "Take back {onward_label(trips)}"
+  live label = "{cut.verb} {onward_label(trips)}"
   var is_asking = false
 
-  <button class="small" aria-label={@label} on.click={@is_asking = true}>"Take back"</button>
+  <button class="small" aria-label={@label} on.click={@is_asking = true}>{cut.verb}</button>
   if @is_asking {
-    <dialog.Dialog aria-label="Say why" on.close={@is_asking = false}>
+    <dialog.Dialog aria-label={cut.dialog_label} on.close={@is_asking = false}>
       <h2>"{@label}?"</h2>
-      <form on.submit={await Server.rides.take_back(day.id, @decision.seen, form)}>
-        <TakeBackNotes day={day} lost={trips.size}/>
-        <Field label="Reason" name="why" required autofocus/>
-        <FormButtons label="Take rides back" on.cancel={@is_asking = false}/>
+      <form
+        on.submit={match cut {
+          :take_back => await Server.rides.take_back(day.id, @decision.seen, form)
+          :hand_over => await Server.handover.hand_over(day.id, @decision.seen, form)
+        }}
+      >
+        if stranding_warning(day, day.rides.size - trips.size) is some(warning) {
+          <p class="alert warning wish-note">{warning}</p>
+        }
+        <p class="muted">
+          "{day.surveyor} will see your reason under My rides, but gets no mail. Call them if it's soon."
+        </p>
+        if cut is :hand_over { <ColleagueField holder_id={day.surveyor_id}/> }
+        <Field label="Reason" name="why" required autofocus={cut is :take_back}/>
+        <FormButtons label={cut.submit_label} on.cancel={@is_asking = false}/>
       </form>
     </dialog.Dialog>
   }
-}
-
-view HandOverButton(day: ShownDay, trips: List<ShownTrip>) {
-  live decision = calls.deciding_on(trips)
-  live label = "Hand over {onward_label(trips)}"
-  var is_asking = false
-
-  <button class="small" aria-label={@label} on.click={@is_asking = true}>"Hand over"</button>
-  if @is_asking {
-    <dialog.Dialog aria-label="Say who and why" on.close={@is_asking = false}>
-      <h2>"{@label}?"</h2>
-      <form on.submit={await Server.handover.hand_over(day.id, @decision.seen, form)}>
-        <TakeBackNotes day={day} lost={trips.size}/>
-        <ColleagueField holder_id={day.surveyor_id}/>
-        <Field label="Reason" name="why" required/>
-        <FormButtons label="Hand rides over" on.cancel={@is_asking = false}/>
-      </form>
-    </dialog.Dialog>
-  }
-}
-
-// What it means for a day's holder to lose its last rides.
-view TakeBackNotes(day: ShownDay, lost: Int) {
-  if stranding_warning(day, day.rides.size - lost) is some(warning) {
-    <p class="alert warning wish-note">{warning}</p>
-  }
-  <p class="muted">
-    "{day.surveyor} will see your reason under My rides, but gets no mail. Call them if it's soon."
-  </p>
 }
 
 // Two people may have the same name, so each has their address too.

@@ -143,6 +143,17 @@ test "the choice is anyone else who isn't disabled, and a reason is needed"
   })
 }
 
+test "each dialog has its own fields, and starts in the first" with scenarios, test_tabs {
+  play(() => {
+    tab = planner_and_ann().0.open_tab("/roster?date=2027-03-02")
+    tab.click("Take back the 10:10 on route 131")
+    expect tab.is_focused("Reason") and not tab.is_visible("Who gets them")
+    tab.click("Cancel")
+    tab.click("Hand over the 10:10 on route 131")
+    expect tab.is_focused("Who gets them") and tab.is_visible("Reason")
+  })
+}
+
 test "a ride that has left has no Hand over" with scenarios, test_tabs {
   play(() => {
     (planner, _) = planner_and_ann()
