@@ -6,7 +6,7 @@ import widgets/dialog
 import ../../share/delhi
 import ../../share/report { Count, Passengers, Reason }
 import ../../src/rides { Ride }
-import ./layout { Field, FormButtons }
+import ./layout { Field }
 import ./trip_parts { RouteSign }
 
 // A stray tap outside mustn't close this in the middle of a count, so it's an AlertDialog.
