@@ -49,6 +49,7 @@ data DayV1 {
 
 pub DayV1 is store.Row
 
+// An empty day that an earlier release saved has no `began`, so it goes by its planned start.
 pub fn Day.begins(self) -> Moment { @rides.first()?.departs else @began else @start.ready }
 
 pub fn Day.ends(self) -> Moment { @rides.last()?.arrives else @begins() }

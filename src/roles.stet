@@ -4,7 +4,7 @@ import calls
 
 pub type Role = surveyor | planner | admin
 
-// The gap is for roles that you add later, since a saved rank can't change its meaning.
+// Ranks are saved with each account, so they can't be renumbered. The gap leaves room for new ones.
 pub table Role.rank(self) -> Int {
   :surveyor => 0
   :planner  => 1
