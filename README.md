@@ -1,80 +1,63 @@
 # Survey Rides That Connect
 
-A board for counting passengers on Delhi's buses. A route planner lists the trips that need counts, and sees the gaps by route. A surveyor says where and when they can start and when they must finish, and is offered a day in which each ride leaves from where the last one ends. They may also wish for a terminal to finish at, and for a break. They claim the day whole, tally passengers on their phone, and mark any ride that they miss. If they can't make it, the planner can hand their rides to a colleague.
+This is a web app for counting passengers on Delhi's buses. A route planner lists the trips that need counts. A surveyor says where and when they can work, and is offered a day in which each ride leaves from where the last one ends. They may also wish for a terminal to finish at, and for a break. They claim the day whole, and then send a count for each ride or mark it missed. The planner sees the gaps on each route, and can take rides back or hand them to a colleague.
 
-NOTES.md has the rules and the open questions.
-
-## Starting it
-This needs Stet, and Node 22.15 or later.
+## Planning a first day
+You need Stet, and Node 22.15 or later. Start the app from this folder:
 
     ADMIN_EMAIL=you@example.com ADMIN_PASSWORD=a-long-password stet run --watch
 
-1. Sign in at http://127.0.0.1:8081. The admin is a planner.
-2. Under Trips, choose tomorrow, then Import, and paste a timetable or press "Fill in a sample". The changing time is under Terminals.
-3. Invite surveyors from the Roster. Nobody can join without an invitation, and `stet run` prints the mail. To try a day yourself, choose "Plan a day" in the menu under your name.
+1. Open http://127.0.0.1:8081, and sign in with that address and password. You're an admin, so you can both list trips and ride them.
+2. Open **Trips**, choose the date after "Today", press **Import**, and paste these lines. Each has a route, where and when it leaves, and where and when it arrives.
 
-In an import, each trip has to be on one line. One that runs over a line's end refuses the whole import, which names the line where it begins. That includes a quoted name with a line break in it, and a ditto mark ("), which opens a quotation. A heading may have a wrapped cell, and a quoted name may have commas.
+       534, Anand Vihar, 07:00, Mehrauli, 08:30
+       534, Mehrauli, 08:35, Anand Vihar, 10:05
+       502, Mehrauli, 08:40, Mori Gate, 10:00
+       131, Mori Gate, 10:10, Narela, 11:30
+       473, Anand Vihar, 14:10, Badarpur, 15:20
 
-Admins give out roles, and can demote or disable each other.
+   The preview says "5 trips to import. New terminals: Anand Vihar, Badarpur, Mehrauli, Mori Gate, Narela." Press **Import trips**, and the page says "Added 5 trips."
+3. Choose **Plan a day** in the menu under your name, and set **I can start at** to Anand Vihar. You're offered "3 rides, ending at Narela at 11:30", which are the 07:00, the 08:40 and the 10:10. The 08:35 is passed over, since you need 10 minutes to change buses.
+4. Press **Claim this day**. The page says "The day is yours.", and shows it under My rides.
+5. Open **Gaps**, and choose the same date. It shows that 2 of 5 trips are unclaimed. Route 473 has "1 gap in 1", route 534 has "1 gap in 2", and routes 131 and 502 have "No gaps". Press route 534 to see its gap, which is "08:35 Mehrauli to Anand Vihar".
 
-## What's proved, and what's tested
-`stet prove --thorough` and `stet test --thorough --scripts` check all of this.
+Invite your surveyors from the Roster, since nobody can join otherwise. Under `stet run`, their mail is printed and not sent. The changing time is set under Terminals.
 
-**Proved of the day that's offered, and of the one that's claimed,** against every trip in the store:
-- It's made of listed trips that nobody holds and that haven't left. It starts at the surveyor's terminal and stays within their hours. Each later ride leaves from where the last one ends, after the planner's changing time, so no two overlap.
-- With no wishes, each ride is the earliest such trip that they can catch, and the day only ends when there's none left. A tie goes to the first to arrive, and then to the trip with the lower id.
-- It ends at the terminal that was asked for, and has room for the break. If any chain of such trips keeps the wishes, a day is offered. Each ride is the earliest that leaves a way to keep them, and the day only ends when there's none.
-- A break is accepted just when it's 15 to 360 minutes long, and its two times are within their hours and leave room for it. Otherwise no day is offered, and a reason is given.
-- The break is at the earliest time that fits, and overlaps none of the day's rides. The offer shows it only if it's between two rides, and always does then.
-- A claim that succeeds adds one day, with all of the rides that were shown and no others, the break that was shown and the wishes that were sent. It changes no other day.
-- If a claimed day's break is before its first ride, it overlaps no ride that the surveyor already holds and hasn't missed. Nothing keeps a break after the last ride off their other days' buses, or any break off rides that they get later.
+## What's proved, and what's only tested
+`stet prove --thorough` proves these rules:
+- A day that's offered or claimed is made of listed trips that nobody holds and that haven't left. It starts at the surveyor's terminal, stays within their hours and keeps their wishes. Each later ride leaves from where the last one ends, after the changing time.
+- Each ride is the earliest that leaves a way to keep those wishes. If the hours and the break are valid, and any chain would do, a day is offered.
+- A claim that succeeds saves just the day that the page says it showed. A hand-over moves just the rides that the page names, and changes no other day.
+- No trip is ever in two days, and nobody is due on two buses at once, leaving out rides that they missed.
+- A claimed day only loses rides from its end, before they leave. It keeps its date and the planners' reasons for as long as it's saved.
+- Only a planner changes the timetable, and nobody changes a claimed trip. Only a ride's surveyor reports on it, once it has left, and no report is removed.
+- From 24 hours after a trip arrives, the planner is sent it either with a count or marked as a gap, and never both.
+- The code that decides who sees a saved day or report only opens it for its owner or a planner.
 
-All of this is about the hours and wishes that the page sends. That those are the ones that the surveyor last entered is only tested, for every control on the Plan screen, on a slow network and offline.
+The proofs trust Stet's store, and its word for who is calling and when. They don't cover rows that an earlier release saved. A few more rules are checked on every call but not proved, such as that a trip's terminals exist, that handed rides still match the timetable, and that a day isn't slipped in between two rides of another.
 
-That the trip with the lower id was listed first is only tested. So are the rest of an offer (its default date, the wording and order of its refusals, the number of rides without the wishes, the other starts and the later finish), and that Delhi is 5½ hours ahead of UTC.
+These are only tested, by `stet test --thorough --scripts`:
+- Everything on the screens is only tested, including that the page sends what was last entered. So are the import, the download, signing in, and that no reply gives away who holds a trip.
+- So are the other starts and the later finish in an offer, the wording of refusals, and which trips are gaps before their 24 hours are up.
+- So is that a fair claim, hand-over or correction is accepted, and that a surveyor's chains stay connected through any series of changes. Long random runs compare the server with a plain model of these rules.
+- So are simultaneous claims, lost replies, crashes and restarts, and that an offer among 5,000 trips comes within a second.
 
-**Proved of a hand-over that succeeds:**
-- The rides that the planner saw, and no others, move from the end of one day to a new day, which is marked as handed over.
-- The new day belongs to the person who was chosen, who isn't the old holder and isn't disabled.
-- The old holder's day has the reason, after all of its earlier ones. That's proved of a take-back too.
-- No other day changes, and the same trips are held afterward as before.
+## Known limits
+- **A press may have to be repeated.** Cutting one day short twice in a row, or claiming again after losing a race, is refused once as having changed.
+- **The Plan screen can mislead.** A blank "Must finish by" means 16:00. With no wishes, a later finish that would add a ride isn't always suggested.
+- **A break isn't always real time off.** It can be placed in the past, or fall on a bus in another of the surveyor's days.
+- **One date is one day's work.** Someone who holds an afternoon can't add that morning, though the refusal tells them to wait. Two night shifts whose first rides share a date have to connect.
+- **A hand-over is blunt.** It ignores the colleague's hours and wishes, and can stop them from correcting a miss. Part of a day can't be handed straight back, and raising the changing time can stop a day from being handed over.
+- **An import refuses some good text:** lines that end in a carriage return alone, a paste from a spreadsheet whose first row has five commas, and a very long file. One of 5,000 lines goes in, but one of 16,000 has to be split.
+- **An import lets some mistakes by.** A corrected trip with the same route, terminal and departure is skipped as already listed. A curly ditto mark (”), or one that a spreadsheet has escaped, is a name like any other.
+- **Lost trips need care.** They can be listed again twice with no warning, and editing one's date erases its gap. If the dialog for today's is open at midnight, it copies the new date's instead.
+- **People with the same name** can't be told apart on the Roster or in the download, and can't be renamed once they've joined.
+- **Going back to a release that kept only one reason for a day needs a backup** from before the upgrade.
 
-That those rides still match the timetable, and are in no other day, is checked on every call.
+## Working on it
+NOTES.md has the rules, and AGENTS.md says where the code and the tests are.
 
-**Proved of a report that's accepted:** it's saved as it was sent, and no other report changes. It's also proved that a surveyor's first report on a ride that has left is accepted, however late it is.
-
-**Proved of the trips that a planner is sent for a date:** none is left out, and each has the report that was saved. From 24 hours after a trip's arrival, it either has a count or is marked as a gap, and never both. From then on, and no sooner, a held ride with no report is overdue. Which trips are gaps before then is only tested, and that includes the unclaimed ones that haven't left. So are the times, terminals and surveyor's name that are shown, grouping the gaps by route, the totals, the date to list them again on, and the statuses on the Roster and under My rides.
-
-**Proved of every change that the server saves,** even by code that's added later:
-- No trip is ever in two days, so two surveyors never hold the same one.
-- A new day is made of listed trips that haven't left, with the planner's changing time, and it keeps its wishes.
-- Nobody gets a day that they didn't claim, unless a planner hands it over. It then has just the rides that someone else's day loses in the same change, and none of that day's wishes or reasons.
-- Nobody is due on two buses at once. Between any two rides in different days of theirs, there's at least the changing time that each day was claimed with. Missed rides don't count.
-- Two chains are one day's work if they're on the same date, or less than 3 hours apart. The second is only added once the rides in the first have left, and it starts where the last of them ends, again leaving out missed ones.
-- A ride that was marked missed can only be changed to counted if its surveyor's chains then don't overlap, and that day's work still connects. It needn't connect where another missed ride would have made the link.
-- Only its surveyor or a planner cuts a day short, and it only loses rides from its end, before they leave. Its holder, its date, its wishes and its changing time stay as they were, even if no ride is left. That leaves room for its break, and doesn't move one that's still between two rides.
-- For as long as a day is saved, it keeps every reason that it has been given, in order.
-- Only a ride's surveyor reports on it, once it has left, and no report is removed.
-- Only a planner changes trips, terminals or the changing time, and nobody changes or removes a claimed trip.
-
-**Where those proofs stop:**
-- They say what can't be saved. That a fair claim, hand-over, give-back or correction is accepted is only tested, though it's proved that the checks between a surveyor's chains refuse nothing without cause.
-- The rule of one date, or less than 3 hours apart, is proved for a chain that comes after one that's held. It's only tested that someone who holds an afternoon can't add that morning, and that correcting a miss follows the same rule. For those, the claims trust the code's own `Day.adjoins` and `Day.precedes`.
-- Chains are proved to connect when one is added and when a miss is undone. That they stay connected through any series of changes is only tested.
-- They trust Stet's store, and its word for who is calling and when. They don't cover rows that an earlier release saved, though the store won't start if a trip is in two days.
-
-**Checked on every save, and tested, but not proved:** a trip's terminals exist, a terminal is only added with a trip, terminals' names differ, a route leaves a terminal once in any minute, and a new day isn't slipped in between two rides of another that its surveyor holds.
-
-**Tested against a plain model.** src/mixed.tests draws long mixes of claims, give-backs, take-backs, hand-overs, reports, corrections, timetable changes and waits, across midnight and a restart. The server has to accept just what src/model.tests does, and show the same offers, holders, dates, reasons, breaks, statuses, counts, Rosters and warnings. Each mix runs on until no count can still be due. src/drawn_days.tests compares days with wishes, and their later finishes, with that model, which tries every chain.
-
-**Privacy.** The compiler checks that only src/access.stet and the store's rules can open a saved day or report. It's proved that src/access.stet only opens one for its owner or a planner, and never takes a surveyor for a planner. That a surveyor can't learn who holds a trip is only tested. So are signing in, keeping surveyors out of the planners' calls, and that no reply gives away a day or a report by other means.
-
-**Only tested:** the screens and their figures, when a tally opens and that it stays on the phone, the date, reasons, wishes, break and warnings that they show of a claimed day, that a reason from an earlier release is kept, which dates' Rosters a chain is on, the choice of colleagues, that a hand-over sends no mail, that an invitee who holds rides isn't deleted, the number in the rename warning, the import and the download, and what happens with simultaneous claims, hand-overs and corrections, stale screens, lost replies, crashes and restarts. test/busy_day.sh runs the built server with 5,000 trips on one date, and checks that an offer with wishes comes within a second.
-
-## Reading the code
-Start with share/chain.stet, which says what a day is. share/wishes.stet places its break, and share/ways.stet finds its rides. src/state.stet and src/day.stet have what's saved and its rules, and src/access.stet says who may see it. src/schedule.stet fits one surveyor's chains together, and src/promises.stet says what's proved of all the days. The other files in src/ export what the screens in site/src/ call.
-
-The page uses Stet's look, data table, dialogs, menus, toasts, tooltips, combobox, file button and icons. It leaves out `widgets/tabs`, since each screen has its own address and the row of dates pages through weeks. Each terminal on the Plan screen is a plain select and not a `SearchableSelect`, which suits a phone. So is the colleague in a hand-over, since a crew is few enough to see at once. The timeline and the itinerary are drawn by hand, since Stet has no chart.
+The page uses Stet's look, data table, dialogs, menus, toasts, tooltips, combobox, file button and icons. It leaves out `widgets/tabs`, since each screen has its own address and the row of dates pages through weeks. It chooses terminals and colleagues with a plain select and not a `SearchableSelect`, since that suits a phone and a small crew. The timeline and the itinerary are drawn by hand, since Stet has no chart.
 
 ## Putting it online
 Stet's pages are experimental, and `stet doc KNOWN.pages` lists their known bugs.
